@@ -1,0 +1,120 @@
+// The shapes that a piece of track can have, and where their ends and center lines are.
+import ./geometry { Point, Pose, heading_of, no_step }
+import ./units { angle_text, degree, half_turn, length_text, meter, millimeter, nearest, radians }
+
+// Garden railways have the largest pieces, and theirs are well under this.
+pub const max_length = 10 * meter
+
+pub type Length = Int where millimeter <= it <= max_length
+
+// With half a turn at most, a piece can't cross itself.
+pub type Angle = Int where 1 <= it <= half_turn
+
+pub table Hand | sign: Int | letter: Str {
+  left         | 1         | "L"
+  right        | -1        | "R"
+}
+
+// A length is measured as seen from above. A level curve has no hand, since it turns the other way
+// from its other end. A curved ramp's hand is the way that it turns as it climbs.
+pub type Shape =
+  | straight(length: Length)
+  | curve(radius: Length, angle: Angle)
+  | switch(length: Length, radius: Length, angle: Angle, hand: Hand)
+  | ramp(length: Length, rise: Length)
+  | curved_ramp(radius: Length, angle: Angle, rise: Length, hand: Hand)
+
+// A center line. Each of a shape's routes starts at its end 0, and route n leads to end n + 1.
+pub data Route { course: Course, rise: Int = 0 }
+
+pub type Course = line(length: Length) | arc(radius: Length, angle: Angle, hand: Hand)
+
+// A route is followed in chords no longer and no sharper than these, which stray less than a
+// quarter of a millimeter from it.
+const max_chord_length = 20 * millimeter
+const max_chord_angle = 5 * degree
+
+pub fn Shape.routes(self) -> List<Route> {
+  match self {
+    :straight(length) => [Route { course: :line(length) }]
+    :curve(radius, angle) => [Route { course: :arc(radius, angle, :left) }]
+    :switch(length, radius, angle, hand) => [
+      Route { course: :line(length) },
+      Route { course: :arc(radius, angle, hand) },
+    ]
+    :ramp(length, rise) => [Route { course: :line(length), rise }]
+    :curved_ramp(radius, angle, rise, hand) => [Route { course: :arc(radius, angle, hand), rise }]
+  }
+}
+
+pub fn Shape.end_count(self) -> Size {
+  if self is :switch(_, _, _, _) { 3 } else { 2 }
+}
+
+// Returns how many of the first ends it's worth laying the shape by. A straight is the same from
+// both.
+pub fn Shape.entry_count(self) -> Size {
+  if self is :straight(_) { 1 } else { @end_count() }
+}
+
+// Returns the ends of a piece that starts at `origin`. Each faces away from the piece.
+pub fn Shape.ends(self, origin: Pose) -> List<Pose> {
+  var ends: List<Pose> = [origin.reversed()]
+  for route in @routes() { ends.push(origin.then(route.step())) }
+  ends
+}
+
+// Returns where a piece has to start for its end `entry` to meet `open_end`.
+pub fn Shape.origin_against(self, entry: Size, open_end: Pose) -> Pose {
+  inward = @ends(no_step)[entry].reversed()
+  open_end.then(inward.step_to(no_step))
+}
+
+// Returns the shape and its measurements in a few words, as in "Curve R360 30°".
+pub fn Shape.label(self) -> Text {
+  match self {
+    :straight(length) => "Straight {length_text(length)}"
+    :curve(radius, angle) => "Curve {arc_text(radius, angle)}"
+    :switch(length, radius, angle, hand) =>
+      "Switch {hand.letter} {length_text(length)} {arc_text(radius, angle)}"
+    :ramp(length, rise) => "Ramp {length_text(length)} +{length_text(rise)}"
+    :curved_ramp(radius, angle, rise, hand) =>
+      "Ramp {hand.letter} {arc_text(radius, angle)} +{length_text(rise)}"
+  }
+}
+
+fn arc_text(radius: Length, angle: Angle) -> Text { "R{length_text(radius)} {angle_text(angle)}°" }
+
+pub fn Route.length(self) -> Int {
+  match @course {
+    :line(length) => length
+    :arc(radius, angle, _) => nearest(F64(radius) * radians(F64(angle)))
+  }
+}
+
+// Returns how far the route turns to the left.
+fn Route.turn(self) -> Int {
+  if @course is :arc(_, angle, hand) { hand.sign * angle } else { 0 }
+}
+
+fn Route.step(self) -> Pose { Pose { point: @point_at(1.0), heading: heading_of(@turn()) } }
+
+// `share` runs from 0 at the route's start to 1 at its end.
+fn Route.point_at(self, share: F64) -> Point {
+  z = nearest(F64(@rise) * share)
+  match @course {
+    :line(length) => Point { x: nearest(F64(length) * share), y: 0, z }
+    :arc(radius, angle, hand) => {
+      turn = radians(F64(angle) * share)
+      aside = nearest(F64(radius) * (1.0 - turn.cos()))
+      Point { x: nearest(F64(radius) * turn.sin()), y: hand.sign * aside, z }
+    }
+  }
+}
+
+// Returns the corners of the chords that follow the route from `origin`, including both of its
+// ends.
+pub fn Route.points(self, origin: Pose) -> List<Point> {
+  chords = max(@length().ceil_div(max_chord_length), @turn().abs().ceil_div(max_chord_angle))
+  List.filled_by(chords + 1, at => origin.locate(@point_at(F64(at) / F64(chords))))
+}

@@ -1,0 +1,51 @@
+import ./geometry { Heading }
+import ./samples { curve, pose, ramp, straight, switch }
+
+test "the ends of a piece face away from it" {
+  expect straight.ends(pose(10, 20, 5, 90)) == [pose(10, 20, 5, 270), pose(10, 220, 5, 90)]
+  expect ramp.ends(no_step)[1] == pose(200, 0, 30)
+  expect Shape.curve(400 * millimeter, 90 * degree).ends(no_step)[1] == pose(400, 400, 0, 90)
+
+  helix = Shape.curved_ramp(400 * millimeter, 90 * degree, 20 * millimeter, :right)
+  expect helix.ends(no_step)[1] == pose(400, -400, 20, -90)
+}
+
+test "a right-hand switch has a straight exit and one to the right" {
+  [_, ahead, aside] = switch.ends(no_step) else panic("a switch has three ends")
+  expect ahead == pose(200, 0)
+  expect aside == Pose { point: Point { x: 200_000_000, y: -53_589_838 }, heading: 330 * degree }
+}
+
+test "a curve turns right from its other end, and a ramp goes down" {
+  expect curve.ends(curve.origin_against(1, no_step))[0].heading == 315 * degree
+  expect ramp.ends(ramp.origin_against(1, pose(0, 0, 30)))[0] == pose(200, 0)
+}
+
+test "any piece can be laid against an end by any of its own" (shape: Shape, heading: Heading) {
+  open_end = Pose { point: Point { x: 123, y: -456, z: 789 }, heading }
+  expect shape.ends(no_step).size == shape.end_count()
+  for entry in 0..shape.end_count() {
+    end = shape.ends(shape.origin_against(entry, open_end))[entry]
+    expect end.point.distance_to(open_end.point) <= 3
+    expect end.point.z == 789 and end.heading == open_end.reversed().heading
+  }
+}
+
+test "chords run from end to end, and stay near the arc" (radius: Length, angle: Angle) {
+  shape = Shape.curve(radius, angle)
+  points = shape.routes()[0].points(no_step)
+  expect points.first() == no_step.point and points.last() == shape.ends(no_step)[1].point
+
+  center = Point { x: 0, y: radius }
+  for at in 1..points.size {
+    sum = points[at - 1].plus(points[at])
+    middle = Point { x: sum.x / 2, y: sum.y / 2 }
+    expect (middle.distance_to(center) - radius).abs() < millimeter / 4
+    expect points[at].distance_to(points[at - 1]) <= max_chord_length + 2
+  }
+}
+
+test "a label gives every measurement" {
+  expect [straight, curve, switch, ramp].map(shape => shape.label())
+    == ["Straight 200", "Curve R400 45°", "Switch R 200 R400 30°", "Ramp 200 +30"]
+}
