@@ -1,0 +1,114 @@
+// Which ends are joined. That's never stored: it follows from where the ends are, and the slack.
+import ./geometry { Pose, angle_between }
+import ./units { degree, full_turn, half_turn, millimeter }
+
+pub const max_slack_distance = 50 * millimeter
+pub const max_slack_angle = 45 * degree
+
+pub type SlackDistance = Int where 0 <= it <= max_slack_distance
+pub type SlackAngle = Int where 0 <= it <= max_slack_angle
+
+// How far apart two ends may be, and still join.
+pub data Slack {
+  position: SlackDistance = 2 * millimeter,
+  heading: SlackAngle = degree,
+  height: SlackDistance = millimeter,
+}
+
+// Positions come from rounded sines. Without this half of a micrometer, a gap of exactly the slack
+// would join at some headings and not at others.
+pub const rounding_allowance = 500
+
+// The rule for a joint, as the spec gives it.
+pub spec fn within_slack(a: Pose, b: Pose, slack: Slack) -> Bool {
+  (dx, dy) = (a.point.x - b.point.x, a.point.y - b.point.y)
+  reach = slack.position + rounding_allowance
+  kink = a.heading + half_turn - b.heading
+
+  dx * dx + dy * dy <= reach * reach
+    and -slack.height <= a.point.z - b.point.z <= slack.height
+    and (-slack.heading <= kink <= slack.heading
+      or -slack.heading <= kink - full_turn <= slack.heading)
+}
+
+// Returns whether two ends face each other from the same place and height.
+pub fn Slack.allows(self, a: Pose, b: Pose) -> Bool {
+  claim result == within_slack(a, b, self)
+
+  offset = a.point.minus(b.point)
+  reach = @position + rounding_allowance
+
+  // Ends that are far apart would overflow the squares.
+  if offset.x.abs() > reach or offset.y.abs() > reach { return false }
+
+  offset.x * offset.x + offset.y * offset.y <= reach * reach
+    and offset.z.abs() <= @height
+    and angle_between(a.reversed().heading, b.heading) <= @heading
+}
+
+// One end of one of the pieces on the table, by its number in that piece's shape.
+pub data EndId { piece: Size, number: Size }
+
+pub data End { id: EndId, pose: Pose }
+
+spec fn may_join(a: End, b: End, slack: Slack) -> Bool {
+  a.id.piece != b.id.piece and within_slack(a.pose, b.pose, slack)
+}
+
+// `partners` has the position of the end that each end is joined to.
+pub type Joints {
+  pub readonly slack: Slack,
+  pub readonly ends: List<End> = [],
+  pub readonly partners: List<Size?> = [],
+}
+  claim @partners.size == @ends.size
+  // Ends join in pairs, so no end ever has two others on it.
+  claim every at in 0..@ends.size {
+    if @partners[at] is some(other) { other < @ends.size and @partners[other] == at }
+  }
+  // Ends join only when position, heading and height agree within the slack.
+  claim every at in 0..@ends.size, other in 0..at {
+    if @partners[at] == other { may_join(@ends[at], @ends[other], @slack) }
+  }
+  // Two ends that agree are never both left open.
+  claim every at in 0..@ends.size, other in 0..at {
+    if @partners[at] is none and @partners[other] is none {
+      not may_join(@ends[at], @ends[other], @slack)
+    }
+  }
+
+pub fn Joints.new(slack: Slack) -> Joints { Joints { slack } }
+
+// Adds an end, and joins it to the nearest open end that agrees with it.
+pub fn Joints.add(edit self, end: End) {
+  claim @ends == old @ends + [end] and @slack == old @slack
+
+  // A new end never takes the place of one that's already joined.
+  claim every at, partner in old @partners { partner is none or @partners[at] == partner }
+
+  partner = @nearest_match(end)
+  if partner is some(other) { @partners[other] = @ends.size }
+  @partners.push(partner)
+  @ends.push(end)
+}
+
+fn Joints.nearest_match(self, end: End) -> Size? {
+  claim if result is some(at) {
+    at < @ends.size and @partners[at] is none and may_join(end, @ends[at], @slack)
+  } else {
+    every at in 0..@ends.size {
+      @partners[at] is not none or not may_join(end, @ends[at], @slack)
+    }
+  }
+
+  var nearest: Size? = none, shortest = 0
+  for at, other in @ends {
+    if @partners[at] is not none or other.id.piece == end.id.piece { continue }
+    if not @slack.allows(end.pose, other.pose) { continue }
+
+    distance = end.pose.point.distance_to(other.pose.point)
+    if nearest is none or distance < shortest { (nearest, shortest) = (at, distance) }
+  }
+
+  nearest
+}

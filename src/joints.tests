@@ -1,0 +1,46 @@
+import ./geometry { Point }
+import ./samples { pose }
+
+// Each pose is an end of a piece of its own.
+fn joints_of(poses: [Pose], slack: Slack = Slack {}) -> Joints {
+  var joints = Joints.new(slack)
+  for piece, each in poses {
+    joints.add(End { id: EndId { piece, number: 0 }, pose: each })
+  }
+
+  joints
+}
+
+fn are_joined(a: Pose, b: Pose, slack: Slack = Slack {}) -> Bool {
+  joints_of([a, b], slack).partners[0] == 1
+}
+
+test "ends join right up to the slack" {
+  expect are_joined(pose(0, 0), pose(2, 0, 1, each(179, 180, 181)))
+  expect are_joined(pose(0, 0, 0, 180), pose(0, -2, -1, each(359, 0, 1)))
+}
+
+test "position, heading or height alone keeps ends apart" {
+  expect not are_joined(pose(0, 0), pose(2, 1, 0, 180))
+  expect not are_joined(pose(0, 0), pose(0, 0, 0, each(0, 178, 182)))
+  expect not are_joined(pose(0, 0), pose(0, 0, each(-2, 2), 180))
+  expect not are_joined(pose(-900_000, 0), pose(900_000, 0, 0, 180))
+}
+
+test "with no slack, only rounding is forgiven" {
+  none_at_all = Slack { position: 0, heading: 0, height: 0 }
+  expect are_joined(pose(0, 0, 0, 180), Pose { point: Point { x: 3, y: -2 } }, none_at_all)
+  expect not are_joined(pose(0, 0, 0, 180), Pose { point: Point { x: 1000, y: 0 } }, none_at_all)
+}
+
+test "an end joins the nearest open end, and a joint that's made stays made" {
+  joints = joints_of([pose(0, 2), pose(0, 1), pose(0, 0, 0, 180), pose(0, 0)])
+  expect joints.partners == [none, 2, 1, none]
+}
+
+test "a very short piece doesn't join itself" {
+  var joints = Joints.new(Slack {})
+  joints.add(End { id: EndId { piece: 0, number: 0 }, pose: pose(0, 0, 0, 180) })
+  joints.add(End { id: EndId { piece: 0, number: 1 }, pose: pose(1, 0) })
+  expect joints.partners == [none, none]
+}
