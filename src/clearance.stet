@@ -1,0 +1,126 @@
+// Marks the places where one piece runs into another, or crosses it without enough headroom.
+import ./geometry { Bounds, Point, Pose }
+import ./joints { Slack, within_slack }
+import ./shapes { Length, Shape }
+import ./slabs { Slab, are_abreast, cross_too_low, crossing_slabs_overlap }
+
+// The room that one piece takes up.
+pub type Bed {
+  pub readonly ends: List<Pose>,
+  pub readonly slabs: List<Slab>,
+  pub readonly bounds: Bounds,
+}
+  claim every slab in @slabs { holds(@bounds, slab.from) and holds(@bounds, slab.to) }
+
+spec fn holds(bounds: Bounds, point: Point) -> Bool {
+  bounds.left <= point.x <= bounds.right and bounds.near <= point.y <= bounds.far
+}
+
+pub fn Bed.new(shape: Shape, origin: Pose, width: Length) -> Bed {
+  var slabs = List<Slab>()
+  for route in shape.routes() {
+    points = route.points(origin)
+    for at in 1..points.size { slabs.push(Slab.new(points[at - 1], points[at], width)) }
+  }
+
+  var bounds = Bounds.around(origin.point)
+  for slab in slabs { bounds = bounds.union(slab.bounds()) }
+  Bed { ends: shape.ends(origin), slabs, bounds }
+}
+
+// Returns whether the slab is at this end of its piece, or within the slack of it.
+fn is_at_end(slab: Slab, end: Pose, slack: Slack) -> Bool {
+  around_end = Bounds.around(end.point).grown(slack.position)
+  around_end.touches(Bounds.around(slab.from)) or around_end.touches(Bounds.around(slab.to))
+}
+
+spec fn is_near(point: Point, end: Pose, slack: Slack) -> Bool {
+  (point.x - end.point.x).abs() <= slack.position
+    and (point.y - end.point.y).abs() <= slack.position
+}
+
+// Two pieces touch where their ends meet, and may overlap there by the slack. That's no crossing.
+spec fn form_joint(a: Bed, a_slab: Slab, b: Bed, b_slab: Slab, slack: Slack) -> Bool {
+  any a_end in a.ends, b_end in b.ends {
+    within_slack(a_end, b_end, slack)
+      and (is_near(a_slab.from, a_end, slack) or is_near(a_slab.to, a_end, slack))
+      and (is_near(b_slab.from, b_end, slack) or is_near(b_slab.to, b_end, slack))
+  }
+}
+
+fn is_joint(a: Bed, a_slab: Slab, b: Bed, b_slab: Slab, slack: Slack) -> Bool {
+  claim if result { form_joint(a, a_slab, b, b_slab, slack) }
+
+  for a_end in a.ends {
+    if not is_at_end(a_slab, a_end, slack) { continue }
+    for b_end in b.ends {
+      if is_at_end(b_slab, b_end, slack) and slack.allows(a_end, b_end) { return true }
+    }
+  }
+
+  false
+}
+
+pub data Limits { headroom: Length, slack: Slack }
+
+// This slab of a bed crosses the other bed without enough headroom.
+spec fn needs_mark(bed: Bed, slab: Slab, other: Bed, limits: Limits) -> Bool {
+  any crossed in other.slabs {
+    cross_too_low(slab, crossed, limits.headroom)
+      and not form_joint(bed, slab, other, crossed, limits.slack)
+  }
+}
+
+fn runs_into(bed: Bed, slab: Slab, other: Bed, limits: Limits) -> Bool {
+  claim if needs_mark(bed, slab, other, limits) { result }
+
+  prove every crossed in other.slabs {
+    if cross_too_low(slab, crossed, limits.headroom) { are_abreast(slab, crossed) }
+  } by {
+    crossing_slabs_overlap(slab, crossed, limits.headroom)
+  }
+
+  slab.bounds().touches(other.bounds)
+    and other.slabs.any(
+      crossed => slab.collides(crossed, limits.headroom)
+        and not is_joint(bed, slab, other, crossed, limits.slack)
+    )
+}
+
+// `marks` has, for each bed, its slabs that run into an earlier bed.
+pub type Clearance {
+  pub readonly limits: Limits,
+  pub readonly beds: List<Frozen<Bed>> = [],
+  pub readonly marks: List<List<Slab>> = [],
+}
+  claim @marks.size == @beds.size
+  // Tracks that cross without enough headroom are always marked.
+  claim every later in 0..@beds.size, earlier in 0..later, slab in @beds[later].slabs {
+    if needs_mark(@beds[later].value, slab, @beds[earlier].value, @limits) {
+      @marks[later].has(slab)
+    }
+  }
+
+pub fn Clearance.new(limits: Limits) -> Clearance { Clearance { limits } }
+
+pub fn Clearance.add(edit self, take bed: Bed) {
+  claim @limits == old @limits and @beds == old @beds + [Frozen.of(bed)]
+
+  @marks.push(marks_for(bed, @beds, @limits))
+  @beds.push(Frozen.of(bed))
+}
+
+fn marks_for(bed: Bed, others: [Frozen<Bed>], limits: Limits) -> List<Slab> {
+  claim every other in others, slab in bed.slabs {
+    if needs_mark(bed, slab, other.value, limits) { result.has(slab) }
+  }
+
+  prove every other in others, slab in bed.slabs, crossed in other.slabs {
+    if cross_too_low(slab, crossed, limits.headroom) { are_abreast(slab, crossed) }
+  } by {
+    crossing_slabs_overlap(slab, crossed, limits.headroom)
+  }
+
+  nearby = others.filter(other => other.bounds.touches(bed.bounds))
+  bed.slabs.filter(slab => nearby.any(other => runs_into(bed, slab, other.value, limits)))
+}

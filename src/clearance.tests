@@ -1,0 +1,96 @@
+import ./geometry { Heading, no_step }
+import ./samples { curve, pose, ramp, straight, switch }
+import ./units { degree, millimeter }
+
+const width = 16 * millimeter
+const headroom = 60 * millimeter
+
+// Returns the middles of the slabs that are marked.
+fn marks_of(pieces: [(Shape, Pose)], slack: Slack = Slack {}) -> List<Point> {
+  var clearance = Clearance.new(Limits { headroom, slack })
+  for (shape, origin) in pieces { clearance.add(Bed.new(shape, origin, width)) }
+  clearance.marks.flat_map(slabs => slabs.map(slab => slab.middle()))
+}
+
+test "a level crossing is marked where it is, and a bridge isn't" {
+  expect marks_of([(straight, no_step), (straight, pose(50, -90, 0, 90))]) == [pose(50, 0).point]
+  expect marks_of([(straight, no_step), (straight, pose(50, -90, 59, 90))]).size == 1
+  expect marks_of([(straight, no_step), (straight, pose(50, -90, each(-60, 60), 90))]).is_empty()
+}
+
+test "a ramp's headroom is taken where it crosses" {
+  steep = Shape.ramp(400 * millimeter, 100 * millimeter)
+  expect not marks_of([(steep, no_step), (straight, pose(200, -90, 0, 90))]).is_empty()
+  expect marks_of([(steep, no_step), (straight, pose(300, -90, 0, 90))]).is_empty()
+}
+
+test "pieces that are snapped together aren't marked" (heading: Heading) {
+  (first, second) = (each(straight, curve, switch, ramp), each(straight, curve, switch, ramp))
+  origin = Pose { point: no_step.point, heading }
+  for open_end in first.ends(origin) {
+    for entry in 0..second.end_count() {
+      expect marks_of([(first, origin), (second, second.origin_against(entry, open_end))]) == []
+    }
+  }
+}
+
+test "ends may overlap by the slack, and no more" {
+  expect marks_of([(straight, no_step), (straight, pose(198, 0, 0, 1))]).is_empty()
+  expect not marks_of([(straight, no_step), (straight, pose(197, 0))]).is_empty()
+
+  loose = Slack { position: 45 * millimeter }
+  expect marks_of([(straight, no_step), (straight, pose(155, 0))], loose).is_empty()
+}
+
+test "a crossing is marked even if both tracks have a joint right there" {
+  along = [(straight, pose(-200, 0)), (straight, no_step)]
+  across = [(straight, pose(0, -200, 0, 90)), (straight, pose(0, 0, 0, 90))]
+  expect marks_of(along[..] + across[..]).size == 2
+}
+
+test "a piece that's laid on top of another is marked all along" {
+  expect marks_of([(straight, no_step), (straight, no_step)]).size == 10
+}
+
+test "both places are marked where two pieces cross twice" {
+  half_circle = Shape.curve(100 * millimeter, 180 * degree)
+  marks = marks_of([(half_circle, no_step), (straight, pose(60, 0, 0, 90))])
+  expect marks.any(mark => mark.y < 40 * millimeter)
+    and marks.any(mark => mark.y > 160 * millimeter)
+  expect not marks.any(mark => 60 * millimeter < mark.y < 140 * millimeter)
+}
+
+type Percent = Int where 0 <= it <= 100
+type Size400 = Int where 50 <= it <= 400
+type Degrees = Int where 5 <= it <= 180
+type Gap = Int where -59 <= it <= 59
+
+// The place on a true circle, worked out without the program's chords.
+fn on_arc(radius: Int, degrees: Int, percent: Percent) -> Point {
+  turn = (F64(degrees * percent) / 100.0).to_radians()
+  length = F64(radius * millimeter)
+  Point {
+    x: (length * turn.sin()).to_int() else panic("it's small"),
+    y: (length * (1.0 - turn.cos())).to_int() else panic("it's small"),
+  }
+}
+
+test "true arcs that cross too low are marked near the crossing" (
+  a: (Size400, Degrees, Percent),
+  b: (Size400, Degrees, Percent),
+  heading: Heading,
+  gap: Gap,
+) {
+  crossing = on_arc(a.0, a.1, a.2)
+  start = crossing.minus(on_arc(b.0, b.1, b.2).rotated(heading))
+  origin = Pose { point: Point { ..start, z: gap * millimeter }, heading }
+  first = Shape.curve(a.0 * millimeter, a.1 * degree)
+  second = Shape.curve(b.0 * millimeter, b.1 * degree)
+
+  is_joint = first.ends(no_step).any(
+    end => end.point.distance_to(crossing) < 25 * millimeter
+      and second.ends(origin).any(other => Slack {}.allows(end, other))
+  )
+  marks = marks_of([(first, no_step), (second, origin)])
+  expect is_joint or marks.any(mark => mark.distance_to(crossing) <= 11 * millimeter)
+}
