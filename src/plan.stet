@@ -1,0 +1,126 @@
+// All that the modeler has entered: the table, the box, and the pieces that are laid.
+import ./geometry { Bounds, Pose }
+import ./joints { Slack }
+import ./shapes { Length, Shape }
+import ./units { meter, millimeter }
+
+// These are far beyond any real layout, and keep the arithmetic in range.
+pub const max_table_side = 100 * meter
+pub const max_count = 9999
+const max_distance = 1000 * meter
+
+pub type TableSide = Int where 10 * millimeter <= it <= max_table_side
+pub type Count = Int where 0 <= it <= max_count
+
+pub type Origin = Pose
+  where -max_distance <= it.point.x <= max_distance
+    and -max_distance <= it.point.y <= max_distance
+    and -max_distance <= it.point.z <= max_distance
+
+// The defaults suit H0 scale.
+pub data Settings {
+  table_width: TableSide = 2400 * millimeter,
+  table_depth: TableSide = 1200 * millimeter,
+  track_width: Length = 16_500_000,
+  headroom: Length = 60 * millimeter,
+  slack: Slack = Slack {},
+}
+
+pub fn Settings.tabletop(self) -> Bounds {
+  Bounds { left: 0, right: @table_width, near: 0, far: @table_depth }
+}
+
+pub type PartId = Int
+
+// One kind of piece in the box. `owned` includes those that are laid, and `name` may be empty.
+pub data Part { shape: Shape, owned: Count, name: Text = "" }
+
+pub fn Part.title(self) -> Text {
+  if @name.is_empty() { @shape.label() } else { "{@name} {@shape.label()}" }
+}
+
+// A piece on the table.
+pub data Piece { part: PartId, origin: Origin }
+
+pub table Refusal | message: Str {
+  none_left       | "There aren't enough of those left in the box."
+  fewer_than_laid | "More than that are on the table. Take some up first."
+  part_in_use     | "Some of those are on the table. Take them up first."
+  too_far         | "That's more than a kilometer from the table."
+}
+
+pub fn Piece.at(part: PartId, origin: Pose) -> Piece {
+  Piece { part, origin: Origin.of(origin) else fail Refusal.too_far }
+}
+
+pub type Plan {
+  pub settings: Settings = Settings {},
+  pub readonly parts: Map<PartId, Part> = Map(),
+  pub readonly pieces: List<Piece> = [],
+}
+  // Every piece on the table came from the box.
+  claim every piece in @pieces { @parts.has(piece.part) }
+  claim every id, part in @parts { @pieces.count(piece => piece.part == id) <= part.owned }
+
+pub fn Plan.new() -> Plan { Plan {} }
+
+pub fn Plan.part(self, id: PartId) -> read Part { @parts.get(id) else panic("it's in the box") }
+
+pub fn Plan.laid(self, id: PartId) -> Size { @pieces.count(piece => piece.part == id) }
+
+pub fn Plan.spare(self, id: PartId) -> Int { @part(id).owned - @laid(id) }
+
+// The box has all of these, on top of what's already laid.
+pub spec fn has_spares(plan: Plan, wanted: [Piece]) -> Bool {
+  every piece in wanted {
+    plan.parts.get(piece.part) is some(part)
+      and plan.pieces.count(laid => laid.part == piece.part)
+          + wanted.count(other => other.part == piece.part)
+        <= part.owned
+  }
+}
+
+pub fn Plan.can_supply(self, wanted: [Piece]) -> Bool {
+  claim result == has_spares(self, wanted)
+
+  wanted.all(
+    piece => @parts.has(piece.part)
+      and wanted.count(other => other.part == piece.part) <= @spare(piece.part)
+  )
+}
+
+// Lays all of the pieces, or none of them.
+pub fn Plan.lay(edit self, added: [Piece]) {
+  claim succeeds == has_spares(old self, added)
+  claim @pieces == if succeeds { old @pieces + added } else { old @pieces }
+  claim identical(@parts, old @parts)
+
+  if not @can_supply(added) { fail Refusal.none_left }
+  @pieces.extend(added)
+}
+
+// Puts a piece back in the box.
+pub fn Plan.take_up(edit self, at: Size) {
+  require at < @pieces.size
+
+  _ = @pieces.remove(at)
+}
+
+pub fn Plan.add_part(edit self, part: Part) -> PartId {
+  var id = 1
+  while @parts.has(id) { id += 1 }
+  @parts[id] = part
+  id
+}
+
+// A part that's laid keeps its shape, since a new one would open its joints.
+pub fn Plan.change_part(edit self, id: PartId, part: Part) {
+  if @laid(id) > part.owned { fail Refusal.fewer_than_laid }
+  if @laid(id) > 0 and part.shape != @part(id).shape { fail Refusal.part_in_use }
+  @parts[id] = part
+}
+
+pub fn Plan.remove_part(edit self, id: PartId) {
+  if @laid(id) > 0 { fail Refusal.part_in_use }
+  @parts.retain((other, _) => other != id)
+}
