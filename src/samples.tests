@@ -1,5 +1,6 @@
 // Pieces and places for other modules' tests.
 import ./geometry { Point, Pose, heading_of }
+import ./plan { Part, PartId, Piece, Plan }
 import ./shapes { Shape }
 import ./units { degree, millimeter }
 
@@ -12,4 +13,55 @@ pub const ramp = Shape.ramp(200 * millimeter, 30 * millimeter)
 pub fn pose(x: Int, y: Int, z: Int = 0, degrees: Int = 0) -> Pose {
   point = Point { x: x * millimeter, y: y * millimeter, z: z * millimeter }
   Pose { point, heading: heading_of(degrees * degree) }
+}
+
+// The ids that `plan_with_box` gives its parts.
+pub const straights = 1
+pub const curves = 2
+pub const switches = 3
+pub const ramps = 4
+
+pub fn plan_with_box(
+  straights_owned: Int,
+  curves_owned: Int,
+  switches_owned: Int = 0,
+  ramps_owned: Int = 0,
+) -> Plan {
+  var plan = Plan.new()
+  _ = plan.add_part(Part { shape: straight, owned: straights_owned })
+  _ = plan.add_part(Part { shape: curve, owned: curves_owned })
+  _ = plan.add_part(Part { shape: switch, owned: switches_owned })
+  _ = plan.add_part(Part { shape: ramp, owned: ramps_owned })
+  plan
+}
+
+// Lays a piece for each letter, and returns the far end. S is a straight, L and R are curves, W is
+// a switch, and U and D are ramps up and down.
+pub fn lay_run(edit plan: Plan, start: Pose, letters: Str) -> Pose {
+  var end = start
+  for letter in letters.chars {
+    (part, entry) = part_and_entry(letter)
+    shape = plan.part(part).shape
+    origin = shape.origin_against(entry, end)
+    plan.lay([Piece.at(part, origin)])
+    end = shape.ends(origin)[1 - entry]
+  }
+
+  end
+}
+
+table part_and_entry(letter: Char) -> (PartId, Size) {
+  'L'  => (curves, 0)
+  'R'  => (curves, 1)
+  'W'  => (switches, 0)
+  'U'  => (ramps, 0)
+  'D'  => (ramps, 1)
+  else => (straights, 0)
+}
+
+// A well-stocked plan with one run, which starts to the right from the table's near side.
+pub fn plan_of(letters: Str) -> Plan {
+  var plan = plan_with_box(20, 16, 2, 4)
+  _ = lay_run(edit plan, pose(1000, 200), letters)
+  plan
 }
