@@ -1,0 +1,149 @@
+// Looks for short runs of spare pieces between two open ends.
+//
+// A run is split into a head and a tail. Each head is laid on the first end, and the tails that
+// would lead from there to the second are looked up by where they end. So a run of 12 pieces costs
+// about as much as listing the chains of 6.
+import ./chains { Chains, Link }
+import ./geometry { Pose, angle_between }
+import ./joints { EndId, Slack }
+import ./plan { Origin, PartId, Piece, Plan, has_spares }
+import ./survey { Survey }
+
+pub const max_run_length = 12
+const max_suggestions = 9
+
+// Once there's a run without trouble, it's worth looking this many pieces further for a choice.
+const extra_length = 2
+
+// Looking a tail up rounds differently from laying it, by far less than this many nanometers.
+const lookup_margin = 2000
+
+// These keep a search to about a second. A unit of work is about one comparison of two ends.
+pub data Effort { max_chains: Int = 1_000_000, max_work: Int = 100_000_000 }
+
+// `miss` is the distance that's left at the last joint. `troubled` counts the pieces that would
+// lack headroom or be off the table.
+pub data Suggestion { pieces: List<Piece>, miss: Int, troubled: Int, switches: Int }
+
+// The best suggestion is first. Every run of up to `tried_length` pieces was considered.
+pub data Outcome { suggestions: List<Suggestion>, tried_length: Int }
+
+// `best` has the best run so far for each choice of parts, so that the suggestions really differ.
+type Search {
+  survey: read Survey,
+  from: EndId,
+  to: EndId,
+  work_left: Int,
+  best: Map<List<PartId>, Suggestion> = Map(),
+}
+
+type OutOfTime {}
+
+// `survey` is the plan's, and `from` and `to` are two of its open ends.
+pub fn close_gap(
+  plan: Plan,
+  survey: Survey,
+  from: EndId,
+  to: EndId,
+  effort: Effort = Effort {},
+) -> Outcome {
+  // A suggested run never uses more pieces than remain in the box.
+  claim every suggestion in result.suggestions { has_spares(plan, suggestion.pieces) }
+
+  proposed = explore(plan, survey, from, to, effort)
+  Outcome {
+    ..proposed,
+    suggestions: proposed.suggestions.filter(run => plan.can_supply(run.pieces)),
+  }
+}
+
+fn explore(plan: Plan, survey: Survey, from: EndId, to: EndId, effort: Effort) -> Outcome {
+  var search = Search { survey, from, to, work_left: effort.max_work }
+  var chains = Chains.new(plan), tried_length = 0
+  for length in 1..=max_run_length {
+    if search.has_enough(length) { break }
+    if 2 * chains.longest() < length and not chains.grow(effort.max_chains) { break }
+    search.try_length(chains, length) catch OutOfTime(_) { break }
+    tried_length = length
+  }
+
+  ranked = search.best.values()
+    .sorted_by(run => (run.troubled > 0, run.pieces.size, run.switches, run.miss))
+  Outcome { suggestions: copy ranked.first_items(max_suggestions), tried_length }
+}
+
+fn Search.has_enough(self, next_length: Int) -> Bool {
+  @best.count((_, run) => run.troubled == 0) >= max_suggestions
+    or @best.any((_, run) => run.troubled == 0 and run.pieces.size + extra_length < next_length)
+}
+
+fn Search.spend(edit self, work: Int) {
+  @work_left -= work
+  if @work_left < 0 { fail OutOfTime {} }
+}
+
+fn Search.try_length(edit self, chains: Chains, length: Size) {
+  tail_length = length / 2
+  head_length = length - tail_length
+  slack = @survey.settings.slack
+  tails = chains.index_ends(tail_length, slack.position + lookup_margin)
+  goal = @survey.pose(@from).step_to(@survey.pose(@to).reversed())
+
+  for head in 0..chains.count(head_length) {
+    rest = chains.end(head_length, head).step_to(goal)
+    tails.each_near(rest.point, tail => {
+      @spend(1)
+      if may_reach(chains.end(tail_length, tail), rest, slack) {
+        @consider(chains.links_of(head_length, head) + chains.links_of(tail_length, tail))
+      }
+    })
+  }
+}
+
+// A quick test that passes every tail that would join. `try_on_table` has the last word.
+fn may_reach(end: Pose, goal: Pose, slack: Slack) -> Bool {
+  angle_between(end.heading, goal.heading) <= slack.heading
+    and (end.point.z - goal.point.z).abs() <= slack.height
+    and end.point.distance_to(goal.point) <= slack.position + lookup_margin
+}
+
+fn Search.consider(edit self, links: [Link]) {
+  @spend(10 * links.size)
+  if links.any(link => links.count(other => other.part == link.part) > link.spare) { return }
+
+  parts = links.map(link => link.part).sorted()
+  fewest_troubled = @best.get(parts)?.troubled
+  if fewest_troubled == 0 { return }
+
+  run = @try_on_table(links) else return
+  if fewest_troubled is some(fewest) and fewest <= run.troubled { return }
+  @best[parts] = run
+}
+
+// Lays the run on a copy of the survey. Returns none unless every one of its joints is made there.
+fn Search.try_on_table(edit self, links: [Link]) -> Suggestion? {
+  var trial = copy @survey, end = @from
+  var pieces = List<Piece>(), troubled = 0, slabs = 0
+  for link in links {
+    origin = try Origin.of(link.shape.origin_against(link.entry, trial.pose(end)))
+    piece = trial.piece_count()
+    trial.add(link.shape, origin)
+
+    // Surveying a piece compares it with every other, and its slabs with those of its neighbors.
+    slabs += trial.bed(piece).slabs.size
+    @spend(2 * piece + trial.bed(piece).slabs.size * (30 + slabs / 10))
+
+    if trial.partner(end) != EndId { piece, number: link.entry } { return none }
+    if trial.lacks_headroom(piece) or trial.is_off_table(piece) { troubled += 1 }
+    pieces.push(Piece { part: link.part, origin })
+    end = EndId { piece, number: link.exit }
+  }
+
+  if trial.partner(end) != @to { return none }
+  Suggestion {
+    pieces,
+    miss: trial.pose(end).point.distance_to(trial.pose(@to).point),
+    troubled,
+    switches: links.count(link => link.shape.end_count() > 2),
+  }
+}
