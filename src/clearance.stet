@@ -28,6 +28,16 @@ pub fn Bed.new(shape: Shape, origin: Pose, width: Length) -> Bed {
   Bed { ends: shape.ends(origin), slabs, bounds }
 }
 
+// Returns a point halfway along the piece's first route.
+pub fn Bed.middle(self) -> Point {
+  last = @slabs.find_where(slab => slab.to == @ends[1].point) else panic("a route leads to end 1")
+  if last % 2 == 0 { @slabs[last / 2].middle() } else { @slabs[last / 2].to }
+}
+
+pub fn Bed.is_raised(self) -> Bool { @ends.any(end => end.point.z > 0) }
+
+pub fn Bed.has_end_at(self, point: Point) -> Bool { @ends.any(end => end.point == point) }
+
 // Returns whether the slab is at this end of its piece, or within the slack of it.
 fn is_at_end(slab: Slab, end: Pose, slack: Slack) -> Bool {
   around_end = Bounds.around(end.point).grown(slack.position)

@@ -1,9 +1,10 @@
 // What follows from a plan: its joints, its connected runs, and the pieces that are in trouble.
 import ./clearance { Bed, Clearance, Limits }
-import ./geometry { Pose }
+import ./geometry { Bounds, Pose }
 import ./joints { End, EndId, Joints }
 import ./plan { Plan, Settings }
 import ./shapes { Shape }
+import ./slabs { Slab }
 
 pub type Survey {
   pub readonly settings: Settings,
@@ -80,6 +81,16 @@ pub fn Survey.run_of(self, piece: Size) -> Set<Size> {
 
 // Returns whether the piece runs into one that was laid before it, or crosses it too low.
 pub fn Survey.lacks_headroom(self, piece: Size) -> Bool { not @clearance.marks[piece].is_empty() }
+
+// Returns every stretch of track that has to be marked for too little headroom.
+pub fn Survey.marked_slabs(self) -> List<Slab> { @clearance.marks.flat_map(slabs => copy slabs) }
+
+// Returns a rectangle around the table and all of the track.
+pub fn Survey.extent(self) -> Bounds {
+  var extent = @settings.tabletop()
+  for bed in @clearance.beds { extent = extent.union(bed.bounds) }
+  extent
+}
 
 // Returns whether any of the piece hangs over the table's edge, or sinks below its top.
 pub fn Survey.is_off_table(self, piece: Size) -> Bool {

@@ -1,5 +1,4 @@
 import ./samples { lay_run, plan_of, plan_with_box, pose }
-import ./slabs
 import ./units { millimeter }
 
 fn marked(survey: Survey) -> Int { survey.count_pieces(piece => survey.lacks_headroom(piece)) }
@@ -62,7 +61,7 @@ type Move = left | right | ahead | up | down
 
 // Where the middle lines of two chords cross, by the textbook formula. Returns the height between
 // them.
-fn gap_at_crossing(a: slabs.Slab, b: slabs.Slab) -> F64? {
+fn gap_at_crossing(a: Slab, b: Slab) -> F64? {
   (r, s, d) = (a.to.minus(a.from), b.to.minus(b.from), b.from.minus(a.from))
   divisor = F64(r.x) * F64(s.y) - F64(r.y) * F64(s.x)
   along_a = (F64(d.x) * F64(s.y) - F64(d.y) * F64(s.x)) / divisor
