@@ -1,0 +1,137 @@
+// A plan that's being worked on, with a cursor and a history. The plan changes only through
+// `commit`, so the survey is never out of date.
+import ./geometry { Point, Pose }
+import ./joints { EndId }
+import ./plan { PartId, Piece, Plan }
+import ./survey { Survey }
+
+data Version { plan: Frozen<Plan>, cursor: EndId? }
+
+// The cursor is on an end of a piece, or is none if the table is empty.
+pub type Editor {
+  pub readonly plan: Frozen<Plan>,
+  pub readonly survey: Frozen<Survey>,
+  pub readonly cursor: EndId?,
+  // This goes up whenever the plan changes.
+  pub readonly revision: Int = 0,
+  past: List<Version> = [],
+  future: List<Version> = [],
+}
+
+pub table Mistake | message: Str {
+  no_track        | "There's no track on the table yet."
+  end_is_joined   | "That end is joined. Tab goes to an open one."
+  no_open_end     | "There's no open end."
+  nothing_to_undo | "There's nothing to undo."
+  nothing_to_redo | "There's nothing to redo."
+}
+
+pub fn Editor.new(take plan: Plan) -> Editor {
+  survey = Survey.of(plan)
+  cursor = survey.open_ends().last() else survey.joints.ends.last()?.id
+  Editor { plan: Frozen.of(plan), survey: Frozen.of(survey), cursor }
+}
+
+// Makes a change that can be undone.
+pub fn Editor.commit(edit self, take plan: Plan, cursor: EndId?) {
+  @past.push(@version())
+  @future.clear()
+  @restore(Version { plan: Frozen.of(plan), cursor })
+}
+
+// Commits a change that keeps the cursor where it is. If `apply` fails, nothing changes.
+pub fn Editor.change<E>(edit self, apply: fn(edit Plan) fails E) {
+  var plan = copy @plan.value
+  apply(edit plan)
+  @commit(plan, @cursor)
+}
+
+pub fn Editor.undo(edit self) {
+  version = @past.pop() else fail Mistake.nothing_to_undo
+  @future.push(@version())
+  @restore(version)
+}
+
+pub fn Editor.redo(edit self) {
+  version = @future.pop() else fail Mistake.nothing_to_redo
+  @past.push(@version())
+  @restore(version)
+}
+
+fn Editor.version(self) -> Version { Version { plan: @plan, cursor: @cursor } }
+
+fn Editor.restore(edit self, version: Version) {
+  @survey = Frozen.of(Survey.of(version.plan.value))
+  @plan = version.plan
+  @cursor = version.cursor
+  @revision += 1
+}
+
+// Returns the open end that the next piece goes on. On an empty table that's a place near the
+// front, with room for curves to the left.
+pub fn Editor.building_end(self) -> Pose? {
+  end = @cursor else {
+    settings = @plan.settings
+    return Pose { point: Point { x: settings.table_width / 2, y: settings.table_depth / 8 } }
+  }
+
+  if @survey.is_open(end) { @survey.pose(end) } else { none }
+}
+
+// Snaps a piece on at the cursor by its end `entry`, and moves the cursor on to its far end.
+pub fn Editor.snap(edit self, part: PartId, entry: Size) {
+  open_end = @building_end() else fail Mistake.end_is_joined
+  var plan = copy @plan.value
+  plan.lay([Piece.at(part, plan.part(part).shape.origin_against(entry, open_end))])
+  @commit(plan, EndId { piece: @plan.pieces.size, number: if entry == 0 { 1 } else { 0 } })
+}
+
+// Puts the piece at the cursor back in the box. The cursor goes back to an end that it was on.
+pub fn Editor.take_up(edit self) {
+  end = @cursor else fail Mistake.no_track
+  neighbors = @survey.ends_of(end.piece).filter_map(own => @survey.partner(own))
+  next = neighbors.first_where(other => other != @survey.partner(end))
+    else neighbors.first()
+    else @survey.joints.ends.last_where(other => other.id.piece != end.piece)?.id
+
+  var plan = copy @plan.value
+  plan.take_up(end.piece)
+  @commit(plan, next.map(id => if id.piece > end.piece {
+    EndId { ..id, piece: id.piece - 1 }
+  } else {
+    id
+  }))
+}
+
+pub table Direction | step: Int {
+  forward           | 1
+  backward          | -1
+}
+
+// Moves the cursor to the next end that passes the test, and goes around after the last. Returns
+// false if there's none.
+fn Editor.seek(edit self, direction: Direction, test: fn(Survey, EndId) -> Bool) -> Bool {
+  ends = @survey.joints.ends
+  start = ends.find_where(end => end.id == @cursor) else return false
+  for distance in 1..=ends.size {
+    end = ends[(start + direction.step * distance).floor_mod(ends.size)].id
+    if test(@survey.value, end) {
+      @cursor = end
+      return true
+    }
+  }
+
+  false
+}
+
+pub fn Editor.go_to_open_end(edit self, direction: Direction) {
+  if not @seek(direction, (survey, end) => survey.is_open(end)) { fail Mistake.no_open_end }
+}
+
+// Goes by the order that the pieces were laid in.
+pub fn Editor.go_to_piece(edit self, direction: Direction) {
+  end = @cursor else fail Mistake.no_track
+  piece = (end.piece + direction.step).floor_mod(@plan.pieces.size)
+  open_end = @survey.ends_of(piece).last_where(own => @survey.is_open(own))
+  @cursor = open_end else EndId { piece, number: 1 }
+}

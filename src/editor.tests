@@ -1,0 +1,67 @@
+import ./samples { curves, plan_of, plan_with_box, pose, straights, switches }
+
+fn end(piece: Size, number: Size) -> EndId { EndId { piece, number } }
+
+test "eight curves snap into a circle, and then there's nowhere to build" {
+  var editor = Editor.new(plan_with_box(1, 8))
+  entry = each(0, 1)
+  for _ in 0..8 { editor.snap(curves, entry) }
+  expect editor.survey.open_ends().is_empty()
+  expect editor.snap(straights, 0) fails :end_is_joined
+  expect editor.go_to_open_end(:forward) fails :no_open_end
+}
+
+test "a piece that's refused changes nothing" {
+  var editor = Editor.new(plan_with_box(0, 0))
+  expect editor.snap(straights, 0) fails :none_left
+  expect editor.revision == 0 and editor.cursor is none
+  expect editor.undo() fails :nothing_to_undo
+}
+
+test "the cursor goes around the open ends, either way" {
+  var editor = Editor.new(plan_of("SW"))
+  expect editor.cursor == end(1, 2)
+  editor.go_to_open_end(:forward)
+  expect editor.cursor == end(0, 0)
+  editor.go_to_open_end(:backward)
+  editor.go_to_open_end(:backward)
+  expect editor.cursor == end(1, 1)
+}
+
+test "a switch can be laid by an exit" {
+  var editor = Editor.new(plan_of("S"))
+  editor.snap(switches, 2)
+  expect editor.survey.partner(end(0, 1)) == end(1, 2) and editor.cursor == end(1, 0)
+}
+
+test "taking up pieces backs along the run" {
+  var editor = Editor.new(plan_of("SS"))
+  editor.take_up()
+  expect editor.building_end() == pose(1200, 200)
+  editor.take_up()
+  expect editor.cursor is none and editor.plan.spare(straights) == 20
+  expect editor.take_up() fails :no_track
+}
+
+test "a piece from the middle of a loop leaves a gap that it fits again" {
+  var editor = Editor.new(plan_of("SLLLLSLLLL"))
+  editor.go_to_piece(:forward)
+  editor.take_up()
+  expect editor.survey.open_ends() == [end(0, 0), end(8, 1)] and editor.cursor == end(8, 1)
+  editor.snap(straights, 0)
+  expect editor.survey.open_ends().is_empty()
+}
+
+test "undo and redo bring back the plan, its survey and the cursor" {
+  var editor = Editor.new(plan_of("S"))
+  editor.snap(curves, 0)
+  editor.undo()
+  expect editor.plan.value == plan_of("S") and editor.survey.piece_count() == 1
+  expect editor.cursor == end(0, 1)
+
+  editor.redo()
+  expect editor.plan.value == plan_of("SL") and editor.cursor == end(1, 1)
+  editor.undo()
+  editor.snap(straights, 0)
+  expect editor.redo() fails :nothing_to_redo
+}
