@@ -9,7 +9,9 @@ pub const max_table_side = 100 * meter
 pub const max_count = 9999
 const max_distance = 1000 * meter
 
-pub type TableSide = Int where 10 * millimeter <= it <= max_table_side
+pub const min_table_side = 10 * millimeter
+
+pub type TableSide = Int where min_table_side <= it <= max_table_side
 pub type Count = Int where 0 <= it <= max_count
 
 pub type Origin = Pose

@@ -4,11 +4,13 @@ import ./units { angle_text, degree, half_turn, length_text, meter, millimeter, 
 
 // Garden railways have the largest pieces, and theirs are well under this.
 pub const max_length = 10 * meter
-
-pub type Length = Int where millimeter <= it <= max_length
+pub const min_length = millimeter
 
 // With half a turn at most, a piece can't cross itself.
-pub type Angle = Int where 1 <= it <= half_turn
+pub const max_angle = half_turn
+
+pub type Length = Int where min_length <= it <= max_length
+pub type Angle = Int where 1 <= it <= max_angle
 
 pub table Hand | sign: Int | letter: Str {
   left         | 1         | "L"
