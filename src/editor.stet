@@ -19,6 +19,7 @@ pub type Editor {
 }
 
 pub table Mistake | message: Str {
+  empty_box       | "The box is empty. Press a to add a part."
   no_track        | "There's no track on the table yet."
   end_is_joined   | "That end is joined. Tab goes to an open one."
   no_open_end     | "There's no open end."

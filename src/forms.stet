@@ -4,10 +4,10 @@ import ./plan { Part, PartId, Settings, max_count, max_table_side, min_table_sid
 import ./shapes { Hand, Shape, max_angle, max_length, min_length }
 import ./units { angle_text, length_text, parse_angle, parse_length }
 
-pub table Unit | symbol: Str {
-  millimeters  | "mm"
-  degrees      | "°"
-  pieces       | ""
+pub table Unit | symbol: Str | hint: Str {
+  millimeters  | "mm"        | "mm, or inches as in 9in"
+  degrees      | "°"         | "degrees"
+  pieces       | ""          | "that you own, laid or not"
 }
 
 pub table Field  | label: Str       | unit: Unit   | low: Int       | high: Int {

@@ -1,0 +1,84 @@
+// The forms for a part and for the table.
+import extra/term_ui as ui
+import ./app { App }
+import ./forms { Entries, Field, Invalid, Kind, PartForm, settings_fields }
+import ./plan { Refusal }
+import ./shapes { Hand }
+
+const dialog_width: ui.Length = :fixed(72)
+const label_width: ui.Length = :fixed(15)
+
+pub fn part_dialog(edit app: App, title: Str) {
+  ui.dialog("part", title, width: dialog_width, () => {
+    is_submitted = edit app.mode is :editing_part(form) and part_fields(edit form)
+    form_footer(edit app, is_submitted)
+  })
+}
+
+pub fn settings_dialog(edit app: App) {
+  ui.dialog("settings", "Table and slack", width: dialog_width, () => {
+    is_submitted =
+      edit app.mode is :editing_settings(entries) and number_inputs(edit entries, settings_fields)
+    form_footer(edit app, is_submitted)
+  })
+}
+
+// Returns true if Enter was pressed in one of the inputs.
+fn part_fields(edit form: PartForm) -> Bool {
+  form.kind = Kind.all[choice("Kind", Kind.all.map(kind => kind.title), Int(form.kind))]
+  if form.kind.has_hand {
+    form.hand = Hand.all[choice("Turns", ["Left", "Right"], Int(form.hand))]
+  }
+
+  is_submitted = number_inputs(edit form.entries, form.kind.fields())
+  input("Name", edit form.name, "optional, such as a catalog number") or is_submitted
+}
+
+fn choice(label: Str, titles: [Str], current: Size) -> Size {
+  var chosen = current
+  ui.row(() => {
+    ui.label(label, width: label_width)
+    ui.tabs(label, titles, edit chosen)
+  })
+
+  chosen
+}
+
+fn number_inputs(edit entries: Entries, fields: [Field]) -> Bool {
+  var is_submitted = false
+  for field in fields {
+    if input(field.label, edit entries.text(field), field.unit.hint) { is_submitted = true }
+  }
+
+  is_submitted
+}
+
+fn input(label: Str, edit text: Text, hint: Str) -> Bool {
+  var is_submitted = false
+  ui.row(() => {
+    ui.label(label, width: label_width)
+    is_submitted = ui.text_input(label, edit text, width: :fixed(18))
+    ui.label(hint, style: ui.theme().muted)
+  })
+
+  is_submitted
+}
+
+// Enter goes to the first field that still needs a number, so it also serves to fill a form in
+// order.
+fn form_footer(edit app: App, is_submitted: Bool) {
+  ui.label(app.notice, style: ui.theme().error)
+  ui.label("↑↓ field  ←→ choose  Ctrl-U clear  Enter save  Esc cancel", style: ui.theme().muted)
+  if ui.is_pressed(:escape) { app.mode = :laying }
+  if not (ui.is_pressed(:enter) or is_submitted) { return }
+
+  app.submit_form() catch e {
+    match e {
+      Invalid(invalid) => {
+        app.notice = invalid.message()
+        ui.focus(invalid.field.label)
+      }
+      Refusal(refusal) => app.notice = refusal.message
+    }
+  }
+}
