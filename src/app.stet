@@ -1,7 +1,8 @@
 // The state of the interface, and what the modeler can do to it. It knows nothing of keys or
 // screens.
-import ./editor { Editor, Mistake }
+import ./editor { Direction, Editor, Mistake }
 import ./forms { Entries, Invalid, PartForm }
+import ./map { Zoom }
 import ./plan { PartId, Plan, Refusal }
 
 pub type Mode = laying | editing_part(PartForm) | editing_settings(Entries)
@@ -12,6 +13,7 @@ pub data App {
   // The row of the box that's chosen, and the end that its next piece is laid by.
   row: Size = 0,
   entry: Size = 0,
+  zoom: Zoom = 0,
   // This is shown until the next key.
   notice: Text = "",
 }
@@ -36,6 +38,26 @@ pub fn App.chosen_part(self) -> PartId {
 
 pub fn App.choose_row(edit self, row: Size) {
   if row != @row { (@row, @entry) = (row, 0) }
+}
+
+// Returns the chosen part, and the end that it's laid by. Undo may have changed the box since they
+// were chosen.
+pub fn App.next_piece(self) -> (PartId, Size)? {
+  parts = @editor.plan.parts
+  if @row >= parts.size { return none }
+  (parts.key_at(@row), @entry % parts.value_at(@row).shape.entry_count())
+}
+
+// Turns the next piece around, so that it's laid by another of its ends.
+pub fn App.flip(edit self, direction: Direction) {
+  count = @editor.plan.part(@chosen_part()).shape.entry_count()
+  @entry = (@entry + direction.step).floor_mod(count)
+}
+
+pub fn App.lay(edit self) {
+  (part, entry) = @next_piece() else fail Mistake.empty_box
+  @editor.snap(part, entry)
+  if @editor.building_end() is none { @notice = "Click! The far end joined too." }
 }
 
 pub fn App.edit_part(edit self) {

@@ -23,6 +23,7 @@ pub table Mistake | message: Str {
   no_track        | "There's no track on the table yet."
   end_is_joined   | "That end is joined. Tab goes to an open one."
   no_open_end     | "There's no open end."
+  no_trouble      | "All of the track has headroom, and is on the table."
   nothing_to_undo | "There's nothing to undo."
   nothing_to_redo | "There's nothing to redo."
 }
@@ -127,6 +128,12 @@ fn Editor.seek(edit self, direction: Direction, test: fn(Survey, EndId) -> Bool)
 
 pub fn Editor.go_to_open_end(edit self, direction: Direction) {
   if not @seek(direction, (survey, end) => survey.is_open(end)) { fail Mistake.no_open_end }
+}
+
+// Goes to the next piece that lacks headroom or is off the table.
+pub fn Editor.go_to_trouble(edit self) {
+  is_found = @seek(:forward, (survey, end) => end.number == 1 and survey.is_troubled(end.piece))
+  if not is_found { fail Mistake.no_trouble }
 }
 
 // Goes by the order that the pieces were laid in.

@@ -3,7 +3,7 @@ import arrays
 import extra/tui { Frame, Style }
 import ./clearance { Bed }
 import ./dots { Dots, Ink, walk_line }
-import ./geometry { Bounds, Heading, Point }
+import ./geometry { Bounds, Heading, Point, Pose }
 import ./survey { Survey }
 import ./units { degree, nearest }
 
@@ -29,7 +29,9 @@ pub data Overlay {
   zoom: Zoom = 0,
 }
 
-pub fn arrow(heading: Heading) -> Str { arrows[(2 * heading + 45 * degree) / (90 * degree) % 8] }
+pub fn Pin.arrow(pose: Pose) -> Pin { Pin { point: pose.point, symbol: arrow(pose.heading) } }
+
+fn arrow(heading: Heading) -> Str { arrows[(2 * heading + 45 * degree) / (90 * degree) % 8] }
 
 // `center` is in the middle of a frame that has this many dots each way.
 type Viewport { center: Point, dot_size: F64, width: Int, height: Int }

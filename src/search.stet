@@ -134,7 +134,7 @@ fn Search.try_on_table(edit self, links: [Link]) -> Suggestion? {
     @spend(2 * piece + trial.bed(piece).slabs.size * (30 + slabs / 10))
 
     if trial.partner(end) != EndId { piece, number: link.entry } { return none }
-    if trial.lacks_headroom(piece) or trial.is_off_table(piece) { troubled += 1 }
+    if trial.is_troubled(piece) { troubled += 1 }
     pieces.push(Piece { part: link.part, origin })
     end = EndId { piece, number: link.exit }
   }

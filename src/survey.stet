@@ -98,6 +98,10 @@ pub fn Survey.is_off_table(self, piece: Size) -> Bool {
   not @settings.tabletop().contains(bed.bounds) or bed.ends.any(end => end.point.z < 0)
 }
 
+pub fn Survey.is_troubled(self, piece: Size) -> Bool {
+  @lacks_headroom(piece) or @is_off_table(piece)
+}
+
 pub fn Survey.count_pieces(self, test: fn(Size) -> Bool) -> Int {
   var count = 0
   for piece in 0..@piece_count() {

@@ -1,13 +1,16 @@
 // The screen: a map of the table, a panel beside it, and a few lines below.
 import extra/term_ui as ui
-import extra/tui { Style }
+import extra/tui { Run, Style }
 import ./app { App }
 import ./dialogs
-import ./forms { Entries, PartForm }
-import ./map { Overlay }
+import ./laying_view
+import ./map { Overlay, max_zoom }
+import ./survey { Survey }
 import ./units { length_text }
+import ./wording
 
 const panel_width: ui.Length = :fixed(34)
+const notice_style = Style { color: :yellow, bold: true }
 
 // This runs again after every key or timer, so change the state only inside a handler, such as
 // `if ui.is_pressed(…)` or `if ui.every(…)`.
@@ -17,18 +20,16 @@ pub fn show(edit app: App) {
     false
   })
 
+  survey = app.editor.survey
   ui.row(height: :fill, () => {
-    table_panel(app)
-    ui.column(width: panel_width, () => box_panel(edit app))
+    table_panel(app, survey.value)
+    ui.column(width: panel_width, () => laying_view.panel(edit app))
   })
 
-  ui.label(if app.mode is :laying { app.notice } else { "" }, style: Style {
-    color: :yellow,
-    bold: true,
-  })
-
-  box_keys(edit app)
-  if ui.is_pressed(:char('q'), help: "quit") { ui.quit() }
+  summary_line(survey.value)
+  status_line(app)
+  laying_view.keys(edit app)
+  common_keys(edit app)
   ui.key_help()
 
   match app.mode {
@@ -39,37 +40,39 @@ pub fn show(edit app: App) {
   }
 }
 
-fn table_panel(app: App) {
-  survey = app.editor.survey
+fn table_panel(app: App, survey: Survey) {
   size = "{length_text(survey.settings.table_width)} × {length_text(survey.settings.table_depth)}"
-  ui.panel("Table {size} mm", width: :fill, () => {
-    ui.canvas((edit frame) => map.draw(edit frame, survey.value, Overlay {}))
+  zoom = if app.zoom > 0 { ", zoom ×{1 << app.zoom}" } else { "" }
+  ui.panel("Table {size} mm{zoom}", width: :fill, () => {
+    ui.canvas((edit frame) => {
+      map.draw(edit frame, survey, Overlay { ..laying_view.overlay(app), zoom: app.zoom })
+    })
   })
 }
 
-fn box_panel(edit app: App) {
-  plan = app.editor.plan
-  ui.panel("Box: spare/owned", height: :fill, () => {
-    if plan.parts.is_empty() {
-      return ui.text("The box is empty. Press a to enter the pieces that you own.")
-    }
-
-    app.choose_row(ui.list("box", plan.parts.size, app.row, row => {
-      (id, part) = (plan.parts.key_at(row), plan.parts.value_at(row))
-      spare = plan.spare(id)
-      ui.row(gap: 1, style: Style { dim: spare == 0 }, () => {
-        ui.label(part.title(), width: :fill)
-        ui.label("{spare}/{part.owned}")
-      })
-    }))
-  })
+// The warnings come first, so that they're still there on a narrow screen.
+fn summary_line(survey: Survey) {
+  warning_style = Style { color: :red, bold: true }
+  var runs = wording.warnings(survey).map(text => Run { text: "{text}  ", style: warning_style })
+  runs.push(Run { text: wording.totals(survey) })
+  ui.styled_text(runs, wraps: false)
 }
 
-fn box_keys(edit app: App) {
-  if ui.is_pressed(:char('a'), help: "add part") { app.mode = :editing_part(PartForm.blank()) }
-  if ui.is_pressed(:char('e')) { app.attempt((edit it) => it.edit_part()) }
-  if ui.is_pressed(:char('d')) { app.attempt((edit it) => it.remove_part()) }
-  if ui.is_pressed(:char('t')) {
-    app.mode = :editing_settings(Entries.of_settings(app.editor.plan.settings))
+// A form shows its own notices.
+fn status_line(app: App) {
+  is_form = app.mode is :editing_part(_) | :editing_settings(_)
+  if app.notice.is_empty() or is_form {
+    ui.label(laying_view.status(app))
+  } else {
+    ui.label(app.notice, style: notice_style)
   }
+}
+
+fn common_keys(edit app: App) {
+  if ui.is_pressed(:char('+')) or ui.is_pressed(:char('=')) {
+    app.zoom = min(app.zoom + 1, max_zoom)
+  }
+
+  if ui.is_pressed(:char('-')) { app.zoom = max(app.zoom - 1, 0) }
+  if ui.is_pressed(:char('q'), help: "quit") { ui.quit() }
 }
