@@ -23,6 +23,8 @@ pub table Mistake | message: Str {
   no_track        | "There's no track on the table yet."
   end_is_joined   | "That end is joined. Tab goes to an open one."
   no_open_end     | "There's no open end."
+  no_other_end    | "No other track has an open end."
+  splits_joint    | "It can't go there, on top of a joint."
   no_trouble      | "All of the track has headroom, and is on the table."
   nothing_to_undo | "There's nothing to undo."
   nothing_to_redo | "There's nothing to redo."

@@ -60,6 +60,15 @@ pub fn Pose.step_to(self, target: Pose) -> Pose {
   }
 }
 
+// Returns where this pose goes when something that it's fixed to moves from one pose to another.
+pub fn Pose.moved(self, from: Pose, to: Pose) -> Pose {
+  turn = to.heading - from.heading
+  Pose {
+    point: to.point.plus(@point.minus(from.point).rotated(turn)),
+    heading: heading_of(@heading + turn),
+  }
+}
+
 pub fn Pose.reversed(self) -> Pose {
   Pose { point: @point, heading: heading_of(@heading + half_turn) }
 }

@@ -108,6 +108,25 @@ pub fn Plan.take_up(edit self, at: Size) {
   _ = @pieces.remove(at)
 }
 
+// Moves these pieces as one, in the way that takes `from` to `to`.
+pub fn Plan.move(edit self, run: Set<Size>, from: Pose, to: Pose) {
+  claim @pieces.size == (old @pieces).size
+  claim if fails { @pieces == old @pieces }
+  claim every at, piece in old @pieces { run.has(at) or @pieces[at] == piece }
+  claim every at, piece in old @pieces {
+    if succeeds and run.has(at) {
+      @pieces[at].part == piece.part and @pieces[at].origin == piece.origin.moved(from, to)
+    }
+  }
+
+  origins = List.filled_by(@pieces.size, at => {
+    origin = @pieces[at].origin
+    if run.has(at) { Origin.of(origin.moved(from, to)) else fail Refusal.too_far } else { origin }
+  })
+
+  for at, origin in origins { @pieces[at].origin = origin }
+}
+
 pub fn Plan.add_part(edit self, part: Part) -> PartId {
   var id = 1
   while @parts.has(id) { id += 1 }

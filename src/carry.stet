@@ -1,0 +1,121 @@
+// A connected run that has been picked up. The editor's plan doesn't change until it's put down, so
+// the run can pass over other track without joining it.
+import ./editor { Direction, Editor, Mistake }
+import ./geometry { Point, Pose, heading_of }
+import ./joints { EndId }
+import ./plan { PartId, Piece, Plan }
+import ./survey { Survey }
+
+// A plan, and its survey.
+pub data Layout { plan: Frozen<Plan>, survey: Frozen<Survey> }
+
+fn Layout.of(take plan: Plan) -> Layout {
+  survey = Survey.of(plan)
+  Layout { plan: Frozen.of(plan), survey: Frozen.of(survey) }
+}
+
+// Each position is worked out from `before`, so that rounding doesn't build up from key to key.
+pub type Carry {
+  pub readonly run: Set<Size>,
+  // The end of the run that `dock` puts on another.
+  pub readonly handle: EndId,
+  pub readonly now: Layout,
+  before: Layout,
+  // The middle of the run, which it turns around: where that was, and where it is now.
+  home: Pose,
+  grip: Pose,
+  // The end that the handle is on, if the last move was to dock.
+  docked_at: EndId? = none,
+}
+
+// Picks up the run that the cursor is on.
+pub fn Carry.of_run(editor: Editor) -> Carry {
+  handle = editor.cursor else fail Mistake.no_track
+  before = Layout { plan: editor.plan, survey: editor.survey }
+  Carry.new(before, editor.survey.run_of(handle.piece), handle)
+}
+
+// Takes a piece out of the box, and holds it over the middle of the table.
+pub fn Carry.of_new_piece(editor: Editor, part: PartId, entry: Size) -> Carry {
+  var plan = copy editor.plan.value
+  middle = Pose { point: plan.settings.tabletop().center() }
+  plan.lay([Piece.at(part, plan.part(part).shape.origin_against(entry, middle))])
+
+  piece = editor.plan.pieces.size
+  Carry.new(Layout.of(plan), Set.of([piece]), EndId { piece, number: entry })
+}
+
+fn Carry.new(before: Layout, take run: Set<Size>, handle: EndId) -> Carry {
+  var bounds = before.survey.bed(handle.piece).bounds
+  for piece in run { bounds = bounds.union(before.survey.bed(piece).bounds) }
+  home = Pose { point: bounds.center() }
+  Carry { run, handle, now: before, before, home, grip: home }
+}
+
+fn Carry.move_to(edit self, grip: Pose) {
+  var plan = copy @before.plan.value
+  plan.move(@run, @home, grip)
+  @now = Layout.of(plan)
+  @grip = grip
+  @docked_at = none
+}
+
+pub fn Carry.shift(edit self, offset: Point) {
+  @move_to(Pose { ..@grip, point: @grip.point.plus(offset) })
+}
+
+// Turns the run counterclockwise.
+pub fn Carry.turn(edit self, angle: Int) {
+  @move_to(Pose { ..@grip, heading: heading_of(@grip.heading + angle) })
+}
+
+// Returns the end that this one stays joined to while the run is in the air. A new piece may have
+// appeared on an open end, and that joint doesn't count.
+fn Carry.lasting_partner(self, end: EndId) -> EndId? {
+  partner = try @before.survey.partner(end)
+  if @run.has(partner.piece) == @run.has(end.piece) { partner } else { none }
+}
+
+// Returns the open ends of the run itself, or else those of the other track.
+fn Carry.free_ends(self, is_own: Bool) -> List<EndId> {
+  ends = @before.survey.joints.ends.map(end => end.id)
+  ends.filter(end => @run.has(end.piece) == is_own and @lasting_partner(end) is none)
+}
+
+// Moves the run so that its handle meets the next open end of the other track.
+pub fn Carry.dock(edit self, direction: Direction) {
+  if not @free_ends(is_own: true).has(@handle) { @change_handle() }
+  @dock_at(
+    next_after(@free_ends(is_own: false), @docked_at, direction) else fail Mistake.no_other_end
+  )
+}
+
+fn Carry.dock_at(edit self, target: EndId) {
+  survey = @before.survey
+  @move_to(@home.moved(survey.pose(@handle), survey.pose(target).reversed()))
+  @docked_at = target
+}
+
+// Holds the run by its next open end. If it's docked, that end takes the place of the last.
+pub fn Carry.change_handle(edit self) {
+  @handle = next_after(@free_ends(is_own: true), @handle, :forward) else fail Mistake.no_open_end
+  if @docked_at is some(target) { @dock_at(target) }
+}
+
+fn next_after(ends: [EndId], current: EndId?, direction: Direction) -> EndId? {
+  at = ends.find_where(end => end == current) else return ends.first()
+  ends[(at + direction.step).floor_mod(ends.size)]
+}
+
+// Commits the move. It's refused if an open end would take the place of one that's joined.
+pub fn Carry.put_down(self, edit editor: Editor) {
+  for end in @before.survey.joints.ends {
+    partner = @lasting_partner(end.id) else continue
+    if @now.survey.partner(end.id) != partner { fail Mistake.splits_joint }
+  }
+
+  // The cursor goes where the modeler can carry on building.
+  open_ends = @now.survey.open_ends().filter(end => @run.has(end.piece))
+  cursor = open_ends.first_where(end => end == editor.cursor) else open_ends.last() else @handle
+  editor.commit(@now.plan.value, cursor)
+}
