@@ -1,11 +1,23 @@
 // The state of the interface, and what the modeler can do to it. It knows nothing of keys or
 // screens.
+import ./carry { Carry }
 import ./editor { Direction, Editor, Mistake }
 import ./forms { Entries, Invalid, PartForm }
 import ./map { Zoom }
 import ./plan { PartId, Plan, Refusal }
+import ./survey { Survey }
+import ./units { degree, millimeter }
 
-pub type Mode = laying | editing_part(PartForm) | editing_settings(Entries)
+pub type Mode = laying | carrying(Carry) | editing_part(PartForm) | editing_settings(Entries)
+
+// How far one key moves a run.
+pub table Stride | distance: Int   | angle: Int     | height: Int {
+  coarse         | 50 * millimeter | 15 * degree    | 10 * millimeter
+  medium         | 10 * millimeter | 5 * degree / 2 | 5 * millimeter
+  fine           | millimeter      | degree / 2     | millimeter / 2
+}
+
+pub fn Stride.next(self) -> Stride { Stride.all[(Int(self) + 1) % Stride.all.size] }
 
 pub data App {
   editor: Editor,
@@ -13,12 +25,18 @@ pub data App {
   // The row of the box that's chosen, and the end that its next piece is laid by.
   row: Size = 0,
   entry: Size = 0,
+  stride: Stride = :coarse,
   zoom: Zoom = 0,
   // This is shown until the next key.
   notice: Text = "",
 }
 
 pub fn App.new(take plan: Plan) -> App { App { editor: Editor.new(plan) } }
+
+// Returns the survey of the track as it's shown, which may have a change that isn't made yet.
+pub fn App.shown_survey(self) -> Frozen<Survey> {
+  if @mode is :carrying(carry) { carry.now.survey } else { @editor.survey }
+}
 
 // Does the action, or says why it can't be done.
 pub fn App.attempt(edit self, action: fn(edit App) fails Refusal | Mistake) {
@@ -58,6 +76,24 @@ pub fn App.lay(edit self) {
   (part, entry) = @next_piece() else fail Mistake.empty_box
   @editor.snap(part, entry)
   if @editor.building_end() is none { @notice = "Click! The far end joined too." }
+}
+
+pub fn App.pick_up_run(edit self) { @mode = :carrying(Carry.of_run(@editor)) }
+
+pub fn App.start_new_run(edit self) {
+  (part, entry) = @next_piece() else fail Mistake.empty_box
+  @mode = :carrying(Carry.of_new_piece(@editor, part, entry))
+}
+
+// Moves the run that's being carried, or says why it can't.
+pub fn App.steer(edit self, move: fn(edit Carry) fails Refusal | Mistake) {
+  @attempt((edit app) => if edit app.mode is :carrying(carry) { move(edit carry) })
+}
+
+pub fn App.put_down(edit self) {
+  :carrying(carry) = @mode else panic("a run is being carried")
+  carry.put_down(edit @editor)
+  @mode = :laying
 }
 
 pub fn App.edit_part(edit self) {

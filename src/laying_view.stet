@@ -76,6 +76,8 @@ pub fn keys(edit app: App) {
     app.attempt((edit it) => it.editor.take_up())
   }
 
+  if ui.is_pressed(:char('m'), help: "move") { app.attempt((edit it) => it.pick_up_run()) }
+  if ui.is_pressed(:char('n')) { app.attempt((edit it) => it.start_new_run()) }
   if ui.is_pressed(:char('u')) { app.attempt((edit it) => it.editor.undo()) }
   if ui.is_pressed(:char('U')) { app.attempt((edit it) => it.editor.redo()) }
   cursor_keys(edit app)

@@ -2,6 +2,7 @@
 import extra/term_ui as ui
 import extra/tui { Run, Style }
 import ./app { App }
+import ./carrying_view
 import ./dialogs
 import ./laying_view
 import ./map { Overlay, max_zoom }
@@ -20,15 +21,15 @@ pub fn show(edit app: App) {
     false
   })
 
-  survey = app.editor.survey
+  survey = app.shown_survey()
   ui.row(height: :fill, () => {
     table_panel(app, survey.value)
-    ui.column(width: panel_width, () => laying_view.panel(edit app))
+    ui.column(width: panel_width, () => side_panel(edit app))
   })
 
   summary_line(survey.value)
   status_line(app)
-  laying_view.keys(edit app)
+  mode_keys(edit app)
   common_keys(edit app)
   ui.key_help()
 
@@ -36,7 +37,36 @@ pub fn show(edit app: App) {
     :editing_part(form) =>
       dialogs.part_dialog(edit app, if form.id is none { "New part" } else { "Change part" })
     :editing_settings(_) => dialogs.settings_dialog(edit app)
-    :laying => {}
+    else => {}
+  }
+}
+
+// A form is drawn over the usual mode.
+fn side_panel(edit app: App) {
+  match app.mode {
+    :carrying(carry) => carrying_view.panel(app, carry)
+    else => laying_view.panel(edit app)
+  }
+}
+
+fn overlay(app: App) -> Overlay {
+  match app.mode {
+    :carrying(carry) => carrying_view.overlay(carry)
+    else => laying_view.overlay(app)
+  }
+}
+
+fn status(app: App) -> Text {
+  match app.mode {
+    :carrying(carry) => carrying_view.status(carry)
+    else => laying_view.status(app)
+  }
+}
+
+fn mode_keys(edit app: App) {
+  match app.mode {
+    :carrying(_) => carrying_view.keys(edit app)
+    else => laying_view.keys(edit app)
   }
 }
 
@@ -45,7 +75,7 @@ fn table_panel(app: App, survey: Survey) {
   zoom = if app.zoom > 0 { ", zoom ×{1 << app.zoom}" } else { "" }
   ui.panel("Table {size} mm{zoom}", width: :fill, () => {
     ui.canvas((edit frame) => {
-      map.draw(edit frame, survey, Overlay { ..laying_view.overlay(app), zoom: app.zoom })
+      map.draw(edit frame, survey, Overlay { ..overlay(app), zoom: app.zoom })
     })
   })
 }
@@ -62,7 +92,7 @@ fn summary_line(survey: Survey) {
 fn status_line(app: App) {
   is_form = app.mode is :editing_part(_) | :editing_settings(_)
   if app.notice.is_empty() or is_form {
-    ui.label(laying_view.status(app))
+    ui.label(status(app))
   } else {
     ui.label(app.notice, style: notice_style)
   }
