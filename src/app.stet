@@ -3,12 +3,20 @@
 import ./carry { Carry }
 import ./editor { Direction, Editor, Mistake }
 import ./forms { Entries, Invalid, PartForm }
+import ./gap { Gap }
+import ./joints { EndId }
 import ./map { Zoom }
 import ./plan { PartId, Plan, Refusal }
 import ./survey { Survey }
 import ./units { degree, millimeter }
 
-pub type Mode = laying | carrying(Carry) | editing_part(PartForm) | editing_settings(Entries)
+pub type Mode =
+  | laying
+  | carrying(Carry)
+  | picking(from: EndId, to: EndId)
+  | choosing(Gap)
+  | editing_part(PartForm)
+  | editing_settings(Entries)
 
 // How far one key moves a run.
 pub table Stride | distance: Int   | angle: Int     | height: Int {
@@ -35,7 +43,11 @@ pub fn App.new(take plan: Plan) -> App { App { editor: Editor.new(plan) } }
 
 // Returns the survey of the track as it's shown, which may have a change that isn't made yet.
 pub fn App.shown_survey(self) -> Frozen<Survey> {
-  if @mode is :carrying(carry) { carry.now.survey } else { @editor.survey }
+  match @mode {
+    :carrying(carry) => carry.now.survey
+    :choosing(gap) => gap.preview
+    else => @editor.survey
+  }
 }
 
 // Does the action, or says why it can't be done.
@@ -93,6 +105,43 @@ pub fn App.steer(edit self, move: fn(edit Carry) fails Refusal | Mistake) {
 pub fn App.put_down(edit self) {
   :carrying(carry) = @mode else panic("a run is being carried")
   carry.put_down(edit @editor)
+  @mode = :laying
+}
+
+// Picks the end at the cursor, and the open end that's nearest to it. The ends of one piece are the
+// least likely pair.
+pub fn App.pick_ends(edit self) {
+  survey = @editor.survey
+  from = @editor.cursor else fail Mistake.no_track
+  if not survey.is_open(from) { fail Mistake.end_is_joined }
+
+  start = survey.pose(from).point
+  others = survey.open_ends().filter(end => end != from)
+  to = others.min_by(end => (end.piece == from.piece, survey.pose(end).point.distance_to(start)))
+    else fail Mistake.one_open_end
+  @mode = :picking(from, to)
+}
+
+pub fn App.pick_other_end(edit self, direction: Direction) {
+  :picking(from, to) = @mode else panic("ends are being picked")
+  others = @editor.survey.open_ends().filter(end => end != from)
+  @mode = :picking(from, direction.next_in(others, to) else panic("`to` is one of them"))
+}
+
+pub fn App.search(edit self) {
+  :picking(from, to) = @mode else panic("ends are being picked")
+  @mode = :choosing(Gap.search(@editor, from, to))
+}
+
+pub fn App.choose_run(edit self, row: Size) {
+  if edit @mode is :choosing(gap) { gap.choose(@editor, row) }
+}
+
+pub fn App.lay_run(edit self) {
+  :choosing(gap) = @mode else panic("a run is being chosen")
+  run = gap.chosen() else panic("a run was found")
+  @editor.change((edit plan) => plan.lay(run.pieces))
+  @notice = "The gap is closed."
   @mode = :laying
 }
 

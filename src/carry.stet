@@ -85,9 +85,7 @@ fn Carry.free_ends(self, is_own: Bool) -> List<EndId> {
 // Moves the run so that its handle meets the next open end of the other track.
 pub fn Carry.dock(edit self, direction: Direction) {
   if not @free_ends(is_own: true).has(@handle) { @change_handle() }
-  @dock_at(
-    next_after(@free_ends(is_own: false), @docked_at, direction) else fail Mistake.no_other_end
-  )
+  @dock_at(direction.next_in(@free_ends(is_own: false), @docked_at) else fail Mistake.no_other_end)
 }
 
 fn Carry.dock_at(edit self, target: EndId) {
@@ -98,13 +96,9 @@ fn Carry.dock_at(edit self, target: EndId) {
 
 // Holds the run by its next open end. If it's docked, that end takes the place of the last.
 pub fn Carry.change_handle(edit self) {
-  @handle = next_after(@free_ends(is_own: true), @handle, :forward) else fail Mistake.no_open_end
+  @handle =
+    Direction.forward.next_in(@free_ends(is_own: true), @handle) else fail Mistake.no_open_end
   if @docked_at is some(target) { @dock_at(target) }
-}
-
-fn next_after(ends: [EndId], current: EndId?, direction: Direction) -> EndId? {
-  at = ends.find_where(end => end == current) else return ends.first()
-  ends[(at + direction.step).floor_mod(ends.size)]
 }
 
 // Commits the move. It's refused if an open end would take the place of one that's joined.

@@ -23,6 +23,7 @@ pub table Mistake | message: Str {
   no_track        | "There's no track on the table yet."
   end_is_joined   | "That end is joined. Tab goes to an open one."
   no_open_end     | "There's no open end."
+  one_open_end    | "A gap needs two open ends."
   no_other_end    | "No other track has an open end."
   splits_joint    | "It can't go there, on top of a joint."
   no_trouble      | "All of the track has headroom, and is on the table."
@@ -110,6 +111,13 @@ pub fn Editor.take_up(edit self) {
 pub table Direction | step: Int {
   forward           | 1
   backward          | -1
+}
+
+// Returns the end that comes next, going around after the last. If `current` isn't one of them, it
+// returns the first.
+pub fn Direction.next_in(self, ends: [EndId], current: EndId?) -> EndId? {
+  at = ends.find_where(end => end == current) else return ends.first()
+  ends[(at + @step).floor_mod(ends.size)]
 }
 
 // Moves the cursor to the next end that passes the test, and goes around after the last. Returns

@@ -76,6 +76,7 @@ pub fn keys(edit app: App) {
     app.attempt((edit it) => it.editor.take_up())
   }
 
+  if ui.is_pressed(:char('g'), help: "close gap") { app.attempt((edit it) => it.pick_ends()) }
   if ui.is_pressed(:char('m'), help: "move") { app.attempt((edit it) => it.pick_up_run()) }
   if ui.is_pressed(:char('n')) { app.attempt((edit it) => it.start_new_run()) }
   if ui.is_pressed(:char('u')) { app.attempt((edit it) => it.editor.undo()) }
@@ -84,7 +85,7 @@ pub fn keys(edit app: App) {
   box_keys(edit app)
 }
 
-pub fn open_end_keys(edit app: App) {
+fn cursor_keys(edit app: App) {
   if ui.is_pressed(:tab, help: "next end") {
     app.attempt((edit it) => it.editor.go_to_open_end(:forward))
   }
@@ -92,10 +93,7 @@ pub fn open_end_keys(edit app: App) {
   if ui.is_pressed(:tab, mods: :shift) {
     app.attempt((edit it) => it.editor.go_to_open_end(:backward))
   }
-}
 
-fn cursor_keys(edit app: App) {
-  open_end_keys(edit app)
   if ui.is_pressed(:char(']')) { app.attempt((edit it) => it.editor.go_to_piece(:forward)) }
   if ui.is_pressed(:char('[')) { app.attempt((edit it) => it.editor.go_to_piece(:backward)) }
   if ui.is_pressed(:char('!')) { app.attempt((edit it) => it.editor.go_to_trouble()) }

@@ -4,6 +4,7 @@ import extra/tui { Run, Style }
 import ./app { App }
 import ./carrying_view
 import ./dialogs
+import ./gap_view
 import ./laying_view
 import ./map { Overlay, max_zoom }
 import ./survey { Survey }
@@ -45,6 +46,8 @@ pub fn show(edit app: App) {
 fn side_panel(edit app: App) {
   match app.mode {
     :carrying(carry) => carrying_view.panel(app, carry)
+    :picking(from, to) => gap_view.picking_panel(app.editor.survey.value, from, to)
+    :choosing(gap) => gap_view.choosing_panel(edit app, gap)
     else => laying_view.panel(edit app)
   }
 }
@@ -52,6 +55,8 @@ fn side_panel(edit app: App) {
 fn overlay(app: App) -> Overlay {
   match app.mode {
     :carrying(carry) => carrying_view.overlay(carry)
+    :picking(from, to) => Overlay { pins: gap_view.pins(app.editor.survey.value, from, to) }
+    :choosing(gap) => gap_view.choosing_overlay(app, gap)
     else => laying_view.overlay(app)
   }
 }
@@ -59,6 +64,8 @@ fn overlay(app: App) -> Overlay {
 fn status(app: App) -> Text {
   match app.mode {
     :carrying(carry) => carrying_view.status(carry)
+    :picking(_, to) => "B is at {wording.place(app.editor.survey.pose(to))}"
+    :choosing(gap) => gap_view.choosing_status(gap)
     else => laying_view.status(app)
   }
 }
@@ -66,6 +73,8 @@ fn status(app: App) -> Text {
 fn mode_keys(edit app: App) {
   match app.mode {
     :carrying(_) => carrying_view.keys(edit app)
+    :picking(_, _) => gap_view.picking_keys(edit app)
+    :choosing(gap) => gap_view.choosing_keys(edit app, gap)
     else => laying_view.keys(edit app)
   }
 }

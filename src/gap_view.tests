@@ -1,0 +1,45 @@
+import ./samples { lay_run, plan_of, plan_with_box, pose, switches }
+import ./typing { after_typing, down, escape }
+
+test "a gap is measured, searched and closed, and that's one step to undo" {
+  plan = plan_of("SLLLLSL")
+  var desk = after_typing(plan, "g")
+  expect desk.screen.contains("Distance  739.1 mm") and desk.screen.contains("Turn      135°")
+
+  desk.press("\r")
+  expect desk.screen.contains("3 pieces, 0 mm off") and desk.screen.contains("3 × Curve R400 45°")
+  expect desk.plan() == plan
+
+  desk.press("\r")
+  expect desk.screen.contains("10 pieces, 0 open ends") and desk.screen.contains("gap is closed")
+  desk.press("u")
+  expect desk.plan() == plan
+}
+
+test "another of the runs can be chosen" {
+  desk = after_typing(plan_of("SLLLLSSLLLL"), "g\r{down}\r")
+  expect desk.plan().laid(switches) == 1 and desk.app.editor.survey.open_ends().size == 1
+}
+
+test "Tab picks among the other open ends" {
+  var desk = after_typing(plan_of("SW"), "g")
+  expect desk.screen.contains("B is at (1000, 200)")
+  desk.press("\t")
+  expect desk.screen.contains("B is at (1400, 200)")
+  desk.press("\t")
+  expect desk.screen.contains("B is at (1000, 200)")
+}
+
+test "it says so if the box can't close the gap" {
+  var plan = plan_with_box(1, 7)
+  _ = lay_run(edit plan, pose(1000, 200), "LLLLLL")
+  var desk = after_typing(plan, "g\r\r")
+  expect desk.screen.contains("No run of up to 12 pieces")
+  desk.press(escape)
+  expect desk.app.mode is :laying and desk.plan() == plan
+}
+
+test "a gap needs two open ends" {
+  expect after_typing(plan_of("LLLLLLLL"), "g").screen.contains("That end is joined")
+  expect after_typing(plan_of("WLLLLSLLLL"), "g").screen.contains("needs two open ends")
+}
