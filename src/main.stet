@@ -1,44 +1,100 @@
-// trackplan
+// trackplan FILE
 //
-// Plans a model railway on the terminal.
+// Plans a model railway on the terminal. The plan is saved in FILE as it changes.
 import cli
 import io
+import json
 import screen_io { ScreenIo }
 import terminal
 import extra/term_ui as ui
+import extra/tui { Style }
 import ./app { App }
-import ./plan { Plan }
+import ./plan_file { ChangedElsewhere, PlanFile }
 import ./view
 
-// Plans a model railway from a box of sectional track.
-data Options is cli.Cli {}
+// Plans a model railway from a box of sectional track, and keeps the plan in FILE.
+data Options { file: cli.File }
+
+Options is cli.Cli { file as "FILE" }
 
 // How long the program has to finish after a signal such as SIGTERM.
 const time_to_stop = 5s
+const save_interval = 250ms
+
+type Failure { message: LogLine }
+
+// `warning` says why the last save failed, and is empty if it didn't.
+type State { app: App, file: PlanFile, warning: Text = "" }
+
+fn open(path: Path) -> State {
+  (plan, file) = plan_file.open(path) catch e {
+    message: LogLine = match e {
+      io.Error(reason) => "can't read the plan: {reason}"
+      json.Error(reason) => "that file doesn't hold a valid plan: {reason}"
+    }
+
+    fail Failure { message }
+  }
+
+  State { app: App.new(plan), file }
+}
+
+fn State.save(edit self, path: Path, is_forced: Bool = false) {
+  @warning.clear()
+  @file.save(path, @app.editor, is_forced) catch e {
+    @warning = match e {
+      ChangedElsewhere(_) => "Not saved: something else changed the file. W overwrites it."
+      io.Error(reason) => "Not saved: {reason}"
+    }
+  }
+}
+
+// After a failure, the work goes on and the save is tried again.
+fn autosave(edit state: State, path: Path) {
+  if state.file.is_behind(state.app.editor) and ui.every("save", save_interval) { state.save(path) }
+  if state.warning.is_empty() { return }
+
+  ui.label(state.warning, style: Style { color: :red, reverse: true })
+  if ui.is_pressed(:char('W')) { state.save(path, is_forced: true) }
+}
 
 // Takes over the terminal, runs the view until it ends, and then puts the terminal back.
-fn run_on_screen(edit app: App) -> ui.Ending {
+fn run_on_screen(edit state: State, path: Path) -> ui.Ending {
   (ending, received) = terminal.full_screen(time_to_stop, screen => with ScreenIo = screen.io() {
-    ui.run(edit app, (edit draft, edit provider) => with ui.View = edit provider {
-      view.show(edit draft)
+    ui.run(edit state, (edit draft, edit provider) => with ui.View = edit provider {
+      view.show(edit draft.app)
+      autosave(edit draft, path)
     })
-  })
+  }) catch e {
+    fail Failure { message: "can't use the terminal: {e}" }
+  }
 
   // If a signal stopped the program, it exits by that signal once main has returned.
   if received is some(signal) { Signals.exit_with_signal(signal) }
   ending
 }
 
-fn main() -> u8 {
-  _ = cli.read<Options>("trackplan") catch e { return cli.report(e) }
-  var app = App.new(Plan.new())
-  ending = run_on_screen(edit app) catch e {
-    return io.report(1, "trackplan: can't use the terminal: {e}")
+fn edit_plan(path: Path) -> u8 {
+  var state = open(path)
+  ending = run_on_screen(edit state, path)
+
+  state.file.save(path, state.app.editor) catch e {
+    Console.print(json.encode(state.app.editor.plan.value))
+    reason: LogLine = match e {
+      ChangedElsewhere(_) => "something else changed the file"
+      io.Error(problem) => "{problem}"
+    }
+
+    fail Failure { message: "can't save the plan, so it's printed above: {reason}" }
   }
 
-  // Save the user's work however it ended, but act on what they chose only after a quit.
   match ending {
     :quit => 0
     :interrupted => 130  // as a shell reports Ctrl-C
   }
+}
+
+fn main() -> u8 {
+  options = cli.read<Options>("trackplan") catch e { return cli.report(e) }
+  edit_plan(options.file.path()) catch failure { io.report(1, "trackplan: {failure.message}") }
 }

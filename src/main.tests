@@ -1,37 +1,143 @@
-// These tests run the real main on a fake terminal. Time is simulated, so waiting takes no time.
+// These tests run the real main on a simulated machine, where waiting takes no time.
+import extra/tui
+import server/scenarios {
+  HostProcess, becomes_true, power_loss, read_file, run_command, set_disk_fault, start_command,
+  wait, write_file,
+}
 import sockets { FakeSignals }
-import system { FakeEnv, FakeLog, FakeStdin, FakeStdout }
+import system { FakeDisk, FakeEnv, FakeLog, FakeStdin, FakeStdout }
 import unix { FakeTerminal }
+import ./plan { Plan }
 
-with Env = FakeEnv.new(),
-  Log = FakeLog.new(),
-  Signals = FakeSignals.new(),
-  Stdin = FakeStdin { input: [], stays_open: true },
-  Stdout, Console = FakeStdout.new(),
-  Terminal = FakeTerminal.new()
-
-test "q quits, and the terminal is put back" {
-  // If the q were lost, the program would rightly keep running.
+test "the terminal is put back after q, Ctrl-C or SIGTERM"
+    with Env = FakeEnv { vars: Map(), arguments: ["plan.json"] },
+      Fs, Disk, FileInfo, FileControl = FakeDisk.new(),
+      Log = FakeLog.new(),
+      Signals = FakeSignals.new(),
+      Stdin = FakeStdin { input: [], stays_open: true },
+      Stdout, Console = FakeStdout.new(),
+      Terminal = FakeTerminal.new() {
+  // If a key or the signal were lost, the program would rightly keep running.
   run_as_written()
-  Stdin.after(2s, "q")
-  expect main() == 0 and Terminal.mode is :normal
-  expect Stdout.out.contains("Table")
-}
+  Stdin.after(1s, "q")
+  expect main() == 0 and Terminal.mode is :normal and Stdout.out.contains("Table")
 
-test "Ctrl-C isn't a success" {
-  run_as_written()
   Stdin.after(1s, "\x03")
-  expect main() == 130
-}
+  expect main() == 130 and Terminal.mode is :normal
 
-test "the terminal is put back after SIGTERM" {
-  run_as_written()  // If the signal were lost, the program would rightly keep running.
   Signals.after(1s, :term)
   _ = main()
   expect Terminal.mode is :normal and Signals.exit_signal == :term
 }
 
-test "it says so if there's no terminal" {
-  Terminal.attached = false
-  expect main() == 1 and Log.lines.any(line => line.contains("can't use the terminal"))
+// Puts six straights in the box, and lays one.
+const first_piece = "a\t168\t6\r "
+
+fn shows(program: HostProcess, text: Str) -> Bool {
+  becomes_true(2s, () => {
+    var pane = tui.Pane.new(80, 24, 0)
+    _ = pane.push(program.terminal_output().bytes)
+    pane.frame(0).text().contains(text)
+  })
+}
+
+fn start_planner() -> HostProcess {
+  program = start_command("plan.json", has_terminal: true)
+  expect shows(program, "Table")
+  program
+}
+
+fn saved_pieces() -> Int {
+  json.decode_saved<Plan>(read_file("plan.json") else return 0).pieces.size
+}
+
+test "it says so if there's no terminal" with scenarios {
+  scenarios.run(main, autostart: false, () => {
+    result = run_command("plan.json")
+    expect result.exit_code == 1 and result.stderr.contains("can't use the terminal")
+  })
+}
+
+test "the plan is saved however the program ends, and carries on from there" with scenarios {
+  scenarios.run(main, autostart: false, () => {
+    first = start_planner()
+    first.type_text(first_piece + each("q", "\x03"))
+    expect first.wait_for_exit(1s) is not none and saved_pieces() == 1
+
+    second = start_planner()
+    second.type_text(" ")
+    wait(10ms)
+    second.signal(:term)
+    expect second.wait_for_exit(1s) is not none and saved_pieces() == 2
+  })
+}
+
+test "a failed save is flagged and tried again, and the plan is printed if all else fails"
+    with scenarios {
+  scenarios.run(main, autostart: false, () => {
+    program = start_planner()
+    set_disk_fault(:full)
+    program.type_text(first_piece)
+    expect shows(program, "Not saved")
+    set_disk_fault(:ok)
+    expect becomes_true(1s, () => saved_pieces() == 1)
+
+    set_disk_fault(:full)
+    program.type_text(" q")
+    expect program.wait_for_exit(1s) == 1 and saved_pieces() == 1
+    expect program.terminal_output().count(`"part":1`) == 2
+  })
+}
+
+test "a file that isn't a valid plan is left alone" with scenarios {
+  piece = `{"part":1,"origin":{"point":{"x":0,"y":0}}}`
+  invalid: List<Text> = [
+    "shopping list",
+    `{"milk":2}`,
+    `{"pieces":[` + piece + "]}",
+    `{"parts":[[1,{"shape":{"straight":168000000},"owned":0}]],"pieces":[` + piece + "]}",
+    `{"parts":[[1,{"shape":{"straight":0},"owned":1}]]}`,
+  ]
+
+  scenarios.run(
+    main,
+    autostart: false,
+    () => for contents in invalid {
+      write_file("plan.json", contents)
+      result = run_command("plan.json")
+      expect result.exit_code == 1 and result.stderr.contains("valid plan")
+      expect read_file("plan.json") == contents
+    },
+  )
+}
+
+test "when two copies save at once, one wins and the other says so" with scenarios {
+  scenarios.run(main, autostart: false, () => {
+    (first, second) = (start_planner(), start_planner())
+    first.type_text(first_piece)
+    second.type_text(first_piece + " ")
+    wait(2s)
+
+    (winner, loser, losing_pieces) = if saved_pieces() == 1 {
+      (first, second, 2)
+    } else {
+      (second, first, 1)
+    }
+
+    expect shows(loser, "W overwrites it") and not shows(winner, "Not saved")
+    loser.type_text("Wq")
+    expect loser.wait_for_exit(2s) == 0 and saved_pieces() == losing_pieces
+  })
+}
+
+test "a power cut loses at most the last moment's work" with scenarios {
+  scenarios.run(main, autostart: false, () => {
+    program = start_planner()
+    program.type_text(first_piece)
+    wait(1s)
+    program.type_text(" ")
+    wait(save_interval + each(-1ms, 0ms, 1ms))
+    power_loss()
+    expect 1 <= saved_pieces() <= 2
+  })
 }

@@ -1,4 +1,5 @@
 // All that the modeler has entered: the table, the box, and the pieces that are laid.
+import json { Json }
 import ./geometry { Bounds, Pose }
 import ./joints { Slack }
 import ./shapes { Length, Shape }
@@ -62,7 +63,11 @@ pub type Plan {
 }
   // Every piece on the table came from the box.
   claim every piece in @pieces { @parts.has(piece.part) }
+  // allow(slow-guard): a box has dozens of parts, so counting each one's pieces is quick.
   claim every id, part in @parts { @pieces.count(piece => piece.part == id) <= part.owned }
+
+// A file that breaks those claims is refused as it's read.
+pub Plan is Json { is_saved = true }
 
 pub fn Plan.new() -> Plan { Plan {} }
 
