@@ -1,4 +1,4 @@
-// trackplan FILE
+// trackplan FILE [--print]
 //
 // Plans a model railway on the terminal. The plan is saved in FILE as it changes.
 import cli
@@ -10,10 +10,14 @@ import extra/term_ui as ui
 import extra/tui { Style }
 import ./app { App }
 import ./plan_file { ChangedElsewhere, PlanFile }
+import ./printout
 import ./view
 
 // Plans a model railway from a box of sectional track, and keeps the plan in FILE.
-data Options { file: cli.File }
+data Options {
+  file: cli.File,
+  print: Bool,  // write the plan and its parts list to standard output, and exit
+}
 
 Options is cli.Cli { file as "FILE" }
 
@@ -94,7 +98,22 @@ fn edit_plan(path: Path) -> u8 {
   }
 }
 
+fn print_plan(path: Path) -> u8 {
+  state = open(path)
+  if not state.file.exists() { fail Failure { message: "there's no plan in {path}" } }
+
+  editor = state.app.editor
+  io.write_stdout(printout.text(editor.plan.value, editor.survey.value)) catch e {
+    fail Failure { message: "can't print the plan: {e}" }
+  }
+
+  0
+}
+
 fn main() -> u8 {
   options = cli.read<Options>("trackplan") catch e { return cli.report(e) }
-  edit_plan(options.file.path()) catch failure { io.report(1, "trackplan: {failure.message}") }
+  path = options.file.path()
+  (if options.print { print_plan(path) } else { edit_plan(path) }) catch failure {
+    io.report(1, "trackplan: {failure.message}")
+  }
 }

@@ -141,3 +141,16 @@ test "a power cut loses at most the last moment's work" with scenarios {
     expect 1 <= saved_pieces() <= 2
   })
 }
+
+test "--print needs a plan, but no terminal" with scenarios {
+  scenarios.run(main, autostart: false, () => {
+    missing = run_command("plan.json --print")
+    expect missing.exit_code == 1 and missing.stderr.contains("there's no plan")
+
+    program = start_planner()
+    program.type_text(first_piece + " q")
+    expect program.wait_for_exit(1s) == 0
+    printed = run_command("plan.json --print")
+    expect printed.exit_code == 0 and printed.stdout.contains("2  Straight 168      4")
+  })
+}

@@ -27,6 +27,8 @@ pub fn open(path: Path) -> (Plan, PlanFile) {
   (json.decode_saved<Plan>(bytes), PlanFile { own_contents: Set.of([sha256.sha256(bytes)]) })
 }
 
+pub fn PlanFile.exists(self) -> Bool { not @own_contents.is_empty() }
+
 pub fn PlanFile.is_behind(self, editor: Editor) -> Bool { @revision != editor.revision }
 
 // Saves the plan if it has changed. Only with `is_forced` does that replace someone else's change.

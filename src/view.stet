@@ -8,7 +8,6 @@ import ./gap_view
 import ./laying_view
 import ./map { Overlay, max_zoom }
 import ./survey { Survey }
-import ./units { length_text }
 import ./wording
 
 const panel_width: ui.Length = :fixed(34)
@@ -80,9 +79,8 @@ fn mode_keys(edit app: App) {
 }
 
 fn table_panel(app: App, survey: Survey) {
-  size = "{length_text(survey.settings.table_width)} × {length_text(survey.settings.table_depth)}"
   zoom = if app.zoom > 0 { ", zoom ×{1 << app.zoom}" } else { "" }
-  ui.panel("Table {size} mm{zoom}", width: :fill, () => {
+  ui.panel(wording.table_size(survey.settings) + zoom, width: :fill, () => {
     ui.canvas((edit frame) => {
       map.draw(edit frame, survey, Overlay { ..overlay(app), zoom: app.zoom })
     })

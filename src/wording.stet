@@ -1,10 +1,21 @@
 // Phrases about a plan, for the screen and for print.
 import ./geometry { Pose }
+import ./plan { Settings }
 import ./shapes { Shape }
 import ./survey { Survey }
-import ./units { angle_text, measured_text }
+import ./units { angle_text, length_text, measured_text }
 
 pub fn piece_count(count: Int) -> Text { count.with_noun("piece", "pieces") }
+
+pub fn table_size(settings: Settings) -> Text {
+  "Table {length_text(settings.table_width)} × {length_text(settings.table_depth)} mm"
+}
+
+pub fn rules(settings: Settings) -> Text {
+  slack = settings.slack
+  "Slack {length_text(slack.position)} mm, {angle_text(slack.heading)}°"
+    + " and {length_text(slack.height)} mm in height. Headroom {length_text(settings.headroom)} mm."
+}
 
 pub fn totals(survey: Survey) -> Text {
   open_ends = survey.open_ends().size.with_noun("open end", "open ends")
