@@ -9,6 +9,7 @@ import terminal
 import extra/term_ui as ui
 import extra/tui { Style }
 import ./app { App }
+import ./page
 import ./plan_file { ChangedElsewhere, PlanFile }
 import ./printout
 import ./view
@@ -62,11 +63,28 @@ fn autosave(edit state: State, path: Path) {
   if ui.is_pressed(:char('W')) { state.save(path, is_forced: true) }
 }
 
+// The page goes in the working folder, and is named after the plan's file.
+fn write_page(edit app: App, file_name: Str) {
+  html = page.html(file_name, app.editor.plan.value, app.editor.survey.value)
+  app.notice = "Wrote {file_name}.html. Open it in a browser to print it."
+  io.save("./{file_name}.html", html.text()) catch e { app.notice = "Not printed: {e}" }
+}
+
+fn name_of(file: cli.File) -> Text {
+  path = file.setting().path_text()
+  path.cut_last('/').1 else path
+}
+
 // Takes over the terminal, runs the view until it ends, and then puts the terminal back.
-fn run_on_screen(edit state: State, path: Path) -> ui.Ending {
+fn run_on_screen(edit state: State, file: cli.File) -> ui.Ending {
+  (path, file_name) = (file.path(), name_of(file))
   (ending, received) = terminal.full_screen(time_to_stop, screen => with ScreenIo = screen.io() {
     ui.run(edit state, (edit draft, edit provider) => with ui.View = edit provider {
       view.show(edit draft.app)
+      if draft.app.mode is :laying and ui.is_pressed(:char('p')) {
+        write_page(edit draft.app, file_name)
+      }
+
       autosave(edit draft, path)
     })
   }) catch e {
@@ -78,9 +96,10 @@ fn run_on_screen(edit state: State, path: Path) -> ui.Ending {
   ending
 }
 
-fn edit_plan(path: Path) -> u8 {
+fn edit_plan(file: cli.File) -> u8 {
+  path = file.path()
   var state = open(path)
-  ending = run_on_screen(edit state, path)
+  ending = run_on_screen(edit state, file)
 
   state.file.save(path, state.app.editor) catch e {
     Console.print(json.encode(state.app.editor.plan.value))
@@ -112,8 +131,11 @@ fn print_plan(path: Path) -> u8 {
 
 fn main() -> u8 {
   options = cli.read<Options>("trackplan") catch e { return cli.report(e) }
-  path = options.file.path()
-  (if options.print { print_plan(path) } else { edit_plan(path) }) catch failure {
+  (if options.print {
+    print_plan(options.file.path())
+  } else {
+    edit_plan(options.file)
+  }) catch failure {
     io.report(1, "trackplan: {failure.message}")
   }
 }

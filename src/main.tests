@@ -154,3 +154,17 @@ test "--print needs a plan, but no terminal" with scenarios {
     expect printed.exit_code == 0 and printed.stdout.contains("2  Straight 168      4")
   })
 }
+
+test "p writes a page to print, or says why it can't" with scenarios {
+  scenarios.run(main, autostart: false, () => {
+    program = start_planner()
+    program.type_text(first_piece + "p")
+    expect shows(program, "Wrote plan.json.html")
+    expect read_file("plan.json.html") is some(written)
+      and written.contains("<td>Straight 168</td>")
+
+    set_disk_fault(:full)
+    program.type_text(" p")
+    expect shows(program, "Not printed")
+  })
+}

@@ -1,0 +1,116 @@
+// The plan as a web page to print: a scale drawing, and the parts list that its numbers refer to.
+import markup
+import ./geometry { Point, Pose }
+import ./parts_list { Line }
+import ./plan { Piece, Plan }
+import ./slabs { Slab }
+import ./survey { Survey }
+import ./units { measured_text }
+import ./wording
+
+const style: Html = embed "page_style.html"
+
+// The drawing's longer side is this many times the height of its lettering.
+const letters_across = 80
+
+pub fn html(title: Str, plan: Plan, survey: Survey) -> Html {
+  lines = parts_list.of(plan)
+  var warnings = List<Html>(), rows = List<Html>()
+  for warning in wording.warnings(survey) { warnings.push("<p class='warning'>{warning}</p>\n") }
+  for at, line in lines {
+    (part, spare) = (plan.part(line.part).title(), plan.spare(line.part))
+    rows.push("<tr><td>{at + 1}</td><td>{part}</td><td>{line.count}</td><td>{spare}</td></tr>\n")
+  }
+
+  """
+    <!doctype html><meta charset="utf-8"><title>{title}</title>{style}
+    <h1>{title}</h1>
+    {drawing(plan, survey, lines)}
+    {warnings}
+    <p>{wording.table_size(plan.settings)}. {wording.totals(survey)}. {wording.rules(plan.settings)}
+    A ring is an open end, and +30 is a height in mm.</p>
+    <h2>Parts list</h2>
+    <table><tr><th>No.</th><th>Part</th><th>Count</th><th>Spare</th></tr>
+    {rows}</table>
+
+    """
+}
+
+// The drawing is in millimeters, and its y runs down the page.
+fn x(point: Point) -> Text { measured_text(point.x) }
+fn y(point: Point) -> Text { measured_text(-point.y) }
+
+fn drawing(plan: Plan, survey: Survey, lines: [Line]) -> Html {
+  extent = survey.extent()
+  letter = max(extent.right - extent.left, extent.far - extent.near) / letters_across
+  (top, width) = (plan.settings.tabletop(), plan.settings.track_width)
+
+  // Higher track is drawn later, so that a bridge covers what's under it.
+  order = List.filled_by(plan.pieces.size, at => at).sorted_by(at => survey.bed(at).middle().z)
+  var layers = order.map(at => track(plan, plan.pieces[at], survey.is_off_table(at)))
+  for end in survey.joints.ends {
+    partner = survey.partner(end.id)
+    if partner is some(other) and other.piece < end.id.piece { continue }
+    layers.push(end_mark(end.pose, partner is none, width, letter))
+  }
+
+  for at, piece in plan.pieces {
+    number = lines.find_where(line => line.part == piece.part) else panic("every piece is listed")
+    layers.push(lettering(survey.bed(at).middle(), "{number + 1}", "#000"))
+  }
+
+  // These come last, so that nothing can hide one.
+  for slab in survey.marked_slabs() { layers.push(low_crossing(slab, letter)) }
+
+  frame = extent.grown(3 * letter)
+  corner = Point { x: frame.left, y: frame.far }
+  size = "{measured_text(frame.right - frame.left)} {measured_text(frame.far - frame.near)}"
+  """
+    <svg viewBox="{x(corner)} {y(corner)} {size}" fill="none" stroke-width="{measured_text(letter / 12)}"
+    font-size="{measured_text(letter)}" text-anchor="middle">
+    <rect x="0" y="{measured_text(-top.far)}" width="{measured_text(top.right)}" height="{measured_text(top.far)}" stroke="#888"/>
+    {layers}</svg>
+    """
+}
+
+// Each route is a dark line with a lighter one on top, which leaves two rails.
+fn track(plan: Plan, piece: Piece, is_off_table: Bool) -> Html {
+  var path = ""
+  for route in plan.part(piece.part).shape.routes() {
+    path.add("M" + route.points(piece.origin).map(point => "{x(point)},{y(point)}").join(" "))
+  }
+
+  width = plan.settings.track_width
+  color = if is_off_table { "#f9c" } else { "#ddd" }
+  """
+    <path d="{path}" stroke="#444" stroke-width="{measured_text(width)}"/>
+    <path d="{path}" stroke="{color}" stroke-width="{measured_text(width * 3 / 4)}"/>
+
+    """
+}
+
+fn end_mark(end: Pose, is_open: Bool, width: Int, letter: Int) -> Html {
+  (left, right) = (end.locate(Point { x: 0, y: width }), end.locate(Point { x: 0, y: -width }))
+  mark: Html = if is_open {
+    "<circle cx='{x(end.point)}' cy='{y(end.point)}' r='{measured_text(width)}' stroke='#000'/>\n"
+  } else {
+    "<path d='M{x(left)},{y(left)} {x(right)},{y(right)}' stroke='#000'/>\n"
+  }
+
+  if end.point.z == 0 { return mark }
+  beside = end.locate(Point { x: 0, y: width + 3 * letter / 2 })
+  height = "{if end.point.z > 0 { "+" } else { "" }}{measured_text(end.point.z)}"
+  "{mark}{lettering(beside, height, "#06c")}"
+}
+
+fn lettering(center: Point, text: Str, color: Str) -> Html {
+  "<text x='{x(center)}' y='{y(center)}' dy='0.35em' fill='{color}'>{text}</text>\n"
+}
+
+// Draws an X, which still shows on a printer without color.
+fn low_crossing(slab: Slab, letter: Int) -> Html {
+  corner = slab.middle().plus(Point { x: -letter, y: letter })
+  side = measured_text(2 * letter)
+  strokes = "M{x(corner)},{y(corner)} l{side},{side} m0,-{side} l-{side},{side}"
+  "<path class='low' d='{strokes}' stroke='#c00' stroke-width='{measured_text(letter / 4)}'/>\n"
+}
