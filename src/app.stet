@@ -17,6 +17,7 @@ pub type Mode =
   | choosing(Gap)
   | editing_part(PartForm)
   | editing_settings(Entries)
+  | showing_help
 
 // How far one key moves a run.
 pub table Stride | distance: Int   | angle: Int     | height: Int {

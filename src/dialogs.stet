@@ -1,5 +1,6 @@
-// The forms for a part and for the table.
+// The forms for a part and for the table, and the list of keys.
 import extra/term_ui as ui
+import extra/tui { Key }
 import ./app { App }
 import ./forms { Entries, Field, Invalid, Kind, PartForm, settings_fields }
 import ./plan { Refusal }
@@ -7,6 +8,31 @@ import ./shapes { Hand }
 
 const dialog_width: ui.Length = :fixed(72)
 const label_width: ui.Length = :fixed(15)
+
+const help = """
+  ↑ ↓    choose a part               a      add a part to the box
+  ← → f  flip the next piece         e      change the part
+  space  lay it at the cursor        d      delete the part
+  x      take up the cursor's piece  t      table, slack, headroom
+  n      start a new run
+  m      move the cursor's run       tab    next open end
+  g      close a gap from here       [ ]    previous, next piece
+  u U    undo, redo                  !      next marked piece
+  p      write a page to print       + -    zoom in, out
+  q      quit
+
+  X  too little headroom    !  off the table    o  open end
+  The arrow is the cursor. The next piece is green, and raised track is yellow. Changes are saved as you go.
+  """
+
+pub fn help_dialog(edit app: App) {
+  ui.dialog("help", "Keys", width: dialog_width, () => {
+    ui.text(help)
+    if [Key.escape, :enter, :char('?'), :char('q')].any(key => ui.is_pressed(key)) {
+      app.mode = :laying
+    }
+  })
+}
 
 pub fn part_dialog(edit app: App, title: Str) {
   ui.dialog("part", title, width: dialog_width, () => {

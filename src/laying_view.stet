@@ -83,6 +83,7 @@ pub fn keys(edit app: App) {
   if ui.is_pressed(:char('U')) { app.attempt((edit it) => it.editor.redo()) }
   cursor_keys(edit app)
   box_keys(edit app)
+  if ui.is_pressed(:char('?'), help: "keys") { app.mode = :showing_help }
 }
 
 fn cursor_keys(edit app: App) {
@@ -100,7 +101,7 @@ fn cursor_keys(edit app: App) {
 }
 
 fn box_keys(edit app: App) {
-  if ui.is_pressed(:char('a'), help: "add part") { app.mode = :editing_part(PartForm.blank()) }
+  if ui.is_pressed(:char('a'), help: "add") { app.mode = :editing_part(PartForm.blank()) }
   if ui.is_pressed(:char('e')) { app.attempt((edit it) => it.edit_part()) }
   if ui.is_pressed(:char('d')) { app.attempt((edit it) => it.remove_part()) }
   if ui.is_pressed(:char('t')) {

@@ -37,11 +37,12 @@ pub fn show(edit app: App) {
     :editing_part(form) =>
       dialogs.part_dialog(edit app, if form.id is none { "New part" } else { "Change part" })
     :editing_settings(_) => dialogs.settings_dialog(edit app)
+    :showing_help => dialogs.help_dialog(edit app)
     else => {}
   }
 }
 
-// A form is drawn over the usual mode.
+// A dialog is drawn over the usual mode.
 fn side_panel(edit app: App) {
   match app.mode {
     :carrying(carry) => carrying_view.panel(app, carry)

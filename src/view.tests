@@ -1,5 +1,5 @@
-import ./samples { plan_of }
-import ./typing { Desk }
+import ./samples { lay_run, plan_of, plan_with_box, pose }
+import ./typing { Desk, after_typing, escape }
 
 test "the screen shows the table, the box and the keys" {
   screen = Desk.new(plan_of("SL")).screen
@@ -9,4 +9,40 @@ test "the screen shows the table, the box and the keys" {
 
 test "a screen of any size can be drawn" (columns: u8, rows: u8) {
   expect Desk.new(plan_of("SL"), (Int(columns), Int(rows))).screen.lines().size <= rows
+}
+
+test "? lists the keys" {
+  var desk = after_typing(plan_of("S"), "?")
+  expect desk.screen.contains("close a gap from here") and desk.screen.contains("as you go")
+  desk.press(escape)
+  expect desk.app.mode is :laying
+}
+
+// The box is small, so that parts run out and searches are quick.
+test "no keys leave the screen out of step with the plan, and all can be undone" (
+  choices: List<u8>,
+) {
+  var plan = plan_with_box(3, 3, 1, 1)
+  _ = lay_run(edit plan, pose(1000, 200), "SW")
+  var desk = Desk.new(plan)
+  for choice in choices.first_items(60) {
+    events = desk.session.active_events()
+    desk.session.send_event(events[choice % events.size])
+    desk.render()
+    if desk.session.has_quit() {
+      // A session that has quit takes no more keys, so carry on in a new one.
+      desk.session = ui.Session.new((80, 24))
+      desk.render()
+    }
+
+    editor = desk.app.editor
+    expect editor.survey.joints == Survey.of(editor.plan.value).joints
+    expect (editor.cursor is none) == editor.plan.pieces.is_empty()
+    is_marked = not desk.app.shown_survey().marked_slabs().is_empty()
+    expect not is_marked or desk.screen.contains("without headroom")
+  }
+
+  desk.press(escape)
+  desk.press("u".repeat(min(choices.size, 60)))
+  expect desk.plan() == plan
 }
