@@ -56,7 +56,7 @@ fn drawing(plan: Plan, survey: Survey, lines: [Line]) -> Html {
 
   for at, piece in plan.pieces {
     number = lines.find_where(line => line.part == piece.part) else panic("every piece is listed")
-    layers.push(lettering(survey.bed(at).middle(), "{number + 1}", "#000"))
+    layers.push(badge(survey.bed(at).middle(), number + 1, letter))
   }
 
   // These come last, so that nothing can hide one.
@@ -101,6 +101,14 @@ fn end_mark(end: Pose, is_open: Bool, width: Int, letter: Int) -> Html {
   beside = end.locate(Point { x: 0, y: width + 3 * letter / 2 })
   height = "{if end.point.z > 0 { "+" } else { "" }}{measured_text(end.point.z)}"
   "{mark}{lettering(beside, height, "#06c")}"
+}
+
+// A white patch keeps the rails from running through the number.
+fn badge(center: Point, number: Int, letter: Int) -> Html {
+  corner = center.plus(Point { x: -letter * 3 / 5, y: letter * 3 / 5 })
+  side = measured_text(letter * 6 / 5)
+  patch: Html = "<rect x='{x(corner)}' y='{y(corner)}' width='{side}' height='{side}' fill='#fff' stroke='#888'/>"
+  "{patch}{lettering(center, "{number}", "#000")}"
 }
 
 fn lettering(center: Point, text: Str, color: Str) -> Html {
