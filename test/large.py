@@ -1,0 +1,76 @@
+#!/usr/bin/env python3
+"""Runs the built program, $PROGRAM, on a plan and on boxes that are far larger than real ones."""
+import fcntl
+import json
+import os
+import pty
+import struct
+import subprocess
+import termios
+import time
+
+MM = 1_000_000
+
+
+def piece(part, x, y, degrees=0):
+    return {"part": part, "origin": {"point": {"x": x * MM, "y": y * MM}, "heading": degrees * 1000}}
+
+
+def write_plan(name, shapes, pieces, **settings):
+    parts = [[at + 1, {"shape": shape, "owned": 9999}] for at, shape in enumerate(shapes)]
+    with open(name, "w") as file:
+        json.dump({"settings": settings, "parts": parts, "pieces": pieces}, file)
+
+
+def run(name, keys):
+    """Types the keys and then q, and returns the pieces that are saved."""
+    started = time.monotonic()
+    keyboard, terminal = pty.openpty()
+    fcntl.ioctl(terminal, termios.TIOCSWINSZ, struct.pack("4H", 50, 160, 0, 0))
+    program = subprocess.Popen([os.environ["PROGRAM"], name], stdin=terminal, stdout=terminal)
+    os.close(terminal)
+
+    screen = b""
+    while b"Table" not in screen:
+        screen += os.read(keyboard, 65536)
+    os.write(keyboard, keys + b"q")
+    try:
+        while chunk := os.read(keyboard, 65536):
+            screen += chunk
+    except OSError:
+        pass  # On Linux, this is how a read says that the program has closed the terminal.
+
+    os.close(keyboard)
+    assert program.wait() == 0 and b"panic" not in screen.lower(), screen[-2000:]
+    print(f"{name}: {time.monotonic() - started:.1f} s")
+    with open(name) as file:
+        return json.load(file)["pieces"]
+
+
+# A yard of 100 tracks with 99 pieces each, one of which is missing. The gap is closed, a track is
+# slid onto its neighbor, and the result is printed both ways.
+yard = [piece(1, 100 + 200 * at, 100 + 50 * track) for track in range(100) for at in range(99)]
+del yard[-50]
+yard.sort(key=lambda each: (each["origin"]["point"]["y"], -each["origin"]["point"]["x"]))
+write_plan("yard.json", [{"straight": 200 * MM}], yard, table_width=20_000 * MM, table_depth=6000 * MM)
+assert len(run("yard.json", b"\x1b[Zg\r\rms" + b"\x1b[B" * 4 + b"\rp")) == 9900
+printed = subprocess.run([os.environ["PROGRAM"], "yard.json", "--print"], capture_output=True, check=True)
+assert b"99 pieces without headroom" in printed.stdout and b"9900  Straight 200" in printed.stdout
+assert "class='low'" in open("yard.json.html").read()
+
+# Searches that find nothing clear have to give up. One end here is off the table.
+ends = [piece(1, 900, 600), piece(1, -100, 600, 180)]
+straights = [{"straight": length * MM} for length in (188, 172, 94, 77, 71, 64, 229, 236, 360)]
+curves = [{"curve": [radius * MM, angle]} for radius in (360, 437, 515, 579) for angle in (7500, 15000, 30000)]
+switches = [{"switch": [188 * MM, 437 * MM, 24300, hand]} for hand in ("left", "right")]
+loosest = {"position": 50 * MM, "heading": 45_000, "height": 50 * MM}
+longest = [{"curve": [10_000 * MM, angle]} for angle in (90_000, 180_000)] + [{"straight": 10_000 * MM}]
+for name, shapes, slack in [
+    ("catalog.json", straights + curves + switches, {}),
+    ("loose.json", straights + curves + switches, loosest),
+    ("small-box.json", straights[:2] + curves[:4], {}),
+    ("thousand.json", [{"straight": (50 + at) * MM} for at in range(1000)], loosest),
+    ("longest.json", straights + longest, loosest),
+]:
+    write_plan(name, shapes, ends, slack=slack)
+    assert len(run(name, b"\x1b[Zg\r")) == 2
