@@ -6,7 +6,7 @@ import ./gap { Gap }
 import ./geometry { angle_between }
 import ./joints { EndId }
 import ./map { Overlay, Pin }
-import ./plan { Plan }
+import ./plan { PartId, Plan }
 import ./search { Suggestion }
 import ./survey { Survey }
 import ./units { angle_text, measured_text }
@@ -63,7 +63,7 @@ fn run_label(run: Suggestion) {
 }
 
 fn parts_needed(plan: Plan, run: Suggestion) -> Text {
-  var counts = Map<Int, Int>()
+  var counts = Map<PartId, Int>()
   for piece in run.pieces { counts.increment(piece.part) }
   counts.map((part, count) => "{count} × {plan.part(part).title()}").join("\n")
 }

@@ -73,14 +73,18 @@ pub fn Slab.collides(self, other: Slab, headroom: Int) -> Bool {
 
   proof crossing_slabs_overlap(self, other, headroom)
 
+  // The directions come from the center lines, which are short. Those of a wide slab's sides would
+  // overflow.
+  (ahead, other_ahead) = (@to.minus(@from), other.to.minus(other.from))
+
   // Two rectangles overlap unless there's a gap between them along or across one of them.
   @bounds().touches(other.bounds())
     and min(@from.z, @to.z) - max(other.from.z, other.to.z) < headroom
     and min(other.from.z, other.to.z) - max(@from.z, @to.z) < headroom
-    and not are_apart(self, other, @side.x, @side.y)
-    and not are_apart(self, other, @side.y, -@side.x)
-    and not are_apart(self, other, other.side.x, other.side.y)
-    and not are_apart(self, other, other.side.y, -other.side.x)
+    and not are_apart(self, other, ahead.x, ahead.y)
+    and not are_apart(self, other, ahead.y, -ahead.x)
+    and not are_apart(self, other, other_ahead.x, other_ahead.y)
+    and not are_apart(self, other, other_ahead.y, -other_ahead.x)
 }
 
 // Returns whether there's a gap between the slabs in the direction (x, y). It measures from a's

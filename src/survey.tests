@@ -1,4 +1,6 @@
+import ./plan { Part, Piece }
 import ./samples { lay_run, plan_of, plan_with_box, pose }
+import ./shapes { Shape, max_length }
 import ./units { millimeter }
 
 fn marked(survey: Survey) -> Int { survey.count_pieces(piece => survey.lacks_headroom(piece)) }
@@ -95,4 +97,27 @@ test "every low crossing of a winding run is marked" (moves: [Move; 8]) {
       }
     }
   }
+}
+
+test "the widest track can cross itself" {
+  var plan = plan_of("SSSLLLLLLSSS")
+  plan.settings.track_width = max_length
+  expect marked(Survey.of(plan)) > 0
+}
+
+test "any piece that's laid twice in one place is marked, whatever the settings" (
+  shape: Shape,
+  settings: Settings,
+  corner: (Bool, Bool),
+) {
+  var plan = Plan.new()
+  plan.settings = settings
+  part = plan.add_part(Part { shape, owned: 2 })
+  origin =
+    pose(if corner.0 { 1_000_000 } else { -1_000_000 }, if corner.1 { 1_000_000 } else { 0 }, 0, 37)
+  plan.lay([Piece.at(part, origin), Piece.at(part, origin)])
+
+  // A piece that's no longer than the slack may count as joined to its twin.
+  survey = Survey.of(plan)
+  expect survey.lacks_headroom(1) or survey.run_of(0).size == 2
 }
