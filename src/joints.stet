@@ -64,7 +64,9 @@ pub type Joints {
   claim @partners.size == @ends.size
   // Ends join in pairs, so no end ever has two others on it.
   claim every at in 0..@ends.size {
-    if @partners[at] is some(other) { other < @ends.size and @partners[other] == at }
+    if @partners[at] is some(other) {
+      other != at and other < @ends.size and @partners[other] == at
+    }
   }
   // Ends join only when position, heading and height agree within the slack.
   claim every at in 0..@ends.size, other in 0..at {
