@@ -3,7 +3,8 @@
 ## Open questions
 - **Should a piece without enough headroom be refused?** The spec says "marked", so it's laid and marked. A modeler often lays a crossing first and raises it afterward.
 - **What does "prints" mean for a terminal program?** It doesn't drive a printer. It writes a page to print from a browser, and can write the plan as text to standard output.
-- **How short is a "short run"?** At most 12 pieces.
+- **How short is a "short run"?** At most 12 pieces. A search gives up after about a second, which with a large box means fewer, and it says what length it finished.
+- **Are there diamond crossings?** The spec names none, so two tracks that cross on the level are always marked.
 
 ## Rules that must always hold
 1. Two ends join only when their position, heading and height agree within the slack that I chose. Two open ends that agree do join.
@@ -13,3 +14,20 @@
 5. Moving a run moves all of it and nothing else, and doesn't pull it apart.
 6. The parts list counts exactly the pieces that are on the table.
 7. My plan is never lost without my being told.
+
+## Other rules
+- Joints aren't stored. Changing the slack can open or close them, and an end joins the nearest open end that agrees.
+- Headroom is measured from one track's level to the other's, so it has to include the bridge's deck.
+- Tracks need headroom wherever they're closer than the track's width, even side by side.
+- A ramp is judged in stretches of up to 20 mm, each from its lowest point to its highest. So a ramp that clears by less than it rises in those stretches may be marked, as a helix that climbs exactly the headroom is.
+- Of two pieces that lack headroom, the one that was laid later is counted.
+- Track that hangs over the table's edge or sinks below its top is laid, and marked.
+- A ramp's length is measured as seen from above. A curved ramp's hand is the way that it turns going up.
+- Suggestions with no marked piece come first, then shorter ones, then those with fewer switches. There are at most nine, and no two have the same parts. A switch may stand in for a straight or a curve.
+- A part that's on the table can't change shape or be deleted, and its count can't go below the number laid.
+- A run that's carried joins nothing until it's put down, and quitting before then leaves it where it was. It can't be put down where it would break a joint.
+- Lengths, radii, rises, the track's width and the headroom are 1 mm to 10 m. A curve is at most 180°, a table's side 10 mm to 100 m, a count at most 9,999, and the slack at most 50 mm and 45°. Track stays within a kilometer of the table.
+- A change is saved within a quarter of a second, and on leaving. Undo doesn't last from one run of the program to the next.
+- If a save fails, the screen says so and it's tried again. If the last one fails too, the plan is written to standard output and the exit code is 1.
+- If something else has changed the file, it isn't overwritten until the modeler presses W. A file that isn't a valid plan is refused and left alone.
+- Printing replaces an earlier page of the same name.

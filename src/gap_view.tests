@@ -1,3 +1,4 @@
+import json
 import ./samples { lay_run, plan_of, plan_with_box, pose, switches }
 import ./typing { after_typing, down, escape }
 
@@ -42,4 +43,11 @@ test "it says so if the box can't close the gap" {
 test "a gap needs two open ends" {
   expect after_typing(plan_of("LLLLLLLL"), "g").screen.contains("That end is joined")
   expect after_typing(plan_of("WLLLLSLLLL"), "g").screen.contains("needs two open ends")
+}
+
+const figure_eight: [u8] = embed "../examples/figure-eight.json"
+
+test "the README's example closes into a figure eight with a bridge" {
+  desk = after_typing(json.decode_saved<Plan>(figure_eight), "g\r\r")
+  expect desk.screen.contains("26 pieces, 0 open ends") and not desk.screen.contains("X")
 }
