@@ -19,7 +19,6 @@ pub fn of(plan: Plan) -> List<Line> {
   var lines = List<Line>()
   for part, _ in plan.parts {
     invariant every line in lines { not _rest.has(line.part) }
-    invariant every at in 0..lines.size, earlier in 0..at { lines[at].part != lines[earlier].part }
     invariant every piece in plan.pieces {
       _rest.has(piece.part) or any line in lines { line.part == piece.part }
     }

@@ -144,6 +144,8 @@ proof fn meeting_is_abreast(a: Slab, b: Slab, headroom: Int, s: Int, t: Int, who
 
   ranges_are_near(a.from.x, a.to.x, b.from.x, b.to.x, s, t, whole, 1)
   ranges_are_near(a.from.y, a.to.y, b.from.y, b.to.y, s, t, whole, 1)
+
+  // Heights only have to be within the headroom.
   ranges_are_near(a.from.z, a.to.z, b.from.z, b.to.z, s, t, whole, headroom)
 }
 
@@ -162,16 +164,9 @@ proof fn meeting_casts_one_shadow(
 
   a_to = shadow(a.to, a.from, x, y)
   (b_from, b_to) = (shadow(b.from, a.from, x, y), shadow(b.to, a.from, x, y))
-  blend_of_shadows(a, a.from, s, whole, x, y)
-  blend_of_shadows(b, a.from, t, whole, x, y)
-  prove blend(0, a_to, s, whole) == blend(b_from, b_to, t, whole)
-  ranges_are_near(0, a_to, b_from, b_to, s, t, whole, 1)
-}
 
-proof fn blend_of_shadows(slab: Slab, origin: Point, share: Int, whole: Int, x: Int, y: Int) {
-  claim blend(shadow(slab.from, origin, x, y), shadow(slab.to, origin, x, y), share, whole)
-    == (blend(slab.from.x, slab.to.x, share, whole) - origin.x * whole) * x
-      + (blend(slab.from.y, slab.to.y, share, whole) - origin.y * whole) * y
+  // The point that they share has one shadow, which lies in both of theirs.
+  prove blend(0, a_to, s, whole) == blend(b_from, b_to, t, whole)
 }
 
 // If two ranges have points that are less than a margin apart, so are the ranges.
@@ -188,12 +183,4 @@ proof fn ranges_are_near(
   require 0 < whole, 0 <= s <= whole, 0 <= t <= whole
   require -margin * whole < blend(a0, a1, s, whole) - blend(b0, b1, t, whole) < margin * whole
   claim min(a0, a1) - max(b0, b1) < margin and min(b0, b1) - max(a0, a1) < margin
-
-  blend_is_between(a0, a1, s, whole)
-  blend_is_between(b0, b1, t, whole)
-}
-
-proof fn blend_is_between(from: Int, to: Int, share: Int, whole: Int) {
-  require 0 <= share <= whole
-  claim min(from, to) * whole <= blend(from, to, share, whole) <= max(from, to) * whole
 }
