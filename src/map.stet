@@ -1,5 +1,4 @@
 // Draws the table from above. Every warning is a character as well as a color.
-import arrays
 import extra/tui { Frame, Style }
 import ./clearance { Bed }
 import ./dots { Dots, Ink, walk_line }
@@ -60,6 +59,11 @@ fn Viewport.dot(self, point: Point) -> (Int, Int) {
   )
 }
 
+// Returns the dots on either side of a point on a center line.
+fn Viewport.rails(self, point: Point, side: Point) -> ((Int, Int), (Int, Int)) {
+  (@dot(point.plus(side)), @dot(point.minus(side)))
+}
+
 fn Viewport.cell(self, point: Point) -> (Int, Int) {
   (x, y) = @dot(point)
   (x.floor_div(2), y.floor_div(4))
@@ -116,8 +120,8 @@ fn draw_bed(edit dots: Dots, viewport: Viewport, bed: Bed, has_rails: Bool, ink:
       continue
     }
 
-    [from_left, from_right, to_right, to_left] =
-      arrays.map(slab.corners(), corner => viewport.dot(corner))
+    (from_left, from_right) = viewport.rails(slab.from, slab.side)
+    (to_left, to_right) = viewport.rails(slab.to, slab.side)
     dots.line(from_left, to_left, ink)
     dots.line(from_right, to_right, ink)
     if bed.has_end_at(slab.from) { dots.line(from_left, from_right, ink) }

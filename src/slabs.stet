@@ -17,11 +17,6 @@ pub fn Slab.middle(self) -> Point {
   Point { x: (@from.x + @to.x) / 2, y: (@from.y + @to.y) / 2, z: (@from.z + @to.z) / 2 }
 }
 
-// Starts on the left, and goes across the track and around.
-pub fn Slab.corners(self) -> [Point; 4] {
-  [@from.plus(@side), @from.minus(@side), @to.minus(@side), @to.plus(@side)]
-}
-
 pub fn Slab.bounds(self) -> Bounds {
   Bounds {
     left: min(@from.x, @to.x) - @side.x.abs(),
