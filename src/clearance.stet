@@ -2,14 +2,19 @@
 import ./geometry { Bounds, Point, Pose }
 import ./joints { Slack, within_slack }
 import ./shapes { Length, Shape }
-import ./slabs { Slab, are_abreast, cross_too_low, crossing_slabs_overlap }
+import ./slabs { Slab, are_abreast, are_level, cross_too_low, crossing_slabs_overlap }
 
 // The room that one piece takes up.
 pub type Bed {
   pub readonly ends: List<Pose>,
   pub readonly slabs: List<Slab>,
   pub readonly bounds: Bounds,
+  lowest: Int,
+  highest: Int,
 }
+  claim every slab in @slabs {
+    @lowest <= min(slab.from.z, slab.to.z) and max(slab.from.z, slab.to.z) <= @highest
+  }
   claim every slab in @slabs { holds(@bounds, slab.from) and holds(@bounds, slab.to) }
 
 spec fn holds(bounds: Bounds, point: Point) -> Bool {
@@ -23,9 +28,21 @@ pub fn Bed.new(shape: Shape, origin: Pose, width: Length) -> Bed {
     for at in 1..points.size { slabs.push(Slab.new(points[at - 1], points[at], width)) }
   }
 
-  var bounds = Bounds.around(origin.point)
-  for slab in slabs { bounds = bounds.union(slab.bounds()) }
-  Bed { ends: shape.ends(origin), slabs, bounds }
+  var bounds = Bounds.around(origin.point), lowest = origin.point.z, highest = origin.point.z
+  for slab in slabs {
+    bounds = bounds.union(slab.bounds())
+    lowest = min(lowest, min(slab.from.z, slab.to.z))
+    highest = max(highest, max(slab.from.z, slab.to.z))
+  }
+
+  Bed { ends: shape.ends(origin), slabs, bounds, lowest, highest }
+}
+
+// Most pairs of beds are ruled out here, including the turns of a helix.
+fn Bed.is_near(self, other: Bed, headroom: Int) -> Bool {
+  @bounds.touches(other.bounds)
+    and @lowest - other.highest < headroom
+    and other.lowest - @highest < headroom
 }
 
 // Returns a point halfway along the piece's first route.
@@ -126,11 +143,13 @@ fn marks_for(bed: Bed, others: [Frozen<Bed>], limits: Limits) -> List<Slab> {
   }
 
   prove every other in others, slab in bed.slabs, crossed in other.slabs {
-    if cross_too_low(slab, crossed, limits.headroom) { are_abreast(slab, crossed) }
+    if cross_too_low(slab, crossed, limits.headroom) {
+      are_abreast(slab, crossed) and are_level(slab, crossed, limits.headroom)
+    }
   } by {
     crossing_slabs_overlap(slab, crossed, limits.headroom)
   }
 
-  nearby = others.filter(other => other.bounds.touches(bed.bounds))
+  nearby = others.filter(other => bed.is_near(other.value, limits.headroom))
   bed.slabs.filter(slab => nearby.any(other => runs_into(bed, slab, other.value, limits)))
 }

@@ -128,7 +128,8 @@ pub proof fn crossing_slabs_overlap(a: Slab, b: Slab, headroom: Int) {
   }
 }
 
-spec fn are_level(a: Slab, b: Slab, headroom: Int) -> Bool {
+// The slabs' ranges of height are less than the headroom apart.
+pub spec fn are_level(a: Slab, b: Slab, headroom: Int) -> Bool {
   min(a.from.z, a.to.z) - max(b.from.z, b.to.z) < headroom
     and min(b.from.z, b.to.z) - max(a.from.z, a.to.z) < headroom
 }

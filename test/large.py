@@ -58,6 +58,13 @@ printed = subprocess.run([os.environ["PROGRAM"], "yard.json", "--print"], captur
 assert b"99 pieces without headroom" in printed.stdout and b"9900  Straight 200" in printed.stdout
 assert "class='low'" in open("yard.json.html").read()
 
+# Many of the largest pieces, one above the other.
+tower = [piece(1, 0, 0) for _ in range(100)]
+for level, each in enumerate(tower):
+    each["origin"]["point"]["z"] = level * 100 * MM
+write_plan("tower.json", [{"curve": [10_000 * MM, 180_000]}], tower)
+assert len(run("tower.json", b"x")) == 99
+
 # Searches that find nothing clear have to give up. One end here is off the table.
 ends = [piece(1, 900, 600), piece(1, -100, 600, 180)]
 straights = [{"straight": length * MM} for length in (188, 172, 94, 77, 71, 64, 229, 236, 360)]
