@@ -39,6 +39,8 @@ pub fn Editor.new(take plan: Plan) -> Editor {
 
 // Makes a change that can be undone.
 pub fn Editor.commit(edit self, take plan: Plan, cursor: EndId?) {
+  claim identical(@plan.value, old plan) and @cursor == cursor
+
   @past.push(@version())
   @future.clear()
   @restore(Version { plan: Frozen.of(plan), cursor })
@@ -93,6 +95,15 @@ pub fn Editor.snap(edit self, part: PartId, entry: Size) {
 
 // Puts the piece at the cursor back in the box. The cursor goes back to an end that it was on.
 pub fn Editor.take_up(edit self) {
+  claim succeeds == (old @cursor is not none)
+  claim if old @cursor is some(end) {
+    end.piece < (old @plan).pieces.size and @plan.pieces == (old @plan).pieces.without(end.piece)
+  } else {
+    @plan.pieces == (old @plan).pieces
+  }
+
+  claim identical(@plan.parts, (old @plan).parts) and @plan.settings == (old @plan).settings
+
   end = @cursor else fail Mistake.no_track
   neighbors = @survey.ends_of(end.piece).filter_map(own => @survey.partner(own))
   next = neighbors.first_where(other => other != @survey.partner(end))

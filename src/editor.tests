@@ -43,6 +43,19 @@ test "taking up pieces backs along the run" {
   expect editor.take_up() fails :no_track
 }
 
+test "any piece can be taken up alone, and the cursor goes to an end that it was joined to" {
+  plan = plan_of("SWLUR")
+  var editor = Editor.new(plan)
+  at = each(0..5)
+  for _ in 0..=at { editor.go_to_piece(:forward) }
+  freed = copy editor.survey.bed(at).ends
+
+  editor.take_up()
+  expect editor.plan.pieces == plan.pieces[..at] + plan.pieces[at + 1..]
+  expect editor.building_end() is some(open)
+    and freed.any(own => plan.settings.slack.allows(own, open))
+}
+
 test "a piece from the middle of a loop leaves a gap that it fits again" {
   var editor = Editor.new(plan_of("SLLLLSLLLL"))
   editor.go_to_piece(:forward)

@@ -110,6 +110,10 @@ pub fn Plan.lay(edit self, added: [Piece]) {
 pub fn Plan.take_up(edit self, at: Size) {
   require at < @pieces.size
 
+  // That piece alone is removed. The others stay where they are, and in the same order.
+  claim @pieces == (old @pieces).without(at)
+  claim identical(@parts, old @parts) and @settings == old @settings
+
   _ = @pieces.remove(at)
 }
 
