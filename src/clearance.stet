@@ -1,17 +1,24 @@
 // Marks the places where one piece runs into another, or crosses it without enough headroom.
 import ./geometry { Bounds, Point, Pose }
 import ./joints { Slack, within_slack }
-import ./shapes { Length, Shape }
+import ./shapes { Length, Route, Shape }
 import ./slabs { Slab, are_abreast, are_level, cross_too_low, crossing_slabs_overlap }
 
 // The room that one piece takes up.
 pub type Bed {
+  pub readonly shape: Shape,
+  pub readonly origin: Pose,
   pub readonly ends: List<Pose>,
   pub readonly slabs: List<Slab>,
   pub readonly bounds: Bounds,
   lowest: Int,
   highest: Int,
 }
+  claim @ends == @shape.ends(@origin) and @ends.size == @shape.end_count()
+  // Slabs lead without a break from end 0 to each of the others, so a switch has both its routes.
+  claim every number in 1..@ends.size { leads(@slabs, @ends[0].point, @ends[number].point) }
+  // They take no shortcut: each chord of each route has a slab.
+  claim every route in @shape.routes() { covers(@slabs, route.points(@origin)) }
   claim every slab in @slabs {
     @lowest <= min(slab.from.z, slab.to.z) and max(slab.from.z, slab.to.z) <= @highest
   }
@@ -21,13 +28,38 @@ spec fn holds(bounds: Bounds, point: Point) -> Bool {
   bounds.left <= point.x <= bounds.right and bounds.near <= point.y <= bounds.far
 }
 
-pub fn Bed.new(shape: Shape, origin: Pose, width: Length) -> Bed {
+// There's a slab from each of the points to the next.
+spec fn covers(slabs: [Slab], points: [Point]) -> Bool {
+  every at in 1..points.size {
+    any slab in slabs { slab.from == points[at - 1] and slab.to == points[at] }
+  }
+}
+
+spec fn leads(slabs: [Slab], from: Point, to: Point) -> Bool {
+  any points: List<Point> {
+    points.size >= 2
+      and points[0] == from
+      and points[points.size - 1] == to
+      and covers(slabs, points)
+  }
+}
+
+fn slabs_of(routes: [Route], origin: Pose, width: Length) -> List<Slab> {
+  claim every route in routes { covers(result, route.points(origin)) }
+
   var slabs = List<Slab>()
-  for route in shape.routes() {
+  for route in routes {
     points = route.points(origin)
     for at in 1..points.size { slabs.push(Slab.new(points[at - 1], points[at], width)) }
   }
 
+  slabs
+}
+
+pub fn Bed.new(shape: Shape, origin: Pose, width: Length) -> Bed {
+  claim result.shape == shape and result.origin == origin
+
+  slabs = slabs_of(shape.routes(), origin, width)
   var bounds = Bounds.around(origin.point), lowest = origin.point.z, highest = origin.point.z
   for slab in slabs {
     bounds = bounds.union(slab.bounds())
@@ -35,7 +67,7 @@ pub fn Bed.new(shape: Shape, origin: Pose, width: Length) -> Bed {
     highest = max(highest, max(slab.from.z, slab.to.z))
   }
 
-  Bed { ends: shape.ends(origin), slabs, bounds, lowest, highest }
+  Bed { shape, origin, ends: shape.ends(origin), slabs, bounds, lowest, highest }
 }
 
 // Most pairs of beds are ruled out here, including the turns of a helix.

@@ -24,6 +24,12 @@ test "a ramp's headroom is taken where it crosses" {
   expect marks_of([(steep, no_step), (straight, pose(300, -90, 0, 90))]).is_empty()
 }
 
+test "a track that crosses just one of a switch's legs is marked" {
+  over_one_leg = (straight, each(pose(190, -5, 0, 90), pose(190, -40, 0, 270)))
+  expect not marks_of([(switch, no_step), over_one_leg]).is_empty()
+  expect not marks_of([over_one_leg, (switch, no_step)]).is_empty()
+}
+
 test "pieces that are snapped together aren't marked" (heading: Heading) {
   (first, second) = (each(straight, curve, switch, ramp), each(straight, curve, switch, ramp))
   origin = Pose { point: no_step.point, heading }

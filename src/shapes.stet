@@ -37,6 +37,8 @@ const max_chord_length = 20 * millimeter
 const max_chord_angle = 5 * degree
 
 pub fn Shape.routes(self) -> List<Route> {
+  claim result.size == @end_count() - 1
+
   match self {
     :straight(length) => [Route { course: :line(length) }]
     :curve(radius, angle) => [Route { course: :arc(radius, angle, :left) }]
@@ -61,8 +63,11 @@ pub fn Shape.entry_count(self) -> Size {
 
 // Returns the ends of a piece that starts at `origin`. Each faces away from the piece.
 pub fn Shape.ends(self, origin: Pose) -> List<Pose> {
+  claim result.size == @end_count() and result[0].point == origin.point
+  claim every at, route in @routes() { result[at + 1] == route.end(origin) }
+
   var ends: List<Pose> = [origin.reversed()]
-  for route in @routes() { ends.push(origin.then(route.step())) }
+  for route in @routes() { ends.push(route.end(origin)) }
   ends
 }
 
@@ -99,7 +104,10 @@ fn Route.turn(self) -> Int {
   if @course is :arc(_, angle, hand) { hand.sign * angle } else { 0 }
 }
 
-fn Route.step(self) -> Pose { Pose { point: @point_at(1.0), heading: heading_of(@turn()) } }
+// Returns where the route leads from `origin`.
+pub fn Route.end(self, origin: Pose) -> Pose {
+  origin.then(Pose { point: @point_at(1.0), heading: heading_of(@turn()) })
+}
 
 // `share` runs from 0 at the route's start to 1 at its end.
 fn Route.point_at(self, share: F64) -> Point {
@@ -117,6 +125,12 @@ fn Route.point_at(self, share: F64) -> Point {
 // Returns the corners of the chords that follow the route from `origin`, including both of its
 // ends.
 pub fn Route.points(self, origin: Pose) -> List<Point> {
+  claim result.size >= 2
+  claim result[0] == origin.point and result[result.size - 1] == @end(origin).point
+
   chords = max(@length().ceil_div(max_chord_length), @turn().abs().ceil_div(max_chord_angle))
-  List.filled_by(chords + 1, at => origin.locate(@point_at(F64(at) / F64(chords))))
+  var points: List<Point> = [origin.point]
+  for at in 1..chords { points.push(origin.locate(@point_at(F64(at) / F64(chords)))) }
+  points.push(@end(origin).point)
+  points
 }

@@ -45,6 +45,41 @@ test "chords run from end to end, and stay near the arc" (radius: Length, angle:
   }
 }
 
+// The place that's this share of the way to an end, from the shape's measurements alone.
+fn true_place(shape: Shape, end: Size, share: F64) -> (F64, F64, F64) {
+  match shape {
+    :straight(length) => (F64(length) * share, 0.0, 0.0)
+    :ramp(length, rise) => (F64(length) * share, 0.0, F64(rise) * share)
+    :switch(length, _, _, _) if end == 1 => (F64(length) * share, 0.0, 0.0)
+    :switch(_, radius, angle, hand) => place_on_arc(radius, angle, 0, hand, share)
+    :curve(radius, angle) => place_on_arc(radius, angle, 0, :left, share)
+    :curved_ramp(radius, angle, rise, hand) => place_on_arc(radius, angle, rise, hand, share)
+  }
+}
+
+fn place_on_arc(radius: Int, angle: Int, rise: Int, hand: Hand, share: F64) -> (F64, F64, F64) {
+  turn = (F64(angle) / 1000.0 * share).to_radians()
+  aside = F64(radius) * (1.0 - turn.cos())
+  (F64(radius) * turn.sin(), if hand is :left { aside } else { -aside }, F64(rise) * share)
+}
+
+test "every route of every shape has its corners on the true track, at the true height" (
+  shape: Shape,
+  heading: Heading,
+) {
+  origin = Pose { point: Point { x: 123, y: -456, z: 789 }, heading }
+  turn = (F64(heading) / 1000.0).to_radians()
+  for number, route in shape.routes() {
+    points = route.points(origin)
+    for at, point in points {
+      (ahead, aside, up) = true_place(shape, number + 1, F64(at) / F64(points.size - 1))
+      expect (F64(point.x - 123) - (ahead * turn.cos() - aside * turn.sin())).abs() < 2.0
+      expect (F64(point.y + 456) - (ahead * turn.sin() + aside * turn.cos())).abs() < 2.0
+      expect (F64(point.z - 789) - up).abs() < 1.0
+    }
+  }
+}
+
 test "a label gives every measurement" {
   expect [straight, curve, switch, ramp].map(shape => shape.label())
     == ["Straight 200", "Curve R400 45°", "Switch R 200 R400 30°", "Ramp 200 +30"]
