@@ -55,6 +55,38 @@ spec fn may_join(a: End, b: End, slack: Slack) -> Bool {
   a.id.piece != b.id.piece and within_slack(a.pose, b.pose, slack)
 }
 
+spec fn squared_gap(a: End, b: End) -> Int {
+  (dx, dy) = (a.pose.point.x - b.pose.point.x, a.pose.point.y - b.pose.point.y)
+  dx * dx + dy * dy
+}
+
+// Of the first `count` ends, this is the nearest to `end` that's open and agrees with it. The
+// earliest wins a tie.
+spec fn nearest_open(ends: [End], partners: [Int?], end: End, slack: Slack, count: Int) -> Int? {
+  require count <= ends.size, count <= partners.size
+  claim if result is some(at) { 0 <= at < count }
+
+  if count <= 0 { return none }
+  (last, earlier) = (count - 1, nearest_open(ends, partners, end, slack, count - 1))
+  if partners[last] is not none or not may_join(end, ends[last], slack) { return earlier }
+  if earlier is some(at) and squared_gap(end, ends[at]) <= squared_gap(end, ends[last]) {
+    at
+  } else {
+    last
+  }
+}
+
+// The partners that these ends get if each in turn joins the nearest open one that agrees.
+pub spec fn pairing(ends: [End], slack: Slack) -> [Int?] {
+  claim result.size == ends.size
+
+  last = ends.last() else return []
+  earlier = ends[..ends.size - 1]
+  partners = pairing(earlier, slack)
+  other = nearest_open(earlier, partners, last, slack, earlier.size) else return partners + [none]
+  partners.with_item_at(other, earlier.size) + [other]
+}
+
 // `partners` has the position of the end that each end is joined to.
 pub type Joints {
   pub readonly slack: Slack,
@@ -78,6 +110,8 @@ pub type Joints {
       not may_join(@ends[at], @ends[other], @slack)
     }
   }
+  // The joints follow from the ends and the slack alone, so a plan always has the same ones.
+  claim @partners == pairing(@ends, @slack)
 
 pub fn Joints.new(slack: Slack) -> Joints { Joints { slack } }
 
@@ -103,13 +137,19 @@ fn Joints.nearest_match(self, end: End) -> Size? {
     }
   }
 
+  claim result == nearest_open(@ends, @partners, end, @slack, @ends.size)
+
   var nearest: Size? = none, shortest = 0
   for at, other in @ends {
+    invariant nearest == nearest_open(@ends, @partners, end, @slack, at)
+    invariant if nearest is some(best) { shortest == squared_gap(end, @ends[best]) }
+
     if @partners[at] is not none or other.id.piece == end.id.piece { continue }
     if not @slack.allows(end.pose, other.pose) { continue }
 
-    distance = end.pose.point.distance_to(other.pose.point)
-    if nearest is none or distance < shortest { (nearest, shortest) = (at, distance) }
+    offset = end.pose.point.minus(other.pose.point)
+    squared = offset.x * offset.x + offset.y * offset.y
+    if nearest is none or squared < shortest { (nearest, shortest) = (at, squared) }
   }
 
   nearest

@@ -38,6 +38,10 @@ test "an end joins the nearest open end, and a joint that's made stays made" {
   expect joints.partners == [none, 2, 1, none]
 }
 
+test "of two ends that are equally near, the earlier one is joined" {
+  expect joints_of([pose(0, 1), pose(0, -1), pose(0, 0, 0, 180)]).partners == [2, none, 0]
+}
+
 test "a very short piece doesn't join itself" {
   var joints = Joints.new(Slack {})
   joints.add(End { id: EndId { piece: 0, number: 0 }, pose: pose(0, 0, 0, 180) })
