@@ -3,7 +3,7 @@
 import ./geometry { Point, Pose }
 import ./joints { EndId }
 import ./plan { PartId, Piece, Plan }
-import ./survey { Survey }
+import ./survey { Survey, is_survey_of }
 
 data Version { plan: Frozen<Plan>, cursor: EndId? }
 
@@ -17,6 +17,7 @@ pub type Editor {
   past: List<Version> = [],
   future: List<Version> = [],
 }
+  claim is_survey_of(@survey.value, @plan.value)
 
 pub table Mistake | message: Str {
   empty_box       | "The box is empty. Press a to add a part."

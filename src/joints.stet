@@ -115,6 +115,20 @@ pub type Joints {
 
 pub fn Joints.new(slack: Slack) -> Joints { Joints { slack } }
 
+// Adds each of a piece's ends.
+pub fn Joints.add_piece(edit self, piece: Size, poses: [Pose]) {
+  claim @slack == old @slack
+  claim @ends.size == old @ends.size + poses.size and (old @ends).is_prefix_of(@ends)
+  claim every at in old @ends.size..@ends.size {
+    number = at - old @ends.size
+    @ends[at] == End { id: EndId { piece, number }, pose: poses[number] }
+  }
+
+  claim every at, partner in old @partners { partner is none or @partners[at] == partner }
+
+  for number, pose in poses { @add(End { id: EndId { piece, number }, pose }) }
+}
+
 // Adds an end, and joins it to the nearest open end that agrees with it.
 pub fn Joints.add(edit self, end: End) {
   claim @ends == old @ends + [end] and @slack == old @slack

@@ -1,8 +1,8 @@
 // What follows from a plan: its joints, its connected runs, and the pieces that are in trouble.
 import ./clearance { Bed, Clearance, Limits }
 import ./geometry { Bounds, Pose }
-import ./joints { End, EndId, Joints }
-import ./plan { Plan, Settings }
+import ./joints { End, EndId, Joints, within_slack }
+import ./plan { Piece, Plan, Settings }
 import ./shapes { Shape }
 import ./slabs { Slab }
 
@@ -16,9 +16,81 @@ pub type Survey {
   // Joints and crossings are judged by the slack and the headroom that the modeler chose.
   claim @joints.slack == @settings.slack
   claim @clearance.limits == Limits { headroom: @settings.headroom, slack: @settings.slack }
+  claim @first_ends.size == @clearance.beds.size
+  claim every piece, first in @first_ends { first == count_ends(@clearance.beds, piece) }
+  claim @joints.ends.size == count_ends(@clearance.beds, @clearance.beds.size)
+  // Every end of every piece is among the joints' ends, where `partner` looks for it.
+  claim every piece, bed in @clearance.beds, number, pose in bed.ends {
+    @joints.ends.get(@first_ends[piece] + number) == End { id: EndId { piece, number }, pose }
+  }
+  // The joints have no other ends.
+  claim every at, end in @joints.ends {
+    has_end(@clearance.beds, end.id) and @first_ends[end.id.piece] + end.id.number == at
+  }
+
+spec fn has_end(beds: [Frozen<Bed>], end: EndId) -> Bool {
+  end.piece < beds.size and end.number < beds[end.piece].ends.size
+}
+
+// The number of ends that the first few pieces have.
+spec fn count_ends(beds: [Frozen<Bed>], pieces: Int) -> Int {
+  require pieces <= beds.size
+
+  if pieces <= 0 { 0 } else { count_ends(beds, pieces - 1) + beds[pieces - 1].ends.size }
+}
+
+// The survey has a bed for each of these pieces of the plan's box, and goes by the plan's settings.
+pub spec fn surveys(survey: Survey, plan: Plan, pieces: [Piece]) -> Bool {
+  beds = survey.clearance.beds
+
+  survey.settings == plan.settings and beds.size == pieces.size and every at, piece in pieces {
+    plan.parts.get(piece.part)?.shape == beds[at].shape and piece.origin == beds[at].origin
+  }
+}
+
+pub spec fn is_survey_of(survey: Survey, plan: Plan) -> Bool { surveys(survey, plan, plan.pieces) }
+
+// The end that this one is joined to. An end that the survey doesn't have is joined to nothing.
+pub spec fn partner_of(survey: Survey, end: EndId) -> EndId? {
+  claim if result is some(other) {
+    has_end(survey.clearance.beds, end) and has_end(survey.clearance.beds, other)
+  }
+
+  if not has_end(survey.clearance.beds, end) { return none }
+  other = try (try survey.joints.partners.get(survey.first_ends[end.piece] + end.number))
+  survey.joints.ends[other].id
+}
+
+// Where the plan itself has this end, if it has it at all.
+spec fn place_of(plan: Plan, end: EndId) -> Pose? {
+  piece = try plan.pieces.get(end.piece)
+  (try plan.parts.get(piece.part)).shape.ends(piece.origin).get(end.number)
+}
+
+// The rule for joints, for any two ends of a plan's pieces.
+pub proof fn joints_keep_the_slack(survey: Survey, plan: Plan, a: EndId, b: EndId) {
+  require is_survey_of(survey, plan)
+
+  // Ends join in pairs, and only when they agree within the slack that the modeler chose.
+  claim if partner_of(survey, a) == b {
+    partner_of(survey, b) == a
+      and a.piece != b.piece
+      and place_of(plan, a) is some(here)
+      and place_of(plan, b) is some(there)
+      and within_slack(here, there, plan.settings.slack)
+  }
+
+  // Ends of different pieces that agree are never both left open.
+  claim if a.piece != b.piece
+      and place_of(plan, a) is some(here)
+      and place_of(plan, b) is some(there)
+      and within_slack(here, there, plan.settings.slack) {
+    partner_of(survey, a) is not none or partner_of(survey, b) is not none
+  }
+}
 
 pub fn Survey.of(plan: Plan) -> Survey {
-  claim result.settings == plan.settings and result.clearance.beds.size == plan.pieces.size
+  claim is_survey_of(result, plan)
 
   settings = plan.settings
   var survey = Survey {
@@ -34,11 +106,13 @@ pub fn Survey.of(plan: Plan) -> Survey {
 // Surveys one more piece, which gets the next number.
 pub fn Survey.add(edit self, shape: Shape, origin: Pose) {
   claim @settings == old @settings and @clearance.beds.size == old @clearance.beds.size + 1
+  claim (old @clearance.beds).is_prefix_of(@clearance.beds)
+  claim @clearance.beds.last() is some(added) and added.shape == shape and added.origin == origin
 
   piece = @first_ends.size
   bed = Bed.new(shape, origin, @settings.track_width)
   @first_ends.push(@joints.ends.size)
-  for number, pose in bed.ends { @joints.add(End { id: EndId { piece, number }, pose }) }
+  @joints.add_piece(piece, bed.ends)
   @clearance.add(bed)
 }
 
@@ -50,6 +124,10 @@ pub fn Survey.pose(self, end: EndId) -> Pose { @bed(end.piece).ends[end.number] 
 
 // Returns the end that this one is joined to.
 pub fn Survey.partner(self, end: EndId) -> EndId? {
+  // Otherwise it would answer for an end of the next piece.
+  require end.number < @bed(end.piece).ends.size
+  claim has_end(@clearance.beds, end) and result == partner_of(self, end)
+
   @joints.ends[try @joints.partners[@first_ends[end.piece] + end.number]].id
 }
 
@@ -61,7 +139,23 @@ pub fn Survey.ends_of(self, piece: Size) -> List<EndId> {
 
 // Returns them in the order that they were laid.
 pub fn Survey.open_ends(self) -> List<EndId> {
-  @joints.ends.map(end => end.id).filter(end => @is_open(end))
+  claim every end: EndId {
+    result.has(end) == (has_end(@clearance.beds, end) and partner_of(self, end) is none)
+  }
+
+  var open = List<EndId>()
+  for at, end in @joints.ends {
+    invariant every id: EndId {
+      open.has(id)
+        == (has_end(@clearance.beds, id)
+          and @first_ends[id.piece] + id.number < at
+          and partner_of(self, id) is none)
+    }
+
+    if @joints.partners[at] is none { open.push(end.id) }
+  }
+
+  open
 }
 
 // Returns this piece and all that are joined to it, directly or through others.

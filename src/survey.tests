@@ -29,6 +29,18 @@ test "the slack decides whether a near miss is joined" {
   expect Survey.of(plan).open_ends().size == 2
 }
 
+test "each end of a switch is open until a piece is laid on it" {
+  var plan = plan_of("W")
+  ends = Survey.of(plan).open_ends()
+  expect ends == List.filled_by(3, number => EndId { piece: 0, number })
+
+  taken = ends[each(0..3)]
+  _ = lay_run(edit plan, Survey.of(plan).pose(taken), "S")
+  survey = Survey.of(plan)
+  expect survey.partner(taken) == EndId { piece: 1, number: 0 }
+  expect survey.open_ends() == ends.filter(end => end != taken) + [EndId { piece: 1, number: 1 }]
+}
+
 test "a run takes in a switch's branches, but not track that only crosses it" {
   var plan = plan_of("SWS")
   _ = lay_run(edit plan, pose(1100, 100, 0, 90), "S")
