@@ -2,7 +2,7 @@
 import ./geometry { Bounds, Point, Pose }
 import ./joints { Slack, within_slack }
 import ./shapes { Length, Route, Shape }
-import ./slabs { Slab, are_abreast, are_level, cross_too_low, crossing_slabs_overlap }
+import ./slabs { Slab, are_abreast, are_close, are_level, cross_too_low, crossing_slabs_overlap }
 
 // The room that one piece takes up.
 pub type Bed {
@@ -123,15 +123,20 @@ fn is_joint(a: Bed, a_slab: Slab, b: Bed, b_slab: Slab, slack: Slack) -> Bool {
 pub data Limits { headroom: Length, slack: Slack }
 
 // This slab of a bed crosses the other bed without enough headroom.
-spec fn needs_mark(bed: Bed, slab: Slab, other: Bed, limits: Limits) -> Bool {
+pub spec fn needs_mark(bed: Bed, slab: Slab, other: Bed, limits: Limits) -> Bool {
   any crossed in other.slabs {
     cross_too_low(slab, crossed, limits.headroom)
       and not form_joint(bed, slab, other, crossed, limits.slack)
   }
 }
 
+spec fn crowds(slab: Slab, other: Bed, headroom: Int) -> Bool {
+  any near in other.slabs { are_close(slab, near) and are_level(slab, near, headroom) }
+}
+
 fn runs_into(bed: Bed, slab: Slab, other: Bed, limits: Limits) -> Bool {
   claim if needs_mark(bed, slab, other, limits) { result }
+  claim if result { crowds(slab, other, limits.headroom) }
 
   prove every crossed in other.slabs {
     if cross_too_low(slab, crossed, limits.headroom) { are_abreast(slab, crossed) }
@@ -159,6 +164,11 @@ pub type Clearance {
       @marks[later].has(slab)
     }
   }
+  // A mark is on its own piece, and near an earlier piece that's less than the headroom from it.
+  claim every later in 0..@beds.size, slab in @marks[later] {
+    @beds[later].slabs.has(slab)
+      and any earlier in 0..later { crowds(slab, @beds[earlier].value, @limits.headroom) }
+  }
 
 pub fn Clearance.new(limits: Limits) -> Clearance { Clearance { limits } }
 
@@ -172,6 +182,10 @@ pub fn Clearance.add(edit self, take bed: Bed) {
 fn marks_for(bed: Bed, others: [Frozen<Bed>], limits: Limits) -> List<Slab> {
   claim every other in others, slab in bed.slabs {
     if needs_mark(bed, slab, other.value, limits) { result.has(slab) }
+  }
+
+  claim every slab in result {
+    bed.slabs.has(slab) and any other in others { crowds(slab, other.value, limits.headroom) }
   }
 
   prove every other in others, slab in bed.slabs, crossed in other.slabs {

@@ -1,5 +1,5 @@
 import ./plan { Plan }
-import ./samples { lay_run, plan_of, pose }
+import ./samples { lay_run, plan_of, plan_with_crossings, pose }
 
 fn picture(plan: Plan, overlay: Overlay = Overlay {}, size: (Int, Int) = (48, 12)) -> Text {
   var frame = Frame.new(size)
@@ -42,6 +42,13 @@ test "a low crossing is marked at any size, even under a pin" (columns: u8, rows
   size = (Int(columns), Int(rows))
   expect picture(crossing(), Overlay { pins }, size).contains("X") == (columns > 0 and rows > 0)
   expect picture(crossing(), Overlay { pins, zoom }).contains("X")
+}
+
+// A character is about 50 mm wide and 100 mm tall here, and each mark straddles two rows.
+test "each of several crossings is marked where it is, and nothing else is" {
+  text = picture(plan_with_crossings([1125, 1425, 1875]))
+  row = text.lines()[each(9, 10)].char_list()
+  expect [row[22], row[28], row[37]] == ['X', 'X', 'X'] and text.count("X") == 6
 }
 
 test "a crossing is marked when the map is too close to show the middle of its slab" {

@@ -1,5 +1,5 @@
 import ./plan { Part }
-import ./samples { plan_of, straight, straights }
+import ./samples { plan_of, plan_with_crossings, straight, straights }
 
 fn page_of(plan: Plan) -> Text { html("Attic", plan, Survey.of(plan)).into_text() }
 
@@ -19,6 +19,14 @@ test "a low crossing is marked, and a bridge isn't" {
   low = page_of(plan_of("SSSLLLLLLSSS"))
   expect low.contains("class='low'") and low.contains("2 pieces without headroom")
   expect not page_of(plan_of("SSSSSSLLLLUULLSSS")).contains("class='low'")
+}
+
+// An X is drawn from its top left corner, which is 30 mm from its middle each way.
+test "each of several crossings is marked where it is, over all else" {
+  page = page_of(plan_with_crossings([1125, 1425, 1875]))
+  marks = page.cut_text("</svg>").0.lines().last_items(3).map(line => copy line.cut_text(" l").0)
+  expect marks == [1095, 1395, 1845].map(x => "<path class='low' d='M{x},-230")
+  expect page.count("class='low'") == 3
 }
 
 test "a part's name can't add markup" {

@@ -65,3 +65,10 @@ pub fn plan_of(letters: Str) -> Plan {
   _ = lay_run(edit plan, pose(1000, 200), letters)
   plan
 }
+
+// A straight track along y = 200, with another across it on the level at each of these x.
+pub fn plan_with_crossings(places: [Int]) -> Plan {
+  var plan = plan_of("SSSSS")
+  for x in places { _ = lay_run(edit plan, pose(x, 110, 0, 90), "S") }
+  plan
+}

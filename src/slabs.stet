@@ -57,10 +57,21 @@ pub spec fn are_abreast(a: Slab, b: Slab) -> Bool {
     and min(b.from.y, b.to.y) <= max(a.from.y, a.to.y)
 }
 
+// Those ranges overlap once the slabs' widths are counted.
+pub spec fn are_close(a: Slab, b: Slab) -> Bool {
+  (wide, deep) = (a.side.x.abs() + b.side.x.abs(), a.side.y.abs() + b.side.y.abs())
+
+  min(a.from.x, a.to.x) - max(b.from.x, b.to.x) <= wide
+    and min(b.from.x, b.to.x) - max(a.from.x, a.to.x) <= wide
+    and min(a.from.y, a.to.y) - max(b.from.y, b.to.y) <= deep
+    and min(b.from.y, b.to.y) - max(a.from.y, a.to.y) <= deep
+}
+
 // Returns whether the slabs overlap as seen from above, with less than the headroom between them.
 // A slab that slopes counts as filling all the heights between its ends.
 pub fn Slab.collides(self, other: Slab, headroom: Int) -> Bool {
   claim if cross_too_low(self, other, headroom) { result }
+  claim if result { are_close(self, other) }
 
   // Track that's wholly above the other by the headroom is clear of it.
   claim if min(@from.z, @to.z) - max(other.from.z, other.to.z) >= headroom { not result }

@@ -1,5 +1,5 @@
 // What follows from a plan: its joints, its connected runs, and the pieces that are in trouble.
-import ./clearance { Bed, Clearance, Limits }
+import ./clearance { Bed, Clearance, Limits, needs_mark }
 import ./geometry { Bounds, Pose }
 import ./joints { End, EndId, Joints, within_slack }
 import ./plan { Piece, Plan, Settings }
@@ -173,11 +173,38 @@ pub fn Survey.run_of(self, piece: Size) -> Set<Size> {
   run
 }
 
+// This slab of a piece crosses another piece with less than the headroom that the modeler chose.
+spec fn crosses_too_low(survey: Survey, piece: Size, slab: Slab, other: Size) -> Bool {
+  require piece < survey.clearance.beds.size, other < survey.clearance.beds.size
+
+  (beds, settings) = (survey.clearance.beds, survey.settings)
+  limits = Limits { headroom: settings.headroom, slack: settings.slack }
+  needs_mark(beds[piece].value, slab, beds[other].value, limits)
+}
+
 // Returns whether the piece runs into one that was laid before it, or crosses it too low.
-pub fn Survey.lacks_headroom(self, piece: Size) -> Bool { not @clearance.marks[piece].is_empty() }
+pub fn Survey.lacks_headroom(self, piece: Size) -> Bool {
+  require piece < @piece_count()
+  claim every earlier in 0..piece, slab in @clearance.beds[piece].slabs {
+    if crosses_too_low(self, piece, slab, earlier) { result }
+  }
+
+  not @clearance.marks[piece].is_empty()
+}
 
 // Returns every stretch of track that has to be marked for too little headroom.
-pub fn Survey.marked_slabs(self) -> List<Slab> { @clearance.marks.flat_map(slabs => copy slabs) }
+pub fn Survey.marked_slabs(self) -> List<Slab> {
+  claim every slab: Slab {
+    result.has(slab) == any marks in @clearance.marks { marks.has(slab) }
+  }
+
+  // Tracks that cross without enough headroom are always marked.
+  claim every later, bed in @clearance.beds, earlier in 0..later, slab in bed.slabs {
+    if crosses_too_low(self, later, slab, earlier) { result.has(slab) }
+  }
+
+  @clearance.marks.flat_map(slabs => copy slabs)
+}
 
 // Returns a rectangle around the table and all of the track.
 pub fn Survey.extent(self) -> Bounds {

@@ -66,6 +66,17 @@ test "the headroom that's chosen decides what's marked" {
   expect marked(Survey.of(plan)) > 0
 }
 
+test "the track's width decides whether tracks side by side are marked" {
+  var plan = plan_of("S")
+  _ = lay_run(edit plan, pose(1000, 230), "S")
+  plan.settings.track_width = 29 * millimeter
+  expect Survey.of(plan).marked_slabs().is_empty()
+
+  plan.settings.track_width = 31 * millimeter
+  survey = Survey.of(plan)
+  expect survey.marked_slabs() == survey.bed(1).slabs
+}
+
 test "a piece is off the table if it's over the edge or under the top" {
   expect off_table(Survey.of(plan_of("SSSSSSSS"))) == 1
   expect off_table(Survey.of(plan_of("SDS"))) == 2
