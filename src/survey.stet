@@ -134,6 +134,9 @@ pub fn Survey.partner(self, end: EndId) -> EndId? {
 pub fn Survey.is_open(self, end: EndId) -> Bool { @partner(end) is none }
 
 pub fn Survey.ends_of(self, piece: Size) -> List<EndId> {
+  claim piece < @clearance.beds.size and result.size == @clearance.beds[piece].ends.size
+  claim every number, end in result { end == EndId { piece, number } }
+
   List.filled_by(@bed(piece).ends.size, number => EndId { piece, number })
 }
 
@@ -158,11 +161,52 @@ pub fn Survey.open_ends(self) -> List<EndId> {
   open
 }
 
+// No joint leads out of this set of pieces.
+pub spec fn is_whole(survey: Survey, pieces: Set<Size>) -> Bool {
+  every end: EndId {
+    if pieces.has(end.piece) and partner_of(survey, end) is some(other) { pieces.has(other.piece) }
+  }
+}
+
+// The piece's connected run is the smallest whole set that has it.
+pub spec fn is_run_of(survey: Survey, piece: Size, run: Set<Size>) -> Bool {
+  run.has(piece) and is_whole(survey, run) and is_reached(survey, piece, run)
+}
+
+// Each of these pieces is connected to the first, since no whole set has one without the other.
+spec fn is_reached(survey: Survey, first: Size, pieces: Set<Size>) -> Bool {
+  every whole: Set<Size> {
+    if whole.has(first) and is_whole(survey, whole) {
+      every piece in pieces { whole.has(piece) }
+    }
+  }
+}
+
 // Returns this piece and all that are joined to it, directly or through others.
 pub fn Survey.run_of(self, piece: Size) -> Set<Size> {
+  claim is_run_of(self, piece, result)
+
   var run = Set.of([piece]), waiting: List<Size> = [piece]
   while waiting.pop() is some(current) {
-    for end in @ends_of(current) {
+    invariant run.has(piece) and is_reached(self, piece, run)
+    invariant every next in waiting { run.has(next) }
+    invariant every end: EndId {
+      if run.has(end.piece) and partner_of(self, end) is some(other) {
+        run.has(other.piece) or waiting.has(end.piece)
+      }
+    }
+
+    for number, end in @ends_of(current) {
+      invariant run.has(piece) and run.has(current) and is_reached(self, piece, run)
+      invariant every next in waiting { run.has(next) }
+      invariant every own: EndId {
+        if run.has(own.piece) and partner_of(self, own) is some(other) {
+          run.has(other.piece)
+            or waiting.has(own.piece)
+            or (own.piece == current and own.number >= number)
+        }
+      }
+
       if @partner(end) is some(next) and not run.has(next.piece) {
         run.add(next.piece)
         waiting.push(next.piece)

@@ -51,6 +51,16 @@ test "a run takes in a switch's branches, but not track that only crosses it" {
   expect marked(survey) == 1 and survey.lacks_headroom(3)
 }
 
+test "a loop that loses one piece is still one run, and with two gone it's two" {
+  var plan = plan_of("LLLLLLLL")
+  plan.take_up(5)
+  expect Survey.of(plan).run_of(each(0, 4, 5)).size == 7
+
+  plan.take_up(2)
+  survey = Survey.of(plan)
+  expect survey.run_of(1) == Set.of([0, 1, 4, 5]) and survey.run_of(2) == Set.of([2, 3])
+}
+
 test "two ramps let a loop cross itself, and one doesn't" {
   expect marked(Survey.of(plan_of("SSSSSSLLLLSSLLSSS"))) > 0
   expect marked(Survey.of(plan_of("SSSSSSLLLLUSLLSSS"))) > 0
