@@ -3,11 +3,12 @@
 import ./editor { Direction, Editor, Mistake }
 import ./geometry { Point, Pose, heading_of }
 import ./joints { EndId }
-import ./plan { PartId, Piece, Plan }
-import ./survey { Survey }
+import ./plan { PartId, Piece, Plan, is_moved }
+import ./survey { Survey, is_run_of, is_survey_of, joints_are_found_again, keeps_joints }
 
 // A plan, and its survey.
-pub data Layout { plan: Frozen<Plan>, survey: Frozen<Survey> }
+pub type Layout { pub readonly plan: Frozen<Plan>, pub readonly survey: Frozen<Survey> }
+  claim is_survey_of(@survey.value, @plan.value)
 
 fn Layout.of(take plan: Plan) -> Layout {
   survey = Survey.of(plan)
@@ -27,9 +28,23 @@ pub type Carry {
   // The end that the handle is on, if the last move was to dock.
   docked_at: EndId? = none,
 }
+  // Whatever keys are pressed, all of the run has moved as one, and nothing else has changed.
+  claim @now.plan.pieces == @before.plan.pieces
+    or is_moved(@before.plan.pieces, @now.plan.pieces, @run, @home, @grip)
+  claim identical(@now.plan.parts, @before.plan.parts)
+    and @now.plan.settings == @before.plan.settings
+  claim every method {
+    identical(@run, old @run) and identical(@before, old @before)
+  }
 
 // Picks up the run that the cursor is on.
 pub fn Carry.of_run(editor: Editor) -> Carry {
+  claim succeeds == (editor.cursor is not none)
+  claim if succeeds and editor.cursor is some(end) {
+    identical(result.before.plan, editor.plan)
+      and is_run_of(editor.survey.value, end.piece, result.run)
+  }
+
   handle = editor.cursor else fail Mistake.no_track
   before = Layout { plan: editor.plan, survey: editor.survey }
   Carry.new(before, editor.survey.run_of(handle.piece), handle)
@@ -37,6 +52,14 @@ pub fn Carry.of_run(editor: Editor) -> Carry {
 
 // Takes a piece out of the box, and holds it over the middle of the table.
 pub fn Carry.of_new_piece(editor: Editor, part: PartId, entry: Size) -> Carry {
+  // The new piece is all that's carried.
+  claim if succeeds {
+    (laid, pieces) = (editor.plan.pieces, result.before.plan.pieces)
+    laid.is_prefix_of(pieces)
+      and pieces.size == laid.size + 1
+      and every piece: Size { result.run.has(piece) == (piece == laid.size) }
+  }
+
   var plan = copy editor.plan.value
   middle = Pose { point: plan.settings.tabletop().center() }
   plan.lay([Piece.at(part, plan.part(part).shape.origin_against(entry, middle))])
@@ -53,6 +76,10 @@ fn Carry.new(before: Layout, take run: Set<Size>, handle: EndId) -> Carry {
 }
 
 fn Carry.move_to(edit self, grip: Pose) {
+  claim if succeeds {
+    is_moved(@before.plan.pieces, @now.plan.pieces, @run, @home, grip)
+  }
+
   var plan = copy @before.plan.value
   plan.move(@run, @home, grip)
   @now = Layout.of(plan)
@@ -103,13 +130,16 @@ pub fn Carry.change_handle(edit self) {
 
 // Commits the move. It's refused if an open end would take the place of one that's joined.
 pub fn Carry.put_down(self, edit editor: Editor) {
-  for end in @before.survey.joints.ends {
-    partner = @lasting_partner(end.id) else continue
-    if @now.survey.partner(end.id) != partner { fail Mistake.splits_joint }
-  }
+  // No joint is ever pulled apart, in the run or outside it, and no other move is refused.
+  claim keeps_joints((old editor).survey.value, editor.survey.value)
+  claim succeeds == keeps_joints((old editor).survey.value, @now.survey.value)
+  claim if succeeds { identical(editor.plan, @now.plan) } else { identical(editor, old editor) }
+
+  if not @now.survey.has_joints_of(editor.survey.value) { fail Mistake.splits_joint }
 
   // The cursor goes where the modeler can carry on building.
   open_ends = @now.survey.open_ends().filter(end => @run.has(end.piece))
   cursor = open_ends.first_where(end => end == editor.cursor) else open_ends.last() else @handle
   editor.commit(@now.plan.value, cursor)
+  proof joints_are_found_again(@now.survey.value, editor.survey.value)
 }

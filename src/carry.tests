@@ -60,6 +60,15 @@ test "a run can't be put where it would break a joint" {
   expect editor.revision == 0
 }
 
+test "a run can't take an end away from a joint in track that was laid after it" {
+  var editor = two_runs("S", "SS")
+  editor.go_to_piece(:forward)
+  var carry = Carry.of_run(editor)
+  carry.shift(pose(-800, 400).point)
+  expect carry.run == Set.of([0])
+  expect carry.put_down(edit editor) fails :splits_joint
+}
+
 test "a new piece starts a run of its own, even if it appears on an open end" {
   var plan = plan_with_box(2, 0)
   _ = lay_run(edit plan, pose(1000, 600), "S")
@@ -91,4 +100,13 @@ test "a loop stays closed however it's moved, even with no slack" (
   }
 
   expect editor.survey.joints.partners == partners and editor.survey.open_ends().size == 1
+}
+
+test "a run whose joint takes all of the slack can still be turned any way" (angle: Heading) {
+  var plan = plan_of("S")
+  _ = lay_run(edit plan, pose(1202, 200, 1, 1), "L")
+  var editor = Editor.new(plan), carry = Carry.of_run(editor)
+  carry.turn(angle)
+  carry.put_down(edit editor)
+  expect editor.survey.run_of(0).size == 2
 }

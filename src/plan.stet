@@ -100,7 +100,7 @@ pub fn Plan.can_supply(self, wanted: [Piece]) -> Bool {
 pub fn Plan.lay(edit self, added: [Piece]) {
   claim succeeds == has_spares(old self, added)
   claim @pieces == if succeeds { old @pieces + added } else { old @pieces }
-  claim identical(@parts, old @parts)
+  claim identical(@parts, old @parts) and @settings == old @settings
 
   if not @can_supply(added) { fail Refusal.none_left }
   @pieces.extend(added)
@@ -117,16 +117,29 @@ pub fn Plan.take_up(edit self, at: Size) {
   _ = @pieces.remove(at)
 }
 
+// Each piece of the run has made the one motion, and every other piece is as it was.
+pub spec fn is_moved(
+  before: [Piece],
+  after: [Piece],
+  run: Set<Size>,
+  from: Pose,
+  to: Pose,
+) -> Bool {
+  after.size == before.size and every at, piece in before {
+    after[at].part == piece.part
+      and after[at].origin == if run.has(at) { piece.origin.moved(from, to) } else { piece.origin }
+  }
+}
+
 // Moves these pieces as one, in the way that takes `from` to `to`.
 pub fn Plan.move(edit self, run: Set<Size>, from: Pose, to: Pose) {
-  claim @pieces.size == (old @pieces).size
-  claim if fails { @pieces == old @pieces }
-  claim every at, piece in old @pieces { run.has(at) or @pieces[at] == piece }
-  claim every at, piece in old @pieces {
-    if succeeds and run.has(at) {
-      @pieces[at].part == piece.part and @pieces[at].origin == piece.origin.moved(from, to)
-    }
+  claim if succeeds {
+    is_moved(old @pieces, @pieces, run, from, to)
+  } else {
+    @pieces == old @pieces
   }
+
+  claim identical(@parts, old @parts) and @settings == old @settings
 
   origins = List.filled_by(@pieces.size, at => {
     origin = @pieces[at].origin

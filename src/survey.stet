@@ -1,7 +1,7 @@
 // What follows from a plan: its joints, its connected runs, and the pieces that are in trouble.
 import ./clearance { Bed, Clearance, Limits, needs_mark }
 import ./geometry { Bounds, Pose }
-import ./joints { End, EndId, Joints, within_slack }
+import ./joints { End, EndId, Joints, pairing_only_grows, within_slack }
 import ./plan { Piece, Plan, Settings }
 import ./shapes { Shape }
 import ./slabs { Slab }
@@ -89,6 +89,36 @@ pub proof fn joints_keep_the_slack(survey: Survey, plan: Plan, a: EndId, b: EndI
   }
 }
 
+pub spec fn keeps_joints(before: Survey, after: Survey) -> Bool {
+  every end: EndId {
+    if partner_of(before, end) is some(partner) { partner_of(after, end) == partner }
+  }
+}
+
+// The second survey has the same settings, and starts with the same pieces.
+pub spec fn starts_alike(before: Survey, after: Survey) -> Bool {
+  (beds, more) = (before.clearance.beds, after.clearance.beds)
+
+  before.settings == after.settings and beds.size <= more.size and every at, bed in beds {
+    bed.shape == more[at].shape and bed.origin == more[at].origin
+  }
+}
+
+// Surveying the same pieces again finds the same joints, whatever has been laid after them.
+pub proof fn joints_are_found_again(before: Survey, after: Survey) {
+  require starts_alike(before, after)
+  claim keeps_joints(before, after)
+
+  prove every piece in 0..=before.clearance.beds.size {
+    count_ends(before.clearance.beds, piece) == count_ends(after.clearance.beds, piece)
+  }
+
+  prove before.joints.ends.size <= after.joints.ends.size
+  prove every at, end in before.joints.ends { after.joints.ends[at] == end }
+
+  pairing_only_grows(before.joints.ends, after.joints.ends, before.settings.slack)
+}
+
 pub fn Survey.of(plan: Plan) -> Survey {
   claim is_survey_of(result, plan)
 
@@ -132,6 +162,17 @@ pub fn Survey.partner(self, end: EndId) -> EndId? {
 }
 
 pub fn Survey.is_open(self, end: EndId) -> Bool { @partner(end) is none }
+
+pub fn Survey.has_joints_of(self, earlier: Survey) -> Bool {
+  claim result == keeps_joints(earlier, self)
+
+  for end in earlier.joints.ends {
+    partner = earlier.partner(end.id) else continue
+    if @partner(end.id) != partner { return false }
+  }
+
+  true
+}
 
 pub fn Survey.ends_of(self, piece: Size) -> List<EndId> {
   claim piece < @clearance.beds.size and result.size == @clearance.beds[piece].ends.size
