@@ -7,6 +7,7 @@ import ./gap { Gap }
 import ./joints { EndId }
 import ./map { Zoom }
 import ./plan { PartId, Plan, Refusal }
+import ./search { connects }
 import ./survey { Survey }
 import ./units { degree, millimeter }
 
@@ -130,18 +131,24 @@ pub fn App.pick_other_end(edit self, direction: Direction) {
 }
 
 pub fn App.search(edit self) {
+  claim @mode is :choosing(gap)
+    and old @mode is :picking(from, to)
+    and (gap.from, gap.to) == (from, to)
+
   :picking(from, to) = @mode else panic("ends are being picked")
   @mode = :choosing(Gap.search(@editor, from, to))
 }
 
 pub fn App.choose_run(edit self, row: Size) {
-  if edit @mode is :choosing(gap) { gap.choose(@editor, row) }
+  if edit @mode is :choosing(gap) { gap.choose(row) }
 }
 
 pub fn App.lay_run(edit self) {
+  claim old @mode is :choosing(gap)
+    and connects(@editor.survey.value, gap.plan.pieces.size, gap.from, gap.to)
+
   :choosing(gap) = @mode else panic("a run is being chosen")
-  run = gap.chosen() else panic("a run was found")
-  @editor.change((edit plan) => plan.lay(run.pieces))
+  gap.close(edit @editor)
   @notice = "The gap is closed."
   @mode = :laying
 }

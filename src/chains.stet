@@ -6,13 +6,25 @@ import ./shapes { Shape }
 // One way to pass through a spare piece. `step` leads from the end that it's laid on to `exit`.
 pub data Link { part: PartId, shape: Shape, spare: Int, entry: Size, exit: Size, step: Pose }
 
+// The link is a way for a train to pass through one of the plan's parts, of which some are spare.
+pub spec fn is_link_of(plan: Plan, link: Link) -> Bool {
+  plan.parts.get(link.part) is some(part)
+    and link.shape == part.shape
+    and 0 < link.spare == part.owned - plan.pieces.count(piece => piece.part == link.part)
+    and link.entry < link.shape.entry_count()
+    and (link.entry == 0) != (link.exit == 0)
+    and link.shape.ends(link.shape.origin_against(link.entry, no_step)).get(link.exit) == link.step
+}
+
 // A chain is a shorter one with one more link. Both are given by their positions.
 data Chain { shorter: Size, link: Size, end: Pose }
 
 // `by_length[n]` has all the chains of n pieces that the box can supply.
-pub type Chains { links: List<Link>, by_length: List<List<Chain>> }
+pub type Chains { pub readonly links: List<Link>, by_length: List<List<Chain>> }
 
 pub fn Chains.new(plan: Plan) -> Chains {
+  claim every link in result.links { is_link_of(plan, link) }
+
   var links = List<Link>()
   for part, each in plan.parts {
     (shape, spare) = (each.shape, plan.spare(part))
@@ -40,6 +52,8 @@ pub fn Chains.end(self, length: Size, at: Size) -> Pose { @by_length[length][at]
 
 // Returns a chain's links in the order that they're laid.
 pub fn Chains.links_of(self, length: Size, at: Size) -> List<Link> {
+  claim every link in result { @links.has(link) }
+
   var links = List<Link>(), position = at
   for level in reverse 1..=length {
     chain = @by_length[level][position]

@@ -1,35 +1,65 @@
 // The runs that were found for a gap, one of which is tried out on the map.
 import ./editor { Editor }
 import ./joints { EndId }
-import ./search { Outcome, Suggestion }
-import ./survey { Survey }
+import ./plan { Plan, has_spares }
+import ./search { Outcome, Suggestion, closes, connects }
+import ./survey { Survey, is_survey_of, surveys }
 
-// `preview` is the survey with the chosen run in place.
 pub type Gap {
+  pub readonly plan: Frozen<Plan>,
+  survey: Frozen<Survey>,
   pub readonly from: EndId,
   pub readonly to: EndId,
   pub readonly outcome: Outcome,
   pub readonly row: Size = 0,
   pub readonly preview: Frozen<Survey>,
 }
+  claim is_survey_of(@survey.value, @plan.value)
+  claim every run in @outcome.suggestions {
+    has_spares(@plan.value, run.pieces) and closes(@plan.value, run.pieces, @from, @to)
+  }
 
 // Searches between two open ends, and chooses the best run.
 pub fn Gap.search(editor: Editor, from: EndId, to: EndId) -> Gap {
+  claim identical(result.plan, editor.plan) and result.from == from and result.to == to
+
   outcome = search.close_gap(editor.plan.value, editor.survey.value, from, to)
-  var gap = Gap { from, to, outcome, preview: editor.survey }
-  gap.choose(editor, 0)
+  var gap = Gap {
+    plan: editor.plan,
+    survey: editor.survey,
+    from,
+    to,
+    outcome,
+    preview: editor.survey,
+  }
+
+  gap.choose(0)
   gap
 }
 
 pub fn Gap.chosen(self) -> read Suggestion? { @outcome.suggestions.get(@row) }
 
-pub fn Gap.choose(edit self, editor: Editor, row: Size) {
-  run = @outcome.suggestions.get(row) else return
-  var preview = copy editor.survey.value
-  for piece in run.pieces {
-    preview.add(editor.plan.part(piece.part).shape, piece.origin)
+pub fn Gap.choose(edit self, row: Size) {
+  // The preview is the survey with the chosen run in place.
+  claim if @outcome.suggestions.get(row) is some(run) {
+    @row == row and surveys(@preview.value, @plan.value, @plan.pieces + run.pieces)
   }
+
+  run = @outcome.suggestions.get(row) else return
+  var preview = copy @survey.value
+  for piece in run.pieces { preview.add(@plan.part(piece.part).shape, piece.origin) }
 
   @preview = Frozen.of(preview)
   @row = row
+}
+
+// Commits the plan that was searched, with the chosen run in it.
+pub fn Gap.close(self, edit editor: Editor) {
+  claim succeeds and connects(editor.survey.value, @plan.pieces.size, @from, @to)
+  claim @chosen() is some(run) and editor.plan.pieces == @plan.pieces + run.pieces
+
+  run = @chosen() else panic("a run was found")
+  var plan = copy @plan.value
+  plan.lay(run.pieces)
+  editor.commit(plan, editor.cursor)
 }

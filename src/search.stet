@@ -3,11 +3,11 @@
 // A run is split into a head and a tail. Each head is laid on the first end, and the tails that
 // would lead from there to the second are looked up by where they end. So a run of 12 pieces costs
 // about as much as listing the chains of 6.
-import ./chains { Chains, Link }
+import ./chains { Chains, Link, is_link_of }
 import ./geometry { Pose, angle_between }
 import ./joints { EndId, Slack }
 import ./plan { Origin, PartId, Piece, Plan, has_spares }
-import ./survey { Survey }
+import ./survey { Survey, is_survey_of, joints_are_found_again, keeps_joints, partner_of, surveys }
 
 pub const max_run_length = 12
 const max_suggestions = 9
@@ -28,18 +28,69 @@ pub data Suggestion { pieces: List<Piece>, miss: Int, troubled: Int, switches: I
 // The best suggestion is first. Every run of up to `tried_length` pieces was considered.
 pub data Outcome { suggestions: List<Suggestion>, tried_length: Int }
 
+// The ends that a train leaves by, one for each piece that it's on.
+spec data Journey { exits: List<EndId> }
+
+// A train that leaves by `exits[0]` crosses a joint into piece `first`, follows one of its routes
+// to `exits[1]`, and carries on like that through the pieces that come after it.
+spec fn is_journey(survey: Survey, first: Int, exits: [EndId]) -> Bool {
+  every at in 1..exits.size {
+    partner_of(survey, exits[at - 1]) is some(entry)
+      and entry.piece == exits[at].piece == first + at - 1
+      and (entry.number == 0) != (exits[at].number == 0)
+  }
+}
+
+// A train can go from one end to the other, through each of the pieces from `first` on.
+pub spec fn connects(survey: Survey, first: Int, from: EndId, to: EndId) -> Bool {
+  any journey: Journey {
+    exits = journey.exits
+    exits.size - 1 == survey.clearance.beds.size - first
+      and exits.first() == from
+      and is_journey(survey, first, exits)
+      and partner_of(survey, exits[exits.size - 1]) == to
+  }
+}
+
+// Once these pieces are laid on the plan, they connect the two ends.
+pub spec fn closes(plan: Plan, pieces: [Piece], from: EndId, to: EndId) -> Bool {
+  every laid: Survey {
+    if surveys(laid, plan, plan.pieces + pieces) { connects(laid, plan.pieces.size, from, to) }
+  }
+}
+
+// What holds on the table that a run was tried on holds for any survey of the same pieces.
+proof fn trial_holds(trial: Survey, plan: Plan, pieces: [Piece], from: EndId, to: EndId) {
+  require surveys(trial, plan, plan.pieces + pieces), connects(trial, plan.pieces.size, from, to)
+  claim closes(plan, pieces, from, to)
+
+  prove every laid: Survey {
+    if surveys(laid, plan, plan.pieces + pieces) { connects(laid, plan.pieces.size, from, to) }
+  } by {
+    joints_are_found_again(trial, laid)
+  }
+}
+
 // `best` has the best run so far for each choice of parts, so that the suggestions really differ.
 type Search {
+  plan: read Plan,
   survey: read Survey,
   from: EndId,
   to: EndId,
   work_left: Int,
   best: Map<List<PartId>, Suggestion> = Map(),
 }
+  claim is_survey_of(@survey, @plan)
+  claim every _, run in @best {
+    has_spares(@plan, run.pieces) and closes(@plan, run.pieces, @from, @to)
+  }
+  claim every method {
+    identical((@plan, @survey, @from, @to), old (@plan, @survey, @from, @to))
+  }
 
 type OutOfTime {}
 
-// `survey` is the plan's, and `from` and `to` are two of its open ends.
+// `from` and `to` are two of the plan's open ends.
 pub fn close_gap(
   plan: Plan,
   survey: Survey,
@@ -47,18 +98,15 @@ pub fn close_gap(
   to: EndId,
   effort: Effort = Effort {},
 ) -> Outcome {
+  proved require is_survey_of(survey, plan)
+
   // A suggested run never uses more pieces than remain in the box.
   claim every suggestion in result.suggestions { has_spares(plan, suggestion.pieces) }
 
-  proposed = explore(plan, survey, from, to, effort)
-  Outcome {
-    ..proposed,
-    suggestions: proposed.suggestions.filter(run => plan.can_supply(run.pieces)),
-  }
-}
+  // A suggested run really closes the gap between the two ends that were picked.
+  claim every suggestion in result.suggestions { closes(plan, suggestion.pieces, from, to) }
 
-fn explore(plan: Plan, survey: Survey, from: EndId, to: EndId, effort: Effort) -> Outcome {
-  var search = Search { survey, from, to, work_left: effort.max_work }
+  var search = Search { plan, survey, from, to, work_left: effort.max_work }
   var chains = Chains.new(plan), tried_length = 0
   for length in 1..=max_run_length {
     if search.has_enough(length) { break }
@@ -83,6 +131,8 @@ fn Search.spend(edit self, work: Int) {
 }
 
 fn Search.try_length(edit self, chains: Chains, length: Size) {
+  proved require every link in chains.links { is_link_of(@plan, link) }
+
   tail_length = length / 2
   head_length = length - tail_length
   slack = @survey.settings.slack
@@ -108,6 +158,8 @@ fn may_reach(end: Pose, goal: Pose, slack: Slack) -> Bool {
 }
 
 fn Search.consider(edit self, links: [Link]) {
+  proved require every link in links { is_link_of(@plan, link) }
+
   @spend(10 * links.size)
   if links.any(link => links.count(other => other.part == link.part) > link.spare) { return }
 
@@ -122,9 +174,22 @@ fn Search.consider(edit self, links: [Link]) {
 
 // Lays the run on a copy of the survey. Returns none unless every one of its joints is made there.
 fn Search.try_on_table(edit self, links: [Link]) -> Suggestion? {
+  proved require every link in links { is_link_of(@plan, link) }
+  claim identical(@best, old @best)
+  claim if succeeds and result is some(run) {
+    closes(@plan, run.pieces, @from, @to)
+      and run.pieces.map(piece => piece.part) == links.map(link => link.part)
+  }
+
   var trial = copy @survey, end = @from
   var pieces = List<Piece>(), troubled = 0, slabs = 0
-  for link in links {
+  spec var exits: List<EndId> = [@from]
+  for at, link in links {
+    invariant pieces.map(piece => piece.part) == links[..at].map(each => each.part)
+    invariant surveys(trial, @plan, @plan.pieces + pieces)
+    invariant exits.size == at + 1 and exits[0] == @from and exits[at] == end
+    invariant is_journey(trial, @plan.pieces.size, exits)
+
     origin = try Origin.of(link.shape.origin_against(link.entry, trial.pose(end)))
     piece = trial.piece_count()
     trial.add(link.shape, origin)
@@ -137,9 +202,11 @@ fn Search.try_on_table(edit self, links: [Link]) -> Suggestion? {
     if trial.is_troubled(piece) { troubled += 1 }
     pieces.push(Piece { part: link.part, origin })
     end = EndId { piece, number: link.exit }
+    spec exits += [end]
   }
 
   if trial.partner(end) != @to { return none }
+  proof trial_holds(trial, @plan, pieces, @from, @to)
   Suggestion {
     pieces,
     miss: trial.pose(end).point.distance_to(trial.pose(@to).point),

@@ -81,6 +81,21 @@ test "the slack decides whether a run is close enough" {
   expect close_loop(plan).suggestions.map(run => run.miss) == [3 * millimeter]
 }
 
+// One straight would fit between the last piece's end 1 and the first piece's start.
+fn plan_with_rival(rival: Pose) -> Plan {
+  var plan = plan_with_box(4, 0)
+  _ = lay_run(edit plan, pose(401, 100), "S")
+  _ = lay_run(edit plan, rival, "S")
+  _ = lay_run(edit plan, pose(0, 100), "S")
+  plan
+}
+
+test "a run isn't suggested if another open end would take its first or its last joint" {
+  expect close_loop(plan_with_rival(pose(402, 100))).suggestions.size == 1
+  expect close_loop(plan_with_rival(pose(400, 100))).suggestions.is_empty()
+  expect close_loop(plan_with_rival(pose(200, 100, 0, 180))).suggestions.is_empty()
+}
+
 test "a search that's cut short says how far it got" {
   plan = plan_with_spares("SLLLL", [5, 5, 0, 0])
   expect close_loop(plan, Effort { max_chains: 9 }) == Outcome { suggestions: [], tried_length: 4 }

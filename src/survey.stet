@@ -138,6 +138,7 @@ pub fn Survey.add(edit self, shape: Shape, origin: Pose) {
   claim @settings == old @settings and @clearance.beds.size == old @clearance.beds.size + 1
   claim (old @clearance.beds).is_prefix_of(@clearance.beds)
   claim @clearance.beds.last() is some(added) and added.shape == shape and added.origin == origin
+  claim keeps_joints(old self, self)
 
   piece = @first_ends.size
   bed = Bed.new(shape, origin, @settings.track_width)
