@@ -1,5 +1,7 @@
+import ./geometry { Heading, Point, heading_of, no_step }
 import ./plan { Part }
-import ./samples { curves, lay_run, plan_with_box, pose, ramps, straights }
+import ./samples { curves, lay_run, plan_with_box, pose, ramps, straights, switches }
+import ./shapes { Hand }
 import ./units { degree, millimeter }
 
 // Lays these pieces, and leaves that many spare straights, curves, switches and ramps in the box.
@@ -10,7 +12,7 @@ fn plan_with_spares(letters: Str, spares: [Int; 4]) -> Plan {
   plan
 }
 
-fn leave_spare(edit plan: Plan, spares: [Int; 4]) {
+fn leave_spare(edit plan: Plan, spares: [Int]) {
   for at, spare in spares {
     id = at + 1
     plan.change_part(id, Part { ..plan.part(id), owned: plan.laid(id) + spare })
@@ -103,9 +105,9 @@ test "a search that's cut short says how far it got" {
 }
 
 // Tries every run of exactly this many pieces, one after another.
-fn can_reach(end: Pose, goal: Pose, length: Int, plan: Plan, edit spares: [Int; 4]) -> Bool {
+fn can_reach(end: Pose, goal: Pose, length: Int, plan: Plan, edit spares: [Int]) -> Bool {
   if length == 0 { return plan.settings.slack.allows(end, goal) }
-  for at in 0..4 {
+  for at in 0..spares.size {
     if spares[at] == 0 { continue }
     shape = plan.part(at + 1).shape
     for (entry, exit) in [(0, 1), (1, 0), (0, 2), (2, 0)] {
@@ -157,4 +159,111 @@ test "the search agrees with trying every run" (
     expect survey.run_of(0).size == closed.pieces.size
     expect not survey.is_open(start) and not survey.is_open(EndId { piece: 1, number: 0 })
   }
+}
+
+const curved_ramps = 5
+
+// Every way to pass through every kind of piece.
+table Way         | part: PartId | entry: Size | exit: Size {
+  ahead           | straights    | 0           | 1
+  left            | curves       | 0           | 1
+  right           | curves       | 1           | 0
+  main_line       | switches     | 0           | 1
+  branch          | switches     | 0           | 2
+  from_main_line  | switches     | 1           | 0
+  from_branch     | switches     | 2           | 0
+  up              | ramps        | 0           | 1
+  down            | ramps        | 1           | 0
+  up_and_around   | curved_ramps | 0           | 1
+  down_and_around | curved_ramps | 1           | 0
+}
+
+type Ways = List<Way> where 1 <= it.size <= 4
+
+const gap_start = EndId { piece: 1, number: 0 }
+
+// The gap from `gap_start` to `start` is where these pieces would be, and then one more step. The
+// box has just those pieces to spare.
+fn plan_with_gap(missing: [Way], error: Pose, hand: Hand = :left, heading: Heading = 0) -> Plan {
+  var plan = plan_with_box(2, 0)
+  shape = shapes.Shape.curved_ramp(400 * millimeter, 45 * degree, 20 * millimeter, hand)
+  _ = plan.add_part(Part { shape, owned: 0 })
+
+  from = Pose { point: no_step.point, heading }
+  var end = from
+  for way in missing {
+    part = plan.part(way.part)
+    end = part.shape.ends(part.shape.origin_against(way.entry, end))[way.exit]
+    plan.change_part(way.part, Part { ..part, owned: part.owned + 1 })
+  }
+
+  _ = lay_run(edit plan, end.then(error), "S")
+  _ = lay_run(edit plan, from.reversed(), "S")
+  plan
+}
+
+fn runs_for(plan: Plan) -> List<Suggestion> {
+  close_gap(plan, Survey.of(plan), gap_start, start).suggestions
+}
+
+test "any two pieces are found, whichever way they're passed through" {
+  missing = [each(Way.all), each(Way.all)]
+  runs = runs_for(plan_with_gap(missing, no_step, each(Hand.all)))
+  expect runs.map(run => parts_of(run).sorted()) == [missing.map(way => way.part).sorted()]
+}
+
+test "a run may be off in height by the slack, and not by a nanometer more" {
+  (slack, excess) = (each(0, millimeter, 5 * millimeter), each(-1, 0, 1))
+  climb = each(-1, 1) * (slack + excess)
+  error = Pose { point: Point { x: 0, y: 0, z: climb } }
+  var plan = plan_with_gap([:ahead, each(Way.left, :down, :up_and_around, :down_and_around)], error)
+  plan.settings.slack.height = slack
+  expect runs_for(plan).size == if climb.abs() <= slack { 1 } else { 0 }
+}
+
+// How far off a gap is, in one respect. Most are within the slack, so that most gaps can be closed.
+table Miss  | percent: Int {
+  exact     | 0
+  short     | -70
+  long      | 70
+  shortest  | -100
+  longest   | 100
+  too_short | -101
+  too_long  | 101
+}
+
+fn Miss.of(self, slack: Int) -> Int { slack * @percent / 100 }
+
+type Loose = Int where 1 <= it <= 8
+
+test "the search agrees with trying every run, for every kind of piece and at the edge of the slack" (
+  missing: Ways,
+  hand: Hand,
+  heading: Heading,
+  looseness: (Loose, Loose, Loose),
+  miss: (Miss, Miss, Miss),
+  direction: Heading,
+  extra: [Bool; 5],
+) {
+  slack = Slack {
+    position: looseness.0 * millimeter,
+    heading: looseness.1 * degree,
+    height: looseness.2 * millimeter,
+  }
+
+  offset = Point { x: miss.0.of(slack.position), y: 0, z: miss.2.of(slack.height) }
+  error = Pose { point: offset.rotated(direction), heading: heading_of(miss.1.of(slack.heading)) }
+  var plan = plan_with_gap(missing, error, hand, heading)
+  plan.settings.slack = slack
+  var spares = List.filled_by(5, at => plan.spare(at + 1) + if extra[at] { 1 } else { 0 })
+  leave_spare(edit plan, spares)
+
+  survey = Survey.of(plan)
+  (from, to) = (survey.pose(gap_start), survey.pose(start))
+  shortest = [1, 2, 3, 4].first_where(length => can_reach(from, to, length, plan, edit spares))
+  expect shortest is not none or [miss.0, miss.1, miss.2].any(each => each.percent.abs() > 100)
+
+  // There are 11 ways through a piece, so this is enough for heads and tails of two.
+  runs = close_gap(plan, survey, gap_start, start, Effort { max_chains: 11 * 11 }).suggestions
+  expect runs.map(run => run.pieces.size).filter(size => size <= 4).min() == shortest
 }
