@@ -8,40 +8,104 @@ pub data Link { part: PartId, shape: Shape, spare: Int, entry: Size, exit: Size,
 
 // The link is a way for a train to pass through one of the plan's parts, of which some are spare.
 pub spec fn is_link_of(plan: Plan, link: Link) -> Bool {
-  plan.parts.get(link.part) is some(part)
-    and link.shape == part.shape
-    and 0 < link.spare == part.owned - plan.pieces.count(piece => piece.part == link.part)
+  part = plan.parts.get(link.part) else return false
+  spare = part.owned - plan.pieces.count(piece => piece.part == link.part)
+  spare > 0 and is_way_through(link, link.part, part.shape, spare)
+}
+
+spec fn is_way_through(link: Link, part: PartId, shape: Shape, spare: Int) -> Bool {
+  link.part == part
+    and link.shape == shape
+    and link.spare == spare
     and link.entry < link.shape.entry_count()
     and (link.entry == 0) != (link.exit == 0)
     and link.shape.ends(link.shape.origin_against(link.entry, no_step)).get(link.exit) == link.step
 }
 
+// No part is used more often than it's spare.
+pub spec fn is_affordable(run: [Link]) -> Bool {
+  every link in run { run.count(other => other.part == link.part) <= link.spare }
+}
+
+// Where these links lead, one after another.
+pub spec fn end_of(run: [Link]) -> Pose {
+  last = run.last() else return no_step
+  end_of(run[..run.size - 1]).then(last.step)
+}
+
 // A chain is a shorter one with one more link. Both are given by their positions.
-data Chain { shorter: Size, link: Size, end: Pose }
+data Chain { shorter: Size, link: Size, end: Pose, run: ProofOnly<List<Link>> }
 
 // `by_length[n]` has all the chains of n pieces that the box can supply.
 pub type Chains { pub readonly links: List<Link>, by_length: List<List<Chain>> }
-
-pub fn Chains.new(plan: Plan) -> Chains {
-  claim every link in result.links { is_link_of(plan, link) }
-
-  var links = List<Link>()
-  for part, each in plan.parts {
-    (shape, spare) = (each.shape, plan.spare(part))
-    if spare == 0 { continue }
-
-    for entry in 0..shape.entry_count() {
-      for exit, step in shape.ends(shape.origin_against(entry, no_step)) {
-        // Every route has end 0 at one end, so a train can't go from one of a switch's exits to the
-        // other.
-        if (entry == 0) != (exit == 0) {
-          links.push(Link { part, shape, spare, entry, exit, step })
-        }
-      }
+  claim @by_length.size > 0
+  claim every length, chains in @by_length, chain in chains {
+    chain.run.size == length and chain.end == end_of(chain.run)
+  }
+  claim every length in 1..@by_length.size, chain in @by_length[length] {
+    is_extension(chain, @by_length[length - 1], @links)
+  }
+  // No run that the box can supply is left out.
+  claim every run: List<Link> {
+    if run.size < @by_length.size and can_build(@links, run) {
+      any chain in @by_length[run.size] { chain.run == run }
     }
   }
 
-  Chains { links, by_length: [[Chain { shorter: 0, link: 0, end: no_step }]] }
+spec fn is_extension(chain: Chain, shorter: [Chain], links: [Link]) -> Bool {
+  chain.shorter < shorter.size
+    and chain.link < links.size
+    and chain.run == shorter[chain.shorter].run + [links[chain.link]]
+}
+
+pub spec fn can_build(links: [Link], run: [Link]) -> Bool {
+  is_affordable(run) and every link in run { links.has(link) }
+}
+
+// Any stretch of a run that can be built can be built by itself.
+pub proof fn halves_can_be_built(links: [Link], run: [Link], cut: Int) {
+  require can_build(links, run), 0 <= cut <= run.size
+  claim can_build(links, run[..cut]) and can_build(links, run[cut..])
+}
+
+pub fn Chains.new(plan: Plan) -> Chains {
+  claim every link: Link { result.links.has(link) == is_link_of(plan, link) }
+
+  var links = List<Link>()
+  for part, each in plan.parts {
+    invariant every link: Link {
+      links.has(link) == (is_link_of(plan, link) and not _rest.has(link.part))
+    }
+
+    spare = plan.spare(part)
+    if spare > 0 { links.append(links_through(part, each.shape, spare)) }
+  }
+
+  Chains { links, by_length: [[Chain { shorter: 0, link: 0, end: no_step, run: proof_only([]) }]] }
+}
+
+fn links_through(part: PartId, shape: Shape, spare: Int) -> List<Link> {
+  claim every link: Link { result.has(link) == is_way_through(link, part, shape, spare) }
+
+  var links = List<Link>()
+  for entry in 0..shape.entry_count() {
+    invariant every link: Link {
+      links.has(link) == (link.entry < entry and is_way_through(link, part, shape, spare))
+    }
+
+    for exit, step in shape.ends(shape.origin_against(entry, no_step)) {
+      invariant every link: Link {
+        links.has(link)
+          == ((link.entry, link.exit) < (entry, exit) and is_way_through(link, part, shape, spare))
+      }
+
+      // Every route has end 0 at one end, so a train can't go from one of a switch's exits to the
+      // other.
+      if (entry == 0) != (exit == 0) { links.push(Link { part, shape, spare, entry, exit, step }) }
+    }
+  }
+
+  links
 }
 
 pub fn Chains.longest(self) -> Int { @by_length.size - 1 }
@@ -52,11 +116,16 @@ pub fn Chains.end(self, length: Size, at: Size) -> Pose { @by_length[length][at]
 
 // Returns a chain's links in the order that they're laid.
 pub fn Chains.links_of(self, length: Size, at: Size) -> List<Link> {
+  require length < @by_length.size, at < @by_length[length].size
   claim every link in result { @links.has(link) }
+  claim result == @by_length[length][at].run
 
   var links = List<Link>(), position = at
-  for level in reverse 1..=length {
-    chain = @by_length[level][position]
+  for level in reverse 0..length {
+    invariant position < @by_length[level].size
+    invariant @by_length[level][position].run + links.reversed() == @by_length[length][at].run
+
+    chain = @by_length[level + 1][position]
     links.push(@links[chain.link])
     position = chain.shorter
   }
@@ -65,18 +134,58 @@ pub fn Chains.links_of(self, length: Size, at: Size) -> List<Link> {
   links
 }
 
+// If the box has a piece left for this link, one of the chains is the run and then the link.
+spec fn is_continued(run: [Link], link: Link, chains: [Chain]) -> Bool {
+  run.count(other => other.part == link.part) >= link.spare
+    or any chain in chains { chain.run == run + [link] }
+}
+
 // Adds the chains that are one piece longer. Returns false, and adds none, if there are too many.
 pub fn Chains.grow(edit self, max_count: Int) -> Bool {
   length = @longest()
   var longer = List<Chain>()
   for shorter, chain in @by_length[length] {
+    invariant every each in longer {
+      is_extension(each, @by_length[length], @links) and each.end == end_of(each.run)
+    }
+
+    invariant every earlier in 0..shorter, link in @links {
+      is_continued(@by_length[length][earlier].run, link, longer)
+    }
+
     used = @links_of(length, shorter)
     for at, link in @links {
+      invariant every each in longer {
+        is_extension(each, @by_length[length], @links) and each.end == end_of(each.run)
+      }
+
+      invariant every earlier in 0..shorter, next in @links {
+        is_continued(@by_length[length][earlier].run, next, longer)
+      }
+
+      invariant every next in 0..at { is_continued(used, @links[next], longer) }
+
       if used.count(other => other.part == link.part) == link.spare { continue }
-      longer.push(Chain { shorter, link: at, end: chain.end.then(link.step) })
+      longer.push(Chain {
+        shorter,
+        link: at,
+        end: chain.end.then(link.step),
+        run: proof_only(chain.run + [link]),
+      })
     }
 
     if longer.size > max_count { return false }
+  }
+
+  prove every run: List<Link> {
+    if run.size == length + 1 and can_build(@links, run) {
+      any chain in longer { chain.run == run }
+    }
+  } by {
+    halves_can_be_built(@links, run, length)
+    prove run == run[..length] + [run[length]]
+    prove any chain in @by_length[length] { chain.run == run[..length] }
+    prove is_continued(run[..length], run[length], longer)
   }
 
   @by_length.push(longer)
