@@ -193,28 +193,79 @@ pub fn Chains.grow(edit self, max_count: Int) -> Bool {
 }
 
 // Finds the chains of one length by where they end.
-pub type EndIndex { reach: Int, cells: Map<(Int, Int), List<Size>> }
-
-pub fn Chains.index_ends(self, length: Size, reach: Int) -> EndIndex {
-  var index = EndIndex { reach, cells: Map() }
-  for at, chain in @by_length[length] {
-    cell = (index.cell(chain.end.point.x), index.cell(chain.end.point.y))
-    index.cells.get_or_insert(cell, []).push(at)
-  }
-
-  index
+pub type EndIndex {
+  pub readonly reach: Reach,
+  pub readonly points: ProofOnly<List<Point>>,
+  cells: Map<(Int, Int), List<Size>>,
 }
+  claim every at, point in @points { is_listed(@cells, at, point, @reach) }
+
+pub type Reach = Int where it > 0
 
 // A cell is so wide that a lookup usually needs just one.
-fn EndIndex.cell(self, coordinate: Int) -> Int { coordinate.floor_div(4 * @reach) }
+fn cell(coordinate: Int, reach: Reach) -> Int { coordinate.floor_div(4 * reach) }
 
-// Visits every chain that ends within reach of the point, and some that end a little farther off.
-pub fn EndIndex.each_near<E>(self, point: Point, visit: fn(Size) fails E) {
-  for column in @cell(point.x - @reach)..=@cell(point.x + @reach) {
-    for row in @cell(point.y - @reach)..=@cell(point.y + @reach) {
-      if @cells.get((column, row)) is some(chains) {
-        for at in chains { visit(at) }
-      }
+spec fn is_listed(cells: Map<(Int, Int), List<Size>>, at: Int, point: Point, reach: Reach) -> Bool {
+  cells.get((cell(point.x, reach), cell(point.y, reach))) is some(listed)
+    and any each in listed { each == at }
+}
+
+pub spec fn is_within(a: Point, b: Point, reach: Int) -> Bool {
+  (a.x - b.x).abs() <= reach and (a.y - b.y).abs() <= reach
+}
+
+pub fn Chains.index_ends(self, length: Size, reach: Reach) -> EndIndex {
+  require length < @by_length.size
+  claim result.reach == reach and result.points == @by_length[length].map(chain => chain.end.point)
+
+  var cells = Map<(Int, Int), List<Size>>()
+  for at, chain in @by_length[length] {
+    invariant every done in 0..at {
+      is_listed(cells, done, @by_length[length][done].end.point, reach)
+    }
+
+    point = chain.end.point
+    cells.get_or_insert((cell(point.x, reach), cell(point.y, reach)), []).push(at)
+  }
+
+  EndIndex { reach, points: proof_only(@by_length[length].map(chain => chain.end.point)), cells }
+}
+
+// Returns every chain that ends within reach of the point, and some that end a little farther off.
+pub fn EndIndex.near(self, point: Point) -> List<Size> {
+  claim every at, end in @points {
+    if is_within(end, point, @reach) {
+      any each in result { each == at }
     }
   }
+
+  (left, right) = (cell(point.x - @reach, @reach), cell(point.x + @reach, @reach))
+  (near, far) = (cell(point.y - @reach, @reach), cell(point.y + @reach, @reach))
+  prove every end in @points {
+    if is_within(end, point, @reach) {
+      left <= cell(end.x, @reach) <= right and near <= cell(end.y, @reach) <= far
+    }
+  }
+
+  var found = List<Size>()
+  for column in left..right + 1 {
+    invariant every at, end in @points {
+      if is_within(end, point, @reach) and cell(end.x, @reach) < column {
+        any each in found { each == at }
+      }
+    }
+
+    for row in near..far + 1 {
+      invariant every at, end in @points {
+        if is_within(end, point, @reach)
+            and (cell(end.x, @reach), cell(end.y, @reach)) < (column, row) {
+          any each in found { each == at }
+        }
+      }
+
+      if @cells.get((column, row)) is some(chains) { found.extend(chains) }
+    }
+  }
+
+  found
 }

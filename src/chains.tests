@@ -26,14 +26,13 @@ test "too many chains aren't kept" {
 
 test "a chain is found by where it ends" {
   chains = grown(plan_with_box(2, 2), 2)
-  var found = List<Size>()
 
   // Rounding leaves the end a nanometer or so from (400, 400), which is on the corner of four
   // cells.
   end = curve.ends(curve.ends(no_step)[1])[1].point
   expect 0 < end.distance_to(pose(400, 400).point) <= 2
   near = end.plus(pose(each(-2, 2), each(-2, 2)).point)
-  chains.index_ends(2, 2 * millimeter).each_near(near, at => found.push(at))
+  found = chains.index_ends(2, 2 * millimeter).near(near)
   [at] = found else panic("two left curves end there")
   expect chains.links_of(2, at).map(link => (link.part, link.entry)) == [(2, 0), (2, 0)]
 }

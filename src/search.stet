@@ -141,12 +141,12 @@ fn Search.try_length(edit self, chains: Chains, length: Size) {
 
   for head in 0..chains.count(head_length) {
     rest = chains.end(head_length, head).step_to(goal)
-    tails.each_near(rest.point, tail => {
+    for tail in tails.near(rest.point) {
       @spend(1)
       if may_reach(chains.end(tail_length, tail), rest, slack) {
         @consider(chains.links_of(head_length, head) + chains.links_of(tail_length, tail))
       }
-    })
+    }
   }
 }
 
