@@ -1,13 +1,13 @@
 // The state of the interface, and what the modeler can do to it. It knows nothing of keys or
 // screens.
 import ./carry { Carry }
+import ./closing { connects }
 import ./editor { Direction, Editor, Mistake }
 import ./forms { Entries, Invalid, PartForm }
 import ./gap { Gap }
 import ./joints { EndId }
 import ./map { Zoom }
 import ./plan { PartId, Plan, Refusal }
-import ./search { connects }
 import ./survey { Survey }
 import ./units { degree, millimeter }
 

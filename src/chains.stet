@@ -1,10 +1,13 @@
 // Every way to put the spare pieces end to end, starting from nowhere in particular.
 import ./geometry { Point, Pose, no_step }
-import ./plan { PartId, Plan }
+import ./plan { Origin, PartId, Plan }
 import ./shapes { Shape }
 
 // One way to pass through a spare piece. `step` leads from the end that it's laid on to `exit`.
 pub data Link { part: PartId, shape: Shape, spare: Int, entry: Size, exit: Size, step: Pose }
+
+// Returns where the piece starts if it's snapped onto this end, unless that's too far away.
+pub fn Link.origin_on(self, end: Pose) -> Origin? { Origin.of(@shape.origin_against(@entry, end)) }
 
 // The link is a way for a train to pass through one of the plan's parts, of which some are spare.
 pub spec fn is_link_of(plan: Plan, link: Link) -> Bool {

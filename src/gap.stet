@@ -1,8 +1,9 @@
 // The runs that were found for a gap, one of which is tried out on the map.
+import ./closing { closes, connects }
 import ./editor { Editor }
 import ./joints { EndId }
 import ./plan { Plan, has_spares }
-import ./search { Outcome, Suggestion, closes, connects }
+import ./search { Outcome, Suggestion }
 import ./survey { Survey, is_survey_of, surveys }
 
 pub type Gap {

@@ -169,11 +169,16 @@ fn Joints.nearest_match(self, end: End) -> Size? {
   nearest
 }
 
-// The same ends give the same joints, and more ends after them break none of those.
+// The same ends give the same joints, and more ends after them neither break nor add one among
+// those.
 pub proof fn pairing_only_grows(ends: [End], more: [End], slack: Slack) {
   require ends.is_prefix_of(more)
   claim every at, partner in pairing(ends, slack) {
     partner is none or pairing(more, slack)[at] == partner
+  }
+
+  claim every at, partner in pairing(ends, slack) {
+    if pairing(more, slack)[at] is some(other) and other < ends.size { partner == other }
   }
 
   if ends.size < more.size { pairing_only_grows(ends, more[..more.size - 1], slack) }

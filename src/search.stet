@@ -4,10 +4,13 @@
 // would lead from there to the second are looked up by where they end. So a run of 12 pieces costs
 // about as much as listing the chains of 6.
 import ./chains { Chains, Link, is_link_of }
+import ./closing { Fit, closes, fits, is_fit, is_journey, is_snapped, trial_holds }
 import ./geometry { Pose, angle_between }
 import ./joints { EndId, Slack }
 import ./plan { Origin, PartId, Piece, Plan, has_spares }
-import ./survey { Survey, is_survey_of, joints_are_found_again, keeps_joints, partner_of, surveys }
+import ./survey {
+  Survey, is_survey_of, joints_are_found_again, keeps_joints, partner_of, starts_alike, surveys,
+}
 
 pub const max_run_length = 12
 const max_suggestions = 9
@@ -27,49 +30,6 @@ pub data Suggestion { pieces: List<Piece>, miss: Int, troubled: Int, switches: I
 
 // The best suggestion is first. Every run of up to `tried_length` pieces was considered.
 pub data Outcome { suggestions: List<Suggestion>, tried_length: Int }
-
-// The ends that a train leaves by, one for each piece that it's on.
-spec data Journey { exits: List<EndId> }
-
-// A train that leaves by `exits[0]` crosses a joint into piece `first`, follows one of its routes
-// to `exits[1]`, and carries on like that through the pieces that come after it.
-spec fn is_journey(survey: Survey, first: Int, exits: [EndId]) -> Bool {
-  every at in 1..exits.size {
-    partner_of(survey, exits[at - 1]) is some(entry)
-      and entry.piece == exits[at].piece == first + at - 1
-      and (entry.number == 0) != (exits[at].number == 0)
-  }
-}
-
-// A train can go from one end to the other, through each of the pieces from `first` on.
-pub spec fn connects(survey: Survey, first: Int, from: EndId, to: EndId) -> Bool {
-  any journey: Journey {
-    exits = journey.exits
-    exits.size - 1 == survey.clearance.beds.size - first
-      and exits.first() == from
-      and is_journey(survey, first, exits)
-      and partner_of(survey, exits[exits.size - 1]) == to
-  }
-}
-
-// Once these pieces are laid on the plan, they connect the two ends.
-pub spec fn closes(plan: Plan, pieces: [Piece], from: EndId, to: EndId) -> Bool {
-  every laid: Survey {
-    if surveys(laid, plan, plan.pieces + pieces) { connects(laid, plan.pieces.size, from, to) }
-  }
-}
-
-// What holds on the table that a run was tried on holds for any survey of the same pieces.
-proof fn trial_holds(trial: Survey, plan: Plan, pieces: [Piece], from: EndId, to: EndId) {
-  require surveys(trial, plan, plan.pieces + pieces), connects(trial, plan.pieces.size, from, to)
-  claim closes(plan, pieces, from, to)
-
-  prove every laid: Survey {
-    if surveys(laid, plan, plan.pieces + pieces) { connects(laid, plan.pieces.size, from, to) }
-  } by {
-    joints_are_found_again(trial, laid)
-  }
-}
 
 // `best` has the best run so far for each choice of parts, so that the suggestions really differ.
 type Search {
@@ -176,6 +136,7 @@ fn Search.consider(edit self, links: [Link]) {
 fn Search.try_on_table(edit self, links: [Link]) -> Suggestion? {
   proved require every link in links { is_link_of(@plan, link) }
   claim identical(@best, old @best)
+  claim if succeeds and fits(@survey, links, @from, @to) { result is not none }
   claim if succeeds and result is some(run) {
     closes(@plan, run.pieces, @from, @to)
       and run.pieces.map(piece => piece.part) == links.map(link => link.part)
@@ -189,10 +150,14 @@ fn Search.try_on_table(edit self, links: [Link]) -> Suggestion? {
     invariant surveys(trial, @plan, @plan.pieces + pieces)
     invariant exits.size == at + 1 and exits[0] == @from and exits[at] == end
     invariant is_journey(trial, @plan.pieces.size, exits)
+    invariant every fit: Fit {
+      if is_fit(fit, @survey, links, @from, @to) {
+        starts_alike(trial, fit.laid) and fit.exits[at] == end
+      }
+    }
 
-    origin = try Origin.of(link.shape.origin_against(link.entry, trial.pose(end)))
     piece = trial.piece_count()
-    trial.add(link.shape, origin)
+    origin = try snap(edit trial, link, end)
 
     // Surveying a piece compares it with every other, and its slabs with those of its neighbors.
     slabs += trial.bed(piece).slabs.size
@@ -205,6 +170,12 @@ fn Search.try_on_table(edit self, links: [Link]) -> Suggestion? {
     spec exits += [end]
   }
 
+  prove every fit: Fit {
+    if is_fit(fit, @survey, links, @from, @to) { partner_of(trial, end) == @to }
+  } by {
+    joints_are_found_again(trial, fit.laid)
+  }
+
   if trial.partner(end) != @to { return none }
   proof trial_holds(trial, @plan, pieces, @from, @to)
   Suggestion {
@@ -213,4 +184,45 @@ fn Search.try_on_table(edit self, links: [Link]) -> Suggestion? {
     troubled,
     switches: links.count(link => link.shape.end_count() > 2),
   }
+}
+
+// Adds the link's piece against this end, and returns its origin.
+fn snap(edit trial: Survey, link: Link, end: EndId) -> Origin? {
+  spec piece = (old trial).clearance.beds.size
+  claim starts_alike(old trial, trial) and keeps_joints(old trial, trial)
+  claim if result is some(origin) {
+    trial.clearance.beds.size == piece + 1
+      and trial.clearance.beds[piece].shape == link.shape
+      and trial.clearance.beds[piece].origin == origin
+  }
+
+  // If the piece is joined there on a table that has more pieces, it's joined on this one.
+  claim every laid: Survey {
+    if starts_alike(old trial, laid) and is_snapped(laid, piece, link, end) {
+      result is not none
+        and starts_alike(trial, laid)
+        and partner_of(trial, end) == partner_of(laid, end)
+    }
+  }
+
+  place = link.origin_on(trial.pose(end))
+  prove every laid: Survey {
+    if starts_alike(trial, laid) and is_snapped(laid, piece, link, end) {
+      place == laid.clearance.beds[piece].origin
+    }
+  } by {
+    prove trial.clearance.beds[end.piece].ends == laid.clearance.beds[end.piece].ends
+  }
+
+  origin = try place
+  trial.add(link.shape, origin)
+  prove every laid: Survey {
+    if starts_alike(old trial, laid) and is_snapped(laid, piece, link, end) {
+      starts_alike(trial, laid) and partner_of(trial, end) == partner_of(laid, end)
+    }
+  } by {
+    joints_are_found_again(trial, laid)
+  }
+
+  origin
 }

@@ -108,6 +108,12 @@ pub spec fn starts_alike(before: Survey, after: Survey) -> Bool {
 pub proof fn joints_are_found_again(before: Survey, after: Survey) {
   require starts_alike(before, after)
   claim keeps_joints(before, after)
+  claim every end: EndId {
+    if partner_of(after, end) is some(partner)
+        and max(end.piece, partner.piece) < before.clearance.beds.size {
+      partner_of(before, end) == partner
+    }
+  }
 
   prove every piece in 0..=before.clearance.beds.size {
     count_ends(before.clearance.beds, piece) == count_ends(after.clearance.beds, piece)
