@@ -37,10 +37,10 @@ pub spec fn end_of(run: [Link]) -> Pose {
 }
 
 // A chain is a shorter one with one more link. Both are given by their positions.
-data Chain { shorter: Size, link: Size, end: Pose, run: ProofOnly<List<Link>> }
+pub data Chain { shorter: Size, link: Size, end: Pose, run: ProofOnly<List<Link>> }
 
 // `by_length[n]` has all the chains of n pieces that the box can supply.
-pub type Chains { pub readonly links: List<Link>, by_length: List<List<Chain>> }
+pub type Chains { pub readonly links: List<Link>, pub readonly by_length: List<List<Chain>> }
   claim @by_length.size > 0
   claim every length, chains in @by_length, chain in chains {
     chain.run.size == length and chain.end == end_of(chain.run)

@@ -3,7 +3,9 @@
 // A run is split into a head and a tail. Each head is laid on the first end, and the tails that
 // would lead from there to the second are looked up by where they end. So a run of 12 pieces costs
 // about as much as listing the chains of 6.
-import ./chains { Chains, Link, is_link_of }
+import ./chains {
+  Chain, Chains, Link, can_build, end_of, halves_can_be_built, is_affordable, is_link_of, is_within,
+}
 import ./closing { Fit, closes, fits, is_fit, is_journey, is_snapped, trial_holds }
 import ./geometry { Pose, angle_between }
 import ./joints { EndId, Slack }
@@ -11,6 +13,7 @@ import ./plan { Origin, PartId, Piece, Plan, has_spares }
 import ./survey {
   Survey, is_survey_of, joints_are_found_again, keeps_joints, partner_of, starts_alike, surveys,
 }
+import ./units { full_turn }
 
 pub const max_run_length = 12
 const max_suggestions = 9
@@ -31,6 +34,34 @@ pub data Suggestion { pieces: List<Piece>, miss: Int, troubled: Int, switches: I
 // The best suggestion is first. Every run of up to `tried_length` pieces was considered.
 pub data Outcome { suggestions: List<Suggestion>, tried_length: Int }
 
+// Worked out as a head and a tail, the run ends within the slack and the margin of its goal. That's
+// true of every run that fits, but it rests on sines and cosines, so it's only tested.
+spec fn adds_up(run: [Link], goal: Pose, slack: Slack) -> Bool {
+  cut = run.size - run.size / 2
+  is_in_reach(end_of(run[cut..]), end_of(run[..cut]).step_to(goal), slack)
+}
+
+spec fn is_in_reach(end: Pose, goal: Pose, slack: Slack) -> Bool {
+  claim if result {
+    is_within(end.point, goal.point, slack.position + lookup_margin)
+  }
+
+  (dx, dy) = (end.point.x - goal.point.x, end.point.y - goal.point.y)
+  (reach, kink) = (slack.position + lookup_margin, (end.heading - goal.heading).abs())
+
+  dx * dx + dy * dy <= reach * reach
+    and (end.point.z - goal.point.z).abs() <= slack.height
+    and (kink <= slack.heading or full_turn - kink <= slack.heading)
+}
+
+// The run is made of spare pieces, and would close the gap.
+spec fn is_answer(plan: Plan, survey: Survey, from: EndId, to: EndId, run: [Link]) -> Bool {
+  (every link in run { is_link_of(plan, link) })
+    and is_affordable(run)
+    and fits(survey, run, from, to)
+    and adds_up(run, survey.pose(from).step_to(survey.pose(to).reversed()), plan.settings.slack)
+}
+
 // `best` has the best run so far for each choice of parts, so that the suggestions really differ.
 type Search {
   plan: read Plan,
@@ -47,6 +78,7 @@ type Search {
   claim every method {
     identical((@plan, @survey, @from, @to), old (@plan, @survey, @from, @to))
   }
+  claim every method { @best.size >= old @best.size }
 
 type OutOfTime {}
 
@@ -66,9 +98,23 @@ pub fn close_gap(
   // A suggested run really closes the gap between the two ends that were picked.
   claim every suggestion in result.suggestions { closes(plan, suggestion.pieces, from, to) }
 
+  // If it suggests nothing, no run of the lengths that it tried would close the gap.
+  claim every run: List<Link> {
+    if 1 <= run.size <= result.tried_length and is_answer(plan, survey, from, to, run) {
+      not result.suggestions.is_empty()
+    }
+  }
+
   var search = Search { plan, survey, from, to, work_left: effort.max_work }
   var chains = Chains.new(plan), tried_length = 0
   for length in 1..=max_run_length {
+    invariant every link: Link { chains.links.has(link) == is_link_of(plan, link) }
+    invariant every run: List<Link> {
+      if 1 <= run.size <= tried_length and is_answer(plan, survey, from, to, run) {
+        search.best.size > 0
+      }
+    }
+
     if search.has_enough(length) { break }
     if 2 * chains.longest() < length and not chains.grow(effort.max_chains) { break }
     search.try_length(chains, length) catch OutOfTime(_) { break }
@@ -91,7 +137,13 @@ fn Search.spend(edit self, work: Int) {
 }
 
 fn Search.try_length(edit self, chains: Chains, length: Size) {
-  proved require every link in chains.links { is_link_of(@plan, link) }
+  require length <= 2 * chains.longest()
+  proved require every link: Link { chains.links.has(link) == is_link_of(@plan, link) }
+  claim every run: List<Link> {
+    if succeeds and run.size == length and is_answer(@plan, @survey, @from, @to, run) {
+      @best.size > 0
+    }
+  }
 
   tail_length = length / 2
   head_length = length - tail_length
@@ -99,26 +151,61 @@ fn Search.try_length(edit self, chains: Chains, length: Size) {
   tails = chains.index_ends(tail_length, slack.position + lookup_margin)
   goal = @survey.pose(@from).step_to(@survey.pose(@to).reversed())
 
+  spec heads = chains.by_length[head_length]
+  spec all_tails = chains.by_length[tail_length]
   for head in 0..chains.count(head_length) {
+    invariant every done in 0..head, tail in all_tails { is_settled(self, heads[done], tail, goal) }
+
     rest = chains.end(head_length, head).step_to(goal)
-    for tail in tails.near(rest.point) {
+    nearby = tails.near(rest.point)
+    for at, tail in nearby {
+      invariant every done in 0..head, other in all_tails {
+        is_settled(self, heads[done], other, goal)
+      }
+
+      invariant every done in nearby[..at] {
+        done < all_tails.size and is_settled(self, heads[head], all_tails[done], goal)
+      }
+
       @spend(1)
       if may_reach(chains.end(tail_length, tail), rest, slack) {
         @consider(chains.links_of(head_length, head) + chains.links_of(tail_length, tail))
       }
     }
   }
+
+  prove every run: List<Link> {
+    if run.size == length and is_answer(@plan, @survey, @from, @to, run) { @best.size > 0 }
+  } by {
+    halves_can_be_built(chains.links, run, head_length)
+    prove run == run[..head_length] + run[head_length..]
+    prove any head in heads { head.run == run[..head_length] }
+    prove any tail in all_tails { tail.run == run[head_length..] }
+  }
+}
+
+// Either this head and tail don't close the gap, or the search has found some run that does.
+spec fn is_settled(search: Search, head: Chain, tail: Chain, goal: Pose) -> Bool {
+  search.best.size > 0
+    or not is_in_reach(tail.end, head.end.step_to(goal), search.plan.settings.slack)
+    or not is_affordable(head.run + tail.run)
+    or not fits(search.survey, head.run + tail.run, search.from, search.to)
 }
 
 // A quick test that passes every tail that would join. `try_on_table` has the last word.
 fn may_reach(end: Pose, goal: Pose, slack: Slack) -> Bool {
+  claim result == is_in_reach(end, goal, slack)
+
+  // A lookup only gives ends that are near the goal, so the squares don't overflow.
+  (offset, reach) = (end.point.minus(goal.point), slack.position + lookup_margin)
   angle_between(end.heading, goal.heading) <= slack.heading
-    and (end.point.z - goal.point.z).abs() <= slack.height
-    and end.point.distance_to(goal.point) <= slack.position + lookup_margin
+    and offset.z.abs() <= slack.height
+    and offset.x * offset.x + offset.y * offset.y <= reach * reach
 }
 
 fn Search.consider(edit self, links: [Link]) {
   proved require every link in links { is_link_of(@plan, link) }
+  claim if succeeds and is_affordable(links) and fits(@survey, links, @from, @to) { @best.size > 0 }
 
   @spend(10 * links.size)
   if links.any(link => links.count(other => other.part == link.part) > link.spare) { return }

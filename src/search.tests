@@ -267,3 +267,34 @@ test "the search agrees with trying every run, for every kind of piece and at th
   runs = close_gap(plan, survey, gap_start, start, Effort { max_chains: 11 * 11 }).suggestions
   expect runs.map(run => run.pieces.size).filter(size => size <= 4).min() == shortest
 }
+
+type Passes = List<(shapes.Shape, u8)> where 1 <= it.size <= max_run_length
+
+// The claim that the search misses no run takes this for granted, in `adds_up`.
+test "a run that joins when it's snapped together also adds up as a head and a tail" (
+  passes: Passes,
+  slack: Slack,
+  place: (i32, i32, Heading),
+  miss: (Miss, Miss, Miss),
+  direction: Heading,
+) {
+  from = Pose { point: Point { x: 400 * Int(place.0), y: 400 * Int(place.1) }, heading: place.2 }
+  var snapped = from, head = no_step, tail = no_step
+  for at, (shape, choice) in passes {
+    (entry, exit) = [(0, 1), (1, 0), (0, 2), (2, 0)][choice % (2 * shape.end_count() - 2)]
+    snapped = shape.ends(shape.origin_against(entry, snapped))[exit]
+    step = shape.ends(shape.origin_against(entry, no_step))[exit]
+    if at < passes.size.ceil_div(2) { head = head.then(step) } else { tail = tail.then(step) }
+  }
+
+  // The gap takes the allowance for rounding too, less what this test's own rounding needs.
+  reach = slack.position + joints.rounding_allowance - 2
+  offset = Point { x: miss.0.of(reach), y: 0, z: miss.2.of(slack.height) }
+  error = Pose { point: offset.rotated(direction), heading: heading_of(miss.1.of(slack.heading)) }
+  goal = snapped.then(error)
+  if slack.allows(snapped, goal.reversed()) {
+    expect may_reach(tail, head.step_to(from.step_to(goal)), slack)
+  } else {
+    expect [miss.0, miss.1, miss.2].any(each => each.percent.abs() > 100)
+  }
+}
