@@ -18,6 +18,10 @@ pub type Editor {
   future: List<Version> = [],
 }
   claim is_survey_of(@survey.value, @plan.value)
+  // Saving goes by the revision, so a change that didn't raise it would be lost.
+  claim every method {
+    @revision > old @revision or (@revision == old @revision and identical(@plan, old @plan))
+  }
 
 pub table Mistake | message: Str {
   empty_box       | "The box is empty. Press a to add a part."

@@ -96,10 +96,8 @@ fn run_on_screen(edit state: State, file: cli.File) -> ui.Ending {
   ending
 }
 
-fn edit_plan(file: cli.File) -> u8 {
-  path = file.path()
-  var state = open(path)
-  ending = run_on_screen(edit state, file)
+fn save_or_print(edit state: State, path: Path) {
+  claim if succeeds { not state.file.is_behind(state.app.editor) } else { Console.print called }
 
   state.file.save(path, state.app.editor) catch e {
     Console.print(json.encode(state.app.editor.plan.value))
@@ -110,6 +108,13 @@ fn edit_plan(file: cli.File) -> u8 {
 
     fail Failure { message: "can't save the plan, so it's printed above: {reason}" }
   }
+}
+
+fn edit_plan(file: cli.File) -> u8 {
+  path = file.path()
+  var state = open(path)
+  ending = run_on_screen(edit state, file)
+  save_or_print(edit state, path)
 
   match ending {
     :quit => 0

@@ -33,6 +33,21 @@ test "the terminal is put back after q, Ctrl-C or SIGTERM"
 // Puts six straights in the box, and lays one.
 const first_piece = "a\t168\t6\r "
 
+test "the plan is saved even if the terminal fails as it's put back"
+    with Env = FakeEnv { vars: Map(), arguments: ["plan.json"] },
+      Fs, Disk, FileInfo, FileControl = FakeDisk.new(),
+      Log = FakeLog.new(),
+      Signals = FakeSignals.new(),
+      Stdin = FakeStdin { input: [], stays_open: true },
+      Stdout, Console = FakeStdout.new(),
+      Terminal = FakeTerminal.new() {
+  run_as_written()
+  Terminal.set_input_mode.answer_next(:done(:normal))
+  Terminal.set_input_mode.answer_next(:failed(:other))
+  Stdin.after(1s, first_piece + "q")
+  expect main() == 0 and Fs.files.has("plan.json")
+}
+
 fn shows(program: HostProcess, text: Str) -> Bool {
   becomes_true(2s, () => {
     var pane = tui.Pane.new(80, 24, 0)

@@ -33,6 +33,10 @@ pub fn PlanFile.is_behind(self, editor: Editor) -> Bool { @revision != editor.re
 
 // Saves the plan if it has changed. Only with `is_forced` does that replace someone else's change.
 pub fn PlanFile.save(edit self, path: Path, editor: Editor, is_forced: Bool = false) {
+  // A plan only counts as saved once it's written, so a save that fails is tried again.
+  claim @revision == if succeeds { editor.revision } else { old @revision }
+  claim if succeeds and old @revision != editor.revision { io.update returned _ }
+
   if not @is_behind(editor) { return }
 
   bytes = (json.encode(editor.plan.value) + "\n").into_bytes()
