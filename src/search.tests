@@ -98,6 +98,13 @@ test "a run isn't suggested if another open end would take its first or its last
   expect close_loop(plan_with_rival(pose(200, 100, 0, 180))).suggestions.is_empty()
 }
 
+test "with an ordinary box, every length is tried before the search gives up" {
+  var plan = plan_with_box(12, 12, 1, 2)
+  _ = lay_run(edit plan, pose(600, 100, 15), "S")
+  _ = lay_run(edit plan, pose(0, 100), "S")
+  expect close_loop(plan) == Outcome { suggestions: [], tried_length: 12 }
+}
+
 test "a search that's cut short says how far it got" {
   plan = plan_with_spares("SLLLL", [5, 5, 0, 0])
   expect close_loop(plan, Effort { max_chains: 9 }) == Outcome { suggestions: [], tried_length: 4 }

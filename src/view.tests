@@ -1,5 +1,5 @@
 import ./samples { lay_run, plan_of, plan_with_box, pose }
-import ./typing { Desk, after_typing, escape }
+import ./typing { Desk, after_typing, down, escape }
 
 test "the screen shows the table, the box and the keys" {
   screen = Desk.new(plan_of("SL")).screen
@@ -18,6 +18,21 @@ test "? lists the keys" {
   expect desk.app.mode is :laying
 }
 
+// A run that's carried or suggested is laid on the plan as it was, so that mustn't change
+// meanwhile.
+fn is_trying(desk: Desk) -> Bool {
+  desk.app.mode is :carrying(_) | :picking(_, _) | :choosing(_)
+}
+
+test "no key changes the plan under a run that's being carried or chosen" {
+  var desk = after_typing(plan_of("SLLLLSLL"), "{down} {each("m", "n", "g", "g\r")}")
+  revision = desk.app.editor.revision
+  for key in "xuUadetmn[]!\x7f".chars {
+    desk.press("{key}")
+    expect is_trying(desk) and desk.app.editor.revision == revision
+  }
+}
+
 // The box is small, so that parts run out and searches are quick.
 test "no keys leave the screen out of step with the plan, and all can be undone" (
   choices: List<u8>,
@@ -26,6 +41,7 @@ test "no keys leave the screen out of step with the plan, and all can be undone"
   _ = lay_run(edit plan, pose(1000, 200), "SW")
   var desk = Desk.new(plan)
   for choice in choices.first_items(60) {
+    (was_trying, revision) = (is_trying(desk), desk.app.editor.revision)
     events = desk.session.active_events()
     desk.session.send_event(events[choice % events.size])
     desk.render()
@@ -38,6 +54,7 @@ test "no keys leave the screen out of step with the plan, and all can be undone"
     editor = desk.app.editor
     expect editor.survey.joints == Survey.of(editor.plan.value).joints
     expect (editor.cursor is none) == editor.plan.pieces.is_empty()
+    expect not (was_trying and is_trying(desk)) or editor.revision == revision
     is_marked = not desk.app.shown_survey().marked_slabs().is_empty()
     expect not is_marked or desk.screen.contains("without headroom")
   }
