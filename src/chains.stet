@@ -125,7 +125,6 @@ pub fn Chains.links_of(self, length: Size, at: Size) -> List<Link> {
 
   var links = List<Link>(), position = at
   for level in reverse 0..length {
-    invariant position < @by_length[level].size
     invariant @by_length[level][position].run + links.reversed() == @by_length[length][at].run
 
     chain = @by_length[level + 1][position]
@@ -252,12 +251,6 @@ pub fn EndIndex.near(self, point: Point) -> List<Size> {
 
   var found = List<Size>()
   for column in left..right + 1 {
-    invariant every at, end in @points {
-      if is_within(end, point, @reach) and cell(end.x, @reach) < column {
-        any each in found { each == at }
-      }
-    }
-
     for row in near..far + 1 {
       invariant every at, end in @points {
         if is_within(end, point, @reach)

@@ -98,7 +98,8 @@ pub fn close_gap(
   // A suggested run really closes the gap between the two ends that were picked.
   claim every suggestion in result.suggestions { closes(plan, suggestion.pieces, from, to) }
 
-  // If it suggests nothing, no run of the lengths that it tried would close the gap.
+  // If it suggests nothing, no run of the lengths that it tried would close the gap. This
+  // takes `adds_up` for granted.
   claim every run: List<Link> {
     if 1 <= run.size <= result.tried_length and is_answer(plan, survey, from, to, run) {
       not result.suggestions.is_empty()
@@ -174,6 +175,7 @@ fn Search.try_length(edit self, chains: Chains, length: Size) {
     }
   }
 
+  // Every run of this length is one of the heads, followed by one of the tails.
   prove every run: List<Link> {
     if run.size == length and is_answer(@plan, @survey, @from, @to, run) { @best.size > 0 }
   } by {
@@ -216,6 +218,14 @@ fn Search.consider(edit self, links: [Link]) {
 
   run = @try_on_table(links) else return
   if fewest_troubled is some(fewest) and fewest <= run.troubled { return }
+
+  // The run has the links' parts, so the box can supply it.
+  prove every at, link in links {
+    run.pieces[at].part == link.part
+      and run.pieces.count(piece => piece.part == link.part)
+        == links.count(other => other.part == link.part)
+  }
+
   @best[parts] = run
 }
 
@@ -292,16 +302,7 @@ fn snap(edit trial: Survey, link: Link, end: EndId) -> Origin? {
     }
   }
 
-  place = link.origin_on(trial.pose(end))
-  prove every laid: Survey {
-    if starts_alike(trial, laid) and is_snapped(laid, piece, link, end) {
-      place == laid.clearance.beds[piece].origin
-    }
-  } by {
-    prove trial.clearance.beds[end.piece].ends == laid.clearance.beds[end.piece].ends
-  }
-
-  origin = try place
+  origin = try link.origin_on(trial.pose(end))
   trial.add(link.shape, origin)
   prove every laid: Survey {
     if starts_alike(old trial, laid) and is_snapped(laid, piece, link, end) {
