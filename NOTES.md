@@ -16,13 +16,14 @@
 7. My plan is never lost without my being told.
 
 ## Other rules
-- Joints aren't stored. Changing the slack can open or close them, and an end joins the nearest open end that agrees.
+- Joints aren't stored. Changing the slack can open or close them, and an end joins the nearest open end that agrees, among those laid before it. The earliest wins a tie.
 - Headroom is measured from one track's level to the other's, so it has to include the bridge's deck.
 - Tracks need headroom wherever they're closer than the track's width, even side by side.
 - A ramp is judged in stretches of up to 20 mm, each from its lowest point to its highest. So a ramp that clears by less than it rises in those stretches may be marked, as a helix that climbs exactly the headroom is.
 - Of two pieces that lack headroom, the one that was laid later is counted.
 - Track that hangs over the table's edge or sinks below its top is laid, and marked.
 - A ramp's length is measured as seen from above. A curved ramp's hand is the way that it turns going up.
+- A suggested run is snapped exactly onto the first end, a piece at a time, so only its last joint uses the slack.
 - Suggestions with no marked piece come first, then shorter ones, then those with fewer switches. There are at most nine, and no two have the same parts. A switch may stand in for a straight or a curve.
 - A part that's on the table can't change shape or be deleted, and its count can't go below the number laid.
 - A run that's carried joins nothing until it's put down, and quitting before then leaves it where it was. It can't be put down where it would break a joint.

@@ -6,6 +6,7 @@ import ./plan { Plan, has_spares }
 import ./search { Outcome, Suggestion }
 import ./survey { Survey, is_survey_of, surveys }
 
+// `plan` is the one that was searched, and `preview` is its survey with the chosen run in place.
 pub type Gap {
   pub readonly plan: Frozen<Plan>,
   survey: Frozen<Survey>,
@@ -41,7 +42,6 @@ pub fn Gap.search(editor: Editor, from: EndId, to: EndId) -> Gap {
 pub fn Gap.chosen(self) -> read Suggestion? { @outcome.suggestions.get(@row) }
 
 pub fn Gap.choose(edit self, row: Size) {
-  // The preview is the survey with the chosen run in place.
   claim if @outcome.suggestions.get(row) is some(run) {
     @row == row and surveys(@preview.value, @plan.value, @plan.pieces + run.pieces)
   }
