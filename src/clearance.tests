@@ -71,9 +71,10 @@ type Size400 = Int where 50 <= it <= 400
 type Degrees = Int where 5 <= it <= 180
 type Gap = Int where -59 <= it <= 59
 
-// The place on a true circle, worked out without the program's chords.
+// The place on a true circle, worked out without the program's chords. It's just inside the arc's
+// ends, since two arcs that meet tip to tip don't cross.
 fn on_arc(radius: Int, degrees: Int, percent: Percent) -> Point {
-  turn = (F64(degrees * percent) / 100.0).to_radians()
+  turn = (F64(degrees) * F64(percent).clamp(0.01, 99.99) / 100.0).to_radians()
   length = F64(radius * millimeter)
   Point {
     x: (length * turn.sin()).to_int() else panic("it's small"),
@@ -99,4 +100,13 @@ test "true arcs that cross too low are marked near the crossing" (
   )
   marks = marks_of([(first, no_step), (second, origin)])
   expect is_joint or marks.any(mark => mark.distance_to(crossing) <= 11 * millimeter)
+}
+
+test "arcs whose tips overlap by a hair are marked, if a step keeps them from joining" {
+  crossing = on_arc(85, 129, 100)
+  start = crossing.minus(on_arc(78, 129, 100).rotated(180 * degree))
+  origin = Pose { point: Point { ..start, z: 2 * millimeter }, heading: 180 * degree }
+  first = Shape.curve(85 * millimeter, 129 * degree)
+  second = Shape.curve(78 * millimeter, 129 * degree)
+  expect marks_of([(first, no_step), (second, origin)]).size == 1
 }
