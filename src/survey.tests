@@ -154,3 +154,13 @@ test "any piece that's laid twice in one place is marked, whatever the settings"
   survey = Survey.of(plan)
   expect survey.lacks_headroom(1) or survey.run_of(0).size == 2
 }
+
+// The third piece crosses the second 30 mm from the joint, and stops just beyond it.
+test "an open end that crosses a track beside its joint is marked, however loose the slack" {
+  var plan = plan_of("SS")
+  _ = lay_run(edit plan, pose(1087, 80, 0, 40), "S")
+  plan.settings.slack = joints.Slack { position: 50 * millimeter, heading: 45 * units.degree }
+  survey = Survey.of(plan)
+  expect survey.run_of(2).size == 1
+  expect survey.lacks_headroom(2)
+}
