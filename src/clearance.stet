@@ -98,6 +98,12 @@ spec fn is_near(point: Point, end: Pose, slack: Slack) -> Bool {
     and (point.y - end.point.y).abs() <= slack.position
 }
 
+// The slab is at the bed's end with this number, or within the slack of it.
+pub spec fn lies_at(bed: Bed, slab: Slab, number: Int, slack: Slack) -> Bool {
+  bed.ends.get(number) is some(end)
+    and (is_near(slab.from, end, slack) or is_near(slab.to, end, slack))
+}
+
 // Two pieces touch where their ends meet, and may overlap there by the slack. That's no crossing.
 spec fn form_joint(a: Bed, a_slab: Slab, b: Bed, b_slab: Slab, slack: Slack) -> Bool {
   any a_end in a.ends, b_end in b.ends {
@@ -123,7 +129,7 @@ fn is_joint(a: Bed, a_slab: Slab, b: Bed, b_slab: Slab, slack: Slack) -> Bool {
 pub data Limits { headroom: Length, slack: Slack }
 
 // This slab of a bed crosses the other bed without enough headroom.
-pub spec fn needs_mark(bed: Bed, slab: Slab, other: Bed, limits: Limits) -> Bool {
+spec fn needs_mark(bed: Bed, slab: Slab, other: Bed, limits: Limits) -> Bool {
   any crossed in other.slabs {
     cross_too_low(slab, crossed, limits.headroom)
       and not form_joint(bed, slab, other, crossed, limits.slack)

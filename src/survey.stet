@@ -1,10 +1,10 @@
 // What follows from a plan: its joints, its connected runs, and the pieces that are in trouble.
-import ./clearance { Bed, Clearance, Limits, needs_mark }
+import ./clearance { Bed, Clearance, Limits, lies_at }
 import ./geometry { Bounds, Pose }
 import ./joints { End, EndId, Joints, pairing_only_grows, within_slack }
 import ./plan { Piece, Plan, Settings }
 import ./shapes { Shape }
-import ./slabs { Slab }
+import ./slabs { Slab, cross_too_low }
 
 pub type Survey {
   pub readonly settings: Settings,
@@ -265,13 +265,21 @@ pub fn Survey.run_of(self, piece: Size) -> Set<Size> {
   run
 }
 
-// This slab of a piece crosses another piece with less than the headroom that the modeler chose.
+// This slab of a piece crosses another piece with less than the headroom that the modeler chose,
+// and not at a joint between those two.
 spec fn crosses_too_low(survey: Survey, piece: Size, slab: Slab, other: Size) -> Bool {
   require piece < survey.clearance.beds.size, other < survey.clearance.beds.size
 
   (beds, settings) = (survey.clearance.beds, survey.settings)
-  limits = Limits { headroom: settings.headroom, slack: settings.slack }
-  needs_mark(beds[piece].value, slab, beds[other].value, limits)
+  any crossed in beds[other].slabs {
+    cross_too_low(slab, crossed, settings.headroom) and not any own: EndId {
+      own.piece == piece
+        and partner_of(survey, own) is some(partner)
+        and partner.piece == other
+        and lies_at(beds[piece].value, slab, own.number, settings.slack)
+        and lies_at(beds[other].value, crossed, partner.number, settings.slack)
+    }
+  }
 }
 
 // Returns whether the piece runs into one that was laid before it, or crosses it too low.
