@@ -1,6 +1,6 @@
 // Marks the places where one piece runs into another, or crosses it without enough headroom.
 import ./geometry { Bounds, Point, Pose }
-import ./joints { Slack, within_slack }
+import ./joints { Joint, Slack }
 import ./shapes { Length, Route, Shape }
 import ./slabs { Slab, are_abreast, are_close, are_level, cross_too_low, crossing_slabs_overlap }
 
@@ -87,10 +87,10 @@ pub fn Bed.is_raised(self) -> Bool { @ends.any(end => end.point.z > 0) }
 
 pub fn Bed.has_end_at(self, point: Point) -> Bool { @ends.any(end => end.point == point) }
 
-// Returns whether the slab is at this end of its piece, or within the slack of it.
-fn is_at_end(slab: Slab, end: Pose, slack: Slack) -> Bool {
-  around_end = Bounds.around(end.point).grown(slack.position)
-  around_end.touches(Bounds.around(slab.from)) or around_end.touches(Bounds.around(slab.to))
+// The slab is at the bed's end with this number, or within the slack of it.
+pub spec fn lies_at(bed: Bed, slab: Slab, number: Int, slack: Slack) -> Bool {
+  bed.ends.get(number) is some(end)
+    and (is_near(slab.from, end, slack) or is_near(slab.to, end, slack))
 }
 
 spec fn is_near(point: Point, end: Pose, slack: Slack) -> Bool {
@@ -98,41 +98,31 @@ spec fn is_near(point: Point, end: Pose, slack: Slack) -> Bool {
     and (point.y - end.point.y).abs() <= slack.position
 }
 
-// The slab is at the bed's end with this number, or within the slack of it.
-pub spec fn lies_at(bed: Bed, slab: Slab, number: Int, slack: Slack) -> Bool {
-  bed.ends.get(number) is some(end)
-    and (is_near(slab.from, end, slack) or is_near(slab.to, end, slack))
-}
+fn Bed.is_at_end(self, slab: Slab, number: Size, slack: Slack) -> Bool {
+  claim result == lies_at(self, slab, number, slack)
 
-// Two pieces touch where their ends meet, and may overlap there by the slack. That's no crossing.
-spec fn form_joint(a: Bed, a_slab: Slab, b: Bed, b_slab: Slab, slack: Slack) -> Bool {
-  any a_end in a.ends, b_end in b.ends {
-    within_slack(a_end, b_end, slack)
-      and (is_near(a_slab.from, a_end, slack) or is_near(a_slab.to, a_end, slack))
-      and (is_near(b_slab.from, b_end, slack) or is_near(b_slab.to, b_end, slack))
-  }
-}
-
-fn is_joint(a: Bed, a_slab: Slab, b: Bed, b_slab: Slab, slack: Slack) -> Bool {
-  claim if result { form_joint(a, a_slab, b, b_slab, slack) }
-
-  for a_end in a.ends {
-    if not is_at_end(a_slab, a_end, slack) { continue }
-    for b_end in b.ends {
-      if is_at_end(b_slab, b_end, slack) and slack.allows(a_end, b_end) { return true }
-    }
-  }
-
-  false
+  around_end = Bounds.around(@ends[number].point).grown(slack.position)
+  around_end.touches(Bounds.around(slab.from)) or around_end.touches(Bounds.around(slab.to))
 }
 
 pub data Limits { headroom: Length, slack: Slack }
 
-// This slab of a bed crosses the other bed without enough headroom.
-spec fn needs_mark(bed: Bed, slab: Slab, other: Bed, limits: Limits) -> Bool {
+// This slab of a bed crosses an earlier one without enough headroom. Two pieces touch at a joint
+// between them, and may overlap there by the slack, so that's no crossing.
+spec fn needs_mark(
+  bed: Bed,
+  slab: Slab,
+  joints: [Joint],
+  earlier: Int,
+  other: Bed,
+  limits: Limits,
+) -> Bool {
   any crossed in other.slabs {
-    cross_too_low(slab, crossed, limits.headroom)
-      and not form_joint(bed, slab, other, crossed, limits.slack)
+    cross_too_low(slab, crossed, limits.headroom) and not any joint in joints {
+      joint.partner.piece == earlier
+        and lies_at(bed, slab, joint.own.number, limits.slack)
+        and lies_at(other, crossed, joint.partner.number, limits.slack)
+    }
   }
 }
 
@@ -140,8 +130,15 @@ spec fn crowds(slab: Slab, other: Bed, headroom: Int) -> Bool {
   any near in other.slabs { are_close(slab, near) and are_level(slab, near, headroom) }
 }
 
-fn runs_into(bed: Bed, slab: Slab, other: Bed, limits: Limits) -> Bool {
-  claim if needs_mark(bed, slab, other, limits) { result }
+fn runs_into(
+  bed: Bed,
+  slab: Slab,
+  joints: [Joint],
+  earlier: Size,
+  other: Bed,
+  limits: Limits,
+) -> Bool {
+  claim if needs_mark(bed, slab, joints, earlier, other, limits) { result }
   claim if result { crowds(slab, other, limits.headroom) }
 
   prove every crossed in other.slabs {
@@ -153,20 +150,33 @@ fn runs_into(bed: Bed, slab: Slab, other: Bed, limits: Limits) -> Bool {
   slab.bounds().touches(other.bounds)
     and other.slabs.any(
       crossed => slab.collides(crossed, limits.headroom)
-        and not is_joint(bed, slab, other, crossed, limits.slack)
+        and not joints.any(
+          joint => joint.partner.piece == earlier
+            and bed.is_at_end(slab, joint.own.number, limits.slack)
+            and other.is_at_end(crossed, joint.partner.number, limits.slack)
+        )
     )
 }
 
-// `marks` has, for each bed, its slabs that run into an earlier bed.
+// `marks` has, for each bed, its slabs that run into an earlier bed, and `joints` has its joints
+// with those.
 pub type Clearance {
   pub readonly limits: Limits,
   pub readonly beds: List<Frozen<Bed>> = [],
   pub readonly marks: List<List<Slab>> = [],
+  pub readonly joints: ProofOnly<List<List<Joint>>>,
 }
-  claim @marks.size == @beds.size
+  claim @marks.size == @joints.size == @beds.size
   // Tracks that cross without enough headroom are always marked.
   claim every later in 0..@beds.size, earlier in 0..later, slab in @beds[later].slabs {
-    if needs_mark(@beds[later].value, slab, @beds[earlier].value, @limits) {
+    if needs_mark(
+      @beds[later].value,
+      slab,
+      @joints[later],
+      earlier,
+      @beds[earlier].value,
+      @limits,
+    ) {
       @marks[later].has(slab)
     }
   }
@@ -176,18 +186,20 @@ pub type Clearance {
       and any earlier in 0..later { crowds(slab, @beds[earlier].value, @limits.headroom) }
   }
 
-pub fn Clearance.new(limits: Limits) -> Clearance { Clearance { limits } }
+pub fn Clearance.new(limits: Limits) -> Clearance { Clearance { limits, joints: proof_only([]) } }
 
-pub fn Clearance.add(edit self, take bed: Bed) {
+pub fn Clearance.add(edit self, take bed: Bed, joints: List<Joint>) {
   claim @limits == old @limits and @beds == old @beds + [Frozen.of(bed)]
+  claim @joints == old @joints + [joints]
 
-  @marks.push(marks_for(bed, @beds, @limits))
+  @marks.push(marks_for(bed, joints, @beds, @limits))
+  @joints = proof_only(@joints + [joints])
   @beds.push(Frozen.of(bed))
 }
 
-fn marks_for(bed: Bed, others: [Frozen<Bed>], limits: Limits) -> List<Slab> {
-  claim every other in others, slab in bed.slabs {
-    if needs_mark(bed, slab, other.value, limits) { result.has(slab) }
+fn marks_for(bed: Bed, joints: [Joint], others: [Frozen<Bed>], limits: Limits) -> List<Slab> {
+  claim every earlier, other in others, slab in bed.slabs {
+    if needs_mark(bed, slab, joints, earlier, other.value, limits) { result.has(slab) }
   }
 
   claim every slab in result {
@@ -202,6 +214,18 @@ fn marks_for(bed: Bed, others: [Frozen<Bed>], limits: Limits) -> List<Slab> {
     crossing_slabs_overlap(slab, crossed, limits.headroom)
   }
 
-  nearby = others.filter(other => bed.is_near(other.value, limits.headroom))
-  bed.slabs.filter(slab => nearby.any(other => runs_into(bed, slab, other.value, limits)))
+  var nearby = List<Size>()
+  for at, other in others {
+    invariant every earlier in 0..at {
+      if bed.is_near(others[earlier].value, limits.headroom) {
+        any near in nearby { near == earlier }
+      }
+    }
+
+    if bed.is_near(other.value, limits.headroom) { nearby.push(at) }
+  }
+
+  bed.slabs.filter(
+    slab => nearby.any(at => runs_into(bed, slab, joints, at, others[at].value, limits))
+  )
 }

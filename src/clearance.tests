@@ -1,5 +1,7 @@
 import ./geometry { Heading, no_step }
+import ./plan { Plan, Settings }
 import ./samples { curve, pose, ramp, straight, switch }
+import ./survey { Survey }
 import ./units { degree, millimeter }
 
 const width = 16 * millimeter
@@ -7,9 +9,11 @@ const headroom = 60 * millimeter
 
 // Returns the middles of the slabs that are marked.
 fn marks_of(pieces: [(Shape, Pose)], slack: Slack = Slack {}) -> List<Point> {
-  var clearance = Clearance.new(Limits { headroom, slack })
-  for (shape, origin) in pieces { clearance.add(Bed.new(shape, origin, width)) }
-  clearance.marks.flat_map(slabs => slabs.map(slab => slab.middle()))
+  var plan = Plan.new()
+  plan.settings = Settings { track_width: width, headroom, slack }
+  var survey = Survey.of(plan)
+  for (shape, origin) in pieces { survey.add(shape, origin) }
+  survey.marked_slabs().map(slab => slab.middle())
 }
 
 test "a level crossing is marked where it is, and a bridge isn't" {

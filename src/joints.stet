@@ -51,6 +51,9 @@ pub data EndId { piece: Size, number: Size }
 
 pub data End { id: EndId, pose: Pose }
 
+// An end of a piece, and the end that it's joined to.
+pub data Joint { own: EndId, partner: EndId }
+
 spec fn may_join(a: End, b: End, slack: Slack) -> Bool {
   a.id.piece != b.id.piece and within_slack(a.pose, b.pose, slack)
 }
@@ -127,6 +130,26 @@ pub fn Joints.add_piece(edit self, piece: Size, poses: [Pose]) {
   claim every at, partner in old @partners { partner is none or @partners[at] == partner }
 
   for number, pose in poses { @add(End { id: EndId { piece, number }, pose }) }
+}
+
+// Returns the joints of the ends from this position on.
+pub fn Joints.since(self, first: Size) -> List<Joint> {
+  claim every joint in result {
+    any at in first..@ends.size {
+      @ends[at].id == joint.own
+        and @partners[at] is some(other)
+        and @ends[other].id == joint.partner
+    }
+  }
+
+  var found = List<Joint>()
+  for at in first..@ends.size {
+    if @partners[at] is some(other) {
+      found.push(Joint { own: @ends[at].id, partner: @ends[other].id })
+    }
+  }
+
+  found
 }
 
 // Adds an end, and joins it to the nearest open end that agrees with it.

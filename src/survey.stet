@@ -27,6 +27,13 @@ pub type Survey {
   claim every at, end in @joints.ends {
     has_end(@clearance.beds, end.id) and @first_ends[end.id.piece] + end.id.number == at
   }
+  // The joints at which pieces may overlap are real ones.
+  claim every piece, joints in @clearance.joints, joint in joints {
+    joint.own.piece == piece
+      and has_end(@clearance.beds, joint.own)
+      and @joints.partners[@first_ends[piece] + joint.own.number] is some(other)
+      and @joints.ends[other].id == joint.partner
+  }
 
 spec fn has_end(beds: [Frozen<Bed>], end: EndId) -> Bool {
   end.piece < beds.size and end.number < beds[end.piece].ends.size
@@ -150,7 +157,7 @@ pub fn Survey.add(edit self, shape: Shape, origin: Pose) {
   bed = Bed.new(shape, origin, @settings.track_width)
   @first_ends.push(@joints.ends.size)
   @joints.add_piece(piece, bed.ends)
-  @clearance.add(bed)
+  @clearance.add(bed, @joints.since(@first_ends[piece]))
 }
 
 pub fn Survey.piece_count(self) -> Size { @first_ends.size }
@@ -282,11 +289,23 @@ spec fn crosses_too_low(survey: Survey, piece: Size, slab: Slab, other: Size) ->
   }
 }
 
+proof fn crossings_are_marked(survey: Survey, later: Size, earlier: Size, slab: Slab) {
+  require earlier < later < survey.clearance.beds.size, survey.clearance.beds[later].slabs.has(slab)
+  require crosses_too_low(survey, later, slab, earlier)
+  claim survey.clearance.marks[later].has(slab)
+
+  prove every joint in survey.clearance.joints[later] {
+    joint.own.piece == later and partner_of(survey, joint.own) == joint.partner
+  }
+}
+
 // Returns whether the piece runs into one that was laid before it, or crosses it too low.
 pub fn Survey.lacks_headroom(self, piece: Size) -> Bool {
   require piece < @piece_count()
   claim every earlier in 0..piece, slab in @clearance.beds[piece].slabs {
     if crosses_too_low(self, piece, slab, earlier) { result }
+  } by {
+    crossings_are_marked(self, piece, earlier, slab)
   }
 
   not @clearance.marks[piece].is_empty()
@@ -301,6 +320,8 @@ pub fn Survey.marked_slabs(self) -> List<Slab> {
   // Tracks that cross without enough headroom are always marked.
   claim every later, bed in @clearance.beds, earlier in 0..later, slab in bed.slabs {
     if crosses_too_low(self, later, slab, earlier) { result.has(slab) }
+  } by {
+    crossings_are_marked(self, later, earlier, slab)
   }
 
   @clearance.marks.flat_map(slabs => copy slabs)
