@@ -1,4 +1,6 @@
-import ./samples { curves, plan_of, plan_with_box, pose, straights, switches }
+import ./samples {
+  curves, plan_of, plan_with_box, plan_with_slim_switch, pose, straights, switches,
+}
 
 fn end(piece: Size, number: Size) -> EndId { EndId { piece, number } }
 
@@ -32,6 +34,13 @@ test "a switch can be laid by an exit" {
   var editor = Editor.new(plan_of("S"))
   editor.snap(switches, 2)
   expect editor.survey.partner(end(0, 1)) == end(1, 2) and editor.cursor == end(1, 0)
+}
+
+test "a switch that's laid by an exit is joined by that exit, however loose the slack" {
+  var editor = Editor.new(plan_with_slim_switch("S"))
+  entry = each(1, 2)
+  editor.snap(switches, entry)
+  expect editor.survey.partner(end(0, 1)) == end(1, entry)
 }
 
 test "taking up pieces backs along the run" {

@@ -1,5 +1,6 @@
 // Pieces and places for other modules' tests.
 import ./geometry { Point, Pose, heading_of }
+import ./joints { Slack }
 import ./plan { Part, PartId, Piece, Plan }
 import ./shapes { Shape }
 import ./units { degree, millimeter }
@@ -70,5 +71,15 @@ pub fn plan_of(letters: Str) -> Plan {
 pub fn plan_with_crossings(places: [Int]) -> Plan {
   var plan = plan_of("SSSSS")
   for x in places { _ = lay_run(edit plan, pose(x, 110, 0, 90), "S") }
+  plan
+}
+
+// The switch's legs end 26 mm and 15° apart, and the slack is so loose that both agree with an end
+// that either is snapped onto.
+pub fn plan_with_slim_switch(letters: Str) -> Plan {
+  var plan = plan_of(letters)
+  shape = Shape.switch(200 * millimeter, 770 * millimeter, 15 * degree, :right)
+  plan.change_part(switches, Part { shape, owned: 1 })
+  plan.settings.slack = Slack { position: 30 * millimeter, heading: 15 * degree }
   plan
 }

@@ -1,6 +1,8 @@
 import ./geometry { Heading, Point, heading_of, no_step }
 import ./plan { Part }
-import ./samples { curves, lay_run, plan_with_box, pose, ramps, straights, switches }
+import ./samples {
+  curves, lay_run, plan_with_box, plan_with_slim_switch, pose, ramps, straights, switches,
+}
 import ./shapes { Hand }
 import ./units { degree, millimeter }
 
@@ -96,6 +98,16 @@ test "a run isn't suggested if another open end would take its first or its last
   expect close_loop(plan_with_rival(pose(402, 100))).suggestions.size == 1
   expect close_loop(plan_with_rival(pose(400, 100))).suggestions.is_empty()
   expect close_loop(plan_with_rival(pose(200, 100, 0, 180))).suggestions.is_empty()
+}
+
+test "a run may enter a switch by its curved leg, however loose the slack" {
+  var plan = plan_with_slim_switch("")
+  shape = plan.part(switches).shape
+  points = shape.ends(shape.origin_against(2, no_step))[0]
+  _ = lay_run(edit plan, points.then(pose(400, 0)), "S")
+  _ = lay_run(edit plan, no_step.reversed(), "S")
+  leave_spare(edit plan, [2, 0, 1, 0])
+  expect runs_for(plan).map(run => parts_of(run)) == [[switches, straights, straights]]
 }
 
 test "with an ordinary box, every length is tried before the search gives up" {
