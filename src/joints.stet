@@ -63,6 +63,24 @@ spec fn squared_gap(a: End, b: End) -> Int {
   dx * dx + dy * dy
 }
 
+// Of two joints that need the same end, the one with the lower rank is made. That's the one whose
+// pieces were laid first, then the one whose ends are nearer, and then the one with earlier ends.
+spec fn rank(ends: [End], a: Int, b: Int) -> (Int, Int, Int, Int) {
+  require 0 <= a < ends.size, 0 <= b < ends.size
+
+  (later, earlier) = (max(a, b), min(a, b))
+  (ends[later].id.piece, squared_gap(ends[later], ends[earlier]), later, earlier)
+}
+
+// End `a` is joined to `b`, or else by a joint of a lower rank.
+spec fn has_as_good(ends: [End], partners: [Size?], a: Int, b: Int) -> Bool {
+  require 0 <= a < ends.size, 0 <= b < ends.size
+
+  partners.get(a) is some(some(partner))
+    and partner < ends.size
+    and rank(ends, a, partner) <= rank(ends, a, b)
+}
+
 // Of the first `count` ends, this is the nearest to `end` that's open and agrees with it. The
 // earliest wins a tie.
 spec fn nearest_open(ends: [End], partners: [Int?], end: End, slack: Slack, count: Int) -> Int? {
@@ -113,6 +131,12 @@ pub type Joints {
       not may_join(@ends[at], @ends[other], @slack)
     }
   }
+  // Two ends that agree are only passed over for a better joint.
+  claim every at in 0..@ends.size, other in 0..at {
+    if may_join(@ends[at], @ends[other], @slack) {
+      has_as_good(@ends, @partners, at, other) or has_as_good(@ends, @partners, other, at)
+    }
+  }
   // The joints follow from the ends and the slack alone, so a plan always has the same ones.
   claim @partners == pairing(@ends, @slack)
 
@@ -120,6 +144,7 @@ pub fn Joints.new(slack: Slack) -> Joints { Joints { slack } }
 
 // Adds each of a piece's ends.
 pub fn Joints.add_piece(edit self, piece: Size, poses: [Pose]) {
+  proved require every end in @ends { end.id.piece < piece }
   claim @slack == old @slack
   claim @ends.size == old @ends.size + poses.size and (old @ends).is_prefix_of(@ends)
   claim every at in old @ends.size..@ends.size {
@@ -154,6 +179,7 @@ pub fn Joints.since(self, first: Size) -> List<Joint> {
 
 // Adds an end, and joins it to the nearest open end that agrees with it.
 pub fn Joints.add(edit self, end: End) {
+  proved require every earlier in @ends { earlier.id.piece <= end.id.piece }
   claim @ends == old @ends + [end] and @slack == old @slack
 
   // A new end never takes the place of one that's already joined.
