@@ -16,7 +16,7 @@
 7. My plan is never lost without my being told.
 
 ## Other rules
-- Joints aren't stored. Changing the slack can open or close them, and an end joins the nearest open end that agrees, among those laid before it. The earliest wins a tie.
+- Joints aren't stored. Changing the slack can open or close them, and a piece's ends join the open ends that agree among those laid before it, the nearest pair first. The earliest wins a tie.
 - Headroom is measured from one track's level to the other's, so it has to include the bridge's deck.
 - Tracks need headroom wherever they're closer than the track's width, even side by side.
 - A ramp is judged in stretches of up to 20 mm, each from its lowest point to its highest. So a ramp that clears by less than it rises in those stretches may be marked, as a helix that climbs exactly the headroom is.

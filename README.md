@@ -47,7 +47,7 @@ On the map, `X` is too little headroom, `!` is off the table and `o` is an open 
 ## What's proved
 No proof follows a sine or a cosine. So where a piece's ends and center lines are, and where it lands when it's snapped on or turned, is only tested, and the proofs start from there. They also don't rule out a panic.
 
-- **Joints.** Of all the ends of all the pieces in your plan, two are joined only if their position, heading and height agree within your slack, with half a micrometer allowed for rounding the position. Ends join in pairs, each to the nearest open end that agrees among those laid before it. Two ends of different pieces that agree are never both left open.
+- **Joints.** Of all the ends of all the pieces in your plan, two are joined only if their position, heading and height agree within your slack, with half a micrometer allowed for rounding the position. Ends join in pairs. Two ends of different pieces that agree are never both left open, and are only passed over for a joint that's nearer or earlier.
 - **The box.** A plan never has more pieces on the table than you own, even one that's read from an edited file. A run is laid whenever the box has its pieces. Taking up a piece removes the one at the cursor, and leaves the other pieces, your parts and your settings as they were.
 - **Suggestions.** A suggested run never uses more pieces than remain in the box. Once you lay it, a train can go from one of the ends that you picked to the other, through each of its pieces. The search gets there by trying each run on a copy of the plan, and it's proved that the real plan then has the same joints.
 - **No suggestion.** If the search says that no run of up to so many pieces closes the gap, then none does that you could snap onto the first end from your spare pieces. This takes one thing for granted, which is only tested: a run that's worked out in two halves ends at the same height and heading as one that's snapped together, and near enough to the same place.

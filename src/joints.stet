@@ -81,33 +81,6 @@ spec fn has_as_good(ends: [End], partners: [Size?], a: Int, b: Int) -> Bool {
     and rank(ends, a, partner) <= rank(ends, a, b)
 }
 
-// Of the first `count` ends, this is the nearest to `end` that's open and agrees with it. The
-// earliest wins a tie.
-spec fn nearest_open(ends: [End], partners: [Int?], end: End, slack: Slack, count: Int) -> Int? {
-  require count <= ends.size, count <= partners.size
-  claim if result is some(at) { 0 <= at < count }
-
-  if count <= 0 { return none }
-  (last, earlier) = (count - 1, nearest_open(ends, partners, end, slack, count - 1))
-  if partners[last] is not none or not may_join(end, ends[last], slack) { return earlier }
-  if earlier is some(at) and squared_gap(end, ends[at]) <= squared_gap(end, ends[last]) {
-    at
-  } else {
-    last
-  }
-}
-
-// The partners that these ends get if each in turn joins the nearest open one that agrees.
-pub spec fn pairing(ends: [End], slack: Slack) -> [Int?] {
-  claim result.size == ends.size
-
-  last = ends.last() else return []
-  earlier = ends[..ends.size - 1]
-  partners = pairing(earlier, slack)
-  other = nearest_open(earlier, partners, last, slack, earlier.size) else return partners + [none]
-  partners.with_item_at(other, earlier.size) + [other]
-}
-
 // `partners` has the position of the end that each end is joined to.
 pub type Joints {
   pub readonly slack: Slack,
@@ -137,12 +110,10 @@ pub type Joints {
       has_as_good(@ends, @partners, at, other) or has_as_good(@ends, @partners, other, at)
     }
   }
-  // The joints follow from the ends and the slack alone, so a plan always has the same ones.
-  claim @partners == pairing(@ends, @slack)
 
 pub fn Joints.new(slack: Slack) -> Joints { Joints { slack } }
 
-// Adds each of a piece's ends.
+// Adds each of a piece's ends, and joins them to open ends that agree, the nearest pair first.
 pub fn Joints.add_piece(edit self, piece: Size, poses: [Pose]) {
   proved require every end in @ends { end.id.piece < piece }
   claim @slack == old @slack
@@ -152,9 +123,91 @@ pub fn Joints.add_piece(edit self, piece: Size, poses: [Pose]) {
     @ends[at] == End { id: EndId { piece, number }, pose: poses[number] }
   }
 
+  // A new end never takes the place of one that's already joined.
   claim every at, partner in old @partners { partner is none or @partners[at] == partner }
 
-  for number, pose in poses { @add(End { id: EndId { piece, number }, pose }) }
+  first = @ends.size
+  for number, pose in poses {
+    invariant @ends.size == @partners.size == first + number
+    invariant (old @ends).is_prefix_of(@ends) and (old @partners).is_prefix_of(@partners)
+    invariant every at in first..@ends.size {
+      @partners[at] is none
+        and @ends[at] == End { id: EndId { piece, number: at - first }, pose: poses[at - first] }
+    }
+
+    @ends.push(End { id: EndId { piece, number }, pose })
+    @partners.push(none)
+  }
+
+  matches = matches_of(@ends, @partners, first, @slack).sorted()
+  for done, (_, later, earlier) in matches {
+    invariant @partners.size == @ends.size
+    invariant every at, partner in old @partners { partner is none or @partners[at] == partner }
+    invariant every at in 0..@ends.size {
+      if @partners[at] is some(other) {
+        other != at and other < @ends.size and @partners[other] == at
+      }
+    }
+
+    invariant every at in 0..first {
+      if @partners[at] is some(other) and other < first { (old @partners)[at] == other }
+    }
+
+    invariant every at in first..@ends.size {
+      if @partners[at] is some(other) {
+        other < first
+          and may_join(@ends[at], @ends[other], @slack)
+          and every rest in done..matches.size {
+            (squared_gap(@ends[at], @ends[other]), at, other) <= matches[rest]
+          }
+      }
+    }
+
+    invariant every tried in 0..done {
+      (_, a, b) = matches[tried]
+      has_as_good(@ends, @partners, a, b) or has_as_good(@ends, @partners, b, a)
+    }
+
+    if @partners[later] is none and @partners[earlier] is none {
+      @partners[later] = earlier
+      @partners[earlier] = later
+    }
+  }
+}
+
+// Returns each way to join an end from `first` on to an open one before it, as the square of their
+// gap and their two positions.
+fn matches_of(
+  ends: [End],
+  partners: [Size?],
+  first: Size,
+  slack: Slack,
+) -> List<(Int, Size, Size)> {
+  require first <= ends.size, partners.size == ends.size
+  claim every (squared, later, earlier) in result {
+    earlier < first <= later < ends.size
+      and partners[earlier] is none
+      and within_slack(ends[later].pose, ends[earlier].pose, slack)
+      and squared == squared_gap(ends[later], ends[earlier])
+  }
+
+  claim every later in first..ends.size, earlier in 0..first {
+    if partners[earlier] is none and within_slack(ends[later].pose, ends[earlier].pose, slack) {
+      any found in result { found.1 == later and found.2 == earlier }
+    }
+  }
+
+  var matches = List<(Int, Size, Size)>()
+  for earlier in 0..first {
+    if partners[earlier] is not none { continue }
+    for later in first..ends.size {
+      if not slack.allows(ends[later].pose, ends[earlier].pose) { continue }
+      offset = ends[later].pose.point.minus(ends[earlier].pose.point)
+      matches.push((offset.x * offset.x + offset.y * offset.y, later, earlier))
+    }
+  }
+
+  matches
 }
 
 // Returns the joints of the ends from this position on.
@@ -177,58 +230,44 @@ pub fn Joints.since(self, first: Size) -> List<Joint> {
   found
 }
 
-// Adds an end, and joins it to the nearest open end that agrees with it.
-pub fn Joints.add(edit self, end: End) {
-  proved require every earlier in @ends { earlier.id.piece <= end.id.piece }
-  claim @ends == old @ends + [end] and @slack == old @slack
-
-  // A new end never takes the place of one that's already joined.
-  claim every at, partner in old @partners { partner is none or @partners[at] == partner }
-
-  partner = @nearest_match(end)
-  if partner is some(other) { @partners[other] = @ends.size }
-  @partners.push(partner)
-  @ends.push(end)
-}
-
-fn Joints.nearest_match(self, end: End) -> Size? {
-  claim if result is some(at) {
-    at < @ends.size and @partners[at] is none and may_join(end, @ends[at], @slack)
-  } else {
-    every at in 0..@ends.size {
-      @partners[at] is not none or not may_join(end, @ends[at], @slack)
+// The second has the same slack and the same ends, and any more are of later pieces.
+pub spec fn is_continuation(before: Joints, after: Joints) -> Bool {
+  before.slack == after.slack
+    and before.ends.is_prefix_of(after.ends)
+    and every end in before.ends, at in before.ends.size..after.ends.size {
+      end.id.piece < after.ends[at].id.piece
     }
-  }
-
-  claim result == nearest_open(@ends, @partners, end, @slack, @ends.size)
-
-  var nearest: Size? = none, shortest = 0
-  for at, other in @ends {
-    invariant nearest == nearest_open(@ends, @partners, end, @slack, at)
-    invariant if nearest is some(best) { shortest == squared_gap(end, @ends[best]) }
-
-    if @partners[at] is not none or other.id.piece == end.id.piece { continue }
-    if not @slack.allows(end.pose, other.pose) { continue }
-
-    offset = end.pose.point.minus(other.pose.point)
-    squared = offset.x * offset.x + offset.y * offset.y
-    if nearest is none or squared < shortest { (nearest, shortest) = (at, squared) }
-  }
-
-  nearest
 }
 
-// The same ends give the same joints, and more ends after them neither break nor add one among
+// The same ends give the same joints, and more pieces after them neither break nor add one among
 // those.
-pub proof fn pairing_only_grows(ends: [End], more: [End], slack: Slack) {
-  require ends.is_prefix_of(more)
-  claim every at, partner in pairing(ends, slack) {
-    partner is none or pairing(more, slack)[at] == partner
+pub proof fn joints_only_grow(before: Joints, after: Joints) {
+  require is_continuation(before, after)
+  claim every a in 0..before.ends.size, b in 0..before.ends.size {
+    (before.partners[a] == b) == (after.partners[a] == b)
+  } by {
+    same_joint(before, after, a, b)
+  }
+}
+
+// If just one of them had this joint, the other would have a better one that the first lacks, and
+// so on forever.
+proof fn same_joint(before: Joints, after: Joints, a: Int, b: Int) {
+  require is_continuation(before, after), 0 <= a < before.ends.size, 0 <= b < before.ends.size
+  claim (before.partners[a] == b) == (after.partners[a] == b)
+  decreases (rank(before.ends, a, b).0, rank(before.ends, a, b).1, max(a, b), min(a, b))
+
+  // Any better joint is in the one that lacks this joint.
+  partners = if before.partners[a] == b { after.partners } else { before.partners }
+  if partners[a] is some(other)
+      and other < before.ends.size
+      and rank(before.ends, a, other) < rank(before.ends, a, b) {
+    same_joint(before, after, a, other)
   }
 
-  claim every at, partner in pairing(ends, slack) {
-    if pairing(more, slack)[at] is some(other) and other < ends.size { partner == other }
+  if partners[b] is some(other)
+      and other < before.ends.size
+      and rank(before.ends, b, other) < rank(before.ends, a, b) {
+    same_joint(before, after, b, other)
   }
-
-  if ends.size < more.size { pairing_only_grows(ends, more[..more.size - 1], slack) }
 }

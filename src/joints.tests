@@ -4,9 +4,7 @@ import ./samples { pose }
 // Each pose is an end of a piece of its own.
 fn joints_of(poses: [Pose], slack: Slack = Slack {}) -> Joints {
   var joints = Joints.new(slack)
-  for piece, each in poses {
-    joints.add(End { id: EndId { piece, number: 0 }, pose: each })
-  }
+  for piece, each in poses { joints.add_piece(piece, [each]) }
 
   joints
 }
@@ -42,9 +40,14 @@ test "of two ends that are equally near, the earlier one is joined" {
   expect joints_of([pose(0, 1), pose(0, -1), pose(0, 0, 0, 180)]).partners == [2, none, 0]
 }
 
+test "the nearest of a piece's ends has first choice, and the others take what's left" {
+  var joints = joints_of([pose(0, 0), pose(0, 3)])
+  joints.add_piece(2, [pose(0, 1, 0, 180), pose(0, 0, 0, 180)])
+  expect joints.partners == [3, 2, 1, 0]
+}
+
 test "a very short piece doesn't join itself" {
   var joints = Joints.new(Slack {})
-  joints.add(End { id: EndId { piece: 0, number: 0 }, pose: pose(0, 0, 0, 180) })
-  joints.add(End { id: EndId { piece: 0, number: 1 }, pose: pose(1, 0) })
+  joints.add_piece(0, [pose(0, 0, 0, 180), pose(1, 0)])
   expect joints.partners == [none, none]
 }

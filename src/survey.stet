@@ -1,7 +1,7 @@
 // What follows from a plan: its joints, its connected runs, and the pieces that are in trouble.
 import ./clearance { Bed, Clearance, Limits, lies_at }
 import ./geometry { Bounds, Pose }
-import ./joints { End, EndId, Joints, pairing_only_grows, within_slack }
+import ./joints { End, EndId, Joints, joints_only_grow, within_slack }
 import ./plan { Piece, Plan, Settings }
 import ./shapes { Shape }
 import ./slabs { Slab, cross_too_low }
@@ -129,7 +129,7 @@ pub proof fn joints_are_found_again(before: Survey, after: Survey) {
   prove before.joints.ends.size <= after.joints.ends.size
   prove every at, end in before.joints.ends { after.joints.ends[at] == end }
 
-  pairing_only_grows(before.joints.ends, after.joints.ends, before.settings.slack)
+  joints_only_grow(before.joints, after.joints)
 }
 
 pub fn Survey.of(plan: Plan) -> Survey {
