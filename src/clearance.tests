@@ -52,6 +52,16 @@ test "ends may overlap by the slack, and no more" {
   expect marks_of([(straight, no_step), (straight, pose(155, 0))], loose).is_empty()
 }
 
+// A tight curve on the short straight leg crosses the curved leg, 36 mm from the joint.
+test "a piece on one leg of a switch is marked if it crosses the other, however loose the slack" {
+  stub = Shape.switch(100 * millimeter, 400 * millimeter, 30 * degree, :left)
+  pieces = [(stub, no_step), (Shape.curve(30 * millimeter, 90 * degree), pose(100, 0))]
+  slack = Slack { position: each(2, 50) * millimeter }
+  first = each(0, 1)
+  marks = marks_of([pieces[first], pieces[1 - first]], slack)
+  expect marks.any(mark => mark.distance_to(pose(129, 21).point) <= 11 * millimeter)
+}
+
 test "a crossing is marked even if both tracks have a joint right there" {
   along = [(straight, pose(-200, 0)), (straight, no_step)]
   across = [(straight, pose(0, -200, 0, 90)), (straight, pose(0, 0, 0, 90))]
