@@ -87,10 +87,12 @@ pub fn Bed.is_raised(self) -> Bool { @ends.any(end => end.point.z > 0) }
 
 pub fn Bed.has_end_at(self, point: Point) -> Bool { @ends.any(end => end.point == point) }
 
-// The slab is at the bed's end with this number, or within the slack of it.
+// The slab is on a route to the bed's end with this number, and within the slack of that end. Every
+// route leads to end 0.
 pub spec fn lies_at(bed: Bed, slab: Slab, number: Int, slack: Slack) -> Bool {
   bed.ends.get(number) is some(end)
     and (is_near(slab.from, end, slack) or is_near(slab.to, end, slack))
+    and (number == 0 or bed.shape.routes()[number - 1].points(bed.origin).has(slab.to))
 }
 
 spec fn is_near(point: Point, end: Pose, slack: Slack) -> Bool {
