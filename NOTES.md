@@ -19,6 +19,7 @@
 - Joints aren't stored. Changing the slack can open or close them, and a piece's ends join the open ends that agree among those laid before it, the nearest pair first. The earliest wins a tie.
 - Headroom is measured from one track's level to the other's, so it has to include the bridge's deck.
 - Tracks need headroom wherever they're closer than the track's width, even side by side.
+- Two pieces that are joined to each other may overlap within the slack of that joint, on the routes that lead to it. Ends that agree but aren't joined may not.
 - A ramp is judged in stretches of up to 20 mm, each from its lowest point to its highest. So a ramp that clears by less than it rises in those stretches may be marked, as a helix that climbs exactly the headroom is.
 - Of two pieces that lack headroom, the one that was laid later is counted.
 - Track that hangs over the table's edge or sinks below its top is laid, and marked.

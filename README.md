@@ -51,7 +51,7 @@ No proof follows a sine or a cosine. So where a piece's ends and center lines ar
 - **The box.** A plan never has more pieces on the table than you own, even one that's read from an edited file. A run is laid whenever the box has its pieces. Taking up a piece removes the one at the cursor, and leaves the other pieces, your parts and your settings as they were.
 - **Suggestions.** A suggested run never uses more pieces than remain in the box. Once you lay it, a train can go from one of the ends that you picked to the other, through each of its pieces. The search gets there by trying each run on a copy of the plan, and it's proved that the real plan then has the same joints.
 - **No suggestion.** If the search says that no run of up to so many pieces closes the gap, then none does that you could snap onto the first end from your spare pieces. This takes one thing for granted, which is only tested: a run that's worked out in two halves ends at the same height and heading as one that's snapped together, and near enough to the same place.
-- **Crossings.** Every route of every piece, including both of a switch's, is followed from end to end by short chords with no break. Where the chords of two pieces cross with less than your headroom between them, the later piece's chord is among the marks that the map and the page draw from, unless the two pieces are joined to each other and both chords come within the slack of that joint. A chord is never marked unless it's near another piece's, and less than the headroom above or below it.
+- **Crossings.** Every route of every piece, including both of a switch's, is followed from end to end by short chords with no break. Where the chords of two pieces cross with less than your headroom between them, the later piece's chord is among the marks that the map and the page draw from, unless the two pieces are joined to each other and both chords are on routes to that joint and come within the slack of it. A chord is never marked unless it's near another piece's, and less than the headroom above or below it.
 - **Moving.** What you pick up is the whole connected run and nothing else. However you move it, each of its pieces makes the same motion, and the rest of the plan stays as it was. Putting it down keeps every joint on the table. That's checked each time, by a check that's proved to refuse just the moves that would break one.
 - **The parts list** has one line for each part on the table, with its exact count.
 - **Saving.** Every change to the plan gets a new revision number, and a save that fails never counts its revision as saved. If the save on leaving fails, the program falls back on printing. That it makes that save, and that what's written or printed is the plan, is only tested.

@@ -104,7 +104,8 @@ fn Bed.is_at_end(self, slab: Slab, number: Size, slack: Slack) -> Bool {
   claim result == lies_at(self, slab, number, slack)
 
   around_end = Bounds.around(@ends[number].point).grown(slack.position)
-  around_end.touches(Bounds.around(slab.from)) or around_end.touches(Bounds.around(slab.to))
+  (around_end.touches(Bounds.around(slab.from)) or around_end.touches(Bounds.around(slab.to)))
+    and (number == 0 or @shape.routes()[number - 1].points(@origin).has(slab.to))
 }
 
 pub data Limits { headroom: Length, slack: Slack }

@@ -34,12 +34,18 @@ test "a track that crosses just one of a switch's legs is marked" {
   expect not marks_of([over_one_leg, (switch, no_step)]).is_empty()
 }
 
-test "pieces that are snapped together aren't marked" (heading: Heading) {
-  (first, second) = (each(straight, curve, switch, ramp), each(straight, curve, switch, ramp))
+test "pieces that are snapped together aren't marked, whatever the slack" (
+  heading: Heading,
+  slack: Slack,
+) {
+  slim = Shape.switch(200 * millimeter, 770 * millimeter, 15 * degree, :right)
+  (first, second) =
+    (each(straight, curve, switch, slim, ramp), each(straight, curve, switch, slim, ramp))
   origin = Pose { point: no_step.point, heading }
   for open_end in first.ends(origin) {
     for entry in 0..second.end_count() {
-      expect marks_of([(first, origin), (second, second.origin_against(entry, open_end))]) == []
+      expect marks_of([(first, origin), (second, second.origin_against(entry, open_end))], slack)
+        == []
     }
   }
 }
