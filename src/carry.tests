@@ -110,3 +110,13 @@ test "a run whose joint takes all of the slack can still be turned any way" (ang
   carry.put_down(edit editor)
   expect editor.survey.run_of(0).size == 2
 }
+
+// The circle comes back to the switch's straight exit, so two ends are where the last piece starts.
+test "a run that has two of its ends in one place can still be turned" {
+  var plan = plan_of("WLLLLLLLL")
+  plan.take_up(1)
+  _ = lay_run(edit plan, pose(1200, 200), "L")
+  var editor = Editor.new(plan), carry = Carry.of_run(editor)
+  carry.turn(each(0..24) * 15 * degree)
+  expect carry.put_down(edit editor) succeeds
+}
