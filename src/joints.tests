@@ -1,4 +1,4 @@
-import ./geometry { Point }
+import ./geometry { Heading, Point }
 import ./samples { pose }
 
 // Each pose is an end of a piece of its own.
@@ -38,6 +38,19 @@ test "an end joins the nearest open end, and a joint that's made stays made" {
 
 test "of two ends that are equally near, the earlier one is joined" {
   expect joints_of([pose(0, 1), pose(0, -1), pose(0, 0, 0, 180)]).partners == [2, none, 0]
+}
+
+type Nudge = Int where -2 <= it <= 2
+
+// Ends on a grid of millimeters are often equally near, and a turn rounds each of them differently.
+test "turning all of the ends together changes no joint" (
+  ends: [(Nudge, Nudge, Bool); 6],
+  angle: Heading,
+) {
+  poses = ends.map(((x, y, is_back)) => pose(x, y, 0, if is_back { 180 } else { 0 }))
+  pivot = pose(700, 300)
+  turned = poses.map(end => end.moved(pivot, Pose { ..pivot, heading: angle }))
+  expect joints_of(turned).partners == joints_of(poses).partners
 }
 
 test "the nearest of a piece's ends has first choice, and the others take what's left" {
