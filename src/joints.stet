@@ -1,6 +1,6 @@
 // Which ends are joined. That's never stored: it follows from where the ends are, and the slack.
 import ./geometry { Pose, angle_between }
-import ./units { degree, full_turn, half_turn, millimeter }
+import ./units { degree, full_turn, half_turn, micrometer, millimeter }
 
 pub const max_slack_distance = 50 * millimeter
 pub const max_slack_angle = 45 * degree
@@ -58,9 +58,22 @@ spec fn may_join(a: End, b: End, slack: Slack) -> Bool {
   a.id.piece != b.id.piece and within_slack(a.pose, b.pose, slack)
 }
 
-spec fn squared_gap(a: End, b: End) -> Int {
+// The distance between two ends to the nearest micrometer, so that ends which are equally near
+// are still tied after a turn has rounded them differently.
+spec fn gap(a: End, b: End) -> Int {
+  opaque
+
+  claim result >= 0
+
   (dx, dy) = (a.pose.point.x - b.pose.point.x, a.pose.point.y - b.pose.point.y)
-  dx * dx + dy * dy
+  (min(dx * dx + dy * dy, Int.max_value()).isqrt() + micrometer / 2) / micrometer
+}
+
+fn End.gap_to(self, other: End) -> Int {
+  claim result == gap(self, other)
+
+  offset = @pose.point.minus(other.pose.point)
+  ((offset.x * offset.x + offset.y * offset.y).isqrt() + micrometer / 2) / micrometer
 }
 
 // Of two joints that need the same end, the one with the lower rank is made. That's the one whose
@@ -69,7 +82,7 @@ spec fn rank(ends: [End], a: Int, b: Int) -> (Int, Int, Int, Int) {
   require 0 <= a < ends.size, 0 <= b < ends.size
 
   (later, earlier) = (max(a, b), min(a, b))
-  (ends[later].id.piece, squared_gap(ends[later], ends[earlier]), later, earlier)
+  (ends[later].id.piece, gap(ends[later], ends[earlier]), later, earlier)
 }
 
 // End `a` is joined to `b`, or else by a joint of a lower rank.
@@ -158,7 +171,7 @@ pub fn Joints.add_piece(edit self, piece: Size, poses: [Pose]) {
         other < first
           and may_join(@ends[at], @ends[other], @slack)
           and every rest in done..matches.size {
-            (squared_gap(@ends[at], @ends[other]), at, other) <= matches[rest]
+            (gap(@ends[at], @ends[other]), at, other) <= matches[rest]
           }
       }
     }
@@ -175,8 +188,8 @@ pub fn Joints.add_piece(edit self, piece: Size, poses: [Pose]) {
   }
 }
 
-// Returns each way to join an end from `first` on to an open one before it, as the square of their
-// gap and their two positions.
+// Returns each way to join an end from `first` on to an open one before it, as their gap and their
+// two positions.
 fn matches_of(
   ends: [End],
   partners: [Size?],
@@ -184,11 +197,11 @@ fn matches_of(
   slack: Slack,
 ) -> List<(Int, Size, Size)> {
   require first <= ends.size, partners.size == ends.size
-  claim every (squared, later, earlier) in result {
+  claim every (distance, later, earlier) in result {
     earlier < first <= later < ends.size
       and partners[earlier] is none
       and within_slack(ends[later].pose, ends[earlier].pose, slack)
-      and squared == squared_gap(ends[later], ends[earlier])
+      and distance == gap(ends[later], ends[earlier])
   }
 
   claim every later in first..ends.size, earlier in 0..first {
@@ -202,8 +215,7 @@ fn matches_of(
     if partners[earlier] is not none { continue }
     for later in first..ends.size {
       if not slack.allows(ends[later].pose, ends[earlier].pose) { continue }
-      offset = ends[later].pose.point.minus(ends[earlier].pose.point)
-      matches.push((offset.x * offset.x + offset.y * offset.y, later, earlier))
+      matches.push((ends[later].gap_to(ends[earlier]), later, earlier))
     }
   }
 

@@ -2,6 +2,7 @@
 // nanometers, which keeps the rounding of sines and cosines far below anything that's shown, and an
 // angle counts thousandths of a degree.
 
+pub const micrometer = 1000
 pub const millimeter = 1_000_000
 pub const meter = 1000 * millimeter
 pub const degree = 1000
