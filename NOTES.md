@@ -5,6 +5,8 @@
 - **What does "prints" mean for a terminal program?** It doesn't drive a printer. It writes a page to print from a browser, and can write the plan as text to standard output.
 - **How short is a "short run"?** At most 12 pieces. A search gives up after about a second, which with a large box means fewer, and it says what length it finished.
 - **Are there diamond crossings?** The spec names none, so two tracks that cross on the level are always marked.
+- **Should the slack be allowed to exceed the shortest pieces?** It is. With 10 mm of slack, two 5 mm straights in a row agree at their outer ends too, so they join into a closed loop that nothing more snaps onto. Two pieces that short may also lie across each other, joined and unmarked. The alternative is to refuse such a slack, or a second joint between them.
+- **Should quitting warn if something else has replaced the file since the last change?** It doesn't, since the program only looks when it has a change to save. The alternative is to look on leaving too, and print the plan.
 
 ## Rules that must always hold
 1. Two ends join only when their position, heading and height agree within the slack that I chose. Two open ends that agree do join.

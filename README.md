@@ -50,7 +50,7 @@ No proof follows a sine or a cosine. So where a piece's ends and center lines ar
 - **Joints.** Of all the ends of all the pieces in your plan, two are joined only if their position, heading and height agree within your slack, with half a micrometer allowed for rounding the position. Ends join in pairs. Two ends of different pieces that agree are never both left open, and are only passed over for a joint that's nearer or earlier.
 - **The box.** A plan never has more pieces on the table than you own, even one that's read from an edited file. A run is laid whenever the box has its pieces. Taking up a piece removes the one at the cursor, and leaves the other pieces, your parts and your settings as they were.
 - **Suggestions.** A suggested run never uses more pieces than remain in the box. Once you lay it, a train can go from one of the ends that you picked to the other, through each of its pieces. The search gets there by trying each run on a copy of the plan, and it's proved that the real plan then has the same joints.
-- **No suggestion.** If the search says that no run of up to so many pieces closes the gap, then none does that you could snap onto the first end from your spare pieces. This takes one thing for granted, which is only tested: a run that's worked out in two halves ends at the same height and heading as one that's snapped together, and near enough to the same place.
+- **No suggestion.** If the search says that no run of up to so many pieces closes the gap, then none does that you could snap onto the first end from your spare pieces, with each joined by the end that it's snapped on by. This takes one thing for granted, which is only tested: a run that's worked out in two halves ends at the same height and heading as one that's snapped together, and near enough to the same place.
 - **Crossings.** Every route of every piece, including both of a switch's, is followed from end to end by short chords with no break. Where the chords of two pieces cross with less than your headroom between them, the later piece's chord is among the marks that the map and the page draw from, unless the two pieces are joined to each other and both chords are on routes to that joint and come within the slack of it. A chord is never marked unless it's near another piece's, and less than the headroom above or below it.
 - **Moving.** What you pick up is the whole connected run and nothing else. However you move it, each of its pieces makes the same motion, and the rest of the plan stays as it was. Putting it down keeps every joint on the table. That's checked each time, by a check that's proved to refuse just the moves that would break one.
 - **The parts list** has one line for each part on the table, with its exact count.
@@ -59,7 +59,7 @@ No proof follows a sine or a cosine. So where a piece's ends and center lines ar
 ## What's only tested
 - That the chords stay within a quarter of a millimeter of the true curve, that tracks which overlap without crossing are marked, and that track which is near but clear isn't.
 - That the map and the page draw each mark, and how the parts list is laid out.
-- How many pieces a search gets to before it gives up, the order of its suggestions, and that they include the shortest run. It's compared with trying every run of up to four pieces, of every kind, on gaps that are just within and just beyond the slack in position, heading and height. There are examples of up to twelve.
-- That a run which is moved to a clear place can be put down, and that no key changes the plan while a run is being carried or chosen.
+- How many pieces a search gets to before it gives up, the order of its suggestions, and that they include the shortest run, unless that's marked and nine others aren't. It's compared with trying every run of up to four pieces, of every kind, on gaps that are just within and just beyond the slack in position, heading and height. There are examples of up to twelve.
+- That a piece is joined by the end that it's snapped on by, that a run which is moved to a clear place can be put down, and that no key changes the plan while a run is being carried or chosen.
 - The screens, the keys, undo and saving, including a full disk, a power cut and two copies that share a file.
 - Speed, on a plan of 9,900 pieces and a box of 1,000 parts.
