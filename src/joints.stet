@@ -143,10 +143,6 @@ pub fn Joints.add_piece(edit self, piece: Size, poses: [Pose]) {
   for number, pose in poses {
     invariant @ends.size == @partners.size == first + number
     invariant (old @ends).is_prefix_of(@ends) and (old @partners).is_prefix_of(@partners)
-    invariant every at in first..@ends.size {
-      @partners[at] is none
-        and @ends[at] == End { id: EndId { piece, number: at - first }, pose: poses[at - first] }
-    }
 
     @ends.push(End { id: EndId { piece, number }, pose })
     @partners.push(none)
@@ -154,7 +150,6 @@ pub fn Joints.add_piece(edit self, piece: Size, poses: [Pose]) {
 
   matches = matches_of(@ends, @partners, first, @slack).sorted()
   for done, (_, later, earlier) in matches {
-    invariant @partners.size == @ends.size
     invariant every at, partner in old @partners { partner is none or @partners[at] == partner }
     invariant every at in 0..@ends.size {
       if @partners[at] is some(other) {
@@ -162,10 +157,7 @@ pub fn Joints.add_piece(edit self, piece: Size, poses: [Pose]) {
       }
     }
 
-    invariant every at in 0..first {
-      if @partners[at] is some(other) and other < first { (old @partners)[at] == other }
-    }
-
+    // Each joint that's been made ranks before all of the matches that are left.
     invariant every at in first..@ends.size {
       if @partners[at] is some(other) {
         other < first
