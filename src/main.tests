@@ -1,8 +1,8 @@
 // These tests run the real main on a simulated machine, where waiting takes no time.
 import extra/tui
 import server/scenarios {
-  HostProcess, becomes_true, power_loss, read_file, run_command, set_disk_fault, start_command,
-  wait, write_file,
+  HostProcess, becomes_true, main_host, power_loss, read_file, remove_file, run_command,
+  set_disk_fault, start_command, wait, write_file,
 }
 import sockets { FakeSignals }
 import system { FakeDisk, FakeEnv, FakeLog, FakeStdin, FakeStdout }
@@ -142,6 +142,137 @@ test "when two copies save at once, one wins and the other says so" with scenari
     expect shows(loser, "W overwrites it") and not shows(winner, "Not saved")
     loser.type_text("Wq")
     expect loser.wait_for_exit(2s) == 0 and saved_pieces() == losing_pieces
+  })
+}
+
+// Six straights of 168 mm, one of which is laid.
+const one_straight = `{"parts":[[1,{"shape":{"straight":168000000},"owned":6}]],`
+  + `"pieces":[{"part":1,"origin":{"point":{"x":100000000,"y":100000000}}}]}`
+
+const changed_elsewhere = "it's printed above: something else changed the file"
+
+fn open_one_straight() -> HostProcess {
+  write_file("plan.json", one_straight)
+  start_planner()
+}
+
+// Returns a program that has laid a second piece, and saved it.
+fn with_two_saved() -> HostProcess {
+  program = open_one_straight()
+  program.type_text(" ")
+  wait(1s)
+  expect saved_pieces() == 2
+  program
+}
+
+// The exit codes if all is well, and if the plan had to be printed.
+table Exit | usual_code: Int | failure_code: Int {
+  q        | 0               | 1
+  ctrl_c   | 130             | 1
+  sigterm  | 143             | 143
+  sighup   | 129             | 129
+}
+
+fn leave(program: HostProcess, exit: Exit) -> Int? {
+  match exit {
+    :q => program.type_text("q")
+    :ctrl_c => program.type_text("\x03")
+    :sigterm => program.signal(:term)
+    :sighup => program.signal(:hup)
+  }
+
+  program.wait_for_exit(2s)
+}
+
+// Returns the number of pieces in the plan that was printed on leaving, if one was.
+fn printed_pieces(program: HostProcess) -> Int? {
+  output = program.terminal_output()
+  start = try output.find_bytes(`{"settings"`)
+  json.decode_saved<Plan>(output[start..].cut('\r').0).pieces.size
+}
+
+test "a copy whose saved work was overwritten by another prints it on leaving" with scenarios {
+  scenarios.run(main, autostart: false, () => {
+    (first, second) = (open_one_straight(), start_planner())
+    first.type_text("   ")
+    wait(1s)
+    second.type_text(" ")
+    wait(1s)
+    second.type_text("W")
+    expect leave(second, :q) == 0
+
+    expect leave(first, :q) == 1
+    expect printed_pieces(first) == 4 and first.terminal_output().contains(changed_elsewhere)
+    expect saved_pieces() == 2
+  })
+}
+
+test "a file that was replaced is left alone on leaving, and the plan is printed" with scenarios {
+  scenarios.run(main, autostart: false, () => {
+    program = with_two_saved()
+    write_file("plan.json", "shopping list")
+    exit = each(Exit.all)
+    expect leave(program, exit) == exit.failure_code
+    expect printed_pieces(program) == 2 and program.terminal_output().contains(changed_elsewhere)
+    expect read_file("plan.json") == "shopping list"
+  })
+}
+
+test "a file that can't be read is left alone on leaving, and the plan is printed" with scenarios {
+  scenarios.run(main, autostart: false, () => {
+    program = with_two_saved()
+    write_file("plan.json", "shopping list")
+    main_host().edit_disk((edit disk) => disk.denied = ["plan.json"])
+    expect leave(program, :q) == 1
+    expect printed_pieces(program) == 2 and program.terminal_output().contains("denied")
+
+    main_host().edit_disk((edit disk) => disk.denied = [])
+    expect read_file("plan.json") == "shopping list"
+  })
+}
+
+test "a file that was deleted is saved again on leaving" with scenarios {
+  scenarios.run(main, autostart: false, () => {
+    program = with_two_saved()
+    remove_file("plan.json")
+    exit = each(Exit.all)
+    expect leave(program, exit) == exit.usual_code
+    expect printed_pieces(program) is none and saved_pieces() == 2
+  })
+}
+
+test "the plan is printed on leaving if its deleted file can't be saved again" with scenarios {
+  scenarios.run(main, autostart: false, () => {
+    program = with_two_saved()
+    remove_file("plan.json")
+    set_disk_fault(:full)
+    expect leave(program, :q) == 1
+    expect printed_pieces(program) == 2 and program.terminal_output().contains("can't save")
+  })
+}
+
+test "an exact copy of the file will do on leaving, even on a full disk" with scenarios {
+  scenarios.run(main, autostart: false, () => {
+    program = with_two_saved()
+    contents = read_file("plan.json") else panic("it was saved")
+    remove_file("plan.json")
+    write_file("plan.json", contents)
+    set_disk_fault(each(:ok, :full), optional: true)
+    expect leave(program, :q) == 0
+    expect printed_pieces(program) is none and read_file("plan.json") == contents
+  })
+}
+
+test "leaving a plan that was only looked at does nothing, whatever became of its file"
+    with scenarios {
+  scenarios.run(main, autostart: false, () => {
+    program = open_one_straight()
+    program.type_text("\t")
+    if each(true, false) { remove_file("plan.json") } else { write_file("plan.json", "milk") }
+    contents = read_file("plan.json")
+    expect leave(program, :q) == 0
+    expect printed_pieces(program) is none and not program.terminal_output().contains("trackplan:")
+    expect read_file("plan.json") == contents
   })
 }
 
