@@ -99,6 +99,13 @@ fn run_on_screen(edit state: State, file: cli.File) -> ui.Ending {
 fn save_or_print(edit state: State, path: Path) {
   claim if succeeds { not state.file.is_behind(state.app.editor) } else { Console.print called }
 
+  // A plan that has changed is printed, unless it has just been written or found in its file.
+  claim if succeeds and state.app.editor.revision != 0 {
+    io.update returned _ or any io.read(from, _) returned contents {
+      from == path and contents == (json.encode(state.app.editor.plan.value) + "\n").bytes
+    }
+  }
+
   state.file.save(path, state.app.editor) catch e {
     Console.print(json.encode(state.app.editor.plan.value))
     reason: LogLine = match e {

@@ -276,6 +276,71 @@ test "leaving a plan that was only looked at does nothing, whatever became of it
   })
 }
 
+// The modeler does the first four. Something else does the rest to the file.
+type Event = lay | undo | look | press_w | delete | empty | add_space | put_back_original
+type Events = List<Event> where it.size <= 8
+
+fn play(program: HostProcess, event: Event) {
+  match event {
+    :lay => program.type_text(" ")
+    :undo => program.type_text("u")
+    :look => program.type_text("\t")
+    :press_w => program.type_text("W")
+    :delete => remove_file("plan.json")
+    :empty => write_file("plan.json", "")
+    :add_space => write_file("plan.json", ((read_file("plan.json") else "").bytes) + " ")
+    :put_back_original => write_file("plan.json", one_straight)
+  }
+}
+
+test "a changed plan ends up saved or printed, and only W overwrites another's change" (
+  events: Events,
+  exit: Exit,
+) with scenarios {
+  scenarios.run(main, autostart: false, () => {
+    program = open_one_straight()
+    var pieces = 1, is_changed = false, is_unsaved = false, own = read_file("plan.json")
+    for event in events + [each(Event.all)] {
+      before = read_file("plan.json")
+      play(program, event)
+      found = if event is :press_w { before } else { read_file("plan.json") }
+      if (event is :lay and pieces < 6) or (event is :undo and pieces > 1) {
+        pieces += if event is :lay { 1 } else { -1 }
+        (is_changed, is_unsaved) = (true, true)
+      }
+
+      wait(1s)
+      if is_unsaved and (found is none or found == own or event is :press_w) {
+        expect saved_pieces() == pieces
+        (is_unsaved, own) = (false, read_file("plan.json"))
+      } else {
+        expect read_file("plan.json") == found
+      }
+    }
+
+    // A change counts even if it's undone, and there's no time to save either.
+    if each(false, true) {
+      program.type_text("xu")
+      wait(10ms)
+      is_changed = true
+    }
+
+    found = read_file("plan.json")
+    code = leave(program, exit)
+    if not is_changed {
+      expect code == exit.usual_code and printed_pieces(program) is none
+      expect read_file("plan.json") == found
+    } else if found is none or found == own {
+      expect code == exit.usual_code and printed_pieces(program) is none
+      expect saved_pieces() == pieces
+    } else {
+      expect code == exit.failure_code and printed_pieces(program) == pieces
+      expect program.terminal_output().contains(changed_elsewhere)
+      expect read_file("plan.json") == found
+    }
+  })
+}
+
 test "a power cut loses at most the last moment's work" with scenarios {
   scenarios.run(main, autostart: false, () => {
     program = start_planner()
