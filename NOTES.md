@@ -6,7 +6,6 @@
 - **How short is a "short run"?** At most 12 pieces. A search gives up after about a second, which with a large box means fewer, and it says what length it finished.
 - **Are there diamond crossings?** The spec names none, so two tracks that cross on the level are always marked.
 - **Should the slack be allowed to exceed the shortest pieces?** It is. With 10 mm of slack, two 5 mm straights in a row agree at their outer ends too, so they join into a closed loop that nothing more snaps onto. Two pieces that short may also lie across each other, joined and unmarked. The alternative is to refuse such a slack, or a second joint between them.
-- **Should quitting warn if something else has replaced the file since the last change?** It doesn't, since the program only looks when it has a change to save. The alternative is to look on leaving too, and print the plan.
 
 ## Rules that must always hold
 1. Two ends join only when their position, heading and height agree within the slack that I chose. Two open ends that agree do join.
@@ -15,7 +14,8 @@
 4. Tracks that cross without enough headroom are always marked.
 5. Moving a run moves all of it and nothing else, and doesn't pull it apart.
 6. The parts list counts exactly the pieces that are on the table.
-7. My plan is never lost without my being told.
+7. My plan is never lost without my being told. If I changed it, then when the program ends, either the file holds that plan or it has been printed and I've been told why.
+8. Somebody else's change to the file is only overwritten when I press W.
 
 ## Other rules
 - Joints aren't stored. Changing the slack can open or close them, and a piece's ends join the open ends that agree among those laid before it, the nearest pair first. Distances are compared to the nearest micrometer, and the earliest end wins a tie.
@@ -33,5 +33,7 @@
 - Lengths, radii, rises, the track's width and the headroom are 1 mm to 10 m. A curve is at most 180°, a table's side 10 mm to 100 m, a count at most 9,999, and the slack at most 50 mm and 45°. Track stays within a kilometer of the table.
 - A change is saved within a quarter of a second, and on leaving. Undo doesn't last from one run of the program to the next.
 - If a save fails, the screen says so and it's tried again. If the last one fails too, the plan is written to standard output and the exit code is 1.
-- If something else has changed the file, it isn't overwritten until the modeler presses W. A file that isn't a valid plan is refused and left alone.
+- If the plan has changed at all since it was opened, even by a change that was undone, leaving by q, Ctrl-C or a signal looks at the file. One that holds the bytes which this copy last saved is fine, and one that's gone is saved again. One that holds anything else or can't be read is left alone. Then, or if saving again fails, the plan is written to standard output, the program says why, and the exit code is 1. After a signal it still exits by that signal.
+- If the plan was only looked at, leaving writes nothing and says nothing, whatever has become of the file. Applying a form or putting a run down counts as a change, even if it leaves the plan as it was.
+- A file that isn't a valid plan is refused and left alone.
 - Printing replaces an earlier page of the same name.

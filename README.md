@@ -26,6 +26,8 @@ A full-screen terminal program for finding out what you can build from one box o
 
 To start your own plan, name a file that doesn't exist yet. Press `t` to set the table's size, the track's width, the headroom and the slack, and `a` for each kind of piece that you own. Lengths are in millimeters, or in inches as in `9in`. The plan is saved as you go.
 
+If you've changed the plan, the program looks at its file again when you leave, and saves it again if it's gone. If something else has changed the file, or it can't be read or saved, the file is left alone, your plan is written to standard output, and you're told why. Put that line in a new file to carry on from it.
+
 | Key | What it does |
 |-|-|
 | ↑ ↓ | Choose a part from the box |
@@ -54,7 +56,7 @@ No proof follows a sine or a cosine. So where a piece's ends and center lines ar
 - **Crossings.** Every route of every piece, including both of a switch's, is followed from end to end by short chords with no break. Where the chords of two pieces cross with less than your headroom between them, the later piece's chord is among the marks that the map and the page draw from, unless the two pieces are joined to each other and both chords are on routes to that joint and come within the slack of it. A chord is never marked unless it's near another piece's, and less than the headroom above or below it.
 - **Moving.** What you pick up is the whole connected run and nothing else. However you move it, each of its pieces makes the same motion, and the rest of the plan stays as it was. Putting it down keeps every joint on the table. That's checked each time, by a check that's proved to refuse just the moves that would break one.
 - **The parts list** has one line for each part on the table, with its exact count.
-- **Saving.** Every change to the plan gets a new revision number, and a save that fails never counts its revision as saved. If the save on leaving fails, the program falls back on printing. That it makes that save, and that what's written or printed is the plan, is only tested.
+- **Saving.** Every change to the plan gets a new revision number, and a save that fails never counts its revision as saved. If the plan has changed, the check on leaving saves it, or reads the file and finds exactly that plan, or else falls back on printing. That the program makes that check, which of the three it does, and that what's written or printed is the plan, is only tested.
 
 ## What's only tested
 - That the chords stay within a quarter of a millimeter of the true curve, that tracks which overlap without crossing are marked, and that track which is near but clear isn't.
@@ -62,4 +64,5 @@ No proof follows a sine or a cosine. So where a piece's ends and center lines ar
 - How many pieces a search gets to before it gives up, the order of its suggestions, and that they include the shortest run, unless that's marked and nine others aren't. It's compared with trying every run of up to four pieces, of every kind, on gaps that are just within and just beyond the slack in position, heading and height. There are examples of up to twelve.
 - That a piece is joined by the end that it's snapped on by, that a run which is moved to a clear place can be put down, and that no key changes the plan while a run is being carried or chosen.
 - The screens, the keys, undo and saving, including a full disk, a power cut and two copies that share a file.
+- That only W overwrites somebody else's change to the file, and that leaving a plan which you only looked at does nothing.
 - Speed, on a plan of 9,900 pieces and a box of 1,000 parts.

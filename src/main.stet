@@ -106,7 +106,7 @@ fn save_or_print(edit state: State, path: Path) {
     }
   }
 
-  state.file.save(path, state.app.editor) catch e {
+  state.file.save_on_leaving(path, state.app.editor) catch e {
     Console.print(json.encode(state.app.editor.plan.value))
     reason: LogLine = match e {
       ChangedElsewhere(_) => "something else changed the file"

@@ -31,15 +31,15 @@ pub fn PlanFile.exists(self) -> Bool { not @own_contents.is_empty() }
 
 pub fn PlanFile.is_behind(self, editor: Editor) -> Bool { @revision != editor.revision }
 
-// Saves the plan if it has changed. Only with `is_forced` does that replace someone else's change.
+fn contents_for(plan: Plan) -> List<u8> { (json.encode(plan) + "\n").into_bytes() }
+
+// Saves the plan. Only with `is_forced` does that replace someone else's change.
 pub fn PlanFile.save(edit self, path: Path, editor: Editor, is_forced: Bool = false) {
   // A plan only counts as saved once it's written, so a save that fails is tried again.
   claim @revision == if succeeds { editor.revision } else { old @revision }
-  claim if succeeds and old @revision != editor.revision { io.update returned _ }
+  claim if succeeds { io.update returned _ }
 
-  if not @is_behind(editor) { return }
-
-  bytes = (json.encode(editor.plan.value) + "\n").into_bytes()
+  bytes = contents_for(editor.plan.value)
   digest = sha256.sha256(bytes)
   io.update(path, wait: max_wait, found => {
     is_foreign = found is some(contents) and not @own_contents.has(sha256.sha256(contents))
@@ -50,4 +50,17 @@ pub fn PlanFile.save(edit self, path: Path, editor: Editor, is_forced: Bool = fa
 
   @revision = editor.revision
   @own_contents = Set.of([digest])
+}
+
+// If the plan has changed at all since it was opened, this makes sure that the file holds it, or
+// fails. Something else may have replaced or deleted the file since the last save.
+pub fn PlanFile.save_on_leaving(edit self, path: Path, editor: Editor) {
+  if @is_behind(editor) { return @save(path, editor) }
+  if editor.revision == 0 { return }
+
+  // A save brings back a file that's gone, and refuses a pipe, on which a read would wait forever.
+  if io.stat(path)?.kind != :file { return @save(path, editor) }
+
+  // This only reads, so that a full disk is no failure if the plan is already there.
+  if io.read(path) != contents_for(editor.plan.value) { fail ChangedElsewhere {} }
 }
