@@ -8,6 +8,7 @@ import ./slabs { Slab, are_abreast, are_close, are_level, cross_too_low, crossin
 pub type Bed {
   pub readonly shape: Shape,
   pub readonly origin: Pose,
+  pub readonly width: Length,
   pub readonly ends: List<Pose>,
   pub readonly slabs: List<Slab>,
   pub readonly bounds: Bounds,
@@ -23,6 +24,11 @@ pub type Bed {
     @lowest <= min(slab.from.z, slab.to.z) and max(slab.from.z, slab.to.z) <= @highest
   }
   claim every slab in @slabs { holds(@bounds, slab.from) and holds(@bounds, slab.to) }
+  // Every route has the whole width, and the bounds take that in.
+  claim every slab in @slabs { has_width(slab, @width) }
+  claim every slab in @slabs { @bounds.contains(slab.bounds()) }
+
+spec fn has_width(slab: Slab, width: Int) -> Bool { slab == Slab.new(slab.from, slab.to, width) }
 
 spec fn holds(bounds: Bounds, point: Point) -> Bool {
   bounds.left <= point.x <= bounds.right and bounds.near <= point.y <= bounds.far
@@ -46,6 +52,7 @@ spec fn leads(slabs: [Slab], from: Point, to: Point) -> Bool {
 
 fn slabs_of(routes: [Route], origin: Pose, width: Length) -> List<Slab> {
   claim every route in routes { covers(result, route.points(origin)) }
+  claim every slab in result { has_width(slab, width) }
 
   var slabs = List<Slab>()
   for route in routes {
@@ -57,7 +64,7 @@ fn slabs_of(routes: [Route], origin: Pose, width: Length) -> List<Slab> {
 }
 
 pub fn Bed.new(shape: Shape, origin: Pose, width: Length) -> Bed {
-  claim result.shape == shape and result.origin == origin
+  claim result.shape == shape and result.origin == origin and result.width == width
 
   slabs = slabs_of(shape.routes(), origin, width)
   var bounds = Bounds.around(origin.point), lowest = origin.point.z, highest = origin.point.z
@@ -67,7 +74,7 @@ pub fn Bed.new(shape: Shape, origin: Pose, width: Length) -> Bed {
     highest = max(highest, max(slab.from.z, slab.to.z))
   }
 
-  Bed { shape, origin, ends: shape.ends(origin), slabs, bounds, lowest, highest }
+  Bed { shape, origin, width, ends: shape.ends(origin), slabs, bounds, lowest, highest }
 }
 
 // Most pairs of beds are ruled out here, including the turns of a helix.

@@ -16,6 +16,8 @@ pub type Survey {
   // Joints and crossings are judged by the slack and the headroom that the modeler chose.
   claim @joints.slack == @settings.slack
   claim @clearance.limits == Limits { headroom: @settings.headroom, slack: @settings.slack }
+  // Every kind of piece has the track width that the modeler chose.
+  claim every bed in @clearance.beds { bed.width == @settings.track_width }
   claim @first_ends.size == @clearance.beds.size
   claim every piece, first in @first_ends { first == count_ends(@clearance.beds, piece) }
   claim @joints.ends.size == count_ends(@clearance.beds, @clearance.beds.size)

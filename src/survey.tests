@@ -1,7 +1,8 @@
+import ./geometry { Heading, Point, no_step }
 import ./plan { Part, Piece }
 import ./samples { lay_run, plan_of, plan_with_box, pose }
-import ./shapes { Shape, max_length }
-import ./units { millimeter }
+import ./shapes { Course, Route, Shape, max_length }
+import ./units { degree, millimeter }
 
 fn marked(survey: Survey) -> Int { survey.count_pieces(piece => survey.lacks_headroom(piece)) }
 
@@ -92,6 +93,112 @@ test "a piece is off the table if it's over the edge or under the top" {
   expect off_table(Survey.of(plan_of("SDS"))) == 2
 }
 
+fn survey_with_width(width: Int, pieces: [(Shape, Pose)]) -> Survey {
+  var plan = Plan.new()
+  plan.settings.track_width = width * millimeter
+  for (shape, origin) in pieces {
+    part = plan.add_part(Part { shape, owned: 1 })
+    plan.lay([Piece.at(part, origin)])
+  }
+
+  Survey.of(plan)
+}
+
+test "the track's width decides whether curves side by side are marked" {
+  pieces = [
+    (Shape.curve(360 * millimeter, 30 * degree), pose(1000, 230)),
+    (Shape.curve(390 * millimeter, 30 * degree), pose(1000, 200)),
+  ]
+
+  (narrow, wide) = (survey_with_width(29, pieces), survey_with_width(31, pieces))
+  expect marked(narrow) == 0 and off_table(narrow) == 0
+  expect marked(wide) == 1 and off_table(wide) == 0
+}
+
+test "the track's width decides whether a switch is off the table" {
+  pieces = [
+    (Shape.switch(168 * millimeter, 438 * millimeter, 45 * degree / 2, :left), pose(1000, 20)),
+  ]
+  (narrow, wide) = (survey_with_width(38, pieces), survey_with_width(42, pieces))
+  expect marked(narrow) == 0 and off_table(narrow) == 0
+  expect marked(wide) == 0 and off_table(wide) == 1
+}
+
+type Width = Int where 5 <= it <= 50
+
+// The switches' legs are well apart over their last fifth.
+const every_kind: List<Shape> = [
+  :straight(400 * millimeter),
+  :curve(400 * millimeter, 60 * degree),
+  :switch(400 * millimeter, 400 * millimeter, 60 * degree, :left),
+  :switch(400 * millimeter, 400 * millimeter, 60 * degree, :right),
+  :ramp(400 * millimeter, 30 * millimeter),
+  :curved_ramp(400 * millimeter, 60 * degree, 30 * millimeter, :left),
+  :curved_ramp(400 * millimeter, 60 * degree, 30 * millimeter, :right),
+]
+
+// The place that's this far along the true route, and this far to its left. It uses no chords.
+fn beside(route: Route, origin: Pose, percent: Int, offset: Int) -> Pose {
+  aside = Pose { point: Point { x: 0, y: offset } }
+  if percent == 0 { return origin.then(aside) }
+
+  course: Course = match route.course {
+    :line(length) => :line(length * percent / 100)
+    :arc(radius, angle, hand) => :arc(radius, angle * percent / 100, hand)
+  }
+
+  Route { course, rise: route.rise * percent / 100 }.end(origin).then(aside)
+}
+
+test "every route of every kind of piece needs headroom out to the chosen width, and no further" (
+  width: Width,
+  heading: Heading,
+) {
+  (shape, origin) = (each(every_kind), Pose { ..no_step, heading })
+  (side, margin) = (each(-1, 1), each(-1, 1))
+  for route in shape.routes() {
+    place = beside(route, origin, 90, side * (width + margin) * millimeter)
+    pieces = [(shape, origin), (Shape.straight(5 * millimeter), place)]
+    expect survey_with_width(width, pieces).lacks_headroom(1) == (margin < 0)
+    expect survey_with_width(width, pieces.reversed()).lacks_headroom(1) == (margin < 0)
+  }
+}
+
+// Returns a rectangle around both edges of each of the piece's routes.
+fn true_bounds(shape: Shape, origin: Pose, width: Int) -> Bounds {
+  var bounds = Bounds.around(origin.point)
+  for route in shape.routes() {
+    for percent in 0..=100 {
+      for side in [-1, 1] {
+        edge = beside(route, origin, percent, side * width * millimeter / 2)
+        bounds = bounds.union(Bounds.around(edge.point))
+      }
+    }
+  }
+
+  bounds
+}
+
+test "every kind of piece is off the table just when the chosen width hangs over an edge" (
+  width: Width,
+  heading: Heading,
+) {
+  (shape, margin) = (each(every_kind), each(-1, 1) * millimeter)
+  reach = true_bounds(shape, Pose { ..no_step, heading }, width).grown(margin)
+  top = Settings {}.tabletop()
+  at_each_edge = [
+    Point { ..top.center(), x: top.left - reach.left },
+    Point { ..top.center(), x: top.right - reach.right },
+    Point { ..top.center(), y: top.near - reach.near },
+    Point { ..top.center(), y: top.far - reach.far },
+  ]
+
+  for point in at_each_edge {
+    survey = survey_with_width(width, [(shape, Pose { point, heading })])
+    expect survey.is_off_table(0) == (margin < 0)
+  }
+}
+
 type Move = left | right | ahead | up | down
 
 // Where the middle lines of two chords cross, by the textbook formula. Returns the height between
@@ -159,7 +266,7 @@ test "any piece that's laid twice in one place is marked, whatever the settings"
 test "an open end that crosses a track beside its joint is marked, however loose the slack" {
   var plan = plan_of("SS")
   _ = lay_run(edit plan, pose(1087, 80, 0, 40), "S")
-  plan.settings.slack = joints.Slack { position: 50 * millimeter, heading: 45 * units.degree }
+  plan.settings.slack = joints.Slack { position: 50 * millimeter, heading: 45 * degree }
   survey = Survey.of(plan)
   expect survey.run_of(2).size == 1
   expect survey.lacks_headroom(2)
