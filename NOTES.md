@@ -17,6 +17,7 @@
 7. My plan is never lost without my being told. If I changed it, then when the program ends, either the file holds that plan or it has been printed and I've been told why.
 8. Somebody else's change to the file is only overwritten when I press W.
 9. Every kind of piece has the track width that I chose, on all of its routes, both for headroom and for the table's edge.
+10. Undo and redo go through my plans in order, one at a time, however I mix them.
 
 ## Other rules
 - Joints aren't stored. Changing the slack can open or close them, and a piece's ends join the open ends that agree among those laid before it, the nearest pair first. Distances are compared to the nearest micrometer, and the earliest end wins a tie.

@@ -56,6 +56,7 @@ No proof follows a sine or a cosine. So where a piece's ends and center lines ar
 - **Crossings.** Every route of every piece, including both of a switch's, is followed from end to end by short chords with no break. Where the chords of two pieces cross with less than your headroom between them, the later piece's chord is among the marks that the map and the page draw from, unless the two pieces are joined to each other and both chords are on routes to that joint and come within the slack of it. A chord is never marked unless it's near another piece's, and less than the headroom above or below it.
 - **Width.** Every chord of every kind of piece is made with the track width that you chose, and the rectangle around a piece takes in all of its chords, with their width.
 - **Moving.** What you pick up is the whole connected run and nothing else. However you move it, each of its pieces makes the same motion, and the rest of the plan stays as it was. Putting it down keeps every joint on the table. That's checked each time, by a check that's proved to refuse just the moves that would break one.
+- **Undo and redo** each move one plan along your history, whenever there's one to move to, and keep all of it in order. A new change comes after the plan that was on the table, in place of any that were undone. That each edit makes just one step, and that nothing else touches the history, is only tested.
 - **The parts list** has one line for each part on the table, with its exact count.
 - **Saving.** Every change to the plan gets a new revision number, and a save that fails never counts its revision as saved. If the plan has changed, the check on leaving saves it, or reads the file and finds exactly that plan, or else falls back on printing. That the program makes that check, which of the three it does, and that what's written or printed is the plan, is only tested.
 
@@ -65,6 +66,6 @@ No proof follows a sine or a cosine. So where a piece's ends and center lines ar
 - That the map and the page draw each mark, and how the parts list is laid out.
 - How many pieces a search gets to before it gives up, the order of its suggestions, and that they include the shortest run, unless that's marked and nine others aren't. It's compared with trying every run of up to four pieces, of every kind, on gaps that are just within and just beyond the slack in position, heading and height. There are examples of up to twelve.
 - That a piece is joined by the end that it's snapped on by, that a run which is moved to a clear place can be put down, and that no key changes the plan while a run is being carried or chosen.
-- The screens, the keys, undo and saving, including a full disk, a power cut and two copies that share a file.
+- The screens, the keys and saving, including a full disk, a power cut and two copies that share a file.
 - That only W overwrites somebody else's change to the file, and that leaving a plan which you only looked at does nothing.
 - Speed, on a plan of 9,900 pieces and a box of 1,000 parts.

@@ -23,6 +23,12 @@ pub type Editor {
     @revision > old @revision or (@revision == old @revision and identical(@plan, old @plan))
   }
 
+// Every version that undo and redo can reach, from the oldest. The one that's on the table is at
+// `past.size`.
+spec fn history(editor: Editor) -> [Version] {
+  editor.past + [editor.version()] + editor.future.reversed()
+}
+
 pub table Mistake | message: Str {
   empty_box       | "The box is empty. Press a to add a part."
   no_track        | "There's no track on the table yet."
@@ -46,6 +52,9 @@ pub fn Editor.new(take plan: Plan) -> Editor {
 pub fn Editor.commit(edit self, take plan: Plan, cursor: EndId?) {
   claim identical(@plan.value, old plan) and @cursor == cursor
 
+  // It comes after the version that was on the table, in place of any that were undone.
+  claim identical(@past, history(old self)[..=old @past.size]) and @future.is_empty()
+
   @past.push(@version())
   @future.clear()
   @restore(Version { plan: Frozen.of(plan), cursor })
@@ -59,12 +68,20 @@ pub fn Editor.change<E>(edit self, apply: fn(edit Plan) fails E) {
 }
 
 pub fn Editor.undo(edit self) {
+  // It goes back one version, if there is one, and keeps all of them in order.
+  claim succeeds == (old @past.size > 0)
+  claim @past.size == max(old @past.size - 1, 0) and identical(history(self), history(old self))
+
   version = @past.pop() else fail Mistake.nothing_to_undo
   @future.push(@version())
   @restore(version)
 }
 
 pub fn Editor.redo(edit self) {
+  // It goes on one version, if there is one, and keeps all of them in order.
+  claim succeeds == (old @future.size > 0)
+  claim @future.size == max(old @future.size - 1, 0) and identical(history(self), history(old self))
+
   version = @future.pop() else fail Mistake.nothing_to_redo
   @past.push(@version())
   @restore(version)

@@ -87,3 +87,47 @@ test "undo and redo bring back the plan, its survey and the cursor" {
   editor.snap(straights, 0)
   expect editor.redo() fails :nothing_to_redo
 }
+
+type Step = lay | take_up | widen | look | undo | redo
+type Repeats = Int where 1 <= it <= 3
+type Steps = List<(Step, Repeats)> where it.size <= 10
+
+test "undo and redo go through the plans in order, however they're mixed" (steps: Steps) {
+  var editor = Editor.new(plan_of("S"))
+  var plans: List<Plan> = [editor.plan.value], at = 0
+  for step in steps.flat_map(((step, repeats)) => List.filled(repeats, step)) {
+    match step {
+      :lay => editor.snap(straights, 0)
+      :take_up => editor.take_up()
+      :widen => editor.change((edit plan) => plan.settings.track_width += 1)
+      :look => editor.go_to_open_end(:forward)
+      :undo => editor.undo()
+      :redo => editor.redo()
+    } catch _ {}  // A step may be refused, as an undo is at the oldest plan.
+
+    if step is :undo {
+      at = max(at - 1, 0)
+    } else if step is :redo {
+      at = min(at + 1, plans.size - 1)
+    } else if editor.plan.value != plans[at] {
+      at += 1
+      plans.truncate(at)
+      plans.push(editor.plan.value)
+    }
+
+    expect editor.plan.value == plans[at]
+  }
+
+  for later in plans[at + 1..] {
+    editor.redo()
+    expect editor.plan.value == later
+  }
+
+  expect editor.redo() fails :nothing_to_redo
+  for earlier in reverse plans[..plans.size - 1] {
+    editor.undo()
+    expect editor.plan.value == earlier
+  }
+
+  expect editor.undo() fails :nothing_to_undo
+}

@@ -1,5 +1,7 @@
-import ./samples { curves, plan_of, plan_with_box }
+import ./plan { Part, Plan }
+import ./samples { curves, lay_run, plan_of, plan_with_box, pose }
 import ./typing { Desk, after_typing, down, left, right, up }
+import ./units { millimeter }
 
 test "an oval is laid from the keyboard" {
   half = "{up} {down}    "
@@ -38,6 +40,22 @@ test "any piece can be taken up, and that can be undone and redone" {
   expect desk.plan() == plan_of("SLS")
   desk.press("U")
   expect desk.plan().laid(curves) == 0
+}
+
+test "undo and redo go one piece at a time" {
+  var plan = Plan.new()
+  _ = plan.add_part(Part { shape: :straight(168 * millimeter), owned: 6 })
+  _ = lay_run(edit plan, pose(1000, 200), "S")
+  var desk = after_typing(plan, "   ")
+  expect desk.plan().pieces.size == 4
+
+  var counts = List<Int>()
+  for key in "uuuUUUuuUuU".chars {
+    desk.press("{key}")
+    counts.push(desk.plan().pieces.size)
+  }
+
+  expect counts == [3, 2, 1, 2, 3, 4, 3, 2, 3, 2, 3]
 }
 
 test "a low crossing is marked and counted, and ! goes to it" {
