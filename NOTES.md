@@ -1,11 +1,7 @@
 # Notes
 
 ## Open questions
-- **Should a piece without enough headroom be refused?** The spec says "marked", so it's laid and marked. A modeler often lays a crossing first and raises it afterward.
-- **What does "prints" mean for a terminal program?** It doesn't drive a printer. It writes a page to print from a browser, and can write the plan as text to standard output.
-- **How short is a "short run"?** At most 12 pieces. A search gives up after about a second, which with a large box means fewer, and it says what length it finished.
-- **Are there diamond crossings?** The spec names none, so two tracks that cross on the level are always marked.
-- **Should the slack be allowed to exceed the shortest pieces?** It is. With 10 mm of slack, two 5 mm straights in a row agree at their outer ends too, so they join into a closed loop that nothing more snaps onto. Two pieces that short may also lie across each other, joined and unmarked. The alternative is to refuse such a slack, or a second joint between them.
+- **Where should the plan go if it has to be printed, but the terminal has been closed?** It's still written to standard output, where nobody sees it, so rule 7 can't be kept then. The alternative is to save it in a second file beside the first.
 
 ## Rules that must always hold
 1. Two ends join only when their position, heading and height agree within the slack that I chose. Two open ends that agree do join.
@@ -21,6 +17,9 @@
 
 ## Other rules
 - Joints aren't stored. Changing the slack can open or close them, and a piece's ends join the open ends that agree among those laid before it, the nearest pair first. Distances are compared to the nearest micrometer, and the earliest end wins a tie.
+- The slack may exceed the shortest pieces. With 10 mm of slack, two 5 mm straights in a row join into a closed loop, and two pieces that short may lie across each other, joined and unmarked.
+- A piece without enough headroom is laid and marked.
+- There's no diamond crossing piece, and two pieces that cross on the level are marked.
 - Headroom is measured from one track's level to the other's, so it has to include the bridge's deck.
 - Tracks need headroom wherever they're closer than the track's width, even side by side.
 - Two pieces that are joined to each other may overlap within the slack of that joint, on the routes that lead to it. Ends that agree but aren't joined may not.
@@ -28,6 +27,7 @@
 - Of two pieces that lack headroom, the one that was laid later is counted.
 - Track that hangs over the table's edge or sinks below its top is laid, and marked.
 - A ramp's length is measured as seen from above. A curved ramp's hand is the way that it turns going up.
+- A short run is at most 12 pieces. A search gives up after about a second, which with a large box means fewer, and it says what length it finished.
 - A suggested run is snapped exactly onto the first end, a piece at a time, so only its last joint uses the slack.
 - Suggestions with no marked piece come first, then shorter ones, then those with fewer switches. There are at most nine, and no two have the same parts. A switch may stand in for a straight or a curve.
 - A part that's on the table can't change shape or be deleted, and its count can't go below the number laid.
@@ -38,4 +38,4 @@
 - If the plan has changed at all since it was opened, even by a change that was undone, leaving by q, Ctrl-C or a signal looks at the file. One that holds the bytes which this copy last saved is fine, and one that's gone is saved again. One that holds anything else or can't be read is left alone. Then, or if saving again fails, the plan is written to standard output, the program says why, and the exit code is 1. After a signal it still exits by that signal.
 - If the plan was only looked at, leaving writes nothing and says nothing, whatever has become of the file. Applying a form or putting a run down counts as a change, even if it leaves the plan as it was.
 - A file that isn't a valid plan is refused and left alone.
-- Printing replaces an earlier page of the same name.
+- Printing means the page, which is printed from a browser, and the text on standard output. A page replaces an earlier one of the same name.

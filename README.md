@@ -26,6 +26,8 @@ A full-screen terminal program for finding out what you can build from one box o
 
 To start your own plan, name a file that doesn't exist yet. Press `t` to set the table's size, the track's width, the headroom and the slack, and `a` for each kind of piece that you own. Lengths are in millimeters, or in inches as in `9in`. The plan is saved as you go.
 
+Keep the slack below the length of your shortest piece. Pieces that are shorter than the slack can join in ways that real track can't, such as two straights that close into a loop.
+
 If you've changed the plan, the program looks at its file again when you leave, and saves it again if it's gone. If something else has changed the file, or it can't be read or saved, the file is left alone, your plan is written to standard output, and you're told why. Put that line in a new file to carry on from it.
 
 | Key | What it does |
