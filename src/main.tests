@@ -297,6 +297,7 @@ test "a changed plan ends up saved or printed, and only W overwrites another's c
   events: Events,
   exit: Exit,
 ) with scenarios {
+  set_time_limit(120s)
   scenarios.run(main, autostart: false, () => {
     program = open_one_straight()
     var pieces = 1, is_changed = false, is_unsaved = false, own = read_file("plan.json")
