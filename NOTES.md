@@ -1,7 +1,7 @@
 # Notes
 
 ## Open questions
-- **Where should the plan go if it has to be printed, but the terminal has been closed?** It's still written to standard output, where nobody sees it, so rule 7 can't be kept then. The alternative is to save it in a second file beside the first.
+None.
 
 ## Rules that must always hold
 1. Two ends join only when their position, heading and height agree within the slack that I chose. Two open ends that agree do join.
@@ -10,16 +10,24 @@
 4. Tracks that cross without enough headroom are always marked.
 5. Moving a run moves all of it and nothing else, and doesn't pull it apart.
 6. The parts list counts exactly the pieces that are on the table.
-7. My plan is never lost without my being told. If I changed it, then when the program ends, either the file holds that plan or it has been printed and I've been told why.
+7. My plan is never lost without my being told. If I changed it, then when the program ends, either the file holds that plan or it has been printed and I've been told why. The one accepted limit is that a plan which is printed after its terminal has closed goes unseen.
 8. Somebody else's change to the file is only overwritten when I press W.
 9. Every kind of piece has the track width that I chose, on all of its routes, both for headroom and for the table's edge.
 10. Undo and redo go through my plans in order, one at a time, however I mix them.
+11. A train can drive any suggested run from end to end. It never turns at a plain crossing, or doubles back within a slip or a switch.
+12. All of these hold for every end and route of a crossing, a double slip and a curved switch.
 
 ## Other rules
 - Joints aren't stored. Changing the slack can open or close them, and a piece's ends join the open ends that agree among those laid before it, the nearest pair first. Distances are compared to the nearest micrometer, and the earliest end wins a tie.
 - The slack may exceed the shortest pieces. With 10 mm of slack, two 5 mm straights in a row join into a closed loop, and two pieces that short may lie across each other, joined and unmarked.
 - A piece without enough headroom is laid and marked.
-- There's no diamond crossing piece, and two pieces that cross on the level are marked.
+- A crossing has two straight routes that cross at their middles, the second turned from the first by up to 90°, to its hand. A train can only go straight across.
+- A double slip is a crossing of two equal lengths at up to 45°, with two curves as well. Each is one arc from an end of one straight to the far end of the other, tangent to both. A slip is refused if their radius would exceed 10 m.
+- Both routes of a curved switch start at the points, and turn to its hand by up to 90°. The inner is an arc, and the outer runs straight for the lead and then follows its arc. An outer radius below the inner one is refused, and so is an equal one with no lead. A lead is anything from 0 to 10 m.
+- Those three are level, and each is one piece, for the box, the parts list and moving. A form that's refused says what's wrong and stays open, and every form fits 80 by 24.
+- Flipping offers a crossing by its first or second route, a slip with its other straight crossing to the left or the right, and a curved switch by its points, inner leg or outer leg.
+- When a piece is snapped on, the cursor goes straight across a crossing or a slip. On a curved switch it goes from the points to the inner leg's end, and from either leg to the points.
+- A piece's own routes never mark each other. Other track is judged against all of them, and two separate pieces that cross on the level are marked.
 - Headroom is measured from one track's level to the other's, so it has to include the bridge's deck.
 - Tracks need headroom wherever they're closer than the track's width, even side by side.
 - Two pieces that are joined to each other may overlap within the slack of that joint, on the routes that lead to it. Ends that agree but aren't joined may not.
@@ -29,7 +37,8 @@
 - A ramp's length is measured as seen from above. A curved ramp's hand is the way that it turns going up.
 - A short run is at most 12 pieces. A search gives up after about a second, which with a large box means fewer, and it says what length it finished.
 - A suggested run is snapped exactly onto the first end, a piece at a time, so only its last joint uses the slack.
-- Suggestions with no marked piece come first, then shorter ones, then those with fewer switches. There are at most nine, and no two have the same parts. A switch may stand in for a straight or a curve.
+- Suggestions with no marked piece come first, then shorter ones, then those with fewer switches. There are at most nine, and no two have the same parts. A switch may stand in for a straight or a curve. Crossings, slips and curved switches count as switches.
+- A search tries every route of a spare piece, in both directions, and passes through each piece once. So it doesn't find a loop that comes back over its own crossing or slip, and if one of those is spare, it says so on finding nothing.
 - A part that's on the table can't change shape or be deleted, and its count can't go below the number laid.
 - A run that's carried joins nothing until it's put down, and quitting before then leaves it where it was. It can't be put down where it would break a joint.
 - Lengths, radii, rises, the track's width and the headroom are 1 mm to 10 m. A curve is at most 180°, a table's side 10 mm to 100 m, a count at most 9,999, and the slack at most 50 mm and 45°. Track stays within a kilometer of the table.

@@ -28,7 +28,7 @@ To start your own plan, name a file that doesn't exist yet. Press `t` to set the
 
 Keep the slack below the length of your shortest piece. Pieces that are shorter than the slack can join in ways that real track can't, such as two straights that close into a loop.
 
-If you've changed the plan, the program looks at its file again when you leave, and saves it again if it's gone. If something else has changed the file, or it can't be read or saved, the file is left alone, your plan is written to standard output, and you're told why. Put that line in a new file to carry on from it.
+If you've changed the plan, the program looks at its file again when you leave, and saves it again if it's gone. If something else has changed the file, or it can't be read or saved, the file is left alone, your plan is written to standard output, and you're told why. Put that line in a new file to carry on from it. If the terminal has already been closed by then, nobody sees the plan that's printed, and the changes that weren't saved are lost.
 
 | Key | What it does |
 |-|-|
