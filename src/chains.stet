@@ -1,7 +1,7 @@
 // Every way to put the spare pieces end to end, starting from nowhere in particular.
 import ./geometry { Point, Pose, no_step }
 import ./plan { Origin, PartId, Plan }
-import ./shapes { Shape }
+import ./shapes { Shape, can_drive }
 
 // One way to pass through a spare piece. `step` leads from the end that it's laid on to `exit`.
 pub data Link { part: PartId, shape: Shape, spare: Int, entry: Size, exit: Size, step: Pose }
@@ -21,7 +21,7 @@ spec fn is_way_through(link: Link, part: PartId, shape: Shape, spare: Int) -> Bo
     and link.shape == shape
     and link.spare == spare
     and link.entry < link.shape.entry_count()
-    and (link.entry == 0) != (link.exit == 0)
+    and can_drive(link.shape, link.entry, link.exit)
     and link.shape.ends(link.shape.origin_against(link.entry, no_step)).get(link.exit) == link.step
 }
 
@@ -102,9 +102,7 @@ fn links_through(part: PartId, shape: Shape, spare: Int) -> List<Link> {
           == ((link.entry, link.exit) < (entry, exit) and is_way_through(link, part, shape, spare))
       }
 
-      // Every route has end 0 at one end, so a train can't go from one of a switch's exits to the
-      // other.
-      if (entry == 0) != (exit == 0) { links.push(Link { part, shape, spare, entry, exit, step }) }
+      if shape.has_route(entry, exit) { links.push(Link { part, shape, spare, entry, exit, step }) }
     }
   }
 

@@ -1,7 +1,7 @@
 // Marks the places where one piece runs into another, or crosses it without enough headroom.
 import ./geometry { Bounds, Point, Pose }
 import ./joints { Joint, Slack }
-import ./shapes { Length, Route, Shape }
+import ./shapes { Length, Route, Shape, can_drive }
 import ./slabs { Slab, are_abreast, are_close, are_level, cross_too_low, crossing_slabs_overlap }
 
 // The room that one piece takes up.
@@ -16,10 +16,12 @@ pub type Bed {
   highest: Int,
 }
   claim @ends == @shape.ends(@origin) and @ends.size == @shape.end_count()
-  // Slabs lead without a break from end 0 to each of the others, so a switch has both its routes.
-  claim every number in 1..@ends.size { leads(@slabs, @ends[0].point, @ends[number].point) }
+  // Slabs lead without a break wherever a train can go, so a switch has both its routes.
+  claim every to in 0..@ends.size, from in 0..to {
+    if can_drive(@shape, from, to) { leads(@slabs, @ends[from].point, @ends[to].point) }
+  }
   // They take no shortcut: each chord of each route has a slab.
-  claim every route in @shape.routes() { covers(@slabs, route.points(@origin)) }
+  claim every route in @shape.routes() { covers(@slabs, route.points(@ends)) }
   claim every slab in @slabs {
     @lowest <= min(slab.from.z, slab.to.z) and max(slab.from.z, slab.to.z) <= @highest
   }
@@ -50,13 +52,13 @@ spec fn leads(slabs: [Slab], from: Point, to: Point) -> Bool {
   }
 }
 
-fn slabs_of(routes: [Route], origin: Pose, width: Length) -> List<Slab> {
-  claim every route in routes { covers(result, route.points(origin)) }
+fn slabs_of(routes: [Route], ends: [Pose], width: Length) -> List<Slab> {
+  claim every route in routes { covers(result, route.points(ends)) }
   claim every slab in result { has_width(slab, width) }
 
   var slabs = List<Slab>()
   for route in routes {
-    points = route.points(origin)
+    points = route.points(ends)
     for at in 1..points.size { slabs.push(Slab.new(points[at - 1], points[at], width)) }
   }
 
@@ -66,7 +68,8 @@ fn slabs_of(routes: [Route], origin: Pose, width: Length) -> List<Slab> {
 pub fn Bed.new(shape: Shape, origin: Pose, width: Length) -> Bed {
   claim result.shape == shape and result.origin == origin and result.width == width
 
-  slabs = slabs_of(shape.routes(), origin, width)
+  ends = shape.ends(origin)
+  slabs = slabs_of(shape.routes(), ends, width)
   var bounds = Bounds.around(origin.point), lowest = origin.point.z, highest = origin.point.z
   for slab in slabs {
     bounds = bounds.union(slab.bounds())
@@ -74,7 +77,7 @@ pub fn Bed.new(shape: Shape, origin: Pose, width: Length) -> Bed {
     highest = max(highest, max(slab.from.z, slab.to.z))
   }
 
-  Bed { shape, origin, width, ends: shape.ends(origin), slabs, bounds, lowest, highest }
+  Bed { shape, origin, width, ends, slabs, bounds, lowest, highest }
 }
 
 // Most pairs of beds are ruled out here, including the turns of a helix.
@@ -86,7 +89,8 @@ fn Bed.is_near(self, other: Bed, headroom: Int) -> Bool {
 
 // Returns a point halfway along the piece's first route.
 pub fn Bed.middle(self) -> Point {
-  last = @slabs.find_where(slab => slab.to == @ends[1].point) else panic("a route leads to end 1")
+  far_end = @ends[@shape.far_end(0)].point
+  last = @slabs.find_where(slab => slab.to == far_end) else panic("a route leads there")
   if last % 2 == 0 { @slabs[last / 2].middle() } else { @slabs[last / 2].to }
 }
 
@@ -94,12 +98,17 @@ pub fn Bed.is_raised(self) -> Bool { @ends.any(end => end.point.z > 0) }
 
 pub fn Bed.has_end_at(self, point: Point) -> Bool { @ends.any(end => end.point == point) }
 
-// The slab is on a route to the bed's end with this number, and within the slack of that end. Every
-// route leads to end 0.
+// One of the bed's slabs is on a route to the end with this number, and within the slack of that
+// end.
 pub spec fn lies_at(bed: Bed, slab: Slab, number: Int, slack: Slack) -> Bool {
   bed.ends.get(number) is some(end)
     and (is_near(slab.from, end, slack) or is_near(slab.to, end, slack))
-    and (number == 0 or bed.shape.routes()[number - 1].points(bed.origin).has(slab.to))
+    and ((every route in bed.shape.routes() { route.has_end(number) })
+      or any route in bed.shape.routes() {
+        route.has_end(number)
+          and route.points(bed.ends).has(slab.from)
+          and route.points(bed.ends).has(slab.to)
+      })
 }
 
 spec fn is_near(point: Point, end: Pose, slack: Slack) -> Bool {
@@ -111,8 +120,20 @@ fn Bed.is_at_end(self, slab: Slab, number: Size, slack: Slack) -> Bool {
   claim result == lies_at(self, slab, number, slack)
 
   around_end = Bounds.around(@ends[number].point).grown(slack.position)
-  (around_end.touches(Bounds.around(slab.from)) or around_end.touches(Bounds.around(slab.to)))
-    and (number == 0 or @shape.routes()[number - 1].points(@origin).has(slab.to))
+  if not (around_end.touches(Bounds.around(slab.from))
+      or around_end.touches(Bounds.around(slab.to))) {
+    return false
+  }
+
+  routes = @shape.routes()
+  routes.all(route => route.has_end(number))
+    or routes.any(route => route.has_end(number) and @is_on_route(slab, route))
+}
+
+// One corner isn't enough to tell, since routes may meet.
+fn Bed.is_on_route(self, slab: Slab, route: Route) -> Bool {
+  points = route.points(@ends)
+  points.has(slab.from) and points.has(slab.to)
 }
 
 pub data Limits { headroom: Length, slack: Slack }

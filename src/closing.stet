@@ -2,6 +2,7 @@
 import ./chains { Link }
 import ./joints { EndId }
 import ./plan { Piece, Plan }
+import ./shapes { can_drive }
 import ./survey { Survey, joints_are_found_again, partner_of, starts_alike, surveys }
 
 // The ends that a train leaves by, one for each piece that it's on.
@@ -13,7 +14,7 @@ pub spec fn is_journey(survey: Survey, first: Int, exits: [EndId]) -> Bool {
   every at in 1..exits.size {
     partner_of(survey, exits[at - 1]) is some(entry)
       and entry.piece == exits[at].piece == first + at - 1
-      and (entry.number == 0) != (exits[at].number == 0)
+      and can_drive(survey.clearance.beds[entry.piece].shape, entry.number, exits[at].number)
   }
 }
 

@@ -111,8 +111,9 @@ pub fn Editor.building_end(self) -> Pose? {
 pub fn Editor.snap(edit self, part: PartId, entry: Size) {
   open_end = @building_end() else fail Mistake.end_is_joined
   var plan = copy @plan.value
-  plan.lay([Piece.at(part, plan.part(part).shape.origin_against(entry, open_end))])
-  @commit(plan, EndId { piece: @plan.pieces.size, number: if entry == 0 { 1 } else { 0 } })
+  shape = @plan.part(part).shape
+  plan.lay([Piece.at(part, shape.origin_against(entry, open_end))])
+  @commit(plan, EndId { piece: @plan.pieces.size, number: shape.far_end(entry) })
 }
 
 // Puts the piece at the cursor back in the box. The cursor goes back to an end that it was on.

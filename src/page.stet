@@ -1,8 +1,9 @@
 // The plan as a web page to print: a scale drawing, and the parts list that its numbers refer to.
 import markup
+import ./clearance { Bed }
 import ./geometry { Point, Pose }
 import ./parts_list { Line }
-import ./plan { Piece, Plan }
+import ./plan { Plan }
 import ./slabs { Slab }
 import ./survey { Survey }
 import ./units { measured_text }
@@ -47,7 +48,7 @@ fn drawing(plan: Plan, survey: Survey, lines: [Line]) -> Html {
 
   // Higher track is drawn later, so that a bridge covers what's under it.
   order = List.filled_by(plan.pieces.size, at => at).sorted_by(at => survey.bed(at).middle().z)
-  var layers = order.map(at => track(plan, plan.pieces[at], survey.is_off_table(at)))
+  var layers = order.map(at => track(survey.bed(at), survey.is_off_table(at)))
   for end in survey.joints.ends {
     partner = survey.partner(end.id)
     if partner is some(other) and other.piece < end.id.piece { continue }
@@ -74,13 +75,13 @@ fn drawing(plan: Plan, survey: Survey, lines: [Line]) -> Html {
 }
 
 // Each route is a dark line with a lighter one on top, which leaves two rails.
-fn track(plan: Plan, piece: Piece, is_off_table: Bool) -> Html {
+fn track(bed: Bed, is_off_table: Bool) -> Html {
   var path = ""
-  for route in plan.part(piece.part).shape.routes() {
-    path.add("M" + route.points(piece.origin).map(point => "{x(point)},{y(point)}").join(" "))
+  for route in bed.shape.routes() {
+    path.add("M" + route.points(bed.ends).map(point => "{x(point)},{y(point)}").join(" "))
   }
 
-  width = plan.settings.track_width
+  width = bed.width
   color = if is_off_table { "#f9c" } else { "#ddd" }
   """
     <path d="{path}" stroke="#444" stroke-width="{measured_text(width)}"/>

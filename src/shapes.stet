@@ -26,8 +26,8 @@ pub type Shape =
   | ramp(length: Length, rise: Length)
   | curved_ramp(radius: Length, angle: Angle, rise: Length, hand: Hand)
 
-// A center line. Each of a shape's routes starts at its end 0, and route n leads to end n + 1.
-pub data Route { course: Course, rise: Int = 0 }
+// A center line from one of a shape's ends to a later one. A train can follow it either way.
+pub data Route { from: Size = 0, to: Size = 1, course: Course, rise: Int = 0 }
 
 pub type Course = line(length: Length) | arc(radius: Length, angle: Angle, hand: Hand)
 
@@ -36,15 +36,33 @@ pub type Course = line(length: Length) | arc(radius: Length, angle: Angle, hand:
 const max_chord_length = 20 * millimeter
 const max_chord_angle = 5 * degree
 
+// A train can get from one of these ends to the other without leaving the piece. It can't go from
+// one of a switch's legs to the other.
+pub spec fn can_drive(shape: Shape, entry: Int, exit: Int) -> Bool {
+  ends = (min(entry, exit), max(entry, exit))
+  match shape {
+    :straight(_) | :curve(_, _) | :ramp(_, _) | :curved_ramp(_, _, _, _) => ends == (0, 1)
+    :switch(_, _, _, _) => ends == (0, 1) or ends == (0, 2)
+  }
+}
+
 pub fn Shape.routes(self) -> List<Route> {
-  claim result.size == @end_count() - 1
+  claim every route in result {
+    route.from < route.to and can_drive(self, route.from, route.to)
+  }
+
+  claim every to in 0..@end_count(), from in 0..to {
+    if can_drive(self, from, to) {
+      any route in result { route.from == from and route.to == to }
+    }
+  }
 
   match self {
     :straight(length) => [Route { course: :line(length) }]
     :curve(radius, angle) => [Route { course: :arc(radius, angle, :left) }]
     :switch(length, radius, angle, hand) => [
       Route { course: :line(length) },
-      Route { course: :arc(radius, angle, hand) },
+      Route { to: 2, course: :arc(radius, angle, hand) },
     ]
     :ramp(length, rise) => [Route { course: :line(length), rise }]
     :curved_ramp(radius, angle, rise, hand) => [Route { course: :arc(radius, angle, hand), rise }]
@@ -61,10 +79,23 @@ pub fn Shape.entry_count(self) -> Size {
   if self is :straight(_) { 1 } else { @end_count() }
 }
 
+pub fn Shape.has_route(self, entry: Size, exit: Size) -> Bool {
+  claim result == can_drive(self, entry, exit)
+
+  @routes().any(route => route.has_end(entry) and route.other_end(entry) == exit)
+}
+
+// Returns the end that the first route from this one leads to.
+pub fn Shape.far_end(self, entry: Size) -> Size {
+  routes = @routes()
+  route = routes.first_where(each => each.has_end(entry)) else panic("every end has a route")
+  route.other_end(entry)
+}
+
 // Returns the ends of a piece that starts at `origin`. Each faces away from the piece.
 pub fn Shape.ends(self, origin: Pose) -> List<Pose> {
   claim result.size == @end_count() and result[0].point == origin.point
-  claim every at, route in @routes() { result[at + 1] == route.end(origin) }
+  claim every route in @routes() { result[route.to] == route.end(origin) }
 
   var ends: List<Pose> = [origin.reversed()]
   for route in @routes() { ends.push(route.end(origin)) }
@@ -91,6 +122,12 @@ pub fn Shape.label(self) -> Text {
 }
 
 fn arc_text(radius: Length, angle: Angle) -> Text { "R{length_text(radius)} {angle_text(angle)}°" }
+
+pub fn Route.has_end(self, end: Int) -> Bool { end == @from or end == @to }
+
+fn Route.other_end(self, end: Size) -> Size {
+  if end == @from { @to } else { @from }
+}
 
 pub fn Route.length(self) -> Int {
   match @course {
@@ -122,15 +159,16 @@ fn Route.point_at(self, share: F64) -> Point {
   }
 }
 
-// Returns the corners of the chords that follow the route from `origin`, including both of its
-// ends.
-pub fn Route.points(self, origin: Pose) -> List<Point> {
+// Returns the corners of the chords that follow the route, on a piece that has these ends. The
+// first and the last are exactly two of those ends.
+pub fn Route.points(self, ends: [Pose]) -> List<Point> {
   claim result.size >= 2
-  claim result[0] == origin.point and result[result.size - 1] == @end(origin).point
+  claim result[0] == ends[@from].point and result[result.size - 1] == ends[@to].point
 
+  start = ends[@from].reversed()
   chords = max(@length().ceil_div(max_chord_length), @turn().abs().ceil_div(max_chord_angle))
-  var points: List<Point> = [origin.point]
-  for at in 1..chords { points.push(origin.locate(@point_at(F64(at) / F64(chords)))) }
-  points.push(@end(origin).point)
+  var points: List<Point> = [start.point]
+  for at in 1..chords { points.push(start.locate(@point_at(F64(at) / F64(chords)))) }
+  points.push(ends[@to].point)
   points
 }

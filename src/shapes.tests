@@ -21,6 +21,12 @@ test "a curve turns right from its other end, and a ramp goes down" {
   expect ramp.ends(ramp.origin_against(1, pose(0, 0, 30)))[0] == pose(200, 0)
 }
 
+test "a switch leads from its points to either leg, and not from leg to leg" {
+  (entry, exit) = (each(0..3), each(0..3))
+  expect switch.has_route(entry, exit) == ((entry == 0) != (exit == 0))
+  expect switch.far_end(entry) == if entry == 0 { 1 } else { 0 }
+}
+
 test "any piece can be laid against an end by any of its own" (shape: Shape, heading: Heading) {
   open_end = Pose { point: Point { x: 123, y: -456, z: 789 }, heading }
   expect shape.ends(no_step).size == shape.end_count()
@@ -33,7 +39,7 @@ test "any piece can be laid against an end by any of its own" (shape: Shape, hea
 
 test "chords run from end to end, and stay near the arc" (radius: Length, angle: Angle) {
   shape = Shape.curve(radius, angle)
-  points = shape.routes()[0].points(no_step)
+  points = shape.routes()[0].points(shape.ends(no_step))
   expect points.first() == no_step.point and points.last() == shape.ends(no_step)[1].point
 
   center = Point { x: 0, y: radius }
@@ -70,7 +76,7 @@ test "every route of every shape has its corners on the true track, at the true 
   origin = Pose { point: Point { x: 123, y: -456, z: 789 }, heading }
   turn = (F64(heading) / 1000.0).to_radians()
   for number, route in shape.routes() {
-    points = route.points(origin)
+    points = route.points(shape.ends(origin))
     for at, point in points {
       (ahead, aside, up) = true_place(shape, number + 1, F64(at) / F64(points.size - 1))
       expect (F64(point.x - 123) - (ahead * turn.cos() - aside * turn.sin())).abs() < 2.0
