@@ -1,6 +1,6 @@
 // The forms for a part and for the table, and the list of keys.
 import extra/term_ui as ui
-import extra/tui { Key }
+import extra/tui { Key, Style }
 import ./app { App }
 import ./forms { Entries, Field, Invalid, Kind, PartForm, settings_fields }
 import ./plan { Refusal }
@@ -8,6 +8,7 @@ import ./shapes { Hand }
 
 const dialog_width: ui.Length = :fixed(72)
 const label_width: ui.Length = :fixed(15)
+const titles_per_row = 5
 
 const help = """
   ↑ ↓    choose a part               a      add a part to the box
@@ -60,14 +61,41 @@ fn part_fields(edit form: PartForm) -> Bool {
   input("Name", edit form.name, "optional, such as a catalog number") or is_submitted
 }
 
+// Works like `ui.tabs`, which has just one row and would cut the titles short.
 fn choice(label: Str, titles: [Str], current: Size) -> Size {
   var chosen = current
   ui.row(() => {
     ui.label(label, width: label_width)
-    ui.tabs(label, titles, edit chosen)
+    ui.control(label, has_focus => {
+      if ui.is_pressed(:left) { chosen = max(chosen - 1, 0) }
+      if ui.is_pressed(:right) { chosen = min(chosen + 1, titles.size - 1) }
+
+      highlight = if has_focus { ui.theme().selection } else { ui.theme().inactive_selection }
+      for first in 0..titles.size by titles_per_row {
+        ui.row(
+          gap: 1,
+          () => for at in first..min(first + titles_per_row, titles.size) {
+            if clickable(titles[at], if at == chosen { highlight } else { Style {} }) {
+              chosen = at
+            }
+          },
+        )
+      }
+    })
   })
 
   chosen
+}
+
+// Returns true when it's clicked.
+fn clickable(title: Str, style: Style) -> Bool {
+  var is_clicked = false
+  ui.row(() => {
+    ui.label(" {title} ", style: style)
+    is_clicked = ui.is_clicked()
+  })
+
+  is_clicked
 }
 
 fn number_inputs(edit entries: Entries, fields: [Field]) -> Bool {

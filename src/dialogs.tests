@@ -1,6 +1,6 @@
 import ./plan { Part, Plan }
 import ./samples { plan_of }
-import ./typing { after_typing, clear, down, escape, left, right }
+import ./typing { Desk, after_typing, clear, down, escape, left, right }
 import ./units { degree, millimeter }
 
 test "Enter leads through a new part's fields" {
@@ -39,4 +39,39 @@ test "the table and the slack can be set" {
   desk = after_typing(Plan.new(), "t{clear}96in\t\t\t\t{clear}0.5\r")
   expect desk.screen.contains("Table 2438.4 × 1200 mm")
   expect desk.plan().settings.slack.position == millimeter / 2
+}
+
+// Clicks on the first place where the screen shows the text.
+fn click(edit desk: Desk, text: Str) {
+  lines = desk.screen.lines()
+  row = lines.find_where(line => line.contains(text)) else panic("it's on the screen")
+  column = lines[row].cut_text(text).0.char_count()
+  desk.press("\x1b[<0;{column + 1};{row + 1}M\x1b[<0;{column + 1};{row + 1}m")
+}
+
+fn chosen_kind(desk: Desk) -> Kind? {
+  if desk.app.mode is :editing_part(form) { form.kind } else { none }
+}
+
+test "every kind's form fits the smallest screen, with every kind named in full" {
+  kind = each(Kind.all)
+  desk = after_typing(Plan.new(), "a" + right.repeat(Int(kind)))
+  expect chosen_kind(desk) == kind and not desk.screen.contains("…")
+  expect Kind.all.all(other => desk.screen.contains(" {other.title} "))
+  expect kind.fields().all(field => desk.screen.contains("│ {field.label} "))
+  expect desk.screen.contains("│ Name ") and desk.screen.contains("Esc cancel")
+}
+
+test "the arrows stop at the first and the last kind" {
+  expect chosen_kind(after_typing(Plan.new(), "a{left}")) == Kind.all.first()
+  expect chosen_kind(after_typing(Plan.new(), "a" + right.repeat(20))) == Kind.all.last()
+}
+
+test "a click chooses a kind, and the arrows carry on from there" {
+  at = each(1..Kind.all.size)
+  var desk = after_typing(Plan.new(), "a\t")
+  click(edit desk, Kind.all[at].title)
+  expect chosen_kind(desk) == Kind.all[at]
+  desk.press(left)
+  expect chosen_kind(desk) == Kind.all[at - 1]
 }
