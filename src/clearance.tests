@@ -1,6 +1,7 @@
 import ./geometry { Heading, no_step }
 import ./plan { Plan, Settings }
 import ./samples { curve, pose, ramp, straight, switch }
+import ./shapes { Hand }
 import ./survey { Survey }
 import ./units { degree, millimeter }
 
@@ -50,6 +51,18 @@ test "pieces that are snapped together aren't marked, whatever the slack" (
   }
 }
 
+test "plain track on any end of a piece with several routes isn't marked, whatever the slack" (
+  heading: Heading,
+  slack: Slack,
+) {
+  (shape, plain) = (each([samples.crossing]), each(straight, curve))
+  origin = Pose { point: no_step.point, heading }
+  for end in shape.ends(origin) {
+    pieces = [(shape, origin), (plain, end)]
+    expect marks_of(pieces, slack) == [] and marks_of(pieces.reversed(), slack) == []
+  }
+}
+
 test "ends may overlap by the slack, and no more" {
   expect marks_of([(straight, no_step), (straight, pose(198, 0, 0, 1))]).is_empty()
   expect not marks_of([(straight, no_step), (straight, pose(197, 0))]).is_empty()
@@ -66,6 +79,14 @@ test "a piece on one leg of a switch is marked if it crosses the other, however 
   first = each(0, 1)
   marks = marks_of([pieces[first], pieces[1 - first]], slack)
   expect marks.any(mark => mark.distance_to(pose(129, 21).point) <= 11 * millimeter)
+}
+
+// The two routes' ends are 9 mm apart, so a piece on one overlaps the other.
+test "a joint on one route of a crossing doesn't excuse the other, however loose the slack" {
+  slim = Shape.crossing(100 * millimeter, 100 * millimeter, 10 * degree, each(Hand.all))
+  pieces = [(slim, no_step), (straight, slim.ends(no_step)[each(0..4)])]
+  slack = Slack { position: each(2, 50) * millimeter }
+  expect marks_of(pieces, slack) != [] and marks_of(pieces.reversed(), slack) != []
 }
 
 test "a crossing is marked even if both tracks have a joint right there" {

@@ -1,5 +1,5 @@
 import ./plan { Part, Plan }
-import ./samples { plan_of }
+import ./samples { crossing, plan_of }
 import ./typing { Desk, after_typing, clear, down, escape, left, right }
 import ./units { degree, millimeter }
 
@@ -74,4 +74,22 @@ test "a click chooses a kind, and the arrows carry on from there" {
   expect chosen_kind(desk) == Kind.all[at]
   desk.press(left)
   expect chosen_kind(desk) == Kind.all[at - 1]
+}
+
+// Opens a new part's form on this kind, and types these in, each followed by Enter.
+fn after_entering(kind: Kind, numbers: [Str]) -> Desk {
+  after_typing(Plan.new(), "a{right.repeat(Int(kind))}\r{numbers.join("\r")}\r")
+}
+
+fn is_refused(desk: Desk, reason: Str) -> Bool {
+  desk.screen.contains(reason) and chosen_kind(desk) is not none and desk.app.editor.revision == 0
+}
+
+test "a crossing is entered by its two lengths and an angle of at most 90°" {
+  expect after_entering(:crossing, ["168", "181", "22.5", "1"]).plan().part(1).shape == crossing
+  expect after_entering(:crossing, ["180", "180", "90", "1"]).app.mode is :laying
+  expect is_refused(
+    after_entering(:crossing, ["180", "180", "90.001"]),
+    "Angle: enter 0.001 to 90 °",
+  )
 }

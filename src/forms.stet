@@ -1,7 +1,7 @@
 // What's typed in to describe a part or the table, and the checks on it.
 import ./joints { Slack, max_slack_angle, max_slack_distance }
 import ./plan { Part, PartId, Settings, max_count, max_table_side, min_table_side }
-import ./shapes { Hand, Shape, max_angle, max_length, min_length }
+import ./shapes { Hand, Shape, max_angle, max_length, min_length, right_angle }
 import ./units { angle_text, length_text, parse_angle, parse_length }
 
 pub table Unit | symbol: Str | hint: Str {
@@ -15,6 +15,9 @@ pub table Field  | label: Str       | unit: Unit   | low: Int       | high: Int 
   radius         | "Radius"         | :millimeters | min_length     | max_length
   angle          | "Angle"          | :degrees     | 1              | max_angle
   rise           | "Rise"           | :millimeters | min_length     | max_length
+  first_length   | "First length"   | :millimeters | min_length     | max_length
+  second_length  | "Second length"  | :millimeters | min_length     | max_length
+  crossing_angle | "Angle"          | :degrees     | 1              | right_angle
   owned          | "How many"       | :pieces      | 0              | max_count
   table_width    | "Table width"    | :millimeters | min_table_side | max_table_side
   table_depth    | "Table depth"    | :millimeters | min_table_side | max_table_side
@@ -71,6 +74,7 @@ pub table Kind | title: Str    | has_hand: Bool {
   switch       | "Switch"      | true
   ramp         | "Ramp"        | false
   curved_ramp  | "Curved ramp" | true
+  crossing     | "Crossing"    | true
 }
 
 pub table Kind.fields(self) -> List<Field> {
@@ -79,6 +83,7 @@ pub table Kind.fields(self) -> List<Field> {
   :switch      => [:length, :radius, :angle, :owned]
   :ramp        => [:length, :rise, :owned]
   :curved_ramp => [:radius, :angle, :rise, :owned]
+  :crossing    => [:first_length, :second_length, :crossing_angle, :owned]
 }
 
 // `id` is none for a part that isn't in the box yet.
@@ -101,7 +106,10 @@ pub fn PartForm.of(id: PartId, part: Part) -> PartForm {
     entries: Entries.of(numbers + [(:owned, part.owned)]),
   }
 
-  if part.shape is :switch(_, _, _, hand) | :curved_ramp(_, _, _, hand) { form.hand = hand }
+  if part.shape is :switch(_, _, _, hand) | :curved_ramp(_, _, _, hand) | :crossing(_, _, _, hand) {
+    form.hand = hand
+  }
+
   form
 }
 
@@ -114,6 +122,8 @@ fn measurements(shape: Shape) -> (Kind, List<(Field, Int)>) {
     :ramp(length, rise) => (:ramp, [(:length, length), (:rise, rise)])
     :curved_ramp(radius, angle, rise, _) =>
       (:curved_ramp, [(:radius, radius), (:angle, angle), (:rise, rise)])
+    :crossing(first, second, angle, _) =>
+      (:crossing, [(:first_length, first), (:second_length, second), (:crossing_angle, angle)])
   }
 }
 
@@ -127,6 +137,12 @@ pub fn PartForm.part(self) -> Part {
     :ramp => :ramp(typed.number(:length), typed.number(:rise))
     :curved_ramp =>
       :curved_ramp(typed.number(:radius), typed.number(:angle), typed.number(:rise), @hand)
+    :crossing => :crossing(
+      typed.number(:first_length),
+      typed.number(:second_length),
+      typed.number(:crossing_angle),
+      @hand,
+    )
   }
 
   Part { shape, owned: typed.number(:owned), name: @name.trim() }

@@ -1,5 +1,7 @@
 import ./plan { Part, Plan }
-import ./samples { curves, lay_run, plan_of, plan_with_box, pose }
+import ./samples {
+  crossing, curves, lay_only, lay_run, plan_of, plan_with_box, plan_with_open_end, pose,
+}
 import ./typing { Desk, after_typing, down, left, right, up }
 import ./units { millimeter }
 
@@ -68,4 +70,46 @@ test "a low crossing is marked and counted, and ! goes to it" {
 
 test "+ and - zoom within their limits" {
   expect after_typing(plan_of("S"), "-++++++++-").screen.contains("zoom ×32")
+}
+
+// Returns where the cursor is, and then where Tab takes it on the same piece.
+fn open_ends_by_tab(take desk: Desk) -> List<Text> {
+  start = desk.app.editor.cursor
+  var places = List<Text>()
+  loop {
+    if desk.app.editor.cursor?.piece == start?.piece {
+      places.push(
+        status(desk.app).trim_prefix("Open end at ").cut_text(", of ").0.replace(" height 0,", "")
+      )
+    }
+
+    desk.press("\t")
+    if desk.app.editor.cursor == start { return places }
+  }
+}
+
+test "a crossing is laid by its first route or its second, and the cursor goes straight across" {
+  plan = plan_with_open_end([crossing])
+  expect after_typing(plan, each("", "ff")).screen.contains("by its first route")
+  expect open_ends_by_tab(after_typing(plan, " ")) == [
+    "(668, 500), facing 0°",
+    "(667.61, 534.63), facing 22.5°",
+    "(500.39, 465.37), facing 202.5°",
+  ]
+
+  expect after_typing(plan, "f").screen.contains("by its second route")
+  expect open_ends_by_tab(after_typing(plan, "f ")) == [
+    "(681, 500), facing 0°",
+    "(512.89, 532.15), facing 157.5°",
+    "(668.11, 467.85), facing 337.5°",
+  ]
+}
+
+test "the track on all four ends of a crossing is one run, with nothing marked" {
+  var plan = Plan.new()
+  lay_only(edit plan, crossing, pose(500, 500))
+  for end in crossing.ends(pose(500, 500)) { lay_only(edit plan, :straight(168 * millimeter), end) }
+  desk = after_typing(plan, "]".repeat(each(0..5)) + "m")
+  expect desk.screen.contains("Moving 5 pieces") and desk.screen.contains("5 pieces, 4 open ends")
+  expect wording.warnings(desk.app.editor.survey.value).is_empty()
 }

@@ -9,6 +9,8 @@ pub const straight = Shape.straight(200 * millimeter)
 pub const curve = Shape.curve(400 * millimeter, 45 * degree)
 pub const switch = Shape.switch(200 * millimeter, 400 * millimeter, 30 * degree, :right)
 pub const ramp = Shape.ramp(200 * millimeter, 30 * millimeter)
+pub const crossing = Shape.crossing(168 * millimeter, 181 * millimeter, 22_500, :left)
+pub const square_crossing = Shape.crossing(180 * millimeter, 180 * millimeter, 90 * degree, :left)
 
 // Takes millimeters and degrees.
 pub fn pose(x: Int, y: Int, z: Int = 0, degrees: Int = 0) -> Pose {
@@ -81,5 +83,20 @@ pub fn plan_with_slim_switch(letters: Str) -> Plan {
   shape = Shape.switch(200 * millimeter, 770 * millimeter, 15 * degree, :right)
   plan.change_part(switches, Part { shape, owned: 1 })
   plan.settings.slack = Slack { position: 30 * millimeter, heading: 15 * degree }
+  plan
+}
+
+// Lays a piece of a new part, of which there are no more.
+pub fn lay_only(edit plan: Plan, shape: Shape, origin: Pose) {
+  part = plan.add_part(Part { shape, owned: 1 })
+  plan.lay([Piece.at(part, origin)])
+}
+
+// One of each of these is spare, and they're the first parts in the box. The only piece on the
+// table has its end 1 at (500, 500), facing 0°.
+pub fn plan_with_open_end(spares: [Shape]) -> Plan {
+  var plan = Plan.new()
+  for shape in spares { _ = plan.add_part(Part { shape, owned: 1 }) }
+  lay_only(edit plan, straight, pose(300, 500))
   plan
 }

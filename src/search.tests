@@ -3,7 +3,7 @@ import ./plan { Part }
 import ./samples {
   curves, lay_run, plan_with_box, plan_with_slim_switch, pose, ramps, straights, switches,
 }
-import ./shapes { Hand }
+import ./shapes { Hand, Shape }
 import ./units { degree, millimeter }
 
 // Lays these pieces, and leaves that many spare straights, curves, switches and ramps in the box.
@@ -123,14 +123,22 @@ test "a search that's cut short says how far it got" {
   expect close_loop(plan, Effort { max_work: 9 }) == Outcome { suggestions: [], tried_length: 4 }
 }
 
+// The ends that a train can enter and leave by. This doesn't ask the shape for its routes.
+fn ways_through(shape: Shape) -> List<(Size, Size)> {
+  match shape {
+    :switch(_, _, _, _) => [(0, 1), (1, 0), (0, 2), (2, 0)]
+    :crossing(_, _, _, _) => [(0, 2), (2, 0), (1, 3), (3, 1)]
+    else => [(0, 1), (1, 0)]
+  }
+}
+
 // Tries every run of exactly this many pieces, one after another.
 fn can_reach(end: Pose, goal: Pose, length: Int, plan: Plan, edit spares: [Int]) -> Bool {
   if length == 0 { return plan.settings.slack.allows(end, goal) }
   for at in 0..spares.size {
     if spares[at] == 0 { continue }
     shape = plan.part(at + 1).shape
-    for (entry, exit) in [(0, 1), (1, 0), (0, 2), (2, 0)] {
-      if max(entry, exit) >= shape.end_count() { continue }
+    for (entry, exit) in ways_through(shape) {
       spares[at] -= 1
       next = shape.ends(shape.origin_against(entry, end))[exit]
       is_found = can_reach(next, goal, length - 1, plan, edit spares)
@@ -205,7 +213,7 @@ const gap_start = EndId { piece: 1, number: 0 }
 // box has just those pieces to spare.
 fn plan_with_gap(missing: [Way], error: Pose, hand: Hand = :left, heading: Heading = 0) -> Plan {
   var plan = plan_with_box(2, 0)
-  shape = shapes.Shape.curved_ramp(400 * millimeter, 45 * degree, 20 * millimeter, hand)
+  shape = Shape.curved_ramp(400 * millimeter, 45 * degree, 20 * millimeter, hand)
   _ = plan.add_part(Part { shape, owned: 0 })
 
   from = Pose { point: no_step.point, heading }
@@ -287,7 +295,7 @@ test "the search agrees with trying every run, for every kind of piece and at th
   expect runs.map(run => run.pieces.size).filter(size => size <= 4).min() == shortest
 }
 
-type Passes = List<(shapes.Shape, u8)> where 1 <= it.size <= max_run_length
+type Passes = List<(Shape, u8)> where 1 <= it.size <= max_run_length
 
 // The claim that the search misses no run takes this for granted, in `adds_up`.
 test "a run that joins when it's snapped together also adds up as a head and a tail" (
@@ -300,7 +308,8 @@ test "a run that joins when it's snapped together also adds up as a head and a t
   from = Pose { point: Point { x: 400 * Int(place.0), y: 400 * Int(place.1) }, heading: place.2 }
   var snapped = from, head = no_step, tail = no_step
   for at, (shape, choice) in passes {
-    (entry, exit) = [(0, 1), (1, 0), (0, 2), (2, 0)][choice % (2 * shape.end_count() - 2)]
+    ways = ways_through(shape)
+    (entry, exit) = ways[choice % ways.size]
     snapped = shape.ends(shape.origin_against(entry, snapped))[exit]
     step = shape.ends(shape.origin_against(entry, no_step))[exit]
     if at < passes.size.ceil_div(2) { head = head.then(step) } else { tail = tail.then(step) }

@@ -8,9 +8,11 @@ pub const min_length = millimeter
 
 // With half a turn at most, a piece can't cross itself.
 pub const max_angle = half_turn
+pub const right_angle = 90 * degree
 
 pub type Length = Int where min_length <= it <= max_length
 pub type Angle = Int where 1 <= it <= max_angle
+pub type AngleUpTo90 = Angle where it <= right_angle
 
 pub table Hand | sign: Int | letter: Str {
   left         | 1         | "L"
@@ -18,13 +20,15 @@ pub table Hand | sign: Int | letter: Str {
 }
 
 // A length is measured as seen from above. A level curve has no hand, since it turns the other way
-// from its other end. A curved ramp's hand is the way that it turns as it climbs.
+// from its other end. A curved ramp's hand is the way that it turns as it climbs. A crossing's is
+// the way that its second route is turned from its first.
 pub type Shape =
   | straight(length: Length)
   | curve(radius: Length, angle: Angle)
   | switch(length: Length, radius: Length, angle: Angle, hand: Hand)
   | ramp(length: Length, rise: Length)
   | curved_ramp(radius: Length, angle: Angle, rise: Length, hand: Hand)
+  | crossing(first: Length, second: Length, angle: AngleUpTo90, hand: Hand)
 
 // A center line from one of a shape's ends to a later one. A train can follow it either way.
 pub data Route { from: Size = 0, to: Size = 1, course: Course, rise: Int = 0 }
@@ -37,12 +41,14 @@ const max_chord_length = 20 * millimeter
 const max_chord_angle = 5 * degree
 
 // A train can get from one of these ends to the other without leaving the piece. It can't go from
-// one of a switch's legs to the other.
+// one of a switch's legs to the other. A crossing's routes start side by side at ends 0 and 1, and
+// lead straight across to 2 and 3.
 pub spec fn can_drive(shape: Shape, entry: Int, exit: Int) -> Bool {
   ends = (min(entry, exit), max(entry, exit))
   match shape {
     :straight(_) | :curve(_, _) | :ramp(_, _) | :curved_ramp(_, _, _, _) => ends == (0, 1)
     :switch(_, _, _, _) => ends == (0, 1) or ends == (0, 2)
+    :crossing(_, _, _, _) => ends == (0, 2) or ends == (1, 3)
   }
 }
 
@@ -66,17 +72,36 @@ pub fn Shape.routes(self) -> List<Route> {
     ]
     :ramp(length, rise) => [Route { course: :line(length), rise }]
     :curved_ramp(radius, angle, rise, hand) => [Route { course: :arc(radius, angle, hand), rise }]
+    :crossing(first, second, _, _) => straights_across(first, second)
   }
 }
 
-pub fn Shape.end_count(self) -> Size {
-  if self is :switch(_, _, _, _) { 3 } else { 2 }
+fn straights_across(first: Length, second: Length) -> List<Route> {
+  [Route { from: 0, to: 2, course: :line(first) }, Route { from: 1, to: 3, course: :line(second) }]
+}
+
+// Returns the step from a piece's origin to the start of its second route, if that crosses the
+// first. They meet at their middles.
+fn Shape.second_start(self) -> Pose? {
+  :crossing(first, second, angle, hand) = self else return none
+  middle = Pose { point: Point { x: first / 2, y: 0 }, heading: heading_of(hand.sign * angle) }
+  middle.then(Pose { point: Point { x: -second / 2, y: 0 } })
+}
+
+pub table Shape.end_count(self) -> Size {
+  :crossing(_, _, _, _) => 4
+  :switch(_, _, _, _)   => 3
+  else                  => 2
 }
 
 // Returns how many of the first ends it's worth laying the shape by. A straight is the same from
-// both.
+// both, and a crossing is the same from both ends of a route.
 pub fn Shape.entry_count(self) -> Size {
-  if self is :straight(_) { 1 } else { @end_count() }
+  match self {
+    :straight(_) => 1
+    :crossing(_, _, _, _) => 2
+    else => @end_count()
+  }
 }
 
 pub fn Shape.has_route(self, entry: Size, exit: Size) -> Bool {
@@ -95,10 +120,20 @@ pub fn Shape.far_end(self, entry: Size) -> Size {
 // Returns the ends of a piece that starts at `origin`. Each faces away from the piece.
 pub fn Shape.ends(self, origin: Pose) -> List<Pose> {
   claim result.size == @end_count() and result[0].point == origin.point
-  claim every route in @routes() { result[route.to] == route.end(origin) }
+  claim if @end_count() < 4 {
+    every route in @routes() { result[route.to] == route.end(origin) }
+  }
 
+  routes = @routes()
   var ends: List<Pose> = [origin.reversed()]
-  for route in @routes() { ends.push(route.end(origin)) }
+  if @second_start() is some(start) {
+    ends.push(origin.then(start).reversed())
+    ends.push(routes[0].end(origin))
+    ends.push(origin.then(routes[1].end(start)))
+  } else {
+    for route in routes { ends.push(route.end(origin)) }
+  }
+
   ends
 }
 
@@ -118,6 +153,8 @@ pub fn Shape.label(self) -> Text {
     :ramp(length, rise) => "Ramp {length_text(length)} +{length_text(rise)}"
     :curved_ramp(radius, angle, rise, hand) =>
       "Ramp {hand.letter} {arc_text(radius, angle)} +{length_text(rise)}"
+    :crossing(first, second, angle, hand) =>
+      "Crossing {hand.letter} {length_text(first)} × {length_text(second)} {angle_text(angle)}°"
   }
 }
 

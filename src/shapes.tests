@@ -1,5 +1,5 @@
 import ./geometry { Heading }
-import ./samples { curve, pose, ramp, straight, switch }
+import ./samples { crossing, curve, pose, ramp, straight, switch }
 
 test "the ends of a piece face away from it" {
   expect straight.ends(pose(10, 20, 5, 90)) == [pose(10, 20, 5, 270), pose(10, 220, 5, 90)]
@@ -27,6 +27,25 @@ test "a switch leads from its points to either leg, and not from leg to leg" {
   expect switch.far_end(entry) == if entry == 0 { 1 } else { 0 }
 }
 
+test "a crossing only leads straight across" {
+  (entry, exit) = (each(0..4), each(0..4))
+  expect crossing.has_route(entry, exit) == ((entry - exit).abs() == 2)
+  expect crossing.far_end(entry) == (entry + 2) % 4
+}
+
+test "a piece has no way in but those that are offered" (shape: Shape) {
+  for entry in shape.entry_count()..shape.end_count() {
+    ends = shape.ends(shape.origin_against(entry, no_step))
+    offered = shape.ends(shape.origin_against(shape.far_end(entry), no_step))
+    expect shape.far_end(entry) < shape.entry_count()
+    for end in ends {
+      expect offered.any(
+        same => same.heading == end.heading and same.point.distance_to(end.point) <= 10
+      )
+    }
+  }
+}
+
 test "any piece can be laid against an end by any of its own" (shape: Shape, heading: Heading) {
   open_end = Pose { point: Point { x: 123, y: -456, z: 789 }, heading }
   expect shape.ends(no_step).size == shape.end_count()
@@ -51,16 +70,23 @@ test "chords run from end to end, and stay near the arc" (radius: Length, angle:
   }
 }
 
-// The place that's this share of the way to an end, from the shape's measurements alone.
-fn true_place(shape: Shape, end: Size, share: F64) -> (F64, F64, F64) {
+// The place that's this share of the way along a route, from the shape's measurements alone.
+fn true_place(shape: Shape, route: Size, share: F64) -> (F64, F64, F64) {
   match shape {
     :straight(length) => (F64(length) * share, 0.0, 0.0)
     :ramp(length, rise) => (F64(length) * share, 0.0, F64(rise) * share)
-    :switch(length, _, _, _) if end == 1 => (F64(length) * share, 0.0, 0.0)
+    :switch(length, _, _, _) if route == 0 => (F64(length) * share, 0.0, 0.0)
     :switch(_, radius, angle, hand) => place_on_arc(radius, angle, 0, hand, share)
     :curve(radius, angle) => place_on_arc(radius, angle, 0, :left, share)
     :curved_ramp(radius, angle, rise, hand) => place_on_arc(radius, angle, rise, hand, share)
+    :crossing(first, _, _, _) if route == 0 => (F64(first) * share, 0.0, 0.0)
+    :crossing(first, second, angle, hand) => place_across(first, second, hand.sign * angle, share)
   }
+}
+
+fn place_across(first: Int, second: Int, angle: Int, share: F64) -> (F64, F64, F64) {
+  (turn, past_middle) = ((F64(angle) / 1000.0).to_radians(), F64(second) * (share - 0.5))
+  (F64(first) / 2.0 + past_middle * turn.cos(), past_middle * turn.sin(), 0.0)
 }
 
 fn place_on_arc(radius: Int, angle: Int, rise: Int, hand: Hand, share: F64) -> (F64, F64, F64) {
@@ -76,11 +102,13 @@ test "every route of every shape has its corners on the true track, at the true 
   origin = Pose { point: Point { x: 123, y: -456, z: 789 }, heading }
   turn = (F64(heading) / 1000.0).to_radians()
   for number, route in shape.routes() {
+    // In nanometers. A route that starts away from the origin is rounded twice as often.
+    tolerance = if route.from == 0 { 2.0 } else { 4.0 }
     points = route.points(shape.ends(origin))
     for at, point in points {
-      (ahead, aside, up) = true_place(shape, number + 1, F64(at) / F64(points.size - 1))
-      expect (F64(point.x - 123) - (ahead * turn.cos() - aside * turn.sin())).abs() < 2.0
-      expect (F64(point.y + 456) - (ahead * turn.sin() + aside * turn.cos())).abs() < 2.0
+      (ahead, aside, up) = true_place(shape, number, F64(at) / F64(points.size - 1))
+      expect (F64(point.x - 123) - (ahead * turn.cos() - aside * turn.sin())).abs() < tolerance
+      expect (F64(point.y + 456) - (ahead * turn.sin() + aside * turn.cos())).abs() < tolerance
       expect (F64(point.z - 789) - up).abs() < 1.0
     }
   }
@@ -89,4 +117,5 @@ test "every route of every shape has its corners on the true track, at the true 
 test "a label gives every measurement" {
   expect [straight, curve, switch, ramp].map(shape => shape.label())
     == ["Straight 200", "Curve R400 45°", "Switch R 200 R400 30°", "Ramp 200 +30"]
+  expect crossing.label() == "Crossing L 168 × 181 22.5°"
 }

@@ -1,6 +1,6 @@
 import ./geometry { Heading, Point, no_step }
 import ./plan { Part, Piece }
-import ./samples { lay_run, plan_of, plan_with_box, pose }
+import ./samples { lay_only, lay_run, plan_of, plan_with_box, pose, square_crossing }
 import ./shapes { Course, Route, Shape, max_length }
 import ./units { degree, millimeter }
 
@@ -96,11 +96,7 @@ test "a piece is off the table if it's over the edge or under the top" {
 fn survey_with_width(width: Int, pieces: [(Shape, Pose)]) -> Survey {
   var plan = Plan.new()
   plan.settings.track_width = width * millimeter
-  for (shape, origin) in pieces {
-    part = plan.add_part(Part { shape, owned: 1 })
-    plan.lay([Piece.at(part, origin)])
-  }
-
+  for (shape, origin) in pieces { lay_only(edit plan, shape, origin) }
   Survey.of(plan)
 }
 
@@ -124,9 +120,30 @@ test "the track's width decides whether a switch is off the table" {
   expect marked(wide) == 0 and off_table(wide) == 1
 }
 
+fn survey_of(pieces: [(Shape, Pose)]) -> Survey {
+  var plan = Plan.new()
+  for (shape, origin) in pieces { lay_only(edit plan, shape, origin) }
+  Survey.of(plan)
+}
+
+test "track over a crossing's second route needs headroom" {
+  height = each(59, 60)
+  survey = survey_of([
+    (square_crossing, pose(500, 500)),
+    (Shape.straight(100 * millimeter), pose(540, 570, height)),
+  ])
+  expect marked(survey) == if height == 59 { 1 } else { 0 }
+  expect off_table(survey) == 0
+}
+
+test "a crossing's second route can hang over the table's edge" {
+  expect off_table(survey_of([(square_crossing, pose(500, 89))])) == 1
+  expect off_table(survey_of([(square_crossing, pose(500, 91))])) == 0
+}
+
 type Width = Int where 5 <= it <= 50
 
-// The switches' legs are well apart over their last fifth.
+// Each piece's routes are well apart over their last fifth.
 const every_kind: List<Shape> = [
   :straight(400 * millimeter),
   :curve(400 * millimeter, 60 * degree),
@@ -135,19 +152,22 @@ const every_kind: List<Shape> = [
   :ramp(400 * millimeter, 30 * millimeter),
   :curved_ramp(400 * millimeter, 60 * degree, 30 * millimeter, :left),
   :curved_ramp(400 * millimeter, 60 * degree, 30 * millimeter, :right),
+  :crossing(400 * millimeter, 500 * millimeter, 60 * degree, :left),
+  :crossing(500 * millimeter, 400 * millimeter, 90 * degree, :right),
 ]
 
 // The place that's this far along the true route, and this far to its left. It uses no chords.
-fn beside(route: Route, origin: Pose, percent: Int, offset: Int) -> Pose {
+fn beside(route: Route, ends: [Pose], percent: Int, offset: Int) -> Pose {
+  start = ends[route.from].reversed()
   aside = Pose { point: Point { x: 0, y: offset } }
-  if percent == 0 { return origin.then(aside) }
+  if percent == 0 { return start.then(aside) }
 
   course: Course = match route.course {
     :line(length) => :line(length * percent / 100)
     :arc(radius, angle, hand) => :arc(radius, angle * percent / 100, hand)
   }
 
-  Route { course, rise: route.rise * percent / 100 }.end(origin).then(aside)
+  Route { course, rise: route.rise * percent / 100 }.end(start).then(aside)
 }
 
 test "every route of every kind of piece needs headroom out to the chosen width, and no further" (
@@ -157,7 +177,7 @@ test "every route of every kind of piece needs headroom out to the chosen width,
   (shape, origin) = (each(every_kind), Pose { ..no_step, heading })
   (side, margin) = (each(-1, 1), each(-1, 1))
   for route in shape.routes() {
-    place = beside(route, origin, 90, side * (width + margin) * millimeter)
+    place = beside(route, shape.ends(origin), 90, side * (width + margin) * millimeter)
     pieces = [(shape, origin), (Shape.straight(5 * millimeter), place)]
     expect survey_with_width(width, pieces).lacks_headroom(1) == (margin < 0)
     expect survey_with_width(width, pieces.reversed()).lacks_headroom(1) == (margin < 0)
@@ -166,11 +186,12 @@ test "every route of every kind of piece needs headroom out to the chosen width,
 
 // Returns a rectangle around both edges of each of the piece's routes.
 fn true_bounds(shape: Shape, origin: Pose, width: Int) -> Bounds {
+  ends = shape.ends(origin)
   var bounds = Bounds.around(origin.point)
   for route in shape.routes() {
     for percent in 0..=100 {
       for side in [-1, 1] {
-        edge = beside(route, origin, percent, side * width * millimeter / 2)
+        edge = beside(route, ends, percent, side * width * millimeter / 2)
         bounds = bounds.union(Bounds.around(edge.point))
       }
     }

@@ -52,4 +52,6 @@ pub table direction(shape: Shape, entry: Size) -> Str {
   :curved_ramp(_, _, _, :left)  | _ => "down to the right"
   :curved_ramp(_, _, _, :right) | 0 => "up to the right"
   :curved_ramp(_, _, _, :right) | _ => "down to the left"
+  :crossing(_, _, _, _)         | 0 => "by its first route"
+  :crossing(_, _, _, _)         | _ => "by its second route"
 }
