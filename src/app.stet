@@ -3,7 +3,7 @@
 import ./carry { Carry }
 import ./closing { connects }
 import ./editor { Direction, Editor, Mistake }
-import ./forms { Entries, Invalid, PartForm }
+import ./forms { Entries, Invalid, Mismatch, PartForm }
 import ./gap { Gap }
 import ./joints { EndId }
 import ./map { Zoom }
@@ -165,7 +165,7 @@ pub fn App.remove_part(edit self) {
 }
 
 // Applies the form that's open and closes it. It stays open if that fails.
-pub fn App.submit_form(edit self) fails Invalid | Refusal {
+pub fn App.submit_form(edit self) fails Invalid | Mismatch | Refusal {
   match @mode {
     :editing_part(form) => {
       part = form.part()

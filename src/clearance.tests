@@ -55,7 +55,7 @@ test "plain track on any end of a piece with several routes isn't marked, whatev
   heading: Heading,
   slack: Slack,
 ) {
-  (shape, plain) = (each([samples.crossing]), each(straight, curve))
+  (shape, plain) = (each(samples.crossing, samples.slip), each(straight, curve))
   origin = Pose { point: no_step.point, heading }
   for end in shape.ends(origin) {
     pieces = [(shape, origin), (plain, end)]

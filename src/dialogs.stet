@@ -2,7 +2,7 @@
 import extra/term_ui as ui
 import extra/tui { Key, Style }
 import ./app { App }
-import ./forms { Entries, Field, Invalid, Kind, PartForm, settings_fields }
+import ./forms { Entries, Field, Invalid, Kind, Mismatch, PartForm, settings_fields }
 import ./plan { Refusal }
 import ./shapes { Hand }
 
@@ -131,6 +131,10 @@ fn form_footer(edit app: App, is_submitted: Bool) {
       Invalid(invalid) => {
         app.notice = invalid.message()
         ui.focus(invalid.field.label)
+      }
+      Mismatch(mismatch) => {
+        app.notice = mismatch.message
+        ui.focus(mismatch.field.label)
       }
       Refusal(refusal) => app.notice = refusal.message
     }

@@ -1,5 +1,5 @@
 import ./plan { Part, Plan }
-import ./samples { crossing, plan_of }
+import ./samples { crossing, plan_of, slip }
 import ./typing { Desk, after_typing, clear, down, escape, left, right }
 import ./units { degree, millimeter }
 
@@ -92,4 +92,17 @@ test "a crossing is entered by its two lengths and an angle of at most 90°" {
     after_entering(:crossing, ["180", "180", "90.001"]),
     "Angle: enter 0.001 to 90 °",
   )
+}
+
+test "a slip is entered by its length and an angle of at most 45°" {
+  expect after_entering(:double_slip, ["188.3", "24.3", "1"]).plan().part(1).shape == slip
+  expect after_entering(:double_slip, ["600", "45", "1"]).app.mode is :laying
+  expect is_refused(after_entering(:double_slip, ["600", "45.001"]), "Angle: enter 0.001 to 45 °")
+}
+
+test "a slip whose curves are too flat is refused, until its angle is changed" {
+  var desk = after_entering(:double_slip, ["1000", "5", "1"])
+  expect is_refused(desk, "radius would be over 10 m. Enter a larger angle.")
+  desk.press("{clear}6\r")
+  expect desk.plan().part(1).title() == "Double slip 1000 6°"
 }

@@ -1,7 +1,9 @@
 // What's typed in to describe a part or the table, and the checks on it.
 import ./joints { Slack, max_slack_angle, max_slack_distance }
 import ./plan { Part, PartId, Settings, max_count, max_table_side, min_table_side }
-import ./shapes { Hand, Shape, max_angle, max_length, min_length, right_angle }
+import ./shapes {
+  Hand, Shape, Slip, max_angle, max_length, max_slip_angle, min_length, right_angle, slip_radius,
+}
 import ./units { angle_text, length_text, parse_angle, parse_length }
 
 pub table Unit | symbol: Str | hint: Str {
@@ -18,6 +20,7 @@ pub table Field  | label: Str       | unit: Unit   | low: Int       | high: Int 
   first_length   | "First length"   | :millimeters | min_length     | max_length
   second_length  | "Second length"  | :millimeters | min_length     | max_length
   crossing_angle | "Angle"          | :degrees     | 1              | right_angle
+  slip_angle     | "Angle"          | :degrees     | 1              | max_slip_angle
   owned          | "How many"       | :pieces      | 0              | max_count
   table_width    | "Table width"    | :millimeters | min_table_side | max_table_side
   table_depth    | "Table depth"    | :millimeters | min_table_side | max_table_side
@@ -52,6 +55,11 @@ pub fn Invalid.message(self) -> Text {
   "{@field.label}: enter {unit.format(@field.low)} to {unit.format(@field.high)} {unit.symbol}".trim()
 }
 
+// Measurements that are each in their range, and don't go together. `field` is the one to change.
+pub table Mismatch | field: Field | message: Str {
+  slip_too_flat    | :slip_angle  | "Its curves' radius would be over 10 m. Enter a larger angle."
+}
+
 pub type Entries { texts: Map<Field, Text> }
 
 fn Entries.of(numbers: [(Field, Int)]) -> Entries {
@@ -75,6 +83,7 @@ pub table Kind | title: Str    | has_hand: Bool {
   ramp         | "Ramp"        | false
   curved_ramp  | "Curved ramp" | true
   crossing     | "Crossing"    | true
+  double_slip  | "Double slip" | false
 }
 
 pub table Kind.fields(self) -> List<Field> {
@@ -84,6 +93,7 @@ pub table Kind.fields(self) -> List<Field> {
   :ramp        => [:length, :rise, :owned]
   :curved_ramp => [:radius, :angle, :rise, :owned]
   :crossing    => [:first_length, :second_length, :crossing_angle, :owned]
+  :double_slip => [:length, :slip_angle, :owned]
 }
 
 // `id` is none for a part that isn't in the box yet.
@@ -124,12 +134,16 @@ fn measurements(shape: Shape) -> (Kind, List<(Field, Int)>) {
       (:curved_ramp, [(:radius, radius), (:angle, angle), (:rise, rise)])
     :crossing(first, second, angle, _) =>
       (:crossing, [(:first_length, first), (:second_length, second), (:crossing_angle, angle)])
+    :double_slip(slip) => (:double_slip, [(:length, slip.length), (:slip_angle, slip.angle)])
   }
 }
 
-// Fails at the first field that's wrong.
+// Fails at the first field that's wrong. A mismatch only counts once all are right, so that it
+// doesn't interrupt someone who fills them in order.
 pub fn PartForm.part(self) -> Part {
   typed = @entries
+  for field in @kind.fields() { _ = typed.number(field) }
+
   shape: Shape = match @kind {
     :straight => :straight(typed.number(:length))
     :curve => :curve(typed.number(:radius), typed.number(:angle))
@@ -143,9 +157,16 @@ pub fn PartForm.part(self) -> Part {
       typed.number(:crossing_angle),
       @hand,
     )
+    :double_slip => :double_slip(typed.slip())
   }
 
   Part { shape, owned: typed.number(:owned), name: @name.trim() }
+}
+
+fn Entries.slip(self) -> Slip {
+  (length, angle) = (@number(:length), @number(:slip_angle))
+  if slip_radius(length, angle) > max_length { fail Mismatch.slip_too_flat }
+  Slip { length, angle }
 }
 
 pub const settings_fields: List<Field> = [

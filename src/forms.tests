@@ -37,5 +37,22 @@ test "every field's range is one that its type allows" {
   entries =
     Entries.of(Field.all.map(field => (field, if is_high { field.high } else { field.low })))
   expect entries.settings() succeeds
-  expect PartForm { kind: each(Kind.all), entries }.part() succeeds
+  form = PartForm { kind: each(Kind.all), entries }
+  if form.kind is :double_slip {
+    expect form.part() fails Mismatch.slip_too_flat
+  } else {
+    expect form.part() succeeds
+  }
+}
+
+// At 45°, a length of 8284.271247 mm gives a radius of 10 m.
+test "a slip is accepted up to a radius of 10 m" {
+  excess = each(0, 1)
+  entries = Entries.of([(:length, 8_284_271_247 + excess), (:slip_angle, 45 * degree), (:owned, 1)])
+  form = PartForm { kind: :double_slip, entries }
+  if excess == 0 {
+    expect form.part() succeeds
+  } else {
+    expect form.part() fails Mismatch.slip_too_flat
+  }
 }

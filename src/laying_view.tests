@@ -1,6 +1,6 @@
 import ./plan { Part, Plan }
 import ./samples {
-  crossing, curves, lay_only, lay_run, plan_of, plan_with_box, plan_with_open_end, pose,
+  crossing, curves, lay_only, lay_run, plan_of, plan_with_box, plan_with_open_end, pose, slip,
 }
 import ./typing { Desk, after_typing, down, left, right, up }
 import ./units { millimeter }
@@ -102,6 +102,23 @@ test "a crossing is laid by its first route or its second, and the cursor goes s
     "(681, 500), facing 0°",
     "(512.89, 532.15), facing 157.5°",
     "(668.11, 467.85), facing 337.5°",
+  ]
+}
+
+test "a slip is laid with its other straight to the left or the right" {
+  plan = plan_with_open_end([slip])
+  expect after_typing(plan, each("", "ff")).screen.contains("crossing to the left")
+  expect open_ends_by_tab(after_typing(plan, " ")) == [
+    "(688.3, 500), facing 0°",
+    "(679.96, 538.74), facing 24.3°",
+    "(508.34, 461.26), facing 204.3°",
+  ]
+
+  expect after_typing(plan, "f").screen.contains("crossing to the right")
+  expect open_ends_by_tab(after_typing(plan, "f ")) == [
+    "(688.3, 500), facing 0°",
+    "(508.34, 538.74), facing 155.7°",
+    "(679.96, 461.26), facing 335.7°",
   ]
 }
 

@@ -112,6 +112,8 @@ test "a file that isn't a valid plan is left alone" with scenarios {
     `{"pieces":[` + piece + "]}",
     `{"parts":[[1,{"shape":{"straight":168000000},"owned":0}]],"pieces":[` + piece + "]}",
     `{"parts":[[1,{"shape":{"straight":0},"owned":1}]]}`,
+    `{"parts":[[1,{"shape":{"crossing":[180000000,180000000,90001,"left"]},"owned":1}]]}`,
+    `{"parts":[[1,{"shape":{"double_slip":{"length":1000000000,"angle":5000}},"owned":1}]]}`,
   ]
 
   scenarios.run(

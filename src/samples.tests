@@ -2,7 +2,7 @@
 import ./geometry { Point, Pose, heading_of }
 import ./joints { Slack }
 import ./plan { Part, PartId, Piece, Plan }
-import ./shapes { Shape }
+import ./shapes { Shape, Slip }
 import ./units { degree, millimeter }
 
 pub const straight = Shape.straight(200 * millimeter)
@@ -11,6 +11,7 @@ pub const switch = Shape.switch(200 * millimeter, 400 * millimeter, 30 * degree,
 pub const ramp = Shape.ramp(200 * millimeter, 30 * millimeter)
 pub const crossing = Shape.crossing(168 * millimeter, 181 * millimeter, 22_500, :left)
 pub const square_crossing = Shape.crossing(180 * millimeter, 180 * millimeter, 90 * degree, :left)
+pub const slip = Shape.double_slip(Slip { length: 188_300_000, angle: 24_300 })
 
 // Takes millimeters and degrees.
 pub fn pose(x: Int, y: Int, z: Int = 0, degrees: Int = 0) -> Pose {

@@ -128,6 +128,7 @@ fn ways_through(shape: Shape) -> List<(Size, Size)> {
   match shape {
     :switch(_, _, _, _) => [(0, 1), (1, 0), (0, 2), (2, 0)]
     :crossing(_, _, _, _) => [(0, 2), (2, 0), (1, 3), (3, 1)]
+    :double_slip(_) => [(0, 2), (2, 0), (1, 3), (3, 1), (0, 3), (3, 0), (1, 2), (2, 1)]
     else => [(0, 1), (1, 0)]
   }
 }

@@ -9,19 +9,29 @@ pub const min_length = millimeter
 // With half a turn at most, a piece can't cross itself.
 pub const max_angle = half_turn
 pub const right_angle = 90 * degree
+pub const max_slip_angle = 45 * degree
 
 pub type Length = Int where min_length <= it <= max_length
 pub type Angle = Int where 1 <= it <= max_angle
 pub type AngleUpTo90 = Angle where it <= right_angle
+pub type AngleUpTo45 = Angle where it <= max_slip_angle
 
 pub table Hand | sign: Int | letter: Str {
   left         | 1         | "L"
   right        | -1        | "R"
 }
 
+// A crossing of two equal lengths, with a curve on each side.
+pub data Slip { length: Length, angle: AngleUpTo45 } where slip_radius(length, angle) <= max_length
+
+// Returns the radius of the arc that's tangent to both of a slip's straights at their ends.
+pub fn slip_radius(length: Length, angle: AngleUpTo45) -> Int {
+  nearest(F64(length) / 2.0 / radians(F64(angle) / 2.0).tan())
+}
+
 // A length is measured as seen from above. A level curve has no hand, since it turns the other way
 // from its other end. A curved ramp's hand is the way that it turns as it climbs. A crossing's is
-// the way that its second route is turned from its first.
+// the way that its second route is turned from its first, and a slip is laid out as a left one.
 pub type Shape =
   | straight(length: Length)
   | curve(radius: Length, angle: Angle)
@@ -29,6 +39,7 @@ pub type Shape =
   | ramp(length: Length, rise: Length)
   | curved_ramp(radius: Length, angle: Angle, rise: Length, hand: Hand)
   | crossing(first: Length, second: Length, angle: AngleUpTo90, hand: Hand)
+  | double_slip(Slip)
 
 // A center line from one of a shape's ends to a later one. A train can follow it either way.
 pub data Route { from: Size = 0, to: Size = 1, course: Course, rise: Int = 0 }
@@ -42,13 +53,15 @@ const max_chord_angle = 5 * degree
 
 // A train can get from one of these ends to the other without leaving the piece. It can't go from
 // one of a switch's legs to the other. A crossing's routes start side by side at ends 0 and 1, and
-// lead straight across to 2 and 3.
+// lead straight across to 2 and 3. A slip's curves lead from each of those starts to the other's
+// far end.
 pub spec fn can_drive(shape: Shape, entry: Int, exit: Int) -> Bool {
   ends = (min(entry, exit), max(entry, exit))
   match shape {
     :straight(_) | :curve(_, _) | :ramp(_, _) | :curved_ramp(_, _, _, _) => ends == (0, 1)
     :switch(_, _, _, _) => ends == (0, 1) or ends == (0, 2)
     :crossing(_, _, _, _) => ends == (0, 2) or ends == (1, 3)
+    :double_slip(_) => 0 <= ends.0 <= 1 and 2 <= ends.1 <= 3
   }
 }
 
@@ -73,6 +86,13 @@ pub fn Shape.routes(self) -> List<Route> {
     :ramp(length, rise) => [Route { course: :line(length), rise }]
     :curved_ramp(radius, angle, rise, hand) => [Route { course: :arc(radius, angle, hand), rise }]
     :crossing(first, second, _, _) => straights_across(first, second)
+    :double_slip(Slip { length, angle }) => {
+      radius = slip_radius(length, angle)
+      straights_across(length, length) + [
+        Route { from: 0, to: 3, course: :arc(radius, angle, :left) },
+        Route { from: 1, to: 2, course: :arc(radius, angle, :right) },
+      ]
+    }
   }
 }
 
@@ -81,25 +101,34 @@ fn straights_across(first: Length, second: Length) -> List<Route> {
 }
 
 // Returns the step from a piece's origin to the start of its second route, if that crosses the
-// first. They meet at their middles.
+// first.
 fn Shape.second_start(self) -> Pose? {
-  :crossing(first, second, angle, hand) = self else return none
-  middle = Pose { point: Point { x: first / 2, y: 0 }, heading: heading_of(hand.sign * angle) }
+  match self {
+    :crossing(first, second, angle, hand) => start_across(first, second, hand.sign * angle)
+    :double_slip(slip) => start_across(slip.length, slip.length, slip.angle)
+    else => none
+  }
+}
+
+// The two straights meet at their middles.
+fn start_across(first: Length, second: Length, turn: Int) -> Pose {
+  middle = Pose { point: Point { x: first / 2, y: 0 }, heading: heading_of(turn) }
   middle.then(Pose { point: Point { x: -second / 2, y: 0 } })
 }
 
 pub table Shape.end_count(self) -> Size {
   :crossing(_, _, _, _) => 4
+  :double_slip(_)       => 4
   :switch(_, _, _, _)   => 3
   else                  => 2
 }
 
 // Returns how many of the first ends it's worth laying the shape by. A straight is the same from
-// both, and a crossing is the same from both ends of a route.
+// both, and a crossing or a slip is the same from both ends of a straight.
 pub fn Shape.entry_count(self) -> Size {
   match self {
     :straight(_) => 1
-    :crossing(_, _, _, _) => 2
+    :crossing(_, _, _, _) | :double_slip(_) => 2
     else => @end_count()
   }
 }
@@ -155,6 +184,7 @@ pub fn Shape.label(self) -> Text {
       "Ramp {hand.letter} {arc_text(radius, angle)} +{length_text(rise)}"
     :crossing(first, second, angle, hand) =>
       "Crossing {hand.letter} {length_text(first)} × {length_text(second)} {angle_text(angle)}°"
+    :double_slip(slip) => "Double slip {length_text(slip.length)} {angle_text(slip.angle)}°"
   }
 }
 

@@ -1,5 +1,5 @@
 import ./geometry { Heading }
-import ./samples { crossing, curve, pose, ramp, straight, switch }
+import ./samples { crossing, curve, pose, ramp, slip, straight, switch }
 
 test "the ends of a piece face away from it" {
   expect straight.ends(pose(10, 20, 5, 90)) == [pose(10, 20, 5, 270), pose(10, 220, 5, 90)]
@@ -31,6 +31,21 @@ test "a crossing only leads straight across" {
   (entry, exit) = (each(0..4), each(0..4))
   expect crossing.has_route(entry, exit) == ((entry - exit).abs() == 2)
   expect crossing.far_end(entry) == (entry + 2) % 4
+}
+
+test "a slip leads from either end on one side to either on the other" {
+  (entry, exit) = (each(0..4), each(0..4))
+  expect slip.has_route(entry, exit) == ((entry < 2) != (exit < 2))
+  expect slip.far_end(entry) == (entry + 2) % 4
+}
+
+test "every route arrives at its end, and faces the same way" (shape: Shape, heading: Heading) {
+  ends = shape.ends(Pose { ..no_step, heading })
+  for route in shape.routes() {
+    arrival = route.end(ends[route.from].reversed())
+    expect arrival.heading == ends[route.to].heading
+    expect arrival.point.distance_to(ends[route.to].point) <= 5
+  }
 }
 
 test "a piece has no way in but those that are offered" (shape: Shape) {
@@ -81,7 +96,21 @@ fn true_place(shape: Shape, route: Size, share: F64) -> (F64, F64, F64) {
     :curved_ramp(radius, angle, rise, hand) => place_on_arc(radius, angle, rise, hand, share)
     :crossing(first, _, _, _) if route == 0 => (F64(first) * share, 0.0, 0.0)
     :crossing(first, second, angle, hand) => place_across(first, second, hand.sign * angle, share)
+    :double_slip(Slip { length, angle }) => place_on_slip(length, angle, route, share)
   }
+}
+
+// The second curve is the first, turned half around the slip's middle.
+fn place_on_slip(length: Int, angle: Int, route: Size, share: F64) -> (F64, F64, F64) {
+  if route == 0 { return (F64(length) * share, 0.0, 0.0) }
+  if route == 1 { return place_across(length, length, angle, share) }
+
+  // The first curve starts along the x axis, and ends where the second straight does.
+  (far_x, far_y, _) = place_across(length, length, angle, 1.0)
+  radius = (far_x * far_x + far_y * far_y) / (2.0 * far_y)
+  turn = (F64(angle) / 1000.0 * if route == 2 { share } else { 1.0 - share }).to_radians()
+  (x, y) = (radius * turn.sin(), radius * (1.0 - turn.cos()))
+  if route == 2 { (x, y, 0.0) } else { (F64(length) - x, -y, 0.0) }
 }
 
 fn place_across(first: Int, second: Int, angle: Int, share: F64) -> (F64, F64, F64) {
@@ -118,4 +147,5 @@ test "a label gives every measurement" {
   expect [straight, curve, switch, ramp].map(shape => shape.label())
     == ["Straight 200", "Curve R400 45°", "Switch R 200 R400 30°", "Ramp 200 +30"]
   expect crossing.label() == "Crossing L 168 × 181 22.5°"
+  expect slip.label() == "Double slip 188.3 24.3°"
 }

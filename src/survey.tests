@@ -1,7 +1,7 @@
 import ./geometry { Heading, Point, no_step }
 import ./plan { Part, Piece }
 import ./samples { lay_only, lay_run, plan_of, plan_with_box, pose, square_crossing }
-import ./shapes { Course, Route, Shape, max_length }
+import ./shapes { Course, Route, Shape, Slip, max_length }
 import ./units { degree, millimeter }
 
 fn marked(survey: Survey) -> Int { survey.count_pieces(piece => survey.lacks_headroom(piece)) }
@@ -141,9 +141,17 @@ test "a crossing's second route can hang over the table's edge" {
   expect off_table(survey_of([(square_crossing, pose(500, 91))])) == 0
 }
 
+test "track across a slip's curve is marked, where a plain crossing has no track" {
+  across = (Shape.straight(20 * millimeter), pose(767, 555))
+  slip = Shape.double_slip(Slip { length: 600 * millimeter, angle: 45 * degree })
+  plain = Shape.crossing(600 * millimeter, 600 * millimeter, 45 * degree, :left)
+  expect marked(survey_of([(slip, pose(500, 500)), across])) == 1
+  expect marked(survey_of([(plain, pose(500, 500)), across])) == 0
+}
+
 type Width = Int where 5 <= it <= 50
 
-// Each piece's routes are well apart over their last fifth.
+// Each piece's routes are well apart over their last fifth, except for the slip's.
 const every_kind: List<Shape> = [
   :straight(400 * millimeter),
   :curve(400 * millimeter, 60 * degree),
@@ -154,7 +162,11 @@ const every_kind: List<Shape> = [
   :curved_ramp(400 * millimeter, 60 * degree, 30 * millimeter, :right),
   :crossing(400 * millimeter, 500 * millimeter, 60 * degree, :left),
   :crossing(500 * millimeter, 400 * millimeter, 90 * degree, :right),
+  :double_slip(Slip { length: 400 * millimeter, angle: 45 * degree }),
 ]
+
+// This one's four routes are well apart just past their middles.
+const long_slip = Shape.double_slip(Slip { length: 2400 * millimeter, angle: 45 * degree })
 
 // The place that's this far along the true route, and this far to its left. It uses no chords.
 fn beside(route: Route, ends: [Pose], percent: Int, offset: Int) -> Pose {
@@ -174,10 +186,11 @@ test "every route of every kind of piece needs headroom out to the chosen width,
   width: Width,
   heading: Heading,
 ) {
-  (shape, origin) = (each(every_kind), Pose { ..no_step, heading })
+  (kind, origin) = (each(every_kind), Pose { ..no_step, heading })
+  (shape, percent) = if kind is :double_slip(_) { (long_slip, 60) } else { (kind, 90) }
   (side, margin) = (each(-1, 1), each(-1, 1))
   for route in shape.routes() {
-    place = beside(route, shape.ends(origin), 90, side * (width + margin) * millimeter)
+    place = beside(route, shape.ends(origin), percent, side * (width + margin) * millimeter)
     pieces = [(shape, origin), (Shape.straight(5 * millimeter), place)]
     expect survey_with_width(width, pieces).lacks_headroom(1) == (margin < 0)
     expect survey_with_width(width, pieces.reversed()).lacks_headroom(1) == (margin < 0)

@@ -54,4 +54,6 @@ pub table direction(shape: Shape, entry: Size) -> Str {
   :curved_ramp(_, _, _, :right) | _ => "down to the left"
   :crossing(_, _, _, _)         | 0 => "by its first route"
   :crossing(_, _, _, _)         | _ => "by its second route"
+  :double_slip(_)               | 0 => "crossing to the left"
+  :double_slip(_)               | _ => "crossing to the right"
 }
