@@ -55,12 +55,20 @@ test "plain track on any end of a piece with several routes isn't marked, whatev
   heading: Heading,
   slack: Slack,
 ) {
-  (shape, plain) = (each(samples.crossing, samples.slip), each(straight, curve))
+  (shape, plain) =
+    (each(samples.crossing, samples.slip, samples.curved_switch), each(straight, curve))
   origin = Pose { point: no_step.point, heading }
   for end in shape.ends(origin) {
     pieces = [(shape, origin), (plain, end)]
     expect marks_of(pieces, slack) == [] and marks_of(pieces.reversed(), slack) == []
   }
+}
+
+test "track on a curved switch's points isn't marked, however short its lead" (heading: Heading) {
+  shape = samples.curved_switch_with(each(1, 1000, millimeter / 10, millimeter), each(Hand.all))
+  origin = Pose { point: no_step.point, heading }
+  pieces = [(shape, origin), (curve, curve.origin_against(each(0, 1), origin.reversed()))]
+  expect marks_of(pieces, Slack { position: 0 }) == []
 }
 
 test "ends may overlap by the slack, and no more" {

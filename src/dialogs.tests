@@ -1,5 +1,5 @@
 import ./plan { Part, Plan }
-import ./samples { crossing, plan_of, slip }
+import ./samples { crossing, curved_switch, plan_of, slip }
 import ./typing { Desk, after_typing, clear, down, escape, left, right }
 import ./units { degree, millimeter }
 
@@ -105,4 +105,24 @@ test "a slip whose curves are too flat is refused, until its angle is changed" {
   expect is_refused(desk, "radius would be over 10 m. Enter a larger angle.")
   desk.press("{clear}6\r")
   expect desk.plan().part(1).title() == "Double slip 1000 6°"
+}
+
+test "a curved switch is entered by its two arcs and its lead" {
+  desk = after_entering(:curved_switch, ["360", "30", "77.5", "360", "30", "1"])
+  expect desk.plan().part(1).shape == curved_switch
+  expect is_refused(
+    after_entering(:curved_switch, ["360", "90.001"]),
+    "Inner angle: enter 0.001 to 90 °",
+  )
+  expect is_refused(
+    after_entering(:curved_switch, ["360", "90", "0", "400", "90.001"]),
+    "Outer angle: enter 0.001 to 90 °",
+  )
+}
+
+test "a curved switch is refused if its outer route doesn't leave the inner one" {
+  tighter = after_entering(:curved_switch, ["360", "30", each("0", "77.5"), "359", "30", "1"])
+  expect is_refused(tighter, "The outer radius can't be below the inner radius.")
+  same = after_entering(:curved_switch, ["360", "30", "0", "360", "30", "1"])
+  expect is_refused(same, "With equal radii, the lead has to be more than 0.")
 }

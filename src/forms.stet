@@ -2,7 +2,8 @@
 import ./joints { Slack, max_slack_angle, max_slack_distance }
 import ./plan { Part, PartId, Settings, max_count, max_table_side, min_table_side }
 import ./shapes {
-  Hand, Shape, Slip, max_angle, max_length, max_slip_angle, min_length, right_angle, slip_radius,
+  CurvedSwitch, Hand, Shape, Slip, max_angle, max_length, max_slip_angle, min_length, right_angle,
+  slip_radius,
 }
 import ./units { angle_text, length_text, parse_angle, parse_length }
 
@@ -21,6 +22,11 @@ pub table Field  | label: Str       | unit: Unit   | low: Int       | high: Int 
   second_length  | "Second length"  | :millimeters | min_length     | max_length
   crossing_angle | "Angle"          | :degrees     | 1              | right_angle
   slip_angle     | "Angle"          | :degrees     | 1              | max_slip_angle
+  inner_radius   | "Inner radius"   | :millimeters | min_length     | max_length
+  inner_angle    | "Inner angle"    | :degrees     | 1              | right_angle
+  lead           | "Lead"           | :millimeters | 0              | max_length
+  outer_radius   | "Outer radius"   | :millimeters | min_length     | max_length
+  outer_angle    | "Outer angle"    | :degrees     | 1              | right_angle
   owned          | "How many"       | :pieces      | 0              | max_count
   table_width    | "Table width"    | :millimeters | min_table_side | max_table_side
   table_depth    | "Table depth"    | :millimeters | min_table_side | max_table_side
@@ -56,8 +62,10 @@ pub fn Invalid.message(self) -> Text {
 }
 
 // Measurements that are each in their range, and don't go together. `field` is the one to change.
-pub table Mismatch | field: Field | message: Str {
-  slip_too_flat    | :slip_angle  | "Its curves' radius would be over 10 m. Enter a larger angle."
+pub table Mismatch | field: Field  | message: Str {
+  slip_too_flat    | :slip_angle   | "Its curves' radius would be over 10 m. Enter a larger angle."
+  outer_too_tight  | :outer_radius | "The outer radius can't be below the inner radius."
+  legs_never_part  | :lead         | "With equal radii, the lead has to be more than 0."
 }
 
 pub type Entries { texts: Map<Field, Text> }
@@ -76,24 +84,26 @@ fn Entries.number(self, field: Field) -> Int {
   number
 }
 
-pub table Kind | title: Str    | has_hand: Bool {
-  straight     | "Straight"    | false
-  curve        | "Curve"       | false
-  switch       | "Switch"      | true
-  ramp         | "Ramp"        | false
-  curved_ramp  | "Curved ramp" | true
-  crossing     | "Crossing"    | true
-  double_slip  | "Double slip" | false
+pub table Kind  | title: Str      | has_hand: Bool {
+  straight      | "Straight"      | false
+  curve         | "Curve"         | false
+  switch        | "Switch"        | true
+  ramp          | "Ramp"          | false
+  curved_ramp   | "Curved ramp"   | true
+  crossing      | "Crossing"      | true
+  double_slip   | "Double slip"   | false
+  curved_switch | "Curved switch" | true
 }
 
 pub table Kind.fields(self) -> List<Field> {
-  :straight    => [:length, :owned]
-  :curve       => [:radius, :angle, :owned]
-  :switch      => [:length, :radius, :angle, :owned]
-  :ramp        => [:length, :rise, :owned]
-  :curved_ramp => [:radius, :angle, :rise, :owned]
-  :crossing    => [:first_length, :second_length, :crossing_angle, :owned]
-  :double_slip => [:length, :slip_angle, :owned]
+  :straight      => [:length, :owned]
+  :curve         => [:radius, :angle, :owned]
+  :switch        => [:length, :radius, :angle, :owned]
+  :ramp          => [:length, :rise, :owned]
+  :curved_ramp   => [:radius, :angle, :rise, :owned]
+  :crossing      => [:first_length, :second_length, :crossing_angle, :owned]
+  :double_slip   => [:length, :slip_angle, :owned]
+  :curved_switch => [:inner_radius, :inner_angle, :lead, :outer_radius, :outer_angle, :owned]
 }
 
 // `id` is none for a part that isn't in the box yet.
@@ -116,7 +126,10 @@ pub fn PartForm.of(id: PartId, part: Part) -> PartForm {
     entries: Entries.of(numbers + [(:owned, part.owned)]),
   }
 
-  if part.shape is :switch(_, _, _, hand) | :curved_ramp(_, _, _, hand) | :crossing(_, _, _, hand) {
+  if part.shape is :switch(_, _, _, hand)
+      | :curved_ramp(_, _, _, hand)
+      | :crossing(_, _, _, hand)
+      | :curved_switch(CurvedSwitch { hand, .. }) {
     form.hand = hand
   }
 
@@ -135,6 +148,16 @@ fn measurements(shape: Shape) -> (Kind, List<(Field, Int)>) {
     :crossing(first, second, angle, _) =>
       (:crossing, [(:first_length, first), (:second_length, second), (:crossing_angle, angle)])
     :double_slip(slip) => (:double_slip, [(:length, slip.length), (:slip_angle, slip.angle)])
+    :curved_switch(legs) => (
+      :curved_switch,
+      [
+        (:inner_radius, legs.inner_radius),
+        (:inner_angle, legs.inner_angle),
+        (:lead, legs.lead),
+        (:outer_radius, legs.outer_radius),
+        (:outer_angle, legs.outer_angle),
+      ],
+    )
   }
 }
 
@@ -158,6 +181,7 @@ pub fn PartForm.part(self) -> Part {
       @hand,
     )
     :double_slip => :double_slip(typed.slip())
+    :curved_switch => :curved_switch(typed.curved_switch(@hand))
   }
 
   Part { shape, owned: typed.number(:owned), name: @name.trim() }
@@ -167,6 +191,16 @@ fn Entries.slip(self) -> Slip {
   (length, angle) = (@number(:length), @number(:slip_angle))
   if slip_radius(length, angle) > max_length { fail Mismatch.slip_too_flat }
   Slip { length, angle }
+}
+
+fn Entries.curved_switch(self, hand: Hand) -> CurvedSwitch {
+  (inner_radius, lead, outer_radius) =
+    (@number(:inner_radius), @number(:lead), @number(:outer_radius))
+  if outer_radius < inner_radius { fail Mismatch.outer_too_tight }
+  if outer_radius == inner_radius and lead == 0 { fail Mismatch.legs_never_part }
+
+  (inner_angle, outer_angle) = (@number(:inner_angle), @number(:outer_angle))
+  CurvedSwitch { inner_radius, inner_angle, lead, outer_radius, outer_angle, hand }
 }
 
 pub const settings_fields: List<Field> = [

@@ -40,6 +40,8 @@ test "every field's range is one that its type allows" {
   form = PartForm { kind: each(Kind.all), entries }
   if form.kind is :double_slip {
     expect form.part() fails Mismatch.slip_too_flat
+  } else if form.kind is :curved_switch and not is_high {
+    expect form.part() fails Mismatch.legs_never_part
   } else {
     expect form.part() succeeds
   }

@@ -1,6 +1,7 @@
 import ./plan { Part, Plan }
 import ./samples {
-  crossing, curves, lay_only, lay_run, plan_of, plan_with_box, plan_with_open_end, pose, slip,
+  crossing, curved_switch, curves, lay_only, lay_run, plan_of, plan_with_box, plan_with_open_end,
+  pose, slip,
 }
 import ./typing { Desk, after_typing, down, left, right, up }
 import ./units { millimeter }
@@ -120,6 +121,20 @@ test "a slip is laid with its other straight to the left or the right" {
     "(508.34, 538.74), facing 155.7°",
     "(679.96, 461.26), facing 335.7°",
   ]
+}
+
+test "a curved switch is laid by its points or either leg" {
+  plan = plan_with_open_end([curved_switch])
+  expect after_typing(plan, each("", "fff")).screen.contains("points first")
+  expect open_ends_by_tab(after_typing(plan, " "))
+    == ["(680, 548.23), facing 30°", "(757.5, 548.23), facing 30°"]
+
+  expect after_typing(plan, "f").screen.contains("inner leg first")
+  expect open_ends_by_tab(after_typing(plan, "f "))[0] == "(680, 451.77), facing 330°"
+
+  expect after_typing(plan, "ff").screen.contains("outer leg first")
+  expect open_ends_by_tab(after_typing(plan, "ff "))
+    == ["(747.12, 413.02), facing 330°", "(567.12, 461.25), facing 180°"]
 }
 
 test "the track on all four ends of a crossing is one run, with nothing marked" {

@@ -104,6 +104,27 @@ test "a failed save is flagged and tried again, and the plan is printed if all e
   })
 }
 
+// Its inner radius is 360 mm, and it has no lead.
+fn with_curved_switch(outer_radius: Int) -> Text {
+  `{"parts":[[1,{"shape":{"curved_switch":{"inner_radius":360000000,"inner_angle":30000,"lead":0,`
+    + `"outer_radius":`
+    + "{outer_radius}"
+    + `,"outer_angle":30000,"hand":"left"}},"owned":1}]]}`
+}
+
+test "a curved switch with no lead is the same when its file is opened again" with scenarios {
+  scenarios.run(main, autostart: false, () => {
+    first = start_planner()
+    first.type_text("a" + "\x1b[C".repeat(7) + "\r360\r30\r0\r437.5\r30\r1\rq")
+    expect first.wait_for_exit(1s) == 0
+    saved = json.decode_saved<Plan>(read_file("plan.json") else panic("it was saved"))
+    expect saved == json.decode_saved<Plan>(with_curved_switch(437_500_000))
+
+    second = start_planner()
+    expect shows(second, "Next: Curved switch L R360 30° /") and shows(second, "0 + R437.5 30°,")
+  })
+}
+
 test "a file that isn't a valid plan is left alone" with scenarios {
   piece = `{"part":1,"origin":{"point":{"x":0,"y":0}}}`
   invalid: List<Text> = [
@@ -114,6 +135,8 @@ test "a file that isn't a valid plan is left alone" with scenarios {
     `{"parts":[[1,{"shape":{"straight":0},"owned":1}]]}`,
     `{"parts":[[1,{"shape":{"crossing":[180000000,180000000,90001,"left"]},"owned":1}]]}`,
     `{"parts":[[1,{"shape":{"double_slip":{"length":1000000000,"angle":5000}},"owned":1}]]}`,
+    with_curved_switch(359_000_000),
+    with_curved_switch(360_000_000),
   ]
 
   scenarios.run(

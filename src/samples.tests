@@ -2,7 +2,7 @@
 import ./geometry { Point, Pose, heading_of }
 import ./joints { Slack }
 import ./plan { Part, PartId, Piece, Plan }
-import ./shapes { Shape, Slip }
+import ./shapes { CurvedSwitch, Hand, Lead, Shape, Slip }
 import ./units { degree, millimeter }
 
 pub const straight = Shape.straight(200 * millimeter)
@@ -12,6 +12,20 @@ pub const ramp = Shape.ramp(200 * millimeter, 30 * millimeter)
 pub const crossing = Shape.crossing(168 * millimeter, 181 * millimeter, 22_500, :left)
 pub const square_crossing = Shape.crossing(180 * millimeter, 180 * millimeter, 90 * degree, :left)
 pub const slip = Shape.double_slip(Slip { length: 188_300_000, angle: 24_300 })
+pub const curved_switch = curved_switch_with(77_500_000, :left)
+
+// Both of its arcs are of 360 mm and 30°.
+pub fn curved_switch_with(lead: Lead, hand: Hand) -> Shape {
+  (radius, angle) = (360 * millimeter, 30 * degree)
+  :curved_switch(CurvedSwitch {
+    inner_radius: radius,
+    inner_angle: angle,
+    lead,
+    outer_radius: radius,
+    outer_angle: angle,
+    hand,
+  })
+}
 
 // Takes millimeters and degrees.
 pub fn pose(x: Int, y: Int, z: Int = 0, degrees: Int = 0) -> Pose {

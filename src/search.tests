@@ -126,7 +126,7 @@ test "a search that's cut short says how far it got" {
 // The ends that a train can enter and leave by. This doesn't ask the shape for its routes.
 fn ways_through(shape: Shape) -> List<(Size, Size)> {
   match shape {
-    :switch(_, _, _, _) => [(0, 1), (1, 0), (0, 2), (2, 0)]
+    :switch(_, _, _, _) | :curved_switch(_) => [(0, 1), (1, 0), (0, 2), (2, 0)]
     :crossing(_, _, _, _) => [(0, 2), (2, 0), (1, 3), (3, 1)]
     :double_slip(_) => [(0, 2), (2, 0), (1, 3), (3, 1), (0, 3), (3, 0), (1, 2), (2, 1)]
     else => [(0, 1), (1, 0)]

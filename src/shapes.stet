@@ -12,6 +12,7 @@ pub const right_angle = 90 * degree
 pub const max_slip_angle = 45 * degree
 
 pub type Length = Int where min_length <= it <= max_length
+pub type Lead = Int where 0 <= it <= max_length
 pub type Angle = Int where 1 <= it <= max_angle
 pub type AngleUpTo90 = Angle where it <= right_angle
 pub type AngleUpTo45 = Angle where it <= max_slip_angle
@@ -29,6 +30,17 @@ pub fn slip_radius(length: Length, angle: AngleUpTo45) -> Int {
   nearest(F64(length) / 2.0 / radians(F64(angle) / 2.0).tan())
 }
 
+// Both routes turn the same way. The outer one runs straight for the lead, and then follows its
+// arc.
+pub data CurvedSwitch {
+  inner_radius: Length,
+  inner_angle: AngleUpTo90,
+  lead: Lead,
+  outer_radius: Length,
+  outer_angle: AngleUpTo90,
+  hand: Hand,
+} where outer_radius > inner_radius or (outer_radius == inner_radius and lead > 0)
+
 // A length is measured as seen from above. A level curve has no hand, since it turns the other way
 // from its other end. A curved ramp's hand is the way that it turns as it climbs. A crossing's is
 // the way that its second route is turned from its first, and a slip is laid out as a left one.
@@ -40,9 +52,11 @@ pub type Shape =
   | curved_ramp(radius: Length, angle: Angle, rise: Length, hand: Hand)
   | crossing(first: Length, second: Length, angle: AngleUpTo90, hand: Hand)
   | double_slip(Slip)
+  | curved_switch(CurvedSwitch)
 
-// A center line from one of a shape's ends to a later one. A train can follow it either way.
-pub data Route { from: Size = 0, to: Size = 1, course: Course, rise: Int = 0 }
+// A center line from one of a shape's ends to a later one. A train can follow it either way. It
+// runs straight for the lead before it takes its course.
+pub data Route { from: Size = 0, to: Size = 1, lead: Lead = 0, course: Course, rise: Int = 0 }
 
 pub type Course = line(length: Length) | arc(radius: Length, angle: Angle, hand: Hand)
 
@@ -59,7 +73,7 @@ pub spec fn can_drive(shape: Shape, entry: Int, exit: Int) -> Bool {
   ends = (min(entry, exit), max(entry, exit))
   match shape {
     :straight(_) | :curve(_, _) | :ramp(_, _) | :curved_ramp(_, _, _, _) => ends == (0, 1)
-    :switch(_, _, _, _) => ends == (0, 1) or ends == (0, 2)
+    :switch(_, _, _, _) | :curved_switch(_) => ends == (0, 1) or ends == (0, 2)
     :crossing(_, _, _, _) => ends == (0, 2) or ends == (1, 3)
     :double_slip(_) => 0 <= ends.0 <= 1 and 2 <= ends.1 <= 3
   }
@@ -93,6 +107,14 @@ pub fn Shape.routes(self) -> List<Route> {
         Route { from: 1, to: 2, course: :arc(radius, angle, :right) },
       ]
     }
+    :curved_switch(legs) => [
+      Route { course: :arc(legs.inner_radius, legs.inner_angle, legs.hand) },
+      Route {
+        to: 2,
+        lead: legs.lead,
+        course: :arc(legs.outer_radius, legs.outer_angle, legs.hand),
+      },
+    ]
   }
 }
 
@@ -120,6 +142,7 @@ pub table Shape.end_count(self) -> Size {
   :crossing(_, _, _, _) => 4
   :double_slip(_)       => 4
   :switch(_, _, _, _)   => 3
+  :curved_switch(_)     => 3
   else                  => 2
 }
 
@@ -185,6 +208,9 @@ pub fn Shape.label(self) -> Text {
     :crossing(first, second, angle, hand) =>
       "Crossing {hand.letter} {length_text(first)} × {length_text(second)} {angle_text(angle)}°"
     :double_slip(slip) => "Double slip {length_text(slip.length)} {angle_text(slip.angle)}°"
+    :curved_switch(legs) =>
+      "Curved switch {legs.hand.letter} {arc_text(legs.inner_radius, legs.inner_angle)}"
+        + " / {length_text(legs.lead)} + {arc_text(legs.outer_radius, legs.outer_angle)}"
   }
 }
 
@@ -196,8 +222,8 @@ fn Route.other_end(self, end: Size) -> Size {
   if end == @from { @to } else { @from }
 }
 
-pub fn Route.length(self) -> Int {
-  match @course {
+fn Course.length(self) -> Int {
+  match self {
     :line(length) => length
     :arc(radius, angle, _) => nearest(F64(radius) * radians(F64(angle)))
   }
@@ -213,15 +239,15 @@ pub fn Route.end(self, origin: Pose) -> Pose {
   origin.then(Pose { point: @point_at(1.0), heading: heading_of(@turn()) })
 }
 
-// `share` runs from 0 at the route's start to 1 at its end.
+// `share` runs from 0 at the end of the lead to 1 at the end of the route.
 fn Route.point_at(self, share: F64) -> Point {
   z = nearest(F64(@rise) * share)
   match @course {
-    :line(length) => Point { x: nearest(F64(length) * share), y: 0, z }
+    :line(length) => Point { x: @lead + nearest(F64(length) * share), y: 0, z }
     :arc(radius, angle, hand) => {
       turn = radians(F64(angle) * share)
       aside = nearest(F64(radius) * (1.0 - turn.cos()))
-      Point { x: nearest(F64(radius) * turn.sin()), y: hand.sign * aside, z }
+      Point { x: @lead + nearest(F64(radius) * turn.sin()), y: hand.sign * aside, z }
     }
   }
 }
@@ -233,8 +259,16 @@ pub fn Route.points(self, ends: [Pose]) -> List<Point> {
   claim result[0] == ends[@from].point and result[result.size - 1] == ends[@to].point
 
   start = ends[@from].reversed()
-  chords = max(@length().ceil_div(max_chord_length), @turn().abs().ceil_div(max_chord_angle))
+  chords = max(@course.length().ceil_div(max_chord_length), @turn().abs().ceil_div(max_chord_angle))
   var points: List<Point> = [start.point]
+
+  // A lead that's shorter than any piece is part of the next chord. By itself it could be too short
+  // to have a direction.
+  lead_chords = if @lead < min_length { 0 } else { @lead.ceil_div(max_chord_length) }
+  for at in 1..lead_chords + 1 {
+    points.push(start.locate(Point { x: @lead * at / lead_chords, y: 0 }))
+  }
+
   for at in 1..chords { points.push(start.locate(@point_at(F64(at) / F64(chords)))) }
   points.push(ends[@to].point)
   points

@@ -1,5 +1,5 @@
 import ./geometry { Heading }
-import ./samples { crossing, curve, pose, ramp, slip, straight, switch }
+import ./samples { crossing, curve, curved_switch, pose, ramp, slip, straight, switch }
 
 test "the ends of a piece face away from it" {
   expect straight.ends(pose(10, 20, 5, 90)) == [pose(10, 20, 5, 270), pose(10, 220, 5, 90)]
@@ -22,9 +22,9 @@ test "a curve turns right from its other end, and a ramp goes down" {
 }
 
 test "a switch leads from its points to either leg, and not from leg to leg" {
-  (entry, exit) = (each(0..3), each(0..3))
-  expect switch.has_route(entry, exit) == ((entry == 0) != (exit == 0))
-  expect switch.far_end(entry) == if entry == 0 { 1 } else { 0 }
+  (shape, entry, exit) = (each(switch, curved_switch), each(0..3), each(0..3))
+  expect shape.has_route(entry, exit) == ((entry == 0) != (exit == 0))
+  expect shape.far_end(entry) == if entry == 0 { 1 } else { 0 }
 }
 
 test "a crossing only leads straight across" {
@@ -85,7 +85,8 @@ test "chords run from end to end, and stay near the arc" (radius: Length, angle:
   }
 }
 
-// The place that's this share of the way along a route, from the shape's measurements alone.
+// The place that's this share of the way along a route, after any lead, from the shape's
+// measurements alone.
 fn true_place(shape: Shape, route: Size, share: F64) -> (F64, F64, F64) {
   match shape {
     :straight(length) => (F64(length) * share, 0.0, 0.0)
@@ -97,6 +98,12 @@ fn true_place(shape: Shape, route: Size, share: F64) -> (F64, F64, F64) {
     :crossing(first, _, _, _) if route == 0 => (F64(first) * share, 0.0, 0.0)
     :crossing(first, second, angle, hand) => place_across(first, second, hand.sign * angle, share)
     :double_slip(Slip { length, angle }) => place_on_slip(length, angle, route, share)
+    :curved_switch(legs) if route == 0 =>
+      place_on_arc(legs.inner_radius, legs.inner_angle, 0, legs.hand, share)
+    :curved_switch(legs) => {
+      (x, y, z) = place_on_arc(legs.outer_radius, legs.outer_angle, 0, legs.hand, share)
+      (F64(legs.lead) + x, y, z)
+    }
   }
 }
 
@@ -134,12 +141,46 @@ test "every route of every shape has its corners on the true track, at the true 
     // In nanometers. A route that starts away from the origin is rounded twice as often.
     tolerance = if route.from == 0 { 2.0 } else { 4.0 }
     points = route.points(shape.ends(origin))
+    lead = if shape is :curved_switch(legs) and number == 1 { legs.lead } else { 0 }
+    on_lead = if lead < millimeter { 0 } else { lead.ceil_div(20 * millimeter) }
     for at, point in points {
-      (ahead, aside, up) = true_place(shape, number, F64(at) / F64(points.size - 1))
+      (ahead, aside, up) = if lead > 0 and at <= on_lead {
+        (F64(lead * at / max(on_lead, 1)), 0.0, 0.0)
+      } else {
+        true_place(shape, number, F64(at - on_lead) / F64(points.size - 1 - on_lead))
+      }
+
       expect (F64(point.x - 123) - (ahead * turn.cos() - aside * turn.sin())).abs() < tolerance
       expect (F64(point.y + 456) - (ahead * turn.sin() + aside * turn.cos())).abs() < tolerance
       expect (F64(point.z - 789) - up).abs() < 1.0
     }
+  }
+}
+
+test "chords stay near a curved switch's outer route, however short its lead" {
+  lead = each(1, millimeter - 1, millimeter, 20 * millimeter, 77_500_000)
+  radius = 230 * millimeter  // Its chords are as long and as sharp as any.
+  shape = Shape.curved_switch(CurvedSwitch {
+    inner_radius: radius,
+    inner_angle: 30 * degree,
+    lead,
+    outer_radius: radius,
+    outer_angle: 89_600,
+    hand: :left,
+  })
+
+  points = shape.routes()[1].points(shape.ends(no_step))
+  for at in 1..points.size {
+    expect points[at].distance_to(points[at - 1]) >= millimeter
+    sum = points[at - 1].plus(points[at])
+    middle = Point { x: sum.x / 2, y: sum.y / 2 }
+    error = if middle.x < lead {
+      middle.y
+    } else {
+      middle.distance_to(Point { x: lead, y: radius }) - radius
+    }
+
+    expect error.abs() < millimeter / 4
   }
 }
 
@@ -148,4 +189,5 @@ test "a label gives every measurement" {
     == ["Straight 200", "Curve R400 45°", "Switch R 200 R400 30°", "Ramp 200 +30"]
   expect crossing.label() == "Crossing L 168 × 181 22.5°"
   expect slip.label() == "Double slip 188.3 24.3°"
+  expect curved_switch.label() == "Curved switch L R360 30° / 77.5 + R360 30°"
 }

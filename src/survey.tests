@@ -1,7 +1,7 @@
 import ./geometry { Heading, Point, no_step }
 import ./plan { Part, Piece }
 import ./samples { lay_only, lay_run, plan_of, plan_with_box, pose, square_crossing }
-import ./shapes { Course, Route, Shape, Slip, max_length }
+import ./shapes { Course, CurvedSwitch, Route, Shape, Slip, max_length }
 import ./units { degree, millimeter }
 
 fn marked(survey: Survey) -> Int { survey.count_pieces(piece => survey.lacks_headroom(piece)) }
@@ -163,7 +163,18 @@ const every_kind: List<Shape> = [
   :crossing(400 * millimeter, 500 * millimeter, 60 * degree, :left),
   :crossing(500 * millimeter, 400 * millimeter, 90 * degree, :right),
   :double_slip(Slip { length: 400 * millimeter, angle: 45 * degree }),
+  :curved_switch(wide_legs),
+  :curved_switch(CurvedSwitch { ..wide_legs, lead: 0, hand: :right }),
 ]
+
+const wide_legs = CurvedSwitch {
+  inner_radius: 300 * millimeter,
+  inner_angle: 90 * degree,
+  lead: 100 * millimeter,
+  outer_radius: 700 * millimeter,
+  outer_angle: 45 * degree,
+  hand: :left,
+}
 
 // This one's four routes are well apart just past their middles.
 const long_slip = Shape.double_slip(Slip { length: 2400 * millimeter, angle: 45 * degree })
@@ -179,7 +190,7 @@ fn beside(route: Route, ends: [Pose], percent: Int, offset: Int) -> Pose {
     :arc(radius, angle, hand) => :arc(radius, angle * percent / 100, hand)
   }
 
-  Route { course, rise: route.rise * percent / 100 }.end(start).then(aside)
+  Route { lead: route.lead, course, rise: route.rise * percent / 100 }.end(start).then(aside)
 }
 
 test "every route of every kind of piece needs headroom out to the chosen width, and no further" (
@@ -195,6 +206,13 @@ test "every route of every kind of piece needs headroom out to the chosen width,
     expect survey_with_width(width, pieces).lacks_headroom(1) == (margin < 0)
     expect survey_with_width(width, pieces.reversed()).lacks_headroom(1) == (margin < 0)
   }
+}
+
+test "a curved switch's lead has the chosen width too" (width: Width) {
+  shape = Shape.curved_switch(CurvedSwitch { ..wide_legs, lead: 800 * millimeter })
+  margin = each(-1, 1)
+  beside_lead = (Shape.straight(5 * millimeter), pose(600, each(-1, 1) * (width + margin)))
+  expect survey_with_width(width, [(shape, no_step), beside_lead]).lacks_headroom(1) == (margin < 0)
 }
 
 // Returns a rectangle around both edges of each of the piece's routes.
@@ -277,6 +295,11 @@ test "the widest track can cross itself" {
   var plan = plan_of("SSSLLLLLLSSS")
   plan.settings.track_width = max_length
   expect marked(Survey.of(plan)) > 0
+}
+
+test "no piece marks itself, and each kind is marked if it's laid twice in one place" {
+  piece = (each(every_kind), pose(1000, 600))
+  expect marked(survey_of([piece])) == 0 and marked(survey_of([piece, piece])) == 1
 }
 
 test "any piece that's laid twice in one place is marked, whatever the settings" (

@@ -56,4 +56,7 @@ pub table direction(shape: Shape, entry: Size) -> Str {
   :crossing(_, _, _, _)         | _ => "by its second route"
   :double_slip(_)               | 0 => "crossing to the left"
   :double_slip(_)               | _ => "crossing to the right"
+  :curved_switch(_)             | 0 => "points first"
+  :curved_switch(_)             | 1 => "inner leg first"
+  :curved_switch(_)             | _ => "outer leg first"
 }
