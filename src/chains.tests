@@ -1,4 +1,4 @@
-import ./samples { curve, plan_with_box, pose }
+import ./samples { crossing, curve, curved_switch, plan_with_box, plan_with_open_end, pose, slip }
 import ./units { millimeter }
 
 fn grown(plan: Plan, length: Int) -> Chains {
@@ -11,6 +11,12 @@ test "a straight goes one way, a curve or a ramp two, and a switch four" {
   expect grown(plan_with_box(1, 0), 1).count(1) == 1
   expect grown(plan_with_box(0, 1, 0, 1), 1).count(1) == 4
   expect grown(plan_with_box(0, 0, 1), 1).count(1) == 4
+}
+
+test "a crossing goes two ways, and a slip or a curved switch four" {
+  expect [crossing, slip, curved_switch].map(
+    shape => grown(plan_with_open_end([shape]), 1).count(1)
+  ) == [2, 4, 4]
 }
 
 test "chains stop where the box runs out" {

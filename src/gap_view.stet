@@ -40,7 +40,7 @@ pub fn picking_keys(edit app: App) {
 pub fn choosing_panel(edit app: App, gap: Gap) {
   runs = gap.outcome.suggestions
   ui.panel("Runs from A to B", height: :fill, () => {
-    chosen = gap.chosen() else return ui.text(nothing_found(gap.outcome.tried_length))
+    chosen = gap.chosen() else return ui.text(nothing_found(gap))
     row = ui.list("runs", runs.size, gap.row, height: :fixed(runs.size), at => run_label(runs[at]))
     if row != gap.row { app.choose_run(row) }
 
@@ -49,8 +49,13 @@ pub fn choosing_panel(edit app: App, gap: Gap) {
   })
 }
 
-fn nothing_found(tried_length: Int) -> Text {
-  "No run of up to {wording.piece_count(tried_length)} from the box closes this gap. More pieces or more slack may help."
+// A loop that comes back over its own crossing or slip might close the gap, and isn't tried.
+fn nothing_found(gap: Gap) -> Text {
+  could_cross =
+    gap.plan.parts.any((id, part) => part.shape.end_count() == 4 and gap.plan.spare(id) > 0)
+  proviso = if could_cross { " by passing through each piece once" } else { "" }
+  "No run of up to {wording.piece_count(gap.outcome.tried_length)} from the box closes this gap{proviso}."
+    + " More pieces or more slack may help."
 }
 
 fn run_label(run: Suggestion) {

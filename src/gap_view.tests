@@ -1,6 +1,10 @@
 import json
-import ./samples { lay_run, plan_of, plan_with_box, pose, switches }
-import ./typing { after_typing, down, escape }
+import ./plan { Part }
+import ./samples {
+  curves, lay_run, plan_of, plan_with_box, pose, ramps, slip, square_crossing, straight, straights,
+  switches,
+}
+import ./typing { Desk, after_typing, down, escape }
 
 test "a gap is measured, searched and closed, and that's one step to undo" {
   plan = plan_of("SLLLLSL")
@@ -38,6 +42,22 @@ test "it says so if the box can't close the gap" {
   expect desk.screen.contains("No run of up to 12 pieces")
   desk.press(escape)
   expect desk.app.mode is :laying and desk.plan() == plan
+}
+
+// Returns the side panel's words, without its line breaks.
+fn panel_text(desk: Desk) -> Text {
+  desk.screen.lines().filter_map(line => line.cut_text("││").1?.trim_suffix("│").trim()).join(" ")
+}
+
+test "if a crossing or a slip is spare, finding nothing says that each piece is passed once" {
+  var plan = plan_of("S")
+  plan.change_part(straights, Part { shape: straight, owned: 1 })
+  for part in [curves, switches, ramps] { plan.remove_part(part) }
+  owned = each(0, 1)
+  _ = plan.add_part(Part { shape: each(square_crossing, slip), owned })
+  ending = if owned > 0 { "gap by passing through each piece once. More" } else { "gap. More" }
+  expect panel_text(after_typing(plan, "g\r"))
+    .starts_with("No run of up to 12 pieces from the box closes this {ending}")
 }
 
 test "a gap needs two open ends" {

@@ -115,3 +115,18 @@ pub fn plan_with_open_end(spares: [Shape]) -> Plan {
   lay_only(edit plan, straight, pose(300, 500))
   plan
 }
+
+// A level figure eight, whose first piece is its crossing. The box has nothing to spare.
+pub fn figure_eight_plan() -> Plan {
+  var plan = Plan.new()
+  _ = plan.add_part(Part { shape: :straight(270 * millimeter), owned: 4 })
+  _ = plan.add_part(Part { shape: :curve(360 * millimeter, 30 * degree), owned: 18 })
+  origin = pose(1200, 600, 0, 45).then(pose(-90, 0))
+  lay_only(edit plan, square_crossing, origin)
+  for end in square_crossing.ends(origin) {
+    if end.heading == 45 * degree { _ = lay_run(edit plan, end, "SRRRRRRRRRS") }
+    if end.heading == 135 * degree { _ = lay_run(edit plan, end, "SLLLLLLLLLS") }
+  }
+
+  plan
+}

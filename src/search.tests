@@ -1,7 +1,8 @@
 import ./geometry { Heading, Point, heading_of, no_step }
 import ./plan { Part }
 import ./samples {
-  curves, lay_run, plan_with_box, plan_with_slim_switch, pose, ramps, straights, switches,
+  curves, figure_eight_plan, lay_only, lay_run, plan_with_box, plan_with_open_end,
+  plan_with_slim_switch, pose, ramps, slip, straight, straights, switches,
 }
 import ./shapes { Hand, Shape }
 import ./units { degree, millimeter }
@@ -123,6 +124,69 @@ test "a search that's cut short says how far it got" {
   expect close_loop(plan, Effort { max_work: 9 }) == Outcome { suggestions: [], tried_length: 4 }
 }
 
+test "a figure eight's crossing is found between ends that face each other, and no others" {
+  var plan = figure_eight_plan()
+  part = plan.pieces[0].part
+  plan.take_up(0)
+  survey = Survey.of(plan)
+  ends = survey.open_ends()
+  expect ends.size == 4
+
+  from = ends[each(0..4)]
+  for to in ends.filter(end => end != from) {
+    runs = close_gap(plan, survey, from, to).suggestions
+    if survey.pose(from).heading != survey.pose(to).reversed().heading {
+      expect runs.is_empty()
+      continue
+    }
+
+    expect runs.map(run => parts_of(run)) == [[part]] and runs[0].troubled == 0
+    var closed = copy plan
+    closed.lay(runs[0].pieces)
+    expect Survey.of(closed).open_ends().is_empty()
+  }
+}
+
+// Searches from (500, 500), facing 0°, to an open end whose place is given in micrometers.
+fn runs_to(x: Int, y: Int, heading: Heading, spares: [Shape]) -> List<List<PartId>> {
+  var plan = plan_with_open_end(spares)
+  lay_only(
+    edit plan,
+    straight,
+    Pose { point: Point { x: 1000 * x, y: 1000 * y }, heading }.reversed(),
+  )
+  outcome =
+    close_gap(plan, Survey.of(plan), EndId { piece: 0, number: 1 }, EndId { piece: 1, number: 0 })
+  outcome.suggestions.map(run => parts_of(run))
+}
+
+const plain_crossing = Shape.crossing(188_300_000, 188_300_000, 24_300, :left)
+
+test "a run turns either way at a slip, and never at a plain crossing" {
+  (y, heading) = each((538_740, 204_300), (461_260, 155_700))
+  expect runs_to(679_960, y, heading, [plain_crossing]) == []
+  expect runs_to(679_960, y, heading, [slip]) == [[1]]
+}
+
+test "a run doesn't double back within a slip or a curved switch" {
+  shape = each(slip, samples.curved_switch)
+  entry = if shape == slip { each(0..4) } else { each(1, 2) }
+  beside = if shape == slip { [1, 0, 3, 2][entry] } else { 3 - entry }
+  goal = shape.ends(shape.origin_against(entry, pose(500, 500)))[beside].reversed()
+  expect runs_to(goal.point.x / 1000, goal.point.y / 1000, goal.heading, [shape]) == []
+}
+
+test "a straight is preferred to a crossing or a slip that would do its job" {
+  runs =
+    runs_to(688_300, 500_000, 180 * degree, [plain_crossing, slip, Shape.straight(188_300_000)])
+  expect runs[0] == [3] and runs.sorted() == [[1], [2], [3]]
+}
+
+test "a curve is preferred to a curved switch that would do its job" {
+  spares = [samples.curved_switch, Shape.curve(360 * millimeter, 30 * degree)]
+  expect runs_to(680_000, 548_231, 210 * degree, spares) == [[2], [1]]
+}
+
 // The ends that a train can enter and leave by. This doesn't ask the shape for its routes.
 fn ways_through(shape: Shape) -> List<(Size, Size)> {
   match shape {
@@ -190,20 +254,39 @@ test "the search agrees with trying every run" (
 }
 
 const curved_ramps = 5
+const crossings = 6
+const slips = 7
+const curved_switches = 8
 
 // Every way to pass through every kind of piece.
-table Way         | part: PartId | entry: Size | exit: Size {
-  ahead           | straights    | 0           | 1
-  left            | curves       | 0           | 1
-  right           | curves       | 1           | 0
-  main_line       | switches     | 0           | 1
-  branch          | switches     | 0           | 2
-  from_main_line  | switches     | 1           | 0
-  from_branch     | switches     | 2           | 0
-  up              | ramps        | 0           | 1
-  down            | ramps        | 1           | 0
-  up_and_around   | curved_ramps | 0           | 1
-  down_and_around | curved_ramps | 1           | 0
+table Way         | part: PartId    | entry: Size | exit: Size {
+  ahead           | straights       | 0           | 1
+  left            | curves          | 0           | 1
+  right           | curves          | 1           | 0
+  main_line       | switches        | 0           | 1
+  branch          | switches        | 0           | 2
+  from_main_line  | switches        | 1           | 0
+  from_branch     | switches        | 2           | 0
+  up              | ramps           | 0           | 1
+  down            | ramps           | 1           | 0
+  up_and_around   | curved_ramps    | 0           | 1
+  down_and_around | curved_ramps    | 1           | 0
+  first_across    | crossings       | 0           | 2
+  first_back      | crossings       | 2           | 0
+  second_across   | crossings       | 1           | 3
+  second_back     | crossings       | 3           | 1
+  slip_across     | slips           | 0           | 2
+  slip_back       | slips           | 2           | 0
+  other_across    | slips           | 1           | 3
+  other_back      | slips           | 3           | 1
+  slip_left       | slips           | 0           | 3
+  slip_left_back  | slips           | 3           | 0
+  slip_right      | slips           | 1           | 2
+  slip_right_back | slips           | 2           | 1
+  inner           | curved_switches | 0           | 1
+  from_inner      | curved_switches | 1           | 0
+  outer           | curved_switches | 0           | 2
+  from_outer      | curved_switches | 2           | 0
 }
 
 type Ways = List<Way> where 1 <= it.size <= 4
@@ -215,7 +298,10 @@ const gap_start = EndId { piece: 1, number: 0 }
 fn plan_with_gap(missing: [Way], error: Pose, hand: Hand = :left, heading: Heading = 0) -> Plan {
   var plan = plan_with_box(2, 0)
   shape = Shape.curved_ramp(400 * millimeter, 45 * degree, 20 * millimeter, hand)
-  _ = plan.add_part(Part { shape, owned: 0 })
+  crossing = Shape.crossing(168 * millimeter, 181 * millimeter, 22_500, hand)
+  for each in [shape, crossing, slip, samples.curved_switch_with(77_500_000, hand)] {
+    _ = plan.add_part(Part { shape: each, owned: 0 })
+  }
 
   from = Pose { point: no_step.point, heading }
   var end = from
@@ -271,7 +357,7 @@ test "the search agrees with trying every run, for every kind of piece and at th
   looseness: (Loose, Loose, Loose),
   miss: (Miss, Miss, Miss),
   direction: Heading,
-  extra: [Bool; 5],
+  extra: [Bool; 8],
 ) {
   slack = Slack {
     position: looseness.0 * millimeter,
@@ -283,7 +369,7 @@ test "the search agrees with trying every run, for every kind of piece and at th
   error = Pose { point: offset.rotated(direction), heading: heading_of(miss.1.of(slack.heading)) }
   var plan = plan_with_gap(missing, error, hand, heading)
   plan.settings.slack = slack
-  var spares = List.filled_by(5, at => plan.spare(at + 1) + if extra[at] { 1 } else { 0 })
+  var spares = List.filled_by(8, at => plan.spare(at + 1) + if extra[at] { 1 } else { 0 })
   leave_spare(edit plan, spares)
 
   survey = Survey.of(plan)
@@ -291,8 +377,8 @@ test "the search agrees with trying every run, for every kind of piece and at th
   shortest = [1, 2, 3, 4].first_where(length => can_reach(from, to, length, plan, edit spares))
   expect shortest is not none or [miss.0, miss.1, miss.2].any(each => each.percent.abs() > 100)
 
-  // There are 11 ways through a piece, so this is enough for heads and tails of two.
-  runs = close_gap(plan, survey, gap_start, start, Effort { max_chains: 11 * 11 }).suggestions
+  // The search tries 21 ways through a piece, so this is enough for heads and tails of two.
+  runs = close_gap(plan, survey, gap_start, start, Effort { max_chains: 21 * 21 }).suggestions
   expect runs.map(run => run.pieces.size).filter(size => size <= 4).min() == shortest
 }
 
