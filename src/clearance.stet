@@ -54,6 +54,7 @@ spec fn leads(slabs: [Slab], from: Point, to: Point) -> Bool {
 
 fn slabs_of(routes: [Route], ends: [Pose], width: Length) -> List<Slab> {
   claim every route in routes { covers(result, route.points(ends)) }
+  claim every route in routes { leads(result, ends[route.from].point, ends[route.to].point) }
   claim every slab in result { has_width(slab, width) }
 
   var slabs = List<Slab>()

@@ -189,7 +189,7 @@ pub fn PartForm.part(self) -> Part {
 
 fn Entries.slip(self) -> Slip {
   (length, angle) = (@number(:length), @number(:slip_angle))
-  if slip_radius(length, angle) > max_length { fail Mismatch.slip_too_flat }
+  if slip_radius(length, angle) is none { fail Mismatch.slip_too_flat }
   Slip { length, angle }
 }
 

@@ -1,5 +1,5 @@
 // The shapes that a piece of track can have, and where their ends and center lines are.
-import ./geometry { Point, Pose, heading_of, no_step }
+import ./geometry { Point, Pose, angle_between, heading_of, no_step }
 import ./units { angle_text, degree, half_turn, length_text, meter, millimeter, nearest, radians }
 
 // Garden railways have the largest pieces, and theirs are well under this.
@@ -23,11 +23,13 @@ pub table Hand | sign: Int | letter: Str {
 }
 
 // A crossing of two equal lengths, with a curve on each side.
-pub data Slip { length: Length, angle: AngleUpTo45 } where slip_radius(length, angle) <= max_length
+pub data Slip { length: Length, angle: AngleUpTo45 } where slip_radius(length, angle) is not none
 
-// Returns the radius of the arc that's tangent to both of a slip's straights at their ends.
-pub fn slip_radius(length: Length, angle: AngleUpTo45) -> Int {
-  nearest(F64(length) / 2.0 / radians(F64(angle) / 2.0).tan())
+// Returns the radius of the arc that's tangent to both of a slip's straights at their ends, unless
+// that's too large. It's always more than the length, so it can't be too small.
+pub fn slip_radius(length: Length, angle: AngleUpTo45) -> Length? {
+  radius = F64(length) / 2.0 / radians(F64(angle) / 2.0).tan()
+  Length.of(try radius.round().to_int())
 }
 
 // Both routes turn the same way. The outer one runs straight for the lead, and then follows its
@@ -101,7 +103,7 @@ pub fn Shape.routes(self) -> List<Route> {
     :curved_ramp(radius, angle, rise, hand) => [Route { course: :arc(radius, angle, hand), rise }]
     :crossing(first, second, _, _) => straights_across(first, second)
     :double_slip(Slip { length, angle }) => {
-      radius = slip_radius(length, angle)
+      radius = slip_radius(length, angle) else panic("every slip has one")
       straights_across(length, length) + [
         Route { from: 0, to: 3, course: :arc(radius, angle, :left) },
         Route { from: 1, to: 2, course: :arc(radius, angle, :right) },
@@ -169,11 +171,34 @@ pub fn Shape.far_end(self, entry: Size) -> Size {
   route.other_end(entry)
 }
 
+// A train that enters the piece at one of these poses and leaves at the other hasn't turned at a
+// plain crossing, or doubled back within a slip or a switch.
+spec fn keeps_going(shape: Shape, entry: Pose, exit: Pose) -> Bool {
+  turn = angle_between(entry.reversed().heading, exit.heading)
+  match shape {
+    :crossing(_, _, _, _) => turn == 0
+    :double_slip(slip) => turn == 0 or turn == slip.angle
+    :switch(_, _, angle, _) => turn == 0 or turn == angle
+    :curved_switch(legs) => turn == legs.inner_angle or turn == legs.outer_angle
+    :straight(_) | :curve(_, _) | :ramp(_, _) | :curved_ramp(_, _, _, _) => true
+  }
+}
+
 // Returns the ends of a piece that starts at `origin`. Each faces away from the piece.
 pub fn Shape.ends(self, origin: Pose) -> List<Pose> {
   claim result.size == @end_count() and result[0].point == origin.point
   claim if @end_count() < 4 {
     every route in @routes() { result[route.to] == route.end(origin) }
+  }
+
+  // Each route is tangent to both of its ends.
+  claim every route in @routes() {
+    result[route.to].heading == heading_of(result[route.from].reversed().heading + route.turn())
+  }
+
+  // This goes by the ways that the ends face, so it would catch a mistake in how they're numbered.
+  claim every entry in 0..result.size, exit in 0..result.size {
+    if can_drive(self, entry, exit) { keeps_going(self, result[entry], result[exit]) }
   }
 
   routes = @routes()
