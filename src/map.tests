@@ -1,5 +1,7 @@
 import ./plan { Plan }
-import ./samples { lay_run, plan_of, plan_with_crossings, pose }
+import ./samples { curved_switch_with, lay_only, lay_run, plan_of, plan_with_crossings, pose }
+import ./shapes { Shape, Slip }
+import ./units { millimeter }
 
 fn picture(plan: Plan, overlay: Overlay = Overlay {}, size: (Int, Int) = (48, 12)) -> Text {
   var frame = Frame.new(size)
@@ -27,6 +29,41 @@ test "an oval that lacks a piece is drawn on its table" {
     ⠨                   o⣀⣀⣀⣀⣀⣀⣀⣀⣀⠤⠔⠊              ⠨
     ⠨                                              ⠨
     ⢨⢀⢀⢀⢀⢀⢀⢀⢀⢀⢀⢀⢀⢀⢀⢀⢀⢀⢀⢀⢀⢀⢀⢀⢀⢀⢀⢀⢀⢀⢀⢀⢀⢀⢀⢀⢀⢀⢀⢀⢀⢀⢀⢀⢀⢀⢀⢨
+    """
+}
+
+test "every route of a crossing, a slip and a curved switch is drawn" {
+  var plan = Plan.new()
+  lay_only(
+    edit plan,
+    :crossing(500 * millimeter, 700 * millimeter, 60 * degree, :right),
+    pose(100, 700),
+  )
+  lay_only(
+    edit plan,
+    :double_slip(Slip { length: 1400 * millimeter, angle: 45 * degree }),
+    pose(600, 600),
+  )
+  lay_only(edit plan, curved_switch_with(400 * millimeter, :left), pose(1700, 150))
+  expect picture(plan, size: (72, 18)).trim() == """
+    ⠨⠈⠈⠈⠈⠈⠈⠈⠈⠈⠈⠈⠈⠈⠈⠈⠈⠈⠈⠈⠈⠈⠈⠈⠈⠈⠈⠈⠈⠈⠈⠈⠈⠈⠈⠈⠈⠈⠈⠈⠈⠈⠈⠈⠈⠈⠈⠈⠈⠈⠈⠈⠈⠈⠈⠈⠈⠈⠈⠈⠈⠈⠈⠈⠈⠈⠈⠈⠈⠈⠈⠨
+    ⠨                                                    o                 ⠨
+    ⠨                                                  ⡴⠊                  ⠨
+    ⠨    o⢄                                         ⣀⡴⠊                    ⠨
+    ⠨     ⠈⢆                                     ⣀⠔⡪⠊                      ⠨
+    ⠨       ⢣                                 ⡠⠔⠊⡠⠋                        ⠨
+    ⠨        ⠱⡀                           ⣀⠤⠒⠉ ⡰⠊                          ⠨
+    ⠨  o⠤⠤⠤⠤⠤⠤⠵⡤⠤⠤⠤⠤⠤⠤o             ⢀⣀⠤⠒⠒⠉   ⡤⠊                            ⠨
+    ⠨          ⠘⡄     ⢀⣀⣀⣀⣀⣀⣀⡠⠤⠤⠔⠒⠉⠉⠁      ⡠⠊                              ⠨
+    ⠨           ⠈⢆    o⠉⠉⠉⠉⠉⠉⠉⠉⠉⠉⠉⠉⠉⠉⠉⠉⠉⠉⡩⠋⠉⠉⠉⠉⠉⠉⢉⣉⣉⠭⠝⠛⠛⠋⠉⠉⠉⠉⠉⠉o           ⠨
+    ⠨            ⠈⢢                    ⡠⠊   ⣀⠤⠔⠒⠉⠁                         ⠨
+    ⠨              ⠣⡀                ⡠⠊ ⣀⠤⠒⠉                               ⠨
+    ⠨               o              ⡠⢊⠤⠔⠊                                   ⠨
+    ⠨                            ⡠⡪⠔⠉                                      ⠨
+    ⠨                          ⡠⠟⠉                          o          o   ⠨
+    ⠨                        ⡰⠎                       o⠤⠤⠴⠶⠭⠤⠤⠤⠤⠤⠤⠤⠤⠤⠒⠊⠁   ⠨
+    ⠨                       o                                              ⠨
+    ⢨⢀⢀⢀⢀⢀⢀⢀⢀⢀⢀⢀⢀⢀⢀⢀⢀⢀⢀⢀⢀⢀⢀⢀⢀⢀⢀⢀⢀⢀⢀⢀⢀⢀⢀⢀⢀⢀⢀⢀⢀⢀⢀⢀⢀⢀⢀⢀⢀⢀⢀⢀⢀⢀⢀⢀⢀⢀⢀⢀⢀⢀⢀⢀⢀⢀⢀⢀⢀⢀⢀⢨
     """
 }
 

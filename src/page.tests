@@ -1,5 +1,8 @@
 import ./plan { Part }
-import ./samples { plan_of, plan_with_crossings, straight, straights }
+import ./samples {
+  crossing, curved_switch, lay_only, plan_of, plan_with_crossings, pose, slip, straight, straights,
+}
+import ./shapes { Shape }
 
 fn page_of(plan: Plan) -> Text { html("Attic", plan, Survey.of(plan)).into_text() }
 
@@ -9,6 +12,29 @@ test "each piece has the number of its line in the parts list" {
   expect page.contains("<tr><td>2</td><td>Ramp 200 +30</td><td>1</td><td>3</td></tr>")
   expect page.count(">1</text>") == 2 and page.count(">2</text>") == 1
   expect page.contains("M1200,-200 1220,-200") and page.count("<circle") == 2
+}
+
+const routes_by_shape: List<(Shape, List<(Size, Size)>)> = [
+  (crossing, [(0, 2), (1, 3)]),
+  (slip, [(0, 2), (1, 3), (0, 3), (1, 2)]),
+  (curved_switch, [(0, 1), (0, 2)]),
+]
+
+test "every route of a crossing, a slip or a curved switch is drawn, and it's listed once" {
+  (shape, routes) = each(routes_by_shape)
+  var plan = Plan.new()
+  lay_only(edit plan, shape, pose(500, 500))
+  page = page_of(plan)
+  expect page.contains("<tr><td>1</td><td>{shape.label()}</td><td>1</td><td>0</td></tr>")
+  expect page.count(">1</text>") == 1 and page.count("<circle") == shape.end_count()
+
+  ends = shape.ends(pose(500, 500)).map(end => "{x(end.point)},{y(end.point)}")
+  path = page.cut_text(`<path d="M`).1?.cut('"').0 else panic("it's drawn")
+  strokes = path.split('M').list()
+  expect strokes.size == routes.size
+  for (from, to) in routes {
+    expect strokes.any(stroke => stroke.starts_with(ends[from]) and stroke.ends_with(ends[to]))
+  }
 }
 
 test "heights are written beside raised ends" {

@@ -16,6 +16,11 @@ def piece(part, x, y, degrees=0):
     return {"part": part, "origin": {"point": {"x": x * MM, "y": y * MM}, "heading": degrees * 1000}}
 
 
+def curved_switch(inner, lead, outer, angle, hand):
+    arcs = {"inner_radius": inner * MM, "inner_angle": angle, "outer_radius": outer * MM, "outer_angle": angle}
+    return {"curved_switch": {**arcs, "lead": lead * MM, "hand": hand}}
+
+
 def write_plan(name, shapes, pieces, **settings):
     parts = [[at + 1, {"shape": shape, "owned": 9999}] for at, shape in enumerate(shapes)]
     with open(name, "w") as file:
@@ -65,11 +70,31 @@ for level, each in enumerate(tower):
 write_plan("tower.json", [{"curve": [10_000 * MM, 180_000]}], tower)
 assert len(run("tower.json", b"x")) == 99
 
+largest_junctions = [
+    {"crossing": [10_000 * MM, 10_000 * MM, 90_000, "left"]},
+    {"double_slip": {"length": 8284 * MM, "angle": 45_000}},
+    curved_switch(10_000, 10_000, 10_000, 90_000, "left"),
+]
+for level, each in enumerate(tower):
+    each["part"] = 1 + level % 3
+write_plan("junctions.json", largest_junctions, tower)
+assert len(run("junctions.json", b"xp")) == 99
+
+# A grid of 9,900 crossings, each joined to its four neighbors. All of it is moved and printed.
+grid = [piece(1, 100 + 180 * at, 100 + 180 * row) for row in range(100) for at in range(99)]
+square = {"crossing": [180 * MM, 180 * MM, 90_000, "left"]}
+write_plan("grid.json", [square], grid, table_width=20_000 * MM, table_depth=20_000 * MM)
+assert len(run("grid.json", b"xum\x1b[C\rp")) == 9900
+printed = subprocess.run([os.environ["PROGRAM"], "grid.json", "--print"], capture_output=True, check=True)
+assert b"9,900 pieces, 398 open ends" in printed.stdout and b"headroom" not in printed.stdout
+
 # Searches that find nothing clear have to give up. One end here is off the table.
 ends = [piece(1, 900, 600), piece(1, -100, 600, 180)]
 straights = [{"straight": length * MM} for length in (188, 172, 94, 77, 71, 64, 229, 236, 360)]
 curves = [{"curve": [radius * MM, angle]} for radius in (360, 437, 515, 579) for angle in (7500, 15000, 30000)]
 switches = [{"switch": [188 * MM, 437 * MM, 24300, hand]} for hand in ("left", "right")]
+junctions = [square, {"double_slip": {"length": 188 * MM, "angle": 24_300}}]
+junctions += [curved_switch(360, 77, 360, 30_000, hand) for hand in ("left", "right")]
 loosest = {"position": 50 * MM, "heading": 45_000, "height": 50 * MM}
 longest = [{"curve": [10_000 * MM, angle]} for angle in (90_000, 180_000)] + [{"straight": 10_000 * MM}]
 for name, shapes, slack in [
@@ -78,6 +103,9 @@ for name, shapes, slack in [
     ("small-box.json", straights[:2] + curves[:4], {}),
     ("thousand.json", [{"straight": (50 + at) * MM} for at in range(1000)], loosest),
     ("longest.json", straights + longest, loosest),
+    ("full-catalog.json", straights + curves + switches + junctions, {}),
+    ("loose-junctions.json", junctions, loosest),
+    ("longest-junctions.json", straights + largest_junctions, loosest),
 ]:
     write_plan(name, shapes, ends, slack=slack)
     assert len(run(name, b"\x1b[Zg\r")) == 2
