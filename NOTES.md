@@ -38,6 +38,7 @@ None.
 - A short run is at most 12 pieces. A search gives up after about a second, which with a large box means fewer, and it says what length it finished.
 - A suggested run is snapped exactly onto the first end, a piece at a time, so only its last joint uses the slack.
 - Suggestions with no marked piece come first, then shorter ones, then those with fewer switches. There are at most nine, and no two have the same parts. A switch may stand in for a straight or a curve. Crossings, slips and curved switches count as switches.
+- Of runs with the same parts, the one with the fewest marked pieces is suggested, and then the one that leaves the fewest ends of its crossings and slips open.
 - A search tries every route of a spare piece, in both directions, and passes through each piece once. So it doesn't find a loop that comes back over its own crossing or slip, and if one of those is spare, it says so on finding nothing.
 - A part that's on the table can't change shape or be deleted, and its count can't go below the number laid.
 - A run that's carried joins nothing until it's put down, and quitting before then leaves it where it was. It can't be put down where it would break a joint.

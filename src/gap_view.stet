@@ -52,7 +52,7 @@ pub fn choosing_panel(edit app: App, gap: Gap) {
 // A loop that comes back over its own crossing or slip might close the gap, and isn't tried.
 fn nothing_found(gap: Gap) -> Text {
   could_cross =
-    gap.plan.parts.any((id, part) => part.shape.end_count() == 4 and gap.plan.spare(id) > 0)
+    gap.plan.parts.any((id, part) => part.shape.crosses_itself() and gap.plan.spare(id) > 0)
   proviso = if could_cross { " by passing through each piece once" } else { "" }
   "No run of up to {wording.piece_count(gap.outcome.tried_length)} from the box closes this gap{proviso}."
     + " More pieces or more slack may help."

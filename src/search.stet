@@ -28,8 +28,19 @@ const lookup_margin = 2000
 pub data Effort { max_chains: Int = 1_000_000, max_work: Int = 100_000_000 }
 
 // `miss` is the distance that's left at the last joint. `troubled` counts the pieces that would
-// lack headroom or be off the table.
-pub data Suggestion { pieces: List<Piece>, miss: Int, troubled: Int, switches: Int }
+// lack headroom or be off the table, and `loose_ends` the ends of crossings and slips that would be
+// left open.
+pub data Suggestion {
+  pieces: List<Piece>,
+  miss: Int,
+  troubled: Int,
+  loose_ends: Int,
+  switches: Int,
+}
+
+// This chooses between runs of the same parts. A crossing fits a gap either way round, and only one
+// of those meets the tracks that its other route should join.
+fn Suggestion.flaws(self) -> (Int, Int) { (@troubled, @loose_ends) }
 
 // The best suggestion is first. Every run of up to `tried_length` pieces was considered.
 pub data Outcome { suggestions: List<Suggestion>, tried_length: Int }
@@ -213,11 +224,11 @@ fn Search.consider(edit self, links: [Link]) {
   if links.any(link => links.count(other => other.part == link.part) > link.spare) { return }
 
   parts = links.map(link => link.part).sorted()
-  fewest_troubled = @best.get(parts)?.troubled
-  if fewest_troubled == 0 { return }
+  fewest_flaws = @best.get(parts)?.flaws()
+  if fewest_flaws == (0, 0) { return }
 
   run = @try_on_table(links) else return
-  if fewest_troubled is some(fewest) and fewest <= run.troubled { return }
+  if fewest_flaws is some(fewest) and fewest <= run.flaws() { return }
 
   // The run has the links' parts, so the box can supply it.
   prove every at, link in links {
@@ -279,8 +290,21 @@ fn Search.try_on_table(edit self, links: [Link]) -> Suggestion? {
     pieces,
     miss: trial.pose(end).point.distance_to(trial.pose(@to).point),
     troubled,
+    loose_ends: count_loose_ends(trial, @survey.piece_count()),
     switches: links.count(link => link.shape.end_count() > 2),
   }
+}
+
+// Counts the open ends of the crossings and slips from this piece on.
+fn count_loose_ends(survey: Survey, first: Size) -> Int {
+  var count = 0
+  for piece in first..survey.piece_count() {
+    if survey.bed(piece).shape.crosses_itself() {
+      count += survey.ends_of(piece).count(end => survey.is_open(end))
+    }
+  }
+
+  count
 }
 
 // Adds the link's piece against this end, and returns its origin.

@@ -147,6 +147,19 @@ test "a figure eight's crossing is found between ends that face each other, and 
   }
 }
 
+test "a crossing or a slip is suggested the way round that joins the tracks on its other ends" {
+  (shape, origin) = (each(plain_crossing, slip), pose(1000, 600))
+  var plan = Plan.new()
+  _ = plan.add_part(Part { shape, owned: 1 })
+  for end in shape.ends(origin) { lay_only(edit plan, straight, end) }
+
+  piece = each(0..4)
+  (from, to) = (EndId { piece, number: 0 }, EndId { piece: (piece + 2) % 4, number: 0 })
+  [run] = close_gap(plan, Survey.of(plan), from, to).suggestions else panic("one part is spare")
+  plan.lay(run.pieces)
+  expect Survey.of(plan).run_of(0).size == 5
+}
+
 // Searches from (500, 500), facing 0°, to an open end whose place is given in micrometers.
 fn runs_to(x: Int, y: Int, heading: Heading, spares: [Shape]) -> List<List<PartId>> {
   var plan = plan_with_open_end(spares)

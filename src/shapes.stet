@@ -6,7 +6,7 @@ import ./units { angle_text, degree, half_turn, length_text, meter, millimeter, 
 pub const max_length = 10 * meter
 pub const min_length = millimeter
 
-// With half a turn at most, a piece can't cross itself.
+// With half a turn at most, a route can't cross itself.
 pub const max_angle = half_turn
 pub const right_angle = 90 * degree
 pub const max_slip_angle = 45 * degree
@@ -148,6 +148,8 @@ pub table Shape.end_count(self) -> Size {
   else                  => 2
 }
 
+pub fn Shape.crosses_itself(self) -> Bool { self is :crossing(_, _, _, _) | :double_slip(_) }
+
 // Returns how many of the first ends it's worth laying the shape by. A straight is the same from
 // both, and a crossing or a slip is the same from both ends of a straight.
 pub fn Shape.entry_count(self) -> Size {
@@ -187,7 +189,7 @@ spec fn keeps_going(shape: Shape, entry: Pose, exit: Pose) -> Bool {
 // Returns the ends of a piece that starts at `origin`. Each faces away from the piece.
 pub fn Shape.ends(self, origin: Pose) -> List<Pose> {
   claim result.size == @end_count() and result[0].point == origin.point
-  claim if @end_count() < 4 {
+  claim if not @crosses_itself() {
     every route in @routes() { result[route.to] == route.end(origin) }
   }
 
