@@ -1,6 +1,9 @@
 import ./geometry { Heading }
 import ./joints { Slack }
-import ./samples { lay_run, plan_of, plan_with_box, pose, straights }
+import ./samples {
+  crossing, curved_switch, lay_only, lay_run, plan_of, plan_with_box, plan_with_open_end, pose,
+  slip, straight, straights,
+}
 import ./units { degree, millimeter }
 
 // The cursor is on the second run.
@@ -119,4 +122,28 @@ test "a run that has two of its ends in one place can still be turned" {
   var editor = Editor.new(plan), carry = Carry.of_run(editor)
   carry.turn(each(0..24) * 15 * degree)
   expect carry.put_down(edit editor) succeeds
+}
+
+test "a piece with several routes moves with the track on all of its ends" (angle: Heading) {
+  (shape, origin) = (each(crossing, slip, curved_switch), pose(1000, 600))
+  var plan = Plan.new()
+  plan.settings.slack = Slack { position: 0, heading: 0, height: 0 }
+  lay_only(edit plan, shape, origin)
+  for end in shape.ends(origin) { lay_only(edit plan, straight, end) }
+
+  var editor = Editor.new(plan), carry = Carry.of_run(editor)
+  carry.turn(angle)
+  carry.put_down(edit editor)
+  expect carry.run.size == plan.pieces.size and editor.survey.run_of(0) == carry.run
+  expect editor.survey.marked_slabs().is_empty()
+}
+
+test "a piece with several routes can be docked by each of its ends" {
+  shape = each(crossing, slip, curved_switch)
+  var carry = Carry.of_new_piece(Editor.new(plan_with_open_end([shape])), 1, 0)
+  carry.dock(:forward)
+  for number in 0..shape.end_count() {
+    expect carry.now.survey.partner(EndId { piece: 0, number: 0 }) == EndId { piece: 1, number }
+    carry.change_handle()
+  }
 }
