@@ -26,7 +26,7 @@ None.
 - Both routes of a curved switch start at the points, and turn to its hand by up to 90°. The inner is an arc, and the outer runs straight for the lead and then follows its arc. An outer radius below the inner one is refused, and so is an equal one with no lead. A lead is anything from 0 to 10 m.
 - Those three are level, and each is one piece, for the box, the parts list and moving. A form that's refused says what's wrong and stays open, and every form fits 80 by 24.
 - Flipping offers a crossing by its first or second route, a slip with its other straight crossing to the left or the right, and a curved switch by its points, inner leg or outer leg.
-- When a piece is snapped on, the cursor goes straight across a crossing or a slip. On a curved switch it goes from the points to the inner leg's end, and from either leg to the points.
+- When a piece is snapped on, the cursor goes straight across a crossing or a slip. On a curved switch it goes from the points to the inner leg's end, and from either leg to the points. A piece that's started with n is put down like any run, so the cursor goes to its last open end.
 - A piece's own routes never mark each other. Other track is judged against all of them, and two separate pieces that cross on the level are marked.
 - Headroom is measured from one track's level to the other's, so it has to include the bridge's deck.
 - Tracks need headroom wherever they're closer than the track's width, even side by side.

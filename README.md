@@ -26,6 +26,17 @@ A full-screen terminal program for finding out what you can build from one box o
 
 To start your own plan, name a file that doesn't exist yet. Press `t` to set the table's size, the track's width, the headroom and the slack, and `a` for each kind of piece that you own. Lengths are in millimeters, or in inches as in `9in`. The plan is saved as you go.
 
+| Kind | What you enter |
+|-|-|
+| Straight, curve | A length, or a radius and an angle |
+| Ramp, curved ramp | The same and a rise, and a hand if it's curved |
+| Switch | The straight leg's length, the curved leg's radius and angle, and a hand |
+| Crossing | Two lengths, the angle between them, up to 90°, and the hand to which the second is turned |
+| Double slip | A length and an angle of up to 45°. Its two curves follow from those |
+| Curved switch | The inner radius and angle, the lead for which the outer route runs straight, the outer radius and angle, and a hand |
+
+The parts list gives the measurements in that order, so `Curved switch L R360 30° / 77.5 + R360 30°` has a lead of 77.5 mm.
+
 Keep the slack below the length of your shortest piece. Pieces that are shorter than the slack can join in ways that real track can't, such as two straights that close into a loop.
 
 If you've changed the plan, the program looks at its file again when you leave, and saves it again if it's gone. If something else has changed the file, or it can't be read or saved, the file is left alone, your plan is written to standard output, and you're told why. Put that line in a new file to carry on from it. If the terminal has already been closed by then, nobody sees the plan that's printed, and the changes that weren't saved are lost.
@@ -33,7 +44,7 @@ If you've changed the plan, the program looks at its file again when you leave, 
 | Key | What it does |
 |-|-|
 | ↑ ↓ | Choose a part from the box |
-| ← → or f | Flip the next piece: left or right, up or down, or which leg of a switch comes first |
+| ← → or f | Flip the next piece: left or right, up or down, which leg of a switch comes first, or which route of a crossing or a slip |
 | Space or Enter | Snap it on at the cursor |
 | x or Backspace | Put the piece at the cursor back in the box |
 | Tab, `[` `]`, `!` | Go to the next open end, another piece, or the next marked piece |
@@ -53,9 +64,9 @@ No proof follows a sine or a cosine. So where a piece's ends and center lines ar
 
 - **Joints.** Of all the ends of all the pieces in your plan, two are joined only if their position, heading and height agree within your slack, with half a micrometer allowed for rounding the position. Ends join in pairs. Two ends of different pieces that agree are never both left open, and are only passed over for a joint that's nearer or earlier.
 - **The box.** A plan never has more pieces on the table than you own, even one that's read from an edited file. A run is laid whenever the box has its pieces. Taking up a piece removes the one at the cursor, and leaves the other pieces, your parts and your settings as they were.
-- **Suggestions.** A suggested run never uses more pieces than remain in the box. Once you lay it, a train can go from one of the ends that you picked to the other, through each of its pieces. The search gets there by trying each run on a copy of the plan, and it's proved that the real plan then has the same joints.
-- **No suggestion.** If the search says that no run of up to so many pieces closes the gap, then none does that you could snap onto the first end from your spare pieces, with each joined by the end that it's snapped on by. This takes one thing for granted, which is only tested: a run that's worked out in two halves ends at the same height and heading as one that's snapped together, and near enough to the same place.
-- **Crossings.** Every route of every piece, including both of a switch's, is followed from end to end by short chords with no break. Where the chords of two pieces cross with less than your headroom between them, the later piece's chord is among the marks that the map and the page draw from, unless the two pieces are joined to each other and both chords are on routes to that joint and come within the slack of it. A chord is never marked unless it's near another piece's, and less than the headroom above or below it.
+- **Suggestions.** A suggested run never uses more pieces than remain in the box. Once you lay it, a train can go from one of the ends that you picked to the other, through each of its pieces. It never turns at a plain crossing, or doubles back within a slip or a switch. The search gets there by trying each run on a copy of the plan, and it's proved that the real plan then has the same joints.
+- **No suggestion.** If the search says that no run of up to so many pieces closes the gap, then none does that you could snap onto the first end from your spare pieces, with each joined by the end that it's snapped on by, and passed through once. This takes one thing for granted, which is only tested: a run that's worked out in two halves ends at the same height and heading as one that's snapped together, and near enough to the same place.
+- **Crossings.** Every route of every piece, including both of a switch's or a crossing's and all four of a slip's, is followed from end to end by short chords with no break. Where the chords of two pieces cross with less than your headroom between them, the later piece's chord is among the marks that the map and the page draw from, unless the two pieces are joined to each other and both chords are on routes to that joint and come within the slack of it. A chord is never marked unless it's near another piece's, and less than the headroom above or below it.
 - **Width.** Every chord of every kind of piece is made with the track width that you chose, and the rectangle around a piece takes in all of its chords, with their width.
 - **Moving.** What you pick up is the whole connected run and nothing else. However you move it, each of its pieces makes the same motion, and the rest of the plan stays as it was. Putting it down keeps every joint on the table. That's checked each time, by a check that's proved to refuse just the moves that would break one.
 - **Undo and redo** each move one plan along your history, whenever there's one to move to, and keep all of it in order. A new change comes after the plan that was on the table, in place of any that were undone. That each edit makes just one step, and that nothing else touches the history, is only tested.
@@ -65,9 +76,11 @@ No proof follows a sine or a cosine. So where a piece's ends and center lines ar
 ## What's only tested
 - That the chords stay within a quarter of a millimeter of the true curve, that tracks which overlap without crossing are marked, and that track which is near but clear isn't.
 - That the width reaches as far to each side as it should, both for headroom and at each edge of the table. That's tried on every route of every kind of piece, to within a millimeter.
-- That the map and the page draw each mark, and how the parts list is laid out.
-- How many pieces a search gets to before it gives up, the order of its suggestions, and that they include the shortest run, unless that's marked and nine others aren't. It's compared with trying every run of up to four pieces, of every kind, on gaps that are just within and just beyond the slack in position, heading and height. There are examples of up to twelve.
+- That a slip's curves arrive at its ends, that a crossing or a slip is the same from both ends of a straight, so that flipping and the search need only one, and where the cursor goes after a piece is snapped on.
+- Which measurements are refused, in a form or in a file.
+- That the map and the page draw each route and each mark, and how the parts list is laid out.
+- How many pieces a search gets to before it gives up, the order of its suggestions, which way round it lays a crossing or a slip, and that they include the shortest run, unless that's marked and nine others aren't. It's compared with trying every run of up to four pieces, of every kind, on gaps that are just within and just beyond the slack in position, heading and height. There are examples of up to twelve.
 - That a piece is joined by the end that it's snapped on by, that a run which is moved to a clear place can be put down, and that no key changes the plan while a run is being carried or chosen.
 - The screens, the keys and saving, including a full disk, a power cut and two copies that share a file.
 - That only W overwrites somebody else's change to the file, and that leaving a plan which you only looked at does nothing.
-- Speed, on a plan of 9,900 pieces and a box of 1,000 parts.
+- Speed, on plans of 9,900 pieces and a box of 1,000 parts.
