@@ -102,6 +102,8 @@ pub fn Bed.has_end_at(self, point: Point) -> Bool { @ends.any(end => end.point =
 // One of the bed's slabs is on a route to the end with this number, and within the slack of that
 // end.
 pub spec fn lies_at(bed: Bed, slab: Slab, number: Int, slack: Slack) -> Bool {
+  opaque
+
   bed.ends.get(number) is some(end)
     and (is_near(slab.from, end, slack) or is_near(slab.to, end, slack))
     and ((every route in bed.shape.routes() { route.has_end(number) })
