@@ -151,7 +151,8 @@ test "track across a slip's curve is marked, where a plain crossing has no track
 
 type Width = Int where 5 <= it <= 50
 
-// Each piece's routes are well apart over their last fifth, except for the slip's.
+// Each piece's routes are well apart over their last fifth, except for the slip's. Each fits on the
+// table whichever way it faces from the middle.
 const every_kind: List<Shape> = [
   :straight(400 * millimeter),
   :curve(400 * millimeter, 60 * degree),
@@ -171,7 +172,7 @@ const wide_legs = CurvedSwitch {
   inner_radius: 300 * millimeter,
   inner_angle: 90 * degree,
   lead: 100 * millimeter,
-  outer_radius: 700 * millimeter,
+  outer_radius: 600 * millimeter,
   outer_angle: 45 * degree,
   hand: :left,
 }
