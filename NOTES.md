@@ -1,7 +1,7 @@
 # Notes
 
 ## Open questions
-None.
+- The ticket on mirroring doesn't mention pieces that have a hand. A left switch's mirror image is a right one, so v swaps it for one from the box, which changes the parts list, and is refused if there are too few (rule 2). Is that what you want? And if two parts have the same measurements, such as a manual switch and an electric one, should it ask which? It takes the first that's spare.
 
 ## Rules that must always hold
 1. Two ends join only when their position, heading and height agree within the slack that I chose. Two open ends that agree do join.
@@ -16,6 +16,8 @@ None.
 10. Undo and redo go through my plans in order, one at a time, however I mix them.
 11. A train can drive any suggested run from end to end. It never turns at a plain crossing, or doubles back within a slip or a switch.
 12. All of these hold for every end and route of a crossing, a double slip and a curved switch.
+13. A mirrored run is the true mirror image of the one that I was holding, and other track stays where it was.
+14. Pressing v twice in a row gives me back the run that I had.
 
 ## Other rules
 - Joints aren't stored. Changing the slack can open or close them, and a piece's ends join the open ends that agree among those laid before it, the nearest pair first. Distances are compared to the nearest micrometer, and the earliest end wins a tie.
@@ -42,6 +44,9 @@ None.
 - A search tries every route of a spare piece, in both directions, and passes through each piece once. So it doesn't find a loop that comes back over its own crossing or slip, and if one of those is spare, it says so on finding nothing.
 - A part that's on the table can't change shape or be deleted, and its count can't go below the number laid.
 - A run that's carried joins nothing until it's put down, and quitting before then leaves it where it was. It can't be put down where it would break a joint.
+- While a run is carried, v mirrors it in the line through the held end, along the way that this end faces. That end stays where it is and is still held, a run that's snapped on stays snapped on, and no height changes. The run then turns around the mirror image of its middle, and putting it down leaves the cursor on the mirror image of the end that it would have gone to.
+- A straight, a curve, a straight ramp, a slip, and a crossing that's square or has equal lengths are their own mirror images, and keep their parts. Any other piece is swapped for a part with the same measurements and the other hand, or for a crossing, one with the same hand and its lengths the other way round.
+- For those swaps, the run's own pieces count as spare, so a left and a right switch can change places. Each piece takes the first part in the box that fits and has one left. If there's none, nothing is mirrored, and the screen names the piece that's short.
 - Lengths, radii, rises, the track's width and the headroom are 1 mm to 10 m. A curve is at most 180°, a table's side 10 mm to 100 m, a count at most 9,999, and the slack at most 50 mm and 45°. Track stays within a kilometer of the table.
 - A change is saved within a quarter of a second, and on leaving. Undo doesn't last from one run of the program to the next.
 - If a save fails, the screen says so and it's tried again. If the last one fails too, the plan is written to standard output and the exit code is 1.
