@@ -73,6 +73,11 @@ pub fn Pose.reversed(self) -> Pose {
   Pose { point: @point, heading: heading_of(@heading + half_turn) }
 }
 
+// Returns the mirror image in the x axis, as seen from above.
+pub fn Pose.mirrored(self) -> Pose {
+  Pose { point: Point { ..@point, y: -@point.y }, heading: heading_of(-@heading) }
+}
+
 pub fn Bounds.around(point: Point) -> Bounds {
   Bounds { left: point.x, right: point.x, near: point.y, far: point.y }
 }
