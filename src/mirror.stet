@@ -1,6 +1,8 @@
 // Mirror images of track. A piece can't be turned over, so its image is a real piece too: the same
 // one laid by another end, or one of the other hand.
 import ./geometry { Pose }
+import ./joints { EndId }
+import ./plan { PartId, Piece, Plan }
 import ./shapes { CurvedSwitch, Hand, Shape, right_angle }
 
 // Which end of a piece's twin is the image of each of its own.
@@ -47,4 +49,64 @@ fn renumbering_for(shape: Shape, twin: Shape) -> Renumbering? {
 // Returns where a piece's twin starts, to be its image in the x axis.
 fn twin_origin(shape: Shape, origin: Pose, renumbering: Renumbering) -> Pose {
   shape.ends(origin)[renumbering.apply(0)].reversed().mirrored()
+}
+
+// The box has too few pieces of this shape for a run's mirror image.
+pub data Shortage { shape: Shape }
+
+pub fn Shortage.message(self) -> Text { "Too few in the box to mirror it: {@shape.label()}" }
+
+// A plan in which one run may have been mirrored. Its pieces keep their numbers, but their ends may
+// not.
+pub type Image { pub readonly plan: Frozen<Plan>, renumberings: Map<Size, Renumbering> = Map() }
+
+pub fn Image.unmirrored(plan: Frozen<Plan>) -> Image { Image { plan } }
+
+// Mirrors the run in the x axis. Its own pieces go back in the box first.
+pub fn Image.mirrored(plan: Plan, run: Set<Size>) -> Image {
+  var spare = Map<PartId, Int>()
+  for id, part in plan.parts { spare[id] = part.owned }
+  for at, piece in plan.pieces {
+    if not run.has(at) { spare[piece.part] -= 1 }
+  }
+
+  var pieces = List<Piece>(), renumberings = Map<Size, Renumbering>()
+  for at, piece in plan.pieces {
+    if run.has(at) {
+      (twin, renumbering) = choose_twin(plan, piece.part, spare)
+      spare[twin] -= 1
+      origin = twin_origin(plan.part(piece.part).shape, piece.origin, renumbering)
+      pieces.push(Piece.at(twin, origin))
+      renumberings[at] = renumbering
+    } else {
+      pieces.push(piece)
+    }
+  }
+
+  var mirrored = copy plan
+  mirrored.take_up_all()
+  mirrored.lay(pieces)
+  Image { plan: Frozen.of(mirrored), renumberings }
+}
+
+// A part that's its own mirror image is never swapped for another.
+fn choose_twin(plan: Plan, id: PartId, spare: Map<PartId, Int>) -> (PartId, Renumbering) {
+  shape = plan.part(id).shape
+  if renumbering_for(shape, shape) is some(renumbering) { return (id, renumbering) }
+
+  for twin, part in plan.parts {
+    if renumbering_for(shape, part.shape) is some(renumbering) and spare[twin] > 0 {
+      return (twin, renumbering)
+    }
+  }
+
+  fail Shortage { shape: with_other_hand(shape) }
+}
+
+pub fn Image.is_mirrored(self) -> Bool { not @renumberings.is_empty() }
+
+// Returns what has become of one of the original plan's ends.
+pub fn Image.end_for(self, end: EndId) -> EndId {
+  renumbering = @renumberings.get(end.piece) else return end
+  EndId { ..end, number: renumbering.apply(end.number) }
 }

@@ -117,6 +117,8 @@ pub fn Plan.take_up(edit self, at: Size) {
   _ = @pieces.remove(at)
 }
 
+pub fn Plan.take_up_all(edit self) { @pieces.clear() }
+
 // Each piece of the run has made the one motion, and every other piece is as it was.
 pub spec fn is_moved(
   before: [Piece],
