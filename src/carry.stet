@@ -3,8 +3,9 @@
 import ./editor { Direction, Editor, Mistake }
 import ./geometry { Point, Pose, heading_of }
 import ./joints { EndId }
+import ./mirror { Image }
 import ./plan { PartId, Piece, Plan, is_moved }
-import ./survey { Survey, is_run_of, is_survey_of, joints_are_found_again, keeps_joints }
+import ./survey { Survey, is_run_of, is_survey_of, joints_are_found_again, partner_of }
 
 // A plan, and its survey.
 pub type Layout { pub readonly plan: Frozen<Plan>, pub readonly survey: Frozen<Survey> }
@@ -15,22 +16,29 @@ fn Layout.of(take plan: Plan) -> Layout {
   Layout { plan: Frozen.of(plan), survey: Frozen.of(survey) }
 }
 
-// Each position is worked out from `before`, so that rounding doesn't build up from key to key.
+fn Layout.moved(take plan: Plan, run: Set<Size>, from: Pose, to: Pose) -> Layout {
+  plan.move(run, from, to)
+  Layout.of(plan)
+}
+
+// Each position is worked out from `image`, so that rounding doesn't build up from key to key.
 pub type Carry {
   pub readonly run: Set<Size>,
-  // The end of the run that `dock` puts on another.
-  pub readonly handle: EndId,
   pub readonly now: Layout,
   before: Layout,
-  // The middle of the run, which it turns around: where that was, and where it is now.
+  // The plan of `before`, with the run mirrored or not.
+  image: Image,
+  // The end of the run that `dock` puts on another, as it's numbered in `before`.
+  handle: EndId,
+  // The middle of the run, which it turns around: where that is in `image`, and where it is now.
   home: Pose,
   grip: Pose,
   // The end that the handle is on, if the last move was to dock.
   docked_at: EndId? = none,
 }
   // Whatever keys are pressed, all of the run has moved as one, and nothing else has changed.
-  claim @now.plan.pieces == @before.plan.pieces
-    or is_moved(@before.plan.pieces, @now.plan.pieces, @run, @home, @grip)
+  claim @now.plan.pieces == @image.plan.pieces
+    or is_moved(@image.plan.pieces, @now.plan.pieces, @run, @home, @grip)
   claim identical(@now.plan.parts, @before.plan.parts)
     and @now.plan.settings == @before.plan.settings
   claim every method {
@@ -72,17 +80,26 @@ fn Carry.new(before: Layout, take run: Set<Size>, handle: EndId) -> Carry {
   var bounds = before.survey.bed(handle.piece).bounds
   for piece in run { bounds = bounds.union(before.survey.bed(piece).bounds) }
   home = Pose { point: bounds.center() }
-  Carry { run, handle, now: before, before, home, grip: home }
+  Carry { run, now: before, before, image: Image.unmirrored(before.plan), handle, home, grip: home }
+}
+
+// Returns where the run is held.
+pub fn Carry.held_pose(self) -> Pose { @now.survey.pose(@image.end_for(@handle)) }
+
+pub fn Carry.joins_other_track(self) -> Bool { @now.survey.run_of(@handle.piece).size > @run.size }
+
+// Returns where one of the run's ends would be, if the image were moved like this.
+fn pose_after(image: Image, end: EndId, from: Pose, to: Pose) -> Pose {
+  piece = image.plan.pieces[end.piece]
+  image.plan.part(piece.part).shape.ends(piece.origin.moved(from, to))[image.end_for(end).number]
 }
 
 fn Carry.move_to(edit self, grip: Pose) {
   claim if succeeds {
-    is_moved(@before.plan.pieces, @now.plan.pieces, @run, @home, grip)
+    is_moved(@image.plan.pieces, @now.plan.pieces, @run, @home, grip)
   }
 
-  var plan = copy @before.plan.value
-  plan.move(@run, @home, grip)
-  @now = Layout.of(plan)
+  @now = Layout.moved(@image.plan.value, @run, @home, grip)
   @grip = grip
   @docked_at = none
 }
@@ -94,6 +111,26 @@ pub fn Carry.shift(edit self, offset: Point) {
 // Turns the run counterclockwise.
 pub fn Carry.turn(edit self, angle: Int) {
   @move_to(Pose { ..@grip, heading: heading_of(@grip.heading + angle) })
+}
+
+// Mirrors the run in the line through its handle. If it's docked, it stays so.
+pub fn Carry.mirror(edit self) {
+  image = if @image.is_mirrored() {
+    Image.unmirrored(@before.plan)
+  } else {
+    Image.mirrored(@before.plan.value, @run)
+  }
+
+  // The image is turned first, and then slid. Sliding rounds nothing, so the handle ends up exactly
+  // where it was, and mirroring again gives back exactly the same run.
+  (home, held) = (@home.mirrored(), @held_pose())
+  turn = held.heading - pose_after(image, @handle, home, home).heading
+  turned = Pose { ..home, heading: heading_of(home.heading + turn) }
+  slide = held.point.minus(pose_after(image, @handle, home, turned).point)
+  grip = Pose { ..turned, point: turned.point.plus(slide) }
+
+  @now = Layout.moved(image.plan.value, @run, home, grip)
+  (@image, @home, @grip) = (image, home, grip)
 }
 
 // Returns the end that this one stays joined to while the run is in the air. A new piece may have
@@ -116,8 +153,8 @@ pub fn Carry.dock(edit self, direction: Direction) {
 }
 
 fn Carry.dock_at(edit self, target: EndId) {
-  survey = @before.survey
-  @move_to(@home.moved(survey.pose(@handle), survey.pose(target).reversed()))
+  handle = pose_after(@image, @handle, @home, @home)
+  @move_to(@home.moved(handle, @before.survey.pose(target).reversed()))
   @docked_at = target
 }
 
@@ -128,18 +165,39 @@ pub fn Carry.change_handle(edit self) {
   if @docked_at is some(target) { @dock_at(target) }
 }
 
+// Each joint is still there, between the same two ends or their mirror images.
+spec fn keeps_joints(before: Survey, after: Survey, image: Image) -> Bool {
+  every end: EndId {
+    if partner_of(before, end) is some(partner) {
+      partner_of(after, image.end_for(end)) == image.end_for(partner)
+    }
+  }
+}
+
+fn Carry.has_joints_of(self, earlier: Survey) -> Bool {
+  claim result == keeps_joints(earlier, @now.survey.value, @image)
+
+  for end in earlier.joints.ends {
+    partner = earlier.partner(end.id) else continue
+    if @now.survey.partner(@image.end_for(end.id)) != @image.end_for(partner) { return false }
+  }
+
+  true
+}
+
 // Commits the move. It's refused if an open end would take the place of one that's joined.
 pub fn Carry.put_down(self, edit editor: Editor) {
   // No joint is ever pulled apart, in the run or outside it, and no other move is refused.
-  claim keeps_joints((old editor).survey.value, editor.survey.value)
-  claim succeeds == keeps_joints((old editor).survey.value, @now.survey.value)
+  claim keeps_joints((old editor).survey.value, editor.survey.value, @image)
+  claim succeeds == keeps_joints((old editor).survey.value, @now.survey.value, @image)
   claim if succeeds { identical(editor.plan, @now.plan) } else { identical(editor, old editor) }
 
-  if not @now.survey.has_joints_of(editor.survey.value) { fail Mistake.splits_joint }
+  if not @has_joints_of(editor.survey.value) { fail Mistake.splits_joint }
 
   // The cursor goes where the modeler can carry on building.
-  open_ends = @now.survey.open_ends().filter(end => @run.has(end.piece))
+  ends = @before.survey.joints.ends.map(end => end.id)
+  open_ends = ends.filter(end => @run.has(end.piece) and @now.survey.is_open(@image.end_for(end)))
   cursor = open_ends.first_where(end => end == editor.cursor) else open_ends.last() else @handle
-  editor.commit(@now.plan.value, cursor)
+  editor.commit(@now.plan.value, @image.end_for(cursor))
   proof joints_are_found_again(@now.survey.value, editor.survey.value)
 }

@@ -1,9 +1,12 @@
 import ./geometry { Heading }
 import ./joints { Slack }
+import ./mirror { Shortage }
+import ./plan { Part }
 import ./samples {
-  crossing, curved_switch, lay_only, lay_run, plan_of, plan_with_box, plan_with_open_end, pose,
-  slip, straight, straights,
+  crossing, curved_switch, curved_switch_with, lay_only, square_crossing, switch, curve, ramp,
+  lay_run, plan_of, plan_with_box, plan_with_open_end, pose, slip, straight, straights,
 }
+import ./shapes { Hand, Shape }
 import ./units { degree, millimeter }
 
 // The cursor is on the second run.
@@ -146,4 +149,159 @@ test "a piece with several routes can be docked by each of its ends" {
     expect carry.now.survey.partner(EndId { piece: 0, number: 0 }) == EndId { piece: 1, number }
     carry.change_handle()
   }
+}
+
+// Every kind of piece, in each hand that it has.
+fn every_shape() -> List<Shape> {
+  var shapes: List<Shape> = [straight, curve, ramp, slip, square_crossing]
+  for hand in Hand.all {
+    shapes.push(:switch(200 * millimeter, 400 * millimeter, 30 * degree, hand))
+    shapes.push(:curved_ramp(400 * millimeter, 45 * degree, 20 * millimeter, hand))
+    shapes.push(:crossing(168 * millimeter, 181 * millimeter, 22_500, hand))
+    shapes.push(curved_switch_with(77_500_000, hand))
+  }
+
+  // This is its own twin, and the next two are each other's.
+  for (first, second) in [(150, 150), (140, 160), (160, 140)] {
+    shapes.push(:crossing(first * millimeter, second * millimeter, 30 * degree, :right))
+  }
+
+  shapes
+}
+
+// A straight lies far away. The cursor is on a run of up to six pieces, each of which is chosen by
+// its part, the end that it's laid by and the open end that it's laid on. There's no slack.
+fn editor_with_run(picks: [(u8, u8, u8)]) -> Editor {
+  var plan = Plan.new()
+  plan.settings.slack = Slack { position: 0, heading: 0, height: 0 }
+  parts = every_shape().map(shape => plan.add_part(Part { shape, owned: 9 }))
+  plan.lay([Piece.at(1, pose(-9000, 70, 5, 10)), Piece.at(2, pose(1000, 600, 0, 17))])
+  for (part, entry, at) in picks.first_items(5) {
+    survey = Survey.of(plan)
+    open_ends = survey.open_ends().filter(end => end.piece > 0)
+    id = parts[part % parts.size]
+    shape = plan.part(id).shape
+    open_end = survey.pose(open_ends[at % open_ends.size])
+    plan.lay([Piece.at(id, shape.origin_against(entry % shape.end_count(), open_end))])
+  }
+
+  Editor.new(plan)
+}
+
+// Whether `image` is the point's mirror image in the line that the pose faces along, to 50 nm.
+fn is_reflection(point: Point, image: Point, line: Pose) -> Bool {
+  turn = (F64(line.heading) / 1000.0).to_radians()
+  (dx, dy) = (F64(point.x - line.point.x), F64(point.y - line.point.y))
+  aside = dy * turn.cos() - dx * turn.sin()
+  (x, y) = (F64(point.x) + 2.0 * aside * turn.sin(), F64(point.y) - 2.0 * aside * turn.cos())
+  (F64(image.x) - x).hypot(F64(image.y) - y) < 50.0 and image.z == point.z
+}
+
+// This goes by where the track is, and not by how its ends are numbered.
+fn expect_reflection(was: Survey, now: Survey, piece: Size, line: Pose) {
+  (bed, image) = (was.bed(piece), now.bed(piece))
+  expect image.ends.size == bed.ends.size and image.slabs.size == bed.slabs.size
+  for end in bed.ends {
+    heading = heading_of(2 * line.heading - end.heading)
+    expect image.ends.any(it => it.heading == heading and is_reflection(end.point, it.point, line))
+  }
+
+  for slab in bed.slabs {
+    expect image.slabs.any(it => is_reflection(slab.middle(), it.middle(), line))
+  }
+}
+
+type Step = slide(i16, i16, i16) | turn(Heading) | dock | change_handle | mirror
+
+fn Carry.take_step(edit self, step: Step) {
+  match step {
+    :slide(x, y, z) => @shift(Point { x: 9973 * Int(x), y: 9973 * Int(y), z: 997 * Int(z) })
+    :turn(angle) => @turn(angle)
+    :dock => @dock(:forward)
+    :change_handle => @change_handle()
+    :mirror => @mirror()
+  }
+}
+
+test "after any steps, mirroring gives the true image, and again gives the run back" (
+  picks: List<(u8, u8, u8)>,
+  steps: List<Step>,
+) {
+  var carry = Carry.of_run(editor_with_run(picks))
+  for step in [Step.turn(0)] + steps.first_items(8) {
+    carry.take_step(step)
+    (was, held) = (carry.now, carry.held_pose())
+    var mirrored = copy carry
+    mirrored.mirror()
+    expect mirrored.held_pose() == held and mirrored.now.plan.pieces[0] == was.plan.pieces[0]
+    for piece in carry.run {
+      expect_reflection(was.survey.value, mirrored.now.survey.value, piece, held)
+    }
+
+    mirrored.mirror()
+    expect mirrored.now.plan.value == was.plan.value
+    expect (mirrored.grip, mirrored.docked_at) == (carry.grip, carry.docked_at)
+  }
+}
+
+test "a mirrored piece keeps the track on all of its ends, with no slack" (angle: Heading) {
+  for shape in every_shape() {
+    var plan = Plan.new()
+    plan.settings.slack = Slack { position: 0, heading: 0, height: 0 }
+    for spare in every_shape() { _ = plan.add_part(Part { shape: spare, owned: 1 }) }
+    origin = Pose { ..pose(1000, 600), heading: angle }
+    lay_only(edit plan, shape, origin)
+    for end in shape.ends(origin) { lay_only(edit plan, curve, end) }
+
+    var editor = Editor.new(plan), carry = Carry.of_run(editor)
+    (was, held) = (editor.survey, carry.held_pose())
+    carry.mirror()
+    carry.put_down(edit editor)
+    expect editor.survey.run_of(0).size == plan.pieces.size
+    expect editor.survey.pose(editor.cursor else panic("there's track")) == held
+    for piece in carry.run {
+      expect_reflection(was.value, editor.survey.value, piece, held)
+    }
+  }
+}
+
+test "a mirrored piece can be docked by each of its ends" {
+  shapes = every_shape()
+  part = each(1..=shapes.size)
+  var carry = Carry.of_new_piece(Editor.new(plan_with_open_end(shapes)), part, 0)
+  carry.mirror()
+  carry.dock(:forward)
+  for _ in 0..shapes[part - 1].end_count() {
+    expect carry.joins_other_track()
+    expect carry.held_pose().point.distance_to(pose(300, 500).point) <= 3
+    carry.change_handle()
+  }
+}
+
+test "a mirrored run turns around its own middle" {
+  var carry = Carry.of_run(Editor.new(plan_of("SLL")))
+  carry.mirror()
+  middle = Carry.of_run(Editor.new(carry.now.plan.value)).home.point
+  expect carry.grip.point.distance_to(middle) <= 5
+}
+
+test "a mirrored run can't be put where it would break a joint" {
+  var editor = two_runs("S", "LL"), carry = Carry.of_run(editor)
+  carry.mirror()
+  joint = carry.now.survey.pose(EndId { piece: 2, number: 1 })
+  carry.turn(-joint.heading)
+  carry.shift(pose(1000, 200).point.minus(carry.now.survey.bed(2).ends[1].point))
+  expect carry.put_down(edit editor) fails :splits_joint
+}
+
+test "a run stays as it was if the box has no twin, or its image is out of reach" {
+  var handed = Carry.of_run(Editor.new(plan_of("SW")))
+  expect handed.mirror() fails Shortage { .. }
+  expect handed.now.plan.value == plan_of("SW") and not handed.image.is_mirrored()
+
+  var far = Carry.of_run(Editor.new(plan_of("SLL")))
+  far.shift(pose(998_500, 0).point)
+  (shifted, grip) = (far.now.plan, far.grip)
+  expect far.mirror() fails :too_far
+  expect far.now.plan.value == shifted.value and far.grip == grip and not far.image.is_mirrored()
 }

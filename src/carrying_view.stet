@@ -22,13 +22,12 @@ pub fn panel(app: App, carry: Carry) {
 }
 
 pub fn overlay(carry: Carry) -> Overlay {
-  Overlay { selected: carry.run, pins: [Pin.arrow(carry.now.survey.pose(carry.handle))] }
+  Overlay { selected: carry.run, pins: [Pin.arrow(carry.held_pose())] }
 }
 
 pub fn status(carry: Carry) -> Text {
-  survey = carry.now.survey
-  is_docked = survey.run_of(carry.handle.piece).size > carry.run.size
-  "Held at {wording.place(survey.pose(carry.handle))}{if is_docked { ". It joins here." } else { "" }}"
+  ending = if carry.joins_other_track() { ". It joins here." } else { "" }
+  "Held at {wording.place(carry.held_pose())}{ending}"
 }
 
 pub fn keys(edit app: App) {

@@ -179,17 +179,6 @@ pub fn Survey.partner(self, end: EndId) -> EndId? {
 
 pub fn Survey.is_open(self, end: EndId) -> Bool { @partner(end) is none }
 
-pub fn Survey.has_joints_of(self, earlier: Survey) -> Bool {
-  claim result == keeps_joints(earlier, self)
-
-  for end in earlier.joints.ends {
-    partner = earlier.partner(end.id) else continue
-    if @partner(end.id) != partner { return false }
-  }
-
-  true
-}
-
 pub fn Survey.ends_of(self, piece: Size) -> List<EndId> {
   claim piece < @clearance.beds.size and result.size == @clearance.beds[piece].ends.size
   claim every number, end in result { end == EndId { piece, number } }
