@@ -50,12 +50,15 @@ If you've changed the plan, the program looks at its file again when you leave, 
 | Tab, `[` `]`, `!` | Go to the next open end, another piece, or the next marked piece |
 | g | Close a gap from this end. Tab picks the other end, and Enter searches |
 | m, n | Move the connected run, or start a new one. It can slide, turn, rise, and snap to an open end |
+| v | While you're moving a run, mirror it in the line through the end that you hold |
 | a, e, d | Add, change or delete a part |
 | t | Set the table, the headroom and the slack |
 | u, U | Undo, redo |
 | + - | Zoom in on the cursor, and out |
 | p | Write a page to print, such as eight.json.html, in the working folder. It has a scale drawing, heights and the parts list |
 | ?, q | List the keys, quit |
+
+A switch, a curved switch, a curved ramp or an angled crossing of two lengths can't be its own mirror image. So `v` swaps it for one of the other hand from your box, and tells you if there are too few.
 
 On the map, `X` is too little headroom, `!` is off the table and `o` is an open end.
 

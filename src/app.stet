@@ -7,6 +7,7 @@ import ./forms { Entries, Invalid, Mismatch, PartForm }
 import ./gap { Gap }
 import ./joints { EndId }
 import ./map { Zoom }
+import ./mirror { Shortage }
 import ./plan { PartId, Plan, Refusal }
 import ./survey { Survey }
 import ./units { degree, millimeter }
@@ -53,11 +54,12 @@ pub fn App.shown_survey(self) -> Frozen<Survey> {
 }
 
 // Does the action, or says why it can't be done.
-pub fn App.attempt(edit self, action: fn(edit App) fails Refusal | Mistake) {
+pub fn App.attempt(edit self, action: fn(edit App) fails Refusal | Mistake | Shortage) {
   action(edit self) catch e {
     @notice = match e {
       Refusal(refusal) => refusal.message
       Mistake(mistake) => mistake.message
+      Shortage(shortage) => shortage.message()
     }
   }
 }
@@ -100,7 +102,7 @@ pub fn App.start_new_run(edit self) {
 }
 
 // Moves the run that's being carried, or says why it can't.
-pub fn App.steer(edit self, move: fn(edit Carry) fails Refusal | Mistake) {
+pub fn App.steer(edit self, move: fn(edit Carry) fails Refusal | Mistake | Shortage) {
   @attempt((edit app) => if edit app.mode is :carrying(carry) { move(edit carry) })
 }
 

@@ -13,6 +13,7 @@ pub fn panel(app: App, carry: Carry) {
   ui.panel("Moving {wording.piece_count(carry.run.size)}", height: :fill, () => ui.text("""
     arrows  slide {length_text(stride.distance)} mm
     r R     turn {angle_text(stride.angle)}° left, right
+    v       mirror at the held end
     > <     raise, lower {length_text(stride.height)} mm
     s       smaller or larger steps
 
@@ -40,6 +41,7 @@ pub fn keys(edit app: App) {
   slide_key(edit app, :char('<'), Point { x: 0, y: 0, z: -stride.height })
   if ui.is_pressed(:char('r')) { app.steer((edit carry) => carry.turn(stride.angle)) }
   if ui.is_pressed(:char('R')) { app.steer((edit carry) => carry.turn(-stride.angle)) }
+  if ui.is_pressed(:char('v')) { app.steer((edit carry) => carry.mirror()) }
   if ui.is_pressed(:char('s')) { app.stride = stride.next() }
 
   if ui.is_pressed(:tab) { app.steer((edit carry) => carry.dock(:forward)) }
