@@ -88,6 +88,19 @@ assert len(run("grid.json", b"xum\x1b[C\rp")) == 9900
 printed = subprocess.run([os.environ["PROGRAM"], "grid.json", "--print"], capture_output=True, check=True)
 assert b"9,900 pieces, 398 open ends" in printed.stdout and b"headroom" not in printed.stdout
 
+# The grid is held at the top of its last column, so it's mirrored to the right, with its joints.
+mirrored = run("grid.json", b"mv\r")
+assert min(each["origin"]["point"]["x"] for each in mirrored) > 17_000 * MM
+printed = subprocess.run([os.environ["PROGRAM"], "grid.json", "--print"], capture_output=True, check=True)
+assert b"9,900 pieces, 398 open ends" in printed.stdout and b"headroom" not in printed.stdout
+
+# A row of 9,900 left switches is mirrored. Their twin is the last of 1,000 parts.
+row = [piece(1, 100 + 10 * at, 600) for at in range(9900)]
+left, right = ({"switch": [10 * MM, 20 * MM, 30_000, hand]} for hand in ("left", "right"))
+others = [{"switch": [(11 + at) * MM, 20 * MM, 30_000, "right"]} for at in range(998)]
+write_plan("row.json", [left] + others + [right], row, table_width=100_000 * MM)
+assert [each["part"] for each in run("row.json", b"mv\r")] == [1000] * 9900
+
 # Searches that find nothing clear have to give up. One end here is off the table.
 ends = [piece(1, 900, 600), piece(1, -100, 600, 180)]
 straights = [{"straight": length * MM} for length in (188, 172, 94, 77, 71, 64, 229, 236, 360)]
