@@ -3,7 +3,7 @@
 import ./editor { Direction, Editor, Mistake }
 import ./geometry { Point, Pose, heading_of }
 import ./joints { EndId }
-import ./mirror { Image }
+import ./mirror { Image, is_image_of }
 import ./plan { PartId, Piece, Plan, is_moved }
 import ./survey { Survey, is_run_of, is_survey_of, joints_are_found_again, partner_of }
 
@@ -17,6 +17,12 @@ fn Layout.of(take plan: Plan) -> Layout {
 }
 
 fn Layout.moved(take plan: Plan, run: Set<Size>, from: Pose, to: Pose) -> Layout {
+  claim if succeeds {
+    is_moved(old plan.pieces, result.plan.pieces, run, from, to)
+      and identical(result.plan.parts, old plan.parts)
+      and result.plan.settings == old plan.settings
+  }
+
   plan.move(run, from, to)
   Layout.of(plan)
 }
@@ -36,7 +42,10 @@ pub type Carry {
   // The end that the handle is on, if the last move was to dock.
   docked_at: EndId? = none,
 }
-  // Whatever keys are pressed, all of the run has moved as one, and nothing else has changed.
+  // Whatever keys are pressed, all of the run has been mirrored and moved as one, and nothing else
+  // has changed.
+  claim is_image_of(@image, @before.plan.value, @run)
+  claim @run.has(@handle.piece) and @handle.piece < @before.plan.pieces.size
   claim @now.plan.pieces == @image.plan.pieces
     or is_moved(@image.plan.pieces, @now.plan.pieces, @run, @home, @grip)
   claim identical(@now.plan.parts, @before.plan.parts)
@@ -77,6 +86,8 @@ pub fn Carry.of_new_piece(editor: Editor, part: PartId, entry: Size) -> Carry {
 }
 
 fn Carry.new(before: Layout, take run: Set<Size>, handle: EndId) -> Carry {
+  proved require run.has(handle.piece)
+
   var bounds = before.survey.bed(handle.piece).bounds
   for piece in run { bounds = bounds.union(before.survey.bed(piece).bounds) }
   home = Pose { point: bounds.center() }
@@ -115,6 +126,13 @@ pub fn Carry.turn(edit self, angle: Int) {
 
 // Mirrors the run in the line through its handle. If it's docked, it stays so.
 pub fn Carry.mirror(edit self) {
+  claim if succeeds {
+    @image.is_mirrored() != (old @image).is_mirrored()
+      and (@handle, @docked_at) == (old @handle, old @docked_at)
+  } else {
+    identical(self, old self)
+  }
+
   image = if @image.is_mirrored() {
     Image.unmirrored(@before.plan)
   } else {
@@ -142,6 +160,10 @@ fn Carry.lasting_partner(self, end: EndId) -> EndId? {
 
 // Returns the open ends of the run itself, or else those of the other track.
 fn Carry.free_ends(self, is_own: Bool) -> List<EndId> {
+  claim every end in result {
+    end.piece < @before.plan.pieces.size and @run.has(end.piece) == is_own
+  }
+
   ends = @before.survey.joints.ends.map(end => end.id)
   ends.filter(end => @run.has(end.piece) == is_own and @lasting_partner(end) is none)
 }
@@ -188,7 +210,10 @@ fn Carry.has_joints_of(self, earlier: Survey) -> Bool {
 // Commits the move. It's refused if an open end would take the place of one that's joined.
 pub fn Carry.put_down(self, edit editor: Editor) {
   // No joint is ever pulled apart, in the run or outside it, and no other move is refused.
-  claim keeps_joints((old editor).survey.value, editor.survey.value, @image)
+  claim if succeeds {
+    keeps_joints((old editor).survey.value, editor.survey.value, @image)
+  }
+
   claim succeeds == keeps_joints((old editor).survey.value, @now.survey.value, @image)
   claim if succeeds { identical(editor.plan, @now.plan) } else { identical(editor, old editor) }
 

@@ -1,9 +1,10 @@
 // Mirror images of track. A piece can't be turned over, so its image is a real piece too: the same
 // one laid by another end, or one of the other hand.
-import ./geometry { Pose }
+import ./geometry { Pose, heading_of }
 import ./joints { EndId }
 import ./plan { PartId, Piece, Plan }
-import ./shapes { CurvedSwitch, Hand, Shape, right_angle }
+import ./units { full_turn, half_turn }
+import ./shapes { CurvedSwitch, Hand, Shape, can_drive, facing, right_angle }
 
 // Which end of a piece's twin is the image of each of its own.
 pub type Renumbering = same | swapped | second_route_reversed
@@ -48,7 +49,48 @@ fn renumbering_for(shape: Shape, twin: Shape) -> Renumbering? {
 
 // Returns where a piece's twin starts, to be its image in the x axis.
 fn twin_origin(shape: Shape, origin: Pose, renumbering: Renumbering) -> Pose {
+  claim result.heading
+    == heading_of(-origin.heading - facing(shape, renumbering.apply(0)) - half_turn)
+
   shape.ends(origin)[renumbering.apply(0)].reversed().mirrored()
+}
+
+// The rule for a mirror image, as far as it can be given without a sine.
+pub proof fn twins_are_images(
+  shape: Shape,
+  twin: Shape,
+  origin: Pose,
+  renumbering: Renumbering,
+  number: Size,
+) {
+  require renumbering_for(shape, twin) == renumbering, number < shape.end_count()
+  claim twin.end_count() == shape.end_count()
+
+  // Each end faces the mirrored way.
+  claim if shape.ends(origin) returns ends
+      and twin_origin(shape, origin, renumbering) returns start
+      and twin.ends(start) returns images {
+    images[renumbering.apply(number)].heading == heading_of(-ends[number].heading)
+  } by {
+    spec first = facing(shape, renumbering.apply(0))
+    spec own = facing(shape, number)
+    spec other = facing(twin, renumbering.apply(number))
+    prove renumbering.apply(number) < twin.end_count()
+    prove (own + other - first).abs() == half_turn by { cases shape }
+    angles_cancel(origin.heading, first, own, other)
+  }
+
+  // A train can take the same ways through it.
+  claim every entry in 0..shape.end_count(), exit in 0..shape.end_count() {
+    can_drive(twin, renumbering.apply(entry), renumbering.apply(exit))
+      == can_drive(shape, entry, exit)
+  }
+}
+
+proof fn angles_cancel(heading: Int, first: Int, own: Int, other: Int) {
+  require (own + other - first).abs() == half_turn
+  claim ((-heading - first - half_turn).floor_mod(full_turn) + other).floor_mod(full_turn)
+    == (-(heading + own).floor_mod(full_turn)).floor_mod(full_turn)
 }
 
 // The box has too few pieces of this shape for a run's mirror image.
@@ -60,10 +102,37 @@ pub fn Shortage.message(self) -> Text { "Too few in the box to mirror it: {@shap
 // not.
 pub type Image { pub readonly plan: Frozen<Plan>, renumberings: Map<Size, Renumbering> = Map() }
 
+// Each piece of the run has given way to its twin, or else none has. All else is as it was.
+pub spec fn is_image_of(image: Image, plan: Plan, run: Set<Size>) -> Bool {
+  identical(image.plan.parts, plan.parts)
+    and image.plan.settings == plan.settings
+    and image.plan.pieces.size == plan.pieces.size
+    and every at, piece in plan.pieces {
+      if image.is_mirrored() and run.has(at) {
+        image.renumberings.get(at) is some(renumbering)
+          and is_twin(plan, piece, image.plan.pieces[at], renumbering)
+      } else {
+        image.plan.pieces[at] == piece and not image.renumberings.has(at)
+      }
+    }
+}
+
+spec fn is_twin(plan: Plan, piece: Piece, twin: Piece, renumbering: Renumbering) -> Bool {
+  plan.parts.get(piece.part) is some(part)
+    and plan.parts.get(twin.part) is some(twin_part)
+    and renumbering_for(part.shape, twin_part.shape) == renumbering
+    and twin.origin == twin_origin(part.shape, piece.origin, renumbering)
+}
+
 pub fn Image.unmirrored(plan: Frozen<Plan>) -> Image { Image { plan } }
 
 // Mirrors the run in the x axis. Its own pieces go back in the box first.
 pub fn Image.mirrored(plan: Plan, run: Set<Size>) -> Image {
+  claim if succeeds {
+    is_image_of(result, plan, run)
+      and result.is_mirrored() == any at in 0..plan.pieces.size { run.has(at) }
+  }
+
   var spare = Map<PartId, Int>()
   for id, part in plan.parts { spare[id] = part.owned }
   for at, piece in plan.pieces {
@@ -72,6 +141,16 @@ pub fn Image.mirrored(plan: Plan, run: Set<Size>) -> Image {
 
   var pieces = List<Piece>(), renumberings = Map<Size, Renumbering>()
   for at, piece in plan.pieces {
+    invariant pieces.size == at
+    invariant every done: Size { renumberings.has(done) == (done < at and run.has(done)) }
+    invariant every done in 0..at {
+      if renumberings.get(done) is some(renumbering) {
+        is_twin(plan, plan.pieces[done], pieces[done], renumbering)
+      } else {
+        pieces[done] == plan.pieces[done]
+      }
+    }
+
     if run.has(at) {
       (twin, renumbering) = choose_twin(plan, piece.part, spare)
       spare[twin] -= 1

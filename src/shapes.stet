@@ -186,11 +186,34 @@ spec fn keeps_going(shape: Shape, entry: Pose, exit: Pose) -> Bool {
   }
 }
 
+// How far to the left of a piece's origin this end faces.
+pub spec fn facing(shape: Shape, number: Int) -> Int {
+  if number == 0 { return half_turn }
+  match shape {
+    :straight(_) | :ramp(_, _) => 0
+    :curve(_, angle) => angle
+    :curved_ramp(_, angle, _, hand) => hand.sign * angle
+    :switch(_, _, angle, hand) => if number == 1 { 0 } else { hand.sign * angle }
+    :curved_switch(legs) => legs.hand.sign
+      * if number == 1 { legs.inner_angle } else { legs.outer_angle }
+    :crossing(_, _, angle, hand) => facing_across(hand.sign * angle, number)
+    :double_slip(slip) => facing_across(slip.angle, number)
+  }
+}
+
+spec fn facing_across(turn: Int, number: Int) -> Int {
+  if number == 1 { turn + half_turn } else if number == 2 { 0 } else { turn }
+}
+
 // Returns the ends of a piece that starts at `origin`. Each faces away from the piece.
 pub fn Shape.ends(self, origin: Pose) -> List<Pose> {
   claim result.size == @end_count() and result[0].point == origin.point
   claim if not @crosses_itself() {
     every route in @routes() { result[route.to] == route.end(origin) }
+  }
+
+  claim every number, end in result {
+    end.heading == heading_of(origin.heading + facing(self, number))
   }
 
   // Each route is tangent to both of its ends.
