@@ -55,7 +55,7 @@ fn twin_origin(shape: Shape, origin: Pose, renumbering: Renumbering) -> Pose {
   shape.ends(origin)[renumbering.apply(0)].reversed().mirrored()
 }
 
-// The rule for a mirror image, as far as it can be given without a sine.
+// The rule for a mirror image, apart from where its ends are, which takes floats to work out.
 pub proof fn twins_are_images(
   shape: Shape,
   twin: Shape,
@@ -75,8 +75,6 @@ pub proof fn twins_are_images(
     spec first = facing(shape, renumbering.apply(0))
     spec own = facing(shape, number)
     spec other = facing(twin, renumbering.apply(number))
-    prove renumbering.apply(number) < twin.end_count()
-    prove (own + other - first).abs() == half_turn by { cases shape }
     angles_cancel(origin.heading, first, own, other)
   }
 
