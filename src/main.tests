@@ -8,6 +8,7 @@ import sockets { FakeSignals }
 import system { FakeDisk, FakeEnv, FakeLog, FakeStdin, FakeStdout }
 import unix { FakeTerminal }
 import ./plan { Plan }
+import ./samples { plan_of }
 
 test "the terminal is put back after q, Ctrl-C or SIGTERM"
     with Env = FakeEnv { vars: Map(), arguments: ["plan.json"] },
@@ -84,6 +85,21 @@ test "the plan is saved however the program ends, and carries on from there" wit
     wait(10ms)
     second.signal(:term)
     expect second.wait_for_exit(1s) is not none and saved_pieces() == 2
+  })
+}
+
+test "a mirrored run is the same after quitting and opening the file again" with scenarios {
+  scenarios.run(main, autostart: false, () => {
+    write_file("plan.json", json.encode(plan_of("SLL")))
+    first = start_planner()
+    first.type_text("\tmv\rq")
+    expect first.wait_for_exit(1s) == 0
+
+    second = start_planner()
+    expect shows(second, "3 pieces, 2 open ends")
+    expect shows(second, "Open end at (1600, -200), height 0, facing 270°")
+    second.type_text("q")
+    expect second.wait_for_exit(1s) == 0
   })
 }
 
