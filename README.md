@@ -58,7 +58,7 @@ If you've changed the plan, the program looks at its file again when you leave, 
 | p | Write a page to print, such as eight.json.html, in the working folder. It has a scale drawing, heights and the parts list |
 | ?, q | List the keys, quit |
 
-A switch, a curved switch, a curved ramp or an angled crossing of two lengths can't be its own mirror image. So `v` swaps it for one of the other hand from your box, and tells you if there are too few.
+A switch, a curved switch, a curved ramp or an angled crossing of unequal lengths can't be its own mirror image. So `v` swaps it for one of the other hand from your box, and tells you if there are too few.
 
 On the map, `X` is too little headroom, `!` is off the table and `o` is an open end.
 
@@ -71,7 +71,8 @@ No proof follows a sine or a cosine. So where a piece's ends and center lines ar
 - **No suggestion.** If the search says that no run of up to so many pieces closes the gap, then none does that you could snap onto the first end from your spare pieces, with each joined by the end that it's snapped on by, and passed through once. This takes one thing for granted, which is only tested: a run that's worked out in two halves ends at the same height and heading as one that's snapped together, and near enough to the same place.
 - **Crossings.** Every route of every piece, including both of a switch's or a crossing's and all four of a slip's, is followed from end to end by short chords with no break. Where the chords of two pieces cross with less than your headroom between them, the later piece's chord is among the marks that the map and the page draw from, unless the two pieces are joined to each other and both chords are on routes to that joint and come within the slack of it. A chord is never marked unless it's near another piece's, and less than the headroom above or below it.
 - **Width.** Every chord of every kind of piece is made with the track width that you chose, and the rectangle around a piece takes in all of its chords, with their width.
-- **Moving.** What you pick up is the whole connected run and nothing else. However you move it, each of its pieces makes the same motion, and the rest of the plan stays as it was. Putting it down keeps every joint on the table. That's checked each time, by a check that's proved to refuse just the moves that would break one.
+- **Moving.** What you pick up is the whole connected run and nothing else. However you move it, each of its pieces makes the same motion, and the rest of the plan stays as it was. Putting it down keeps every joint on the table, or in a mirrored run its image. That's checked each time, by a check that's proved to refuse just the moves that would break one.
+- **Mirroring.** Each v mirrors the run, or goes back to its original pieces, or is refused and changes nothing. A run is mirrored whole, and other track, your parts and your settings stay as they were. Each piece gives way to a twin from the box, whose ends face the mirrored ways before it's moved into place, and which a train can drive through in the same ways. That the box has the twins is checked each time.
 - **Undo and redo** each move one plan along your history, whenever there's one to move to, and keep all of it in order. A new change comes after the plan that was on the table, in place of any that were undone. That each edit makes just one step, and that nothing else touches the history, is only tested.
 - **The parts list** has one line for each part on the table, with its exact count.
 - **Saving.** Every change to the plan gets a new revision number, and a save that fails never counts its revision as saved. If the plan has changed, the check on leaving saves it, or reads the file and finds exactly that plan, or else falls back on printing. That the program makes that check, which of the three it does, and that what's written or printed is the plan, is only tested.
@@ -80,6 +81,8 @@ No proof follows a sine or a cosine. So where a piece's ends and center lines ar
 - That the chords stay within a quarter of a millimeter of the true curve, that tracks which overlap without crossing are marked, and that track which is near but clear isn't.
 - That the width reaches as far to each side as it should, both for headroom and at each edge of the table. That's tried on every route of every kind of piece, to within a millimeter.
 - That a slip's curves arrive at its ends, that a crossing or a slip is the same from both ends of a straight, so that flipping and the search need only one, and where the cursor goes after a piece is snapped on.
+- That every end and chord of a mirrored run is at its mirrored place, to 50 nanometers, and at the same height. That the held end stays exactly where it was, and that v twice gives back exactly the same plan. These are tried on runs of every kind of piece, after any mix of other moves.
+- Which parts a mirrored run takes from the box, and that it's refused for want of pieces only when there are too few.
 - Which measurements are refused, in a form or in a file.
 - That the map and the page draw each route and each mark, and how the parts list is laid out.
 - How many pieces a search gets to before it gives up, the order of its suggestions, which way round it lays a crossing or a slip, and that they include the shortest run, unless that's marked and nine others aren't. It's compared with trying every run of up to four pieces, of every kind, on gaps that are just within and just beyond the slack in position, heading and height. There are examples of up to twelve.
