@@ -63,22 +63,26 @@ A switch, a curved switch, a curved ramp or an angled crossing of unequal length
 On the map, `X` is too little headroom, `!` is off the table and `o` is an open end.
 
 ## What's proved
-No proof follows a sine or a cosine. So where a piece's ends and center lines are, and where it lands when it's snapped on or turned, is only tested, and the proofs start from there. They also don't rule out a panic.
+The proofs share three limits:
+- They don't follow sines and cosines. So where a piece's ends and center lines are, and where it lands when it's snapped on, turned or mirrored, is only tested. The proofs start from those places.
+- They don't cover the keys or the screen. That a key does the right thing, and that the map and the page show the result, is only tested.
+- They don't rule out a crash.
 
-- **Joints.** Of all the ends of all the pieces in your plan, two are joined only if their position, heading and height agree within your slack, with half a micrometer allowed for rounding the position. Ends join in pairs. Two ends of different pieces that agree are never both left open, and are only passed over for a joint that's nearer or earlier.
-- **The box.** A plan never has more pieces on the table than you own, even one that's read from an edited file. A run is laid whenever the box has its pieces. Taking up a piece removes the one at the cursor, and leaves the other pieces, your parts and your settings as they were.
-- **Suggestions.** A suggested run never uses more pieces than remain in the box. Once you lay it, a train can go from one of the ends that you picked to the other, through each of its pieces. It never turns at a plain crossing, or doubles back within a slip or a switch. The search gets there by trying each run on a copy of the plan, and it's proved that the real plan then has the same joints.
-- **No suggestion.** If the search says that no run of up to so many pieces closes the gap, then none does that you could snap onto the first end from your spare pieces, with each joined by the end that it's snapped on by, and passed through once. This takes one thing for granted, which is only tested: a run that's worked out in two halves ends at the same height and heading as one that's snapped together, and near enough to the same place.
-- **Crossings.** Every route of every piece, including both of a switch's or a crossing's and all four of a slip's, is followed from end to end by short chords with no break. Where the chords of two pieces cross with less than your headroom between them, the later piece's chord is among the marks that the map and the page draw from, unless the two pieces are joined to each other and both chords are on routes to that joint and come within the slack of it. A chord is never marked unless it's near another piece's, and less than the headroom above or below it.
-- **Width.** Every chord of every kind of piece is made with the track width that you chose, and the rectangle around a piece takes in all of its chords, with their width.
-- **Moving.** What you pick up is the whole connected run and nothing else. However you move it, each of its pieces makes the same motion, and the rest of the plan stays as it was. Putting it down keeps every joint on the table, or in a mirrored run its image. That's checked each time, by a check that's proved to refuse just the moves that would break one.
-- **Mirroring.** Each v mirrors the run, or goes back to its original pieces, or is refused and changes nothing. A run is mirrored whole, and other track, your parts and your settings stay as they were. Each piece gives way to a twin from the box, whose ends face the mirrored ways before it's moved into place, and which a train can drive through in the same ways. That the box has the twins is checked each time.
-- **Undo and redo** each move one plan along your history, whenever there's one to move to, and keep all of it in order. A new change comes after the plan that was on the table, in place of any that were undone. That each edit makes just one step, and that nothing else touches the history, is only tested.
+Within those limits:
+- **Joints.** Two ends are joined only if their position, heading and height agree within your slack, with half a micrometer allowed for rounding. Ends join in pairs. Two ends of different pieces that agree are joined, unless one of them has a nearer or an earlier joint.
+- **The box.** A plan never has more pieces on the table than you own, even if its file was edited. Laying is never refused for want of pieces when the box has them. Taking up a piece removes the one at the cursor, and leaves your other pieces, parts and settings as they were.
+- **Suggestions.** A suggested run never uses more pieces than remain in the box. Once you lay it, a train can go from one of the ends that you picked to the other, through each of its pieces. It never turns at a plain crossing, or doubles back within a slip or a switch.
+- **No suggestion.** If the search finds no run of up to so many pieces, then you can't close the gap with that many by snapping spare pieces onto the first end, one after another, and passing through each once. A run that uses the slack at the first end may still fit, so try searching from the other end too. The proof assumes that the search's two shortcuts lose nothing, which is only tested: it works a run out in two halves, and it treats a straight, a crossing or a slip as the same when it's turned end for end.
+- **Headroom.** Each route of each piece is followed from end to end by a line of straight chords. Where the chords of two pieces cross with less than your headroom, the piece that was laid later is marked there. The one exception is at a joint between those two pieces, for chords that are on routes to it and come within the slack of it. A chord is marked only if it's near another piece's, and their heights, at the closest, differ by less than the headroom. That tracks are marked when they overlap without crossing is only tested.
+- **Width.** Every route of every kind of piece is given the track width that you chose. That this width then decides what's marked, for headroom and at the table's edge, is only tested.
+- **Moving.** What you pick up is the whole connected run and nothing else. All of its pieces make the same motion, and the rest of the plan stays as it was. Putting it down keeps every joint, also in a mirrored run. That's checked each time, by a check that's proved to refuse just the moves that would break one.
+- **Mirroring.** A run is mirrored whole or not at all, and a refusal changes nothing. Other track, your parts and your settings stay as they were. Each piece gives way to a twin whose ends turn the mirrored ways, and which a train can drive through in the same ways. That the box has the twins is checked each time. That the result is the true mirror image, in the line through the end that you hold, is only tested, and that includes each twin's size and heights.
+- **Undo and redo** each go one plan back or forward, whenever there's one to go to, and keep your history in order. A new change takes the place of any plans that were undone. That each edit makes just one step, and that nothing else touches the history, is only tested.
 - **The parts list** has one line for each part on the table, with its exact count.
-- **Saving.** Every change to the plan gets a new revision number, and a save that fails never counts its revision as saved. If the plan has changed, the check on leaving saves it, or reads the file and finds exactly that plan, or else falls back on printing. That the program makes that check, which of the three it does, and that what's written or printed is the plan, is only tested.
+- **Saving.** A change counts as unsaved until a save succeeds. If the plan has changed, the check on leaving saves, or finds exactly that plan in the file, or else prints. That the program makes that check, that it chooses rightly among the three, and that what's saved or printed is your plan, is only tested.
 
 ## What's only tested
-- That the chords stay within a quarter of a millimeter of the true curve, that tracks which overlap without crossing are marked, and that track which is near but clear isn't.
+- That the chords stay within a quarter of a millimeter of the true curve, and that track which is near but clear isn't marked.
 - That the width reaches as far to each side as it should, both for headroom and at each edge of the table. That's tried on every route of every kind of piece, to within a millimeter.
 - That a slip's curves arrive at its ends, that a crossing or a slip is the same from both ends of a straight, so that flipping and the search need only one, and where the cursor goes after a piece is snapped on.
 - That every end and chord of a mirrored run is at its mirrored place, to 50 nanometers, and at the same height. That the held end stays exactly where it was, and that v twice gives back exactly the same plan. These are tried on runs of every kind of piece, after any mix of other moves.
