@@ -33,3 +33,41 @@ These limits are already in NOTES.md, and behave as it says:
 - A helix that climbs exactly the headroom is marked.
 - Two 5 mm straights close into a loop with 10 mm of slack.
 - The search misses a loop that comes back over its own crossing, and says that it passes through each piece once.
+
+## 2027-01-07, at 00eac18
+A second review of the same code, which looked where the first didn't. Three more bugs were found. The first review's two are still open.
+
+### What was tried
+All of it was on the built program, in a terminal.
+- 200 gaps with a known run of 5 to 12 pieces of every kind, and just those pieces in the box. Some were at the limits of the slack. The search closed 196, and for the rest it said rightly that it had stopped at 10 pieces.
+- Searches in which every run is marked, with other track nearby.
+- 60 sessions of random keys, forms, clicks and searches. Typing ahead gave the same plan as typing slowly, and undoing everything gave back the first plan. Both printed parts lists, and the numbers on the page, matched the file.
+- Saving while a form, a move or a search's result is open. Signals, Ctrl-Z under a shell, and W while a form or the help is open.
+- Resizing each mode, from 0 by 0 to 900 by 300. Pasted control characters, numbers with commas or fractions, and file names that are hidden, very long or not UTF-8.
+- Track that ends on the table's edge, and the page for a helix.
+
+### Bugs
+**1. A search can freeze the program for half a minute or more, and a SIGTERM in that time loses an unsaved plan.** It takes long curves around the gap, and a gap in which every run is marked.
+- Input: a garden layout of 7 pieces, on a table of 8000 by 5000, with the other settings at their defaults.
+  - Four left curves of 180°, with radii of 3000, 3200, 3400 and 3600. Each starts at (4000 + its radius, 500), heading 90°.
+  - A straight of 2700 from (4000, 500), heading 90°, and straights of 300 from (2200, 1700) and (5500, 1700), heading 0°.
+  - Spare: 20 straights each of 150, 300 and 600, 24 curves of R600 30°, and 16 of R1200 22.5°.
+  - Search from (2500, 1700) to (5500, 1700).
+- Right answer: NOTES.md says that a search gives up after about a second, and the screen says "A search may take a second". With the same half circles made of 30° pieces, it takes 0.3 s.
+- What it did: it took 29 s, and Ctrl-C had no effect until it was over. With 90° pieces it took 15 s. Similar plans took 11 s with H0 track and radii of 900 to 1080, and 84 s with radii near 10 m.
+- The lost plan: open that file, add a space to it from outside, and add a part, so that the screen says "Not saved". Start the search, and send SIGTERM. By rule 7 the plan has to be printed, and with the 30° pieces it is. Here the program ended after 5 s with "stopped: the grace period after a signal ran out". The new part was neither in the file nor printed.
+
+**2. Track that ends exactly on the table's edge can be marked as off the table.** That's where the track on a module ends.
+- Input: an empty table with the default settings. Lay three left curves of R360 30°, and then three straights of 230.
+- Right answer: nothing is marked. The last straight ends square on the edge, since 150 + 360 + 690 = 1200, and NOTES.md only marks track that hangs over. The same quarter circle made of 15°, 22.5°, 45° or 90° curves isn't marked.
+- What it did: the screen says "Open end at (1560, 1200), height 0, facing 90°" and "! 1 piece off the table". The page and `--print` have the warning too. Three curves of R600 30° and three straights of 150 do the same, and so do three curves of R1050 30° alone.
+
+**3. On the page, a helix's heights are printed on top of each other, and a piece can show another part's number.** I saw both in the page's SVG, and had no browser to open it in.
+- Input: on an empty table, lay 24 left curved ramps of R360 30° that rise 7, and press p.
+- Right answer: the heights can be read. README.md says that the page has them, and it's the only printout that does.
+- What it did: each of the 12 places has two heights at exactly the same spot, such as +7 and +91 at (1349.25, 251.49).
+- For the numbers, start with n at a height of 180, and lay 12 of those ramps going down, and then 12 that rise 8, also going down. The top turn is the one that's seen, and it's part 1. Each of its numbers is covered by the white patch of the piece below, so it reads 2.
+
+### For the owner to decide
+1. **Should Ctrl-Z save first?** Press x, and then Ctrl-Z within a quarter of a second. The file keeps the old plan for as long as the program is suspended, so a `--print` or a copy that's made then lacks the change. It was saved after `fg`, `kill` and closing the terminal.
+2. **Should a search with a small box go on for its whole second?** In four of the 200 gaps, the box had just the 11 or 12 pieces that close the gap. The search stopped at 10 pieces after about a tenth of a second, and said "More pieces or more slack may help". NOTES.md gives a large box as the reason for stopping early.
