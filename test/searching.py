@@ -4,6 +4,7 @@ import fcntl
 import json
 import os
 import pty
+import random
 import re
 import select
 import signal
@@ -93,7 +94,7 @@ def search(file, seconds):
         return planner.output.decode()
 
 
-def interrupt_search(file, by_signal, delay, seconds):
+def interrupt_search(file, by_signal, delay=0):
     """Sends the signal during a search, while the plan has a part that can't be saved."""
     with Planner(file) as planner:
         planner.press(b"", b"Table")
@@ -104,7 +105,7 @@ def interrupt_search(file, by_signal, delay, seconds):
         planner.press(b"\r")
         time.sleep(delay)
         planner.program.send_signal(by_signal)
-        planner.read_until(lambda: planner.program.poll() is not None, seconds)
+        planner.read_until(lambda: planner.program.poll() is not None, 1.5)
 
         assert planner.program.returncode == -by_signal, planner.output[-300:]
         assert b'{"straight":123000000}' in planner.output, planner.output[-300:]
@@ -123,4 +124,30 @@ garden = write_plan(
 screen = search(garden, 3)
 assert re.findall(r"\d+ pieces, \S+ mm off, \d+ marked", screen)[0] == "5 pieces, 0 mm off, 1 marked"
 assert "5 × Straight 600" in screen
-interrupt_search(garden, signal.SIGTERM, 0, 6)
+interrupt_search(garden, signal.SIGTERM)
+
+
+def draw_plan(name, draw):
+    """Draws long track around a gap, which a straight crosses so that every run is marked."""
+    radius = draw.choice([2500, 5000, 9000])
+    count, spacing = draw.choice([(4, 200), (40, 20), (40, 0), (400, 1)])
+    degrees = draw.choice([90, 180])
+    laid = [(curve(radius + at * spacing, degrees), 20_000 + radius + at * spacing, 20_700, 90) for at in range(count)]
+
+    # The gap ends at a straight, or at a crossing whose routes are as long as they can be.
+    goal = draw.choice([straight(300), {"crossing": [10_000 * MM, 10_000 * MM, 90_000, "left"]}])
+    length = draw.choice([20, 150, 400])
+    laid += [(straight(9000), 20_000 + 2 * length, 16_500, 90), (goal, 20_000 + 5 * length, 21_000, 0)]
+    laid += [(straight(300), 19_700, 21_000, 0)]
+    spare = [(straight(length * share // 2), 20) for share in (1, 2, 4)]
+    spare += [(curve(2 * length, 30), 24), (curve(*draw.choice([(4 * length, 22.5), (10_000, 180)])), 16)]
+    slack = draw.choice([{}, {"position": 50 * MM, "heading": 45_000}])
+    return write_plan(name, laid, spare, table_width=40_000 * MM, table_depth=40_000 * MM, slack=slack)
+
+
+# Whatever is on the table, a search ends within a few seconds, and a signal doesn't wait for it.
+for seed in range(12):
+    draw = random.Random(seed)
+    drawn = draw_plan(f"drawn-{seed}.json", draw)
+    search(drawn, 6)
+    interrupt_search(drawn, draw.choice([signal.SIGTERM, signal.SIGHUP, signal.SIGINT]), draw.uniform(0, 0.2))
