@@ -4,7 +4,10 @@ import ./joints { Joint, Slack }
 import ./shapes { Length, Route, Shape, can_drive }
 import ./slabs { Slab, are_abreast, are_close, are_level, cross_too_low, crossing_slabs_overlap }
 
-// The room that one piece takes up.
+// A piece may have thousands of slabs, so they're looked through a stretch at a time.
+const slabs_per_stretch = 24
+
+// The room that one piece takes up. `stretches` has a rectangle around each stretch of its slabs.
 pub type Bed {
   pub readonly shape: Shape,
   pub readonly origin: Pose,
@@ -12,6 +15,7 @@ pub type Bed {
   pub readonly ends: List<Pose>,
   pub readonly slabs: List<Slab>,
   pub readonly bounds: Bounds,
+  stretches: List<Bounds>,
   lowest: Int,
   highest: Int,
 }
@@ -29,6 +33,13 @@ pub type Bed {
   // Every route has the whole width, and the bounds take that in.
   claim every slab in @slabs { has_width(slab, @width) }
   claim every slab in @slabs { @bounds.contains(slab.bounds()) }
+  claim encloses(@stretches, @slabs)
+
+spec fn encloses(stretches: [Bounds], slabs: [Slab]) -> Bool {
+  every at, slab in slabs {
+    stretches.get(at / slabs_per_stretch) is some(around) and around.contains(slab.bounds())
+  }
+}
 
 spec fn has_width(slab: Slab, width: Int) -> Bool { slab == Slab.new(slab.from, slab.to, width) }
 
@@ -66,6 +77,21 @@ fn slabs_of(routes: [Route], ends: [Pose], width: Length) -> List<Slab> {
   slabs
 }
 
+fn stretches_of(slabs: [Slab]) -> List<Bounds> {
+  claim encloses(result, slabs)
+
+  var stretches = List<Bounds>()
+  for at, slab in slabs {
+    invariant stretches.size == at.ceil_div(slabs_per_stretch) and encloses(stretches, slabs[..at])
+
+    if at % slabs_per_stretch == 0 { stretches.push(slab.bounds()) }
+    edit around = stretches[at / slabs_per_stretch]
+    around = around.union(slab.bounds())
+  }
+
+  stretches
+}
+
 pub fn Bed.new(shape: Shape, origin: Pose, width: Length) -> Bed {
   claim result.shape == shape and result.origin == origin and result.width == width
 
@@ -78,14 +104,33 @@ pub fn Bed.new(shape: Shape, origin: Pose, width: Length) -> Bed {
     highest = max(highest, max(slab.from.z, slab.to.z))
   }
 
-  Bed { shape, origin, width, ends, slabs, bounds, lowest, highest }
+  stretches = stretches_of(slabs)
+  Bed { shape, origin, width, ends, slabs, bounds, stretches, lowest, highest }
 }
 
-// Most pairs of beds are ruled out here, including the turns of a helix.
+// Most pairs of beds are ruled out here, including the turns of a helix, and a long curve that
+// goes around this bed.
 fn Bed.is_near(self, other: Bed, headroom: Int) -> Bool {
   @bounds.touches(other.bounds)
     and @lowest - other.highest < headroom
     and other.lowest - @highest < headroom
+    and other.stretches.any(around => around.touches(@bounds))
+}
+
+// Returns whether the test passes for one of the slabs whose rectangles touch this one.
+fn Bed.any_slab_in(self, area: Bounds, test: fn(Slab) -> Bool) -> Bool {
+  claim result == any slab in @slabs { slab.bounds().touches(area) and test(slab) }
+
+  if not @bounds.touches(area) { return false }
+  for stretch, around in @stretches {
+    if not around.touches(area) { continue }
+    first = stretch * slabs_per_stretch
+    for at in first..min(first + slabs_per_stretch, @slabs.size) {
+      if @slabs[at].bounds().touches(area) and test(@slabs[at]) { return true }
+    }
+  }
+
+  false
 }
 
 // Returns a point halfway along the piece's first route.
@@ -181,23 +226,23 @@ fn runs_into(
     crossing_slabs_overlap(slab, crossed, limits.headroom)
   }
 
-  slab.bounds().touches(other.bounds)
-    and other.slabs.any(
-      crossed => slab.collides(crossed, limits.headroom)
-        and not joints.any(
-          joint => joint.partner.piece == earlier
-            and bed.is_at_end(slab, joint.own.number, limits.slack)
-            and other.is_at_end(crossed, joint.partner.number, limits.slack)
-        )
-    )
+  other.any_slab_in(
+    slab.bounds(),
+    crossed => slab.collides(crossed, limits.headroom)
+      and not joints.any(
+        joint => joint.partner.piece == earlier
+          and bed.is_at_end(slab, joint.own.number, limits.slack)
+          and other.is_at_end(crossed, joint.partner.number, limits.slack)
+      ),
+  )
 }
 
 // `marks` has, for each bed, its slabs that run into an earlier bed, and `joints` has its joints
-// with those.
+// with those. A search copies this for each run that it tries, so what's large is shared.
 pub type Clearance {
   pub readonly limits: Limits,
   pub readonly beds: List<Frozen<Bed>> = [],
-  pub readonly marks: List<List<Slab>> = [],
+  pub readonly marks: List<Frozen<List<Slab>>> = [],
   pub readonly joints: ProofOnly<List<List<Joint>>>,
 }
   claim @marks.size == @joints.size == @beds.size
@@ -226,7 +271,7 @@ pub fn Clearance.add(edit self, take bed: Bed, joints: List<Joint>) {
   claim @limits == old @limits and @beds == old @beds + [Frozen.of(bed)]
   claim @joints == old @joints + [joints]
 
-  @marks.push(marks_for(bed, joints, @beds, @limits))
+  @marks.push(Frozen.of(marks_for(bed, joints, @beds, @limits)))
   @joints = proof_only(@joints + [joints])
   @beds.push(Frozen.of(bed))
 }

@@ -159,3 +159,22 @@ test "arcs whose tips overlap by a hair are marked, if a step keeps them from jo
   second = Shape.curve(78 * millimeter, 129 * degree)
   expect marks_of([(first, no_step), (second, origin)]).size == 1
 }
+
+type Radius = Int where 100 <= it <= 4000
+
+test "a long curve's marks are those that comparing every pair of slabs gives" (
+  radii: (Radius, Radius),
+  offset: (i8, i8),
+  heading: Heading,
+) {
+  first = Shape.curve(radii.0 * millimeter, 180 * degree)
+  second = Shape.curve(radii.1 * millimeter, 90 * degree)
+  origin = Pose { point: pose(5 * Int(offset.0), radii.0 + 20 * Int(offset.1)).point, heading }
+
+  // They're too far apart in height to join.
+  raised = Pose { ..origin, point: Point { ..origin.point, z: 10 * millimeter } }
+  crossed = Bed.new(first, no_step, width).slabs
+  colliding = Bed.new(second, raised, width).slabs
+    .filter(slab => crossed.any(other => slab.collides(other, headroom)))
+  expect marks_of([(first, no_step), (second, raised)]) == colliding.map(slab => slab.middle())
+}
