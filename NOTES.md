@@ -18,6 +18,7 @@
 12. All of these hold for every end and route of a crossing, a double slip and a curved switch.
 13. A mirrored run is the true mirror image of the one that I was holding, and other track stays where it was.
 14. Pressing v twice in a row gives me back the run that I had.
+15. A search ends within a few seconds, and never costs me my plan.
 
 ## Other rules
 - Joints aren't stored. Changing the slack can open or close them, and a piece's ends join the open ends that agree among those laid before it, the nearest pair first. Distances are compared to the nearest micrometer, and the earliest end wins a tie.
@@ -37,7 +38,8 @@
 - Of two pieces that lack headroom, the one that was laid later is counted.
 - Track that hangs over the table's edge or sinks below its top is laid, and marked.
 - A ramp's length is measured as seen from above. A curved ramp's hand is the way that it turns going up.
-- A short run is at most 12 pieces. A search gives up after about a second, which with a large box means fewer, and it says what length it finished.
+- A short run is at most 12 pieces. A search gives up after about a second, which with a large box means fewer, and it says what length it finished. On a table that's crowded enough to slow it down, it stops after 3 seconds with what it has.
+- A signal stops a search at once, and keys that were typed ahead are dropped. Ctrl-C is a key, so it waits for the search to end.
 - A suggested run is snapped exactly onto the first end, a piece at a time, so only its last joint uses the slack.
 - Suggestions with no marked piece come first, then shorter ones, then those with fewer switches. There are at most nine, and no two have the same parts. A switch may stand in for a straight or a curve. Crossings, slips and curved switches count as switches.
 - Of runs with the same parts, the one with the fewest marked pieces is suggested, and then the one that leaves the fewest ends of its crossings and slips open.

@@ -1,4 +1,5 @@
 import json
+import tasks
 import ./plan { Part }
 import ./samples {
   curves, lay_run, plan_of, plan_with_box, pose, ramps, slip, square_crossing, straight, straights,
@@ -18,6 +19,13 @@ test "a gap is measured, searched and closed, and that's one step to undo" {
   desk.press("\r")
   expect desk.screen.contains("10 pieces, 0 open ends") and desk.screen.contains("gap is closed")
   desk.press("u")
+  expect desk.plan() == plan
+}
+
+test "after a signal, keys that were typed ahead do nothing" {
+  plan = plan_of("SLLLLSL")
+  var desk = after_typing(plan, "g\r")
+  tasks.cancel_when(() => desk.press("\r"), () => {})
   expect desk.plan() == plan
 }
 

@@ -3,6 +3,7 @@
 // A run is split into a head and a tail. Each head is laid on the first end, and the tails that
 // would lead from there to the second are looked up by where they end. So a run of 12 pieces costs
 // about as much as listing the chains of 6.
+import tasks
 import ./chains {
   Chain, Chains, Link, can_build, end_of, halves_can_be_built, is_affordable, is_link_of, is_within,
 }
@@ -24,8 +25,18 @@ const extra_length = 2
 // Looking a tail up rounds differently from laying it, by far less than this many nanometers.
 const lookup_margin = 2000
 
-// These keep a search to about a second. A unit of work is about one comparison of two ends.
-pub data Effort { max_chains: Int = 1_000_000, max_work: Int = 100_000_000 }
+// The first two keep a search to about a second, with the same answer on any machine. A unit of
+// work is about one comparison of two ends. The time limit is for a table that's so crowded that
+// the units take much longer.
+pub data Effort {
+  max_chains: Int = 1_000_000,
+  max_work: Int = 100_000_000,
+  max_time: Duration = 3s,
+}
+
+// A search looks for a signal, and at the time, before each piece that it tries and after this many
+// heads or tails.
+const lookups_per_pause = 1024
 
 // `miss` is the distance that's left at the last joint. `troubled` counts the pieces that would
 // lack headroom or be off the table, and `loose_ends` the ends of crossings and slips that would be
@@ -93,7 +104,7 @@ type Search {
 
 type OutOfTime {}
 
-// `from` and `to` are two of the plan's open ends.
+// `from` and `to` are two of the plan's open ends. It gives up at once if its task is canceled.
 pub fn close_gap(
   plan: Plan,
   survey: Survey,
@@ -118,24 +129,38 @@ pub fn close_gap(
   }
 
   var search = Search { plan, survey, from, to, work_left: effort.max_work }
-  var chains = Chains.new(plan), tried_length = 0
-  for length in 1..=max_run_length {
-    invariant every link: Link { chains.links.has(link) == is_link_of(plan, link) }
-    invariant every run: List<Link> {
-      if 1 <= run.size <= tried_length and is_answer(plan, survey, from, to, run) {
-        search.best.size > 0
-      }
-    }
-
-    if search.has_enough(length) { break }
-    if 2 * chains.longest() < length and not chains.grow(effort.max_chains) { break }
-    search.try_length(chains, length) catch OutOfTime(_) { break }
-    tried_length = length
-  }
+  var chains = Chains.new(plan)
+  tried_length = tasks.limit_waits(effort.max_time, () => search.try_lengths(edit chains, effort))
 
   ranked = search.best.values()
     .sorted_by(run => (run.troubled > 0, run.pieces.size, run.switches, run.miss))
   Outcome { suggestions: copy ranked.first_items(max_suggestions), tried_length }
+}
+
+// Tries longer and longer runs, and returns the last length that it finished.
+fn Search.try_lengths(edit self, edit chains: Chains, effort: Effort) -> Int {
+  proved require every link: Link { chains.links.has(link) == is_link_of(@plan, link) }
+  claim identical(chains.links, old chains.links)
+  claim every run: List<Link> {
+    if 1 <= run.size <= result and is_answer(@plan, @survey, @from, @to, run) { @best.size > 0 }
+  }
+
+  var tried_length = 0
+  for length in 1..=max_run_length {
+    invariant identical(chains.links, old chains.links)
+    invariant every run: List<Link> {
+      if 1 <= run.size <= tried_length and is_answer(@plan, @survey, @from, @to, run) {
+        @best.size > 0
+      }
+    }
+
+    if @has_enough(length) { break }
+    if 2 * chains.longest() < length and not chains.grow(effort.max_chains) { break }
+    @try_length(chains, length) catch OutOfTime(_) { break }
+    tried_length = length
+  }
+
+  tried_length
 }
 
 fn Search.has_enough(self, next_length: Int) -> Bool {
@@ -146,6 +171,11 @@ fn Search.has_enough(self, next_length: Int) -> Bool {
 fn Search.spend(edit self, work: Int) {
   @work_left -= work
   if @work_left < 0 { fail OutOfTime {} }
+}
+
+// The program only learns of a signal at a wait, and is killed if it doesn't stop soon after one.
+fn pause() {
+  if not tasks.yield_now() { fail OutOfTime {} }
 }
 
 fn Search.try_length(edit self, chains: Chains, length: Size) {
@@ -168,6 +198,7 @@ fn Search.try_length(edit self, chains: Chains, length: Size) {
   for head in 0..chains.count(head_length) {
     invariant every done in 0..head, tail in all_tails { is_settled(self, heads[done], tail, goal) }
 
+    if head % lookups_per_pause == 0 { pause() }
     rest = chains.end(head_length, head).step_to(goal)
     nearby = tails.near(rest.point)
     for at, tail in nearby {
@@ -179,6 +210,7 @@ fn Search.try_length(edit self, chains: Chains, length: Size) {
         done < all_tails.size and is_settled(self, heads[head], all_tails[done], goal)
       }
 
+      if (at + 1) % lookups_per_pause == 0 { pause() }
       @spend(1)
       if may_reach(chains.end(tail_length, tail), rest, slack) {
         @consider(chains.links_of(head_length, head) + chains.links_of(tail_length, tail))
@@ -264,6 +296,7 @@ fn Search.try_on_table(edit self, links: [Link]) -> Suggestion? {
       }
     }
 
+    pause()
     piece = trial.piece_count()
     origin = try snap(edit trial, link, end)
 

@@ -124,6 +124,13 @@ test "a search that's cut short says how far it got" {
   expect close_loop(plan, Effort { max_work: 9 }) == Outcome { suggestions: [], tried_length: 4 }
 }
 
+test "a search stops when its time is up, or its task is canceled" {
+  plan = plan_with_spares("SLLLL", [5, 5, 0, 0])
+  stopped = Outcome { suggestions: [], tried_length: 0 }
+  expect close_loop(plan, Effort { max_time: 0s }) == stopped
+  expect tasks.cancel_when(() => close_loop(plan), () => {}) == stopped
+}
+
 test "a figure eight's crossing is found between ends that face each other, and no others" {
   var plan = figure_eight_plan()
   part = plan.pieces[0].part

@@ -1,4 +1,5 @@
 // The screen: a map of the table, a panel beside it, and a few lines below.
+import tasks
 import extra/term_ui as ui
 import extra/tui { Run, Style }
 import ./app { App }
@@ -18,7 +19,9 @@ const notice_style = Style { color: :yellow, bold: true }
 pub fn show(edit app: App) {
   ui.intercept_keys(_ => {
     app.notice.clear()
-    false
+
+    // A key that was typed ahead mustn't lay a run from a search that a signal has cut short.
+    tasks.is_canceled()
   })
 
   survey = app.shown_survey()
