@@ -1,11 +1,14 @@
 import json
 import tasks
+import ./geometry { Heading, Pose }
 import ./plan { Part }
 import ./samples {
-  curves, lay_run, plan_of, plan_with_box, pose, ramps, slip, square_crossing, straight, straights,
-  switches,
+  curves, lay_only, lay_run, plan_of, plan_with_box, pose, ramps, slip, square_crossing, straight,
+  straights, switches,
 }
+import ./shapes { Shape }
 import ./typing { Desk, after_typing, down, escape }
+import ./units { degree, millimeter }
 
 test "a gap is measured, searched and closed, and that's one step to undo" {
   plan = plan_of("SLLLLSL")
@@ -66,6 +69,66 @@ test "if a crossing or a slip is spare, finding nothing says that each piece is 
   ending = if owned > 0 { "gap by passing through each piece once. More" } else { "gap. More" }
   expect panel_text(after_typing(plan, "g\r"))
     .starts_with("No run of up to 12 pieces from the box closes this {ending}")
+}
+
+// Two straights of 168 have ends at (500, 500), facing 0.8°, and at (1172, 500). Four are spare.
+fn plan_with_kink(second_heading: Heading) -> Plan {
+  var plan = Plan.new()
+  _ = plan.add_part(Part { shape: :straight(168 * millimeter), owned: 6 })
+  _ = lay_run(edit plan, Pose { ..pose(500, 500), heading: 800 }.reversed(), "S")
+  _ = lay_run(edit plan, Pose { ..pose(1172, 500), heading: second_heading }.reversed(), "S")
+  plan
+}
+
+// These go to the end at (500, 500), and to the one at (1172, 500).
+const to_either_end = ["\t", "\t\t\t"]
+
+test "a run that only fits when it's snapped onto one end is offered from both" {
+  var desk = after_typing(plan_with_kink(180 * degree), each(to_either_end) + "g")
+  expect desk.screen.contains("Distance  672 mm")
+  desk.press("\r")
+  expect desk.screen.contains("4 × Straight 168")
+  desk.press("\r")
+  expect desk.screen.contains("6 pieces, 2 open ends")
+}
+
+test "it says that no run was found, and not that there's none, since one may fit by hand" {
+  var plan = plan_with_kink(180_800)
+  expect panel_text(after_typing(plan, each(to_either_end) + "g\r"))
+    .starts_with("No run of up to 12 pieces from the box was found. More pieces")
+
+  _ = lay_run(edit plan, pose(500, 500), "SSSS")
+  expect Survey.of(plan).open_ends().size == 2
+}
+
+// Ten of the spare pieces would close it.
+fn oval_with_a_large_box() -> Plan {
+  var plan = Plan.new()
+  parts: List<(Shape, Int)> = [
+    (:straight(188_300_000), 20),
+    (:curve(360_000_000, 30_000), 14),
+    (:straight(171_700_000), 12),
+    (:straight(94_200_000), 2),
+    (:straight(77_500_000), 2),
+    (:straight(64_300_000), 2),
+    (:curve(360_000_000, 15_000), 2),
+    (:curve(437_500_000, 30_000), 12),
+    (:curve(437_500_000, 24_300), 4),
+    (:curve(437_500_000, 5700), 2),
+    (:switch(188_300_000, 437_500_000, 24_300, :left), 2),
+    (:switch(188_300_000, 437_500_000, 24_300, :right), 2),
+  ]
+
+  for (shape, owned) in parts { _ = plan.add_part(Part { shape, owned }) }
+  _ = lay_run(edit plan, pose(700, 300), "SSSSLLLLLL")
+  plan
+}
+
+test "a search that gave up says that longer runs weren't tried, and doesn't advise more pieces" {
+  set_time_limit(120s)
+  expect panel_text(after_typing(oval_with_a_large_box(), "g\r")).trim()
+    == "No run of up to 8 pieces from the box was found."
+      + " Longer runs weren't tried. You can lay a few pieces and search again."
 }
 
 test "a gap needs two open ends" {
