@@ -120,10 +120,11 @@ pub fn close_gap(
   // A suggested run really closes the gap between the two ends that were picked.
   claim every suggestion in result.suggestions { closes(plan, suggestion.pieces, from, to) }
 
-  // If it suggests nothing, no run of the lengths that it tried would close the gap. This
-  // takes `adds_up` for granted.
+  // If it suggests nothing, no run of the lengths that it tried fits when it's snapped onto either
+  // end. This takes `adds_up` for granted.
   claim every run: List<Link> {
-    if 1 <= run.size <= result.tried_length and is_answer(plan, survey, from, to, run) {
+    if 1 <= run.size <= result.tried_length
+        and (is_answer(plan, survey, from, to, run) or is_answer(plan, survey, to, from, run)) {
       not result.suggestions.is_empty()
     }
   }

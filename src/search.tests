@@ -402,6 +402,27 @@ test "the search agrees with trying every run, for every kind of piece and at th
   expect runs.map(run => run.pieces.size).filter(size => size <= 4).min() == shortest
 }
 
+// A kink at one end throws the far end of a run that's snapped on there out of the slack.
+test "a gap with a kink at one end is closed whichever end is picked first" (
+  missing: Ways,
+  hand: Hand,
+  heading: Heading,
+  kink: (Hand, Loose),
+) {
+  error = Pose { ..no_step, heading: heading_of(kink.0.sign * kink.1 * degree) }
+  var plan = plan_with_gap(missing, error, hand, heading)
+  plan.settings.slack.heading = kink.1 * degree
+  (from, to) = each((gap_start, start), (start, gap_start))
+  runs = close_gap(plan, Survey.of(plan), from, to, Effort { max_chains: 21 * 21 }).suggestions
+  expect not runs.is_empty()
+
+  for run in runs {
+    var closed = copy plan
+    closed.lay(run.pieces)
+    expect Survey.of(closed).run_of(0).size == closed.pieces.size
+  }
+}
+
 type Passes = List<(Shape, u8)> where 1 <= it.size <= max_run_length
 
 // The claim that the search misses no run takes this for granted, in `adds_up`.
