@@ -38,9 +38,9 @@
 - Of two pieces that lack headroom, the one that was laid later is counted.
 - Track that hangs over the table's edge or sinks below its top is laid, and marked.
 - A ramp's length is measured as seen from above. A curved ramp's hand is the way that it turns going up.
-- A short run is at most 12 pieces. A search gives up after about a second, which with a large box means fewer, and it says what length it finished. On a table that's crowded enough to slow it down, it stops after 3 seconds with what it has.
+- A short run is at most 12 pieces. A search gives up on each end after about a second, which with a large box means fewer, and it says what length it finished. On a table that's crowded enough to slow it down, it stops after 3 seconds on each end with what it has.
 - A signal stops a search at once, and keys that were typed ahead are dropped. Ctrl-C is a key, so it waits for the search to end.
-- A suggested run is snapped exactly onto the first end, a piece at a time, so only its last joint uses the slack.
+- A suggested run is snapped exactly onto the first end, a piece at a time, so only its last joint uses the slack. If none fits that way, those that fit when they're snapped onto the second end are suggested.
 - Suggestions with no marked piece come first, then shorter ones, then those with fewer switches. There are at most nine, and no two have the same parts. A switch may stand in for a straight or a curve. Crossings, slips and curved switches count as switches.
 - Of runs with the same parts, the one with the fewest marked pieces is suggested, and then the one that leaves the fewest ends of its crossings and slips open.
 - A search tries every route of a spare piece, in both directions, and passes through each piece once. So it doesn't find a loop that comes back over its own crossing or slip, and if one of those is spare, it says so on finding nothing.

@@ -1,7 +1,7 @@
 // The state of the interface, and what the modeler can do to it. It knows nothing of keys or
 // screens.
 import ./carry { Carry }
-import ./closing { connects }
+import ./closing { connects_either_way }
 import ./editor { Direction, Editor, Mistake }
 import ./forms { Entries, Invalid, Mismatch, PartForm }
 import ./gap { Gap }
@@ -147,7 +147,7 @@ pub fn App.choose_run(edit self, row: Size) {
 
 pub fn App.lay_run(edit self) {
   claim old @mode is :choosing(gap)
-    and connects(@editor.survey.value, gap.plan.pieces.size, gap.from, gap.to)
+    and connects_either_way(@editor.survey.value, gap.plan.pieces.size, gap.from, gap.to)
 
   :choosing(gap) = @mode else panic("a run is being chosen")
   gap.close(edit @editor)

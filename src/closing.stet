@@ -36,6 +36,15 @@ pub spec fn closes(plan: Plan, pieces: [Piece], from: EndId, to: EndId) -> Bool 
   }
 }
 
+// A run may be laid from either end, and a train can drive it both ways.
+pub spec fn closes_either_way(plan: Plan, pieces: [Piece], a: EndId, b: EndId) -> Bool {
+  closes(plan, pieces, a, b) or closes(plan, pieces, b, a)
+}
+
+pub spec fn connects_either_way(survey: Survey, first: Int, a: EndId, b: EndId) -> Bool {
+  connects(survey, first, a, b) or connects(survey, first, b, a)
+}
+
 // What holds on the table that a run was tried on holds for any survey of the same pieces.
 pub proof fn trial_holds(trial: Survey, plan: Plan, pieces: [Piece], from: EndId, to: EndId) {
   require surveys(trial, plan, plan.pieces + pieces), connects(trial, plan.pieces.size, from, to)

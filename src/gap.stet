@@ -1,5 +1,5 @@
 // The runs that were found for a gap, one of which is tried out on the map.
-import ./closing { closes, connects }
+import ./closing { closes_either_way, connects_either_way }
 import ./editor { Editor }
 import ./joints { EndId }
 import ./plan { Plan, has_spares }
@@ -18,7 +18,7 @@ pub type Gap {
 }
   claim is_survey_of(@survey.value, @plan.value)
   claim every run in @outcome.suggestions {
-    has_spares(@plan.value, run.pieces) and closes(@plan.value, run.pieces, @from, @to)
+    has_spares(@plan.value, run.pieces) and closes_either_way(@plan.value, run.pieces, @from, @to)
   }
 
 // Searches between two open ends, and chooses the best run.
@@ -56,7 +56,7 @@ pub fn Gap.choose(edit self, row: Size) {
 
 // Commits the plan that was searched, with the chosen run in it.
 pub fn Gap.close(self, edit editor: Editor) {
-  claim succeeds and connects(editor.survey.value, @plan.pieces.size, @from, @to)
+  claim succeeds and connects_either_way(editor.survey.value, @plan.pieces.size, @from, @to)
   claim @chosen() is some(run) and editor.plan.pieces == @plan.pieces + run.pieces
 
   run = @chosen() else panic("a run was found")

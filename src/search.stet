@@ -7,7 +7,9 @@ import tasks
 import ./chains {
   Chain, Chains, Link, can_build, end_of, halves_can_be_built, is_affordable, is_link_of, is_within,
 }
-import ./closing { Fit, closes, fits, is_fit, is_journey, is_snapped, trial_holds }
+import ./closing {
+  Fit, closes, closes_either_way, fits, is_fit, is_journey, is_snapped, trial_holds,
+}
 import ./geometry { Pose, angle_between }
 import ./joints { EndId, Slack }
 import ./plan { Origin, PartId, Piece, Plan, has_spares }
@@ -25,9 +27,9 @@ const extra_length = 2
 // Looking a tail up rounds differently from laying it, by far less than this many nanometers.
 const lookup_margin = 2000
 
-// The first two keep a search to about a second, with the same answer on any machine. A unit of
-// work is about one comparison of two ends. The time limit is for a table that's so crowded that
-// the units take much longer.
+// The first two keep a search from one end to about a second, with the same answer on any machine.
+// A unit of work is about one comparison of two ends. The time limit is for a table that's so
+// crowded that the units take much longer.
 pub data Effort {
   max_chains: Int = 1_000_000,
   max_work: Int = 100_000_000,
@@ -84,13 +86,16 @@ spec fn is_answer(plan: Plan, survey: Survey, from: EndId, to: EndId, run: [Link
     and adds_up(run, survey.pose(from).step_to(survey.pose(to).reversed()), plan.settings.slack)
 }
 
-// `best` has the best run so far for each choice of parts, so that the suggestions really differ.
+// A search for runs that are snapped onto `from`. `best` has the best run so far for each choice of
+// parts, so that the suggestions really differ.
 type Search {
   plan: read Plan,
   survey: read Survey,
   from: EndId,
   to: EndId,
   work_left: Int,
+  // This length was finished from the other end. So until a run is found, work doesn't run out.
+  is_catching_up: Bool = false,
   best: Map<List<PartId>, Suggestion> = Map(),
 }
   claim is_survey_of(@survey, @plan)
@@ -104,7 +109,8 @@ type Search {
 
 type OutOfTime {}
 
-// `from` and `to` are two of the plan's open ends. It gives up at once if its task is canceled.
+// `from` and `to` are two of the plan's open ends. The runs are snapped onto the first, or if none
+// fits there, onto the second. It gives up at once if its task is canceled.
 pub fn close_gap(
   plan: Plan,
   survey: Survey,
@@ -118,7 +124,9 @@ pub fn close_gap(
   claim every suggestion in result.suggestions { has_spares(plan, suggestion.pieces) }
 
   // A suggested run really closes the gap between the two ends that were picked.
-  claim every suggestion in result.suggestions { closes(plan, suggestion.pieces, from, to) }
+  claim every suggestion in result.suggestions {
+    closes_either_way(plan, suggestion.pieces, from, to)
+  }
 
   // If it suggests nothing, no run of the lengths that it tried fits when it's snapped onto either
   // end. This takes `adds_up` for granted.
@@ -129,9 +137,43 @@ pub fn close_gap(
     }
   }
 
-  var search = Search { plan, survey, from, to, work_left: effort.max_work }
   var chains = Chains.new(plan)
-  tried_length = tasks.limit_waits(effort.max_time, () => search.try_lengths(edit chains, effort))
+  first = search_from(plan, survey, from, to, edit chains, effort)
+  if not first.suggestions.is_empty() { return first }
+
+  second = search_from(plan, survey, to, from, edit chains, effort, first.tried_length)
+  if not second.suggestions.is_empty() { return second }
+
+  Outcome { suggestions: [], tried_length: min(first.tried_length, second.tried_length) }
+}
+
+// `other_length` is how far the search from the other end got, if there was one.
+fn search_from(
+  plan: Plan,
+  survey: Survey,
+  from: EndId,
+  to: EndId,
+  edit chains: Chains,
+  effort: Effort,
+  other_length: Int = 0,
+) -> Outcome {
+  proved require is_survey_of(survey, plan)
+  proved require every link: Link { chains.links.has(link) == is_link_of(plan, link) }
+  claim identical(chains.links, old chains.links)
+  claim every suggestion in result.suggestions {
+    has_spares(plan, suggestion.pieces) and closes(plan, suggestion.pieces, from, to)
+  }
+
+  claim every run: List<Link> {
+    if 1 <= run.size <= result.tried_length and is_answer(plan, survey, from, to, run) {
+      not result.suggestions.is_empty()
+    }
+  }
+
+  var search = Search { plan, survey, from, to, work_left: effort.max_work }
+  tried_length = tasks.limit_waits(effort.max_time, () => {
+    search.try_lengths(edit chains, effort.max_chains, other_length)
+  })
 
   ranked = search.best.values()
     .sorted_by(run => (run.troubled > 0, run.pieces.size, run.switches, run.miss))
@@ -139,7 +181,7 @@ pub fn close_gap(
 }
 
 // Tries longer and longer runs, and returns the last length that it finished.
-fn Search.try_lengths(edit self, edit chains: Chains, effort: Effort) -> Int {
+fn Search.try_lengths(edit self, edit chains: Chains, max_chains: Int, other_length: Int) -> Int {
   proved require every link: Link { chains.links.has(link) == is_link_of(@plan, link) }
   claim identical(chains.links, old chains.links)
   claim every run: List<Link> {
@@ -156,7 +198,8 @@ fn Search.try_lengths(edit self, edit chains: Chains, effort: Effort) -> Int {
     }
 
     if @has_enough(length) { break }
-    if 2 * chains.longest() < length and not chains.grow(effort.max_chains) { break }
+    if 2 * chains.longest() < length and not chains.grow(max_chains) { break }
+    @is_catching_up = length <= other_length
     @try_length(chains, length) catch OutOfTime(_) { break }
     tried_length = length
   }
@@ -171,7 +214,7 @@ fn Search.has_enough(self, next_length: Int) -> Bool {
 
 fn Search.spend(edit self, work: Int) {
   @work_left -= work
-  if @work_left < 0 { fail OutOfTime {} }
+  if @work_left < 0 and not (@is_catching_up and @best.is_empty()) { fail OutOfTime {} }
 }
 
 // The program only learns of a signal at a wait, and is killed if it doesn't stop soon after one.

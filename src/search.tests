@@ -97,8 +97,11 @@ fn plan_with_rival(rival: Pose) -> Plan {
 
 test "a run isn't suggested if another open end would take its first or its last joint" {
   expect close_loop(plan_with_rival(pose(402, 100))).suggestions.size == 1
-  expect close_loop(plan_with_rival(pose(400, 100))).suggestions.is_empty()
   expect close_loop(plan_with_rival(pose(200, 100, 0, 180))).suggestions.is_empty()
+
+  // This rival is only the nearer one to a straight that's snapped onto the first end.
+  runs = close_loop(plan_with_rival(pose(400, 100))).suggestions
+  expect runs.map(run => run.pieces.map(piece => piece.origin)) == [[pose(401, 100, 0, 180)]]
 }
 
 test "a run may enter a switch by its curved leg, however loose the slack" {
@@ -122,6 +125,15 @@ test "a search that's cut short says how far it got" {
   plan = plan_with_spares("SLLLL", [5, 5, 0, 0])
   expect close_loop(plan, Effort { max_chains: 9 }) == Outcome { suggestions: [], tried_length: 4 }
   expect close_loop(plan, Effort { max_work: 9 }) == Outcome { suggestions: [], tried_length: 4 }
+}
+
+// Each run fails at its first joint from one end, and only at its last from the other.
+test "the search from the second end gets as far as the first did, though it takes more work" {
+  plan = plan_with_rival(pose(200, 100, 0, 180))
+  (survey, from) = (Survey.of(plan), EndId { piece: 2, number: 1 })
+  effort = Effort { max_work: each(0..40) * 25 }
+  var chains = Chains.new(plan)
+  expect close_loop(plan, effort) == search_from(plan, survey, from, start, edit chains, effort)
 }
 
 test "a search stops when its time is up, or its task is canceled" {
@@ -235,6 +247,26 @@ fn can_reach(end: Pose, goal: Pose, length: Int, plan: Plan, edit spares: [Int])
   false
 }
 
+// The runs include the shortest of up to four pieces that fits from `gap_start`. The search goes on
+// to the other end unless it has found a longer run from there.
+fn expect_shortest(runs: [Suggestion], plan: Plan, spares: [Int]) -> Int? {
+  survey = Survey.of(plan)
+  (from, to) = (survey.pose(gap_start), survey.pose(start))
+  has_longer = runs.any(run => run.pieces.size > 4 and lies_on(plan, run.pieces[0], from))
+  var left = copy spares
+  var shortest = [1, 2, 3, 4].first_where(length => can_reach(from, to, length, plan, edit left))
+  if shortest is none and not has_longer {
+    shortest = [1, 2, 3, 4].first_where(length => can_reach(to, from, length, plan, edit left))
+  }
+
+  expect runs.map(run => run.pieces.size).filter(size => size <= 4).min() == shortest
+  shortest
+}
+
+fn lies_on(plan: Plan, piece: Piece, end: Pose) -> Bool {
+  plan.part(piece.part).shape.ends(piece.origin).any(own => own.point.distance_to(end.point) < 10)
+}
+
 type Few = Int where 0 <= it <= 2
 type Nudge = Int where -2 <= it <= 2
 type Pick = Int where 0 <= it < 6
@@ -252,7 +284,7 @@ test "the search agrees with trying every run" (
   nudged = far.then(pose(nudge.0, nudge.1, 0, nudge.2))
   _ = lay_run(edit plan, nudged, "S")
   _ = lay_run(edit plan, from.reversed(), "S")
-  var left: [Int; 4] = [spares[0], spares[1], spares[2], spares[3]]
+  left: [Int; 4] = [spares[0], spares[1], spares[2], spares[3]]
   leave_spare(edit plan, left)
 
   outcome = close_gap(plan, Survey.of(plan), EndId { piece: 1, number: 0 }, start, Effort {
@@ -260,9 +292,7 @@ test "the search agrees with trying every run" (
   })
 
   expect outcome.tried_length >= 4 or outcome.suggestions.any(run => run.pieces.size < 4)
-  shortest =
-    [1, 2, 3, 4].first_where(length => can_reach(from, nudged.reversed(), length, plan, edit left))
-  expect outcome.suggestions.map(run => run.pieces.size).filter(size => size <= 4).min() == shortest
+  _ = expect_shortest(outcome.suggestions, plan, left)
 
   for run in outcome.suggestions {
     var closed = copy plan
@@ -389,17 +419,13 @@ test "the search agrees with trying every run, for every kind of piece and at th
   error = Pose { point: offset.rotated(direction), heading: heading_of(miss.1.of(slack.heading)) }
   var plan = plan_with_gap(missing, error, hand, heading)
   plan.settings.slack = slack
-  var spares = List.filled_by(8, at => plan.spare(at + 1) + if extra[at] { 1 } else { 0 })
+  spares = List.filled_by(8, at => plan.spare(at + 1) + if extra[at] { 1 } else { 0 })
   leave_spare(edit plan, spares)
 
-  survey = Survey.of(plan)
-  (from, to) = (survey.pose(gap_start), survey.pose(start))
-  shortest = [1, 2, 3, 4].first_where(length => can_reach(from, to, length, plan, edit spares))
-  expect shortest is not none or [miss.0, miss.1, miss.2].any(each => each.percent.abs() > 100)
-
   // The search tries 21 ways through a piece, so this is enough for heads and tails of two.
-  runs = close_gap(plan, survey, gap_start, start, Effort { max_chains: 21 * 21 }).suggestions
-  expect runs.map(run => run.pieces.size).filter(size => size <= 4).min() == shortest
+  outcome = close_gap(plan, Survey.of(plan), gap_start, start, Effort { max_chains: 21 * 21 })
+  shortest = expect_shortest(outcome.suggestions, plan, spares)
+  expect shortest is not none or [miss.0, miss.1, miss.2].any(each => each.percent.abs() > 100)
 }
 
 // A kink at one end throws the far end of a run that's snapped on there out of the slack.
