@@ -19,6 +19,7 @@
 13. A mirrored run is the true mirror image of the one that I was holding, and other track stays where it was.
 14. Pressing v twice in a row gives me back the run that I had.
 15. A search ends within a few seconds, and never costs me my plan.
+16. A search that finds nothing tells me only what's true.
 
 ## Other rules
 - Joints aren't stored. Changing the slack can open or close them, and a piece's ends join the open ends that agree among those laid before it, the nearest pair first. Distances are compared to the nearest micrometer, and the earliest end wins a tie.
@@ -39,6 +40,7 @@
 - Track that hangs over the table's edge or sinks below its top is laid, and marked.
 - A ramp's length is measured as seen from above. A curved ramp's hand is the way that it turns going up.
 - A short run is at most 12 pieces. A search gives up on each end after about a second, which with a large box means fewer, and it says what length it finished. On a table that's crowded enough to slow it down, it stops after 3 seconds on each end with what it has.
+- A search that finds nothing says so, with the length that it finished from both ends, and never that no run exists. If that's under 12 and more pieces than that are spare, it says that longer runs weren't tried, and to lay a few and search again. Otherwise it advises more pieces or more slack.
 - A signal stops a search at once, and keys that were typed ahead are dropped. Ctrl-C is a key, so it waits for the search to end.
 - A suggested run is snapped exactly onto the first end, a piece at a time, so only its last joint uses the slack. If none fits that way, those that fit when they're snapped onto the second end are suggested.
 - Suggestions with no marked piece come first, then shorter ones, then those with fewer switches. There are at most nine, and no two have the same parts. A switch may stand in for a straight or a curve. Crossings, slips and curved switches count as switches.

@@ -7,7 +7,7 @@ import ./geometry { angle_between }
 import ./joints { EndId }
 import ./map { Overlay, Pin }
 import ./plan { PartId, Plan }
-import ./search { Suggestion }
+import ./search { Suggestion, max_run_length }
 import ./survey { Survey }
 import ./units { angle_text, measured_text }
 import ./wording
@@ -19,7 +19,7 @@ pub fn picking_panel(survey: Survey, from: EndId, to: EndId) {
     Turn      {angle_text(angle_between(a.heading, b.reversed().heading))}°
     Climb     {measured_text(b.point.z - a.point.z)} mm
 
-    Tab moves B to another open end. A search may take a second.
+    Tab moves B to another open end. A search may take a second or two.
     """))
 }
 
@@ -40,7 +40,8 @@ pub fn picking_keys(edit app: App) {
 pub fn choosing_panel(edit app: App, gap: Gap) {
   runs = gap.outcome.suggestions
   ui.panel("Runs from A to B", height: :fill, () => {
-    chosen = gap.chosen() else return ui.text(nothing_found(gap))
+    chosen =
+      gap.chosen() else return ui.text(nothing_found(gap.plan.value, gap.outcome.tried_length))
     row = ui.list("runs", runs.size, gap.row, height: :fixed(runs.size), at => run_label(runs[at]))
     if row != gap.row { app.choose_run(row) }
 
@@ -49,13 +50,19 @@ pub fn choosing_panel(edit app: App, gap: Gap) {
   })
 }
 
-// A loop that comes back over its own crossing or slip might close the gap, and isn't tried.
-fn nothing_found(gap: Gap) -> Text {
-  could_cross =
-    gap.plan.parts.any((id, part) => part.shape.crosses_itself() and gap.plan.spare(id) > 0)
-  proviso = if could_cross { " by passing through each piece once" } else { "" }
-  "No run of up to {wording.piece_count(gap.outcome.tried_length)} from the box closes this gap{proviso}."
-    + " More pieces or more slack may help."
+// Some run may still fit, such as one that uses the slack at both ends, or a loop that comes back
+// over its own crossing or slip.
+fn nothing_found(plan: Plan, tried_length: Int) -> Text {
+  could_cross = plan.parts.any((id, part) => part.shape.crosses_itself() and plan.spare(id) > 0)
+  proviso = if could_cross { " that passes through each piece once" } else { "" }
+  spare = plan.parts.keys().sum(id => plan.spare(id))
+  advice = if tried_length < min(spare, max_run_length) {
+    "Longer runs weren't tried. You can lay a few pieces and search again."
+  } else {
+    "More pieces or more slack may help."
+  }
+
+  "No run of up to {wording.piece_count(tried_length)} from the box was found{proviso}. {advice}"
 }
 
 fn run_label(run: Suggestion) {

@@ -66,9 +66,9 @@ test "if a crossing or a slip is spare, finding nothing says that each piece is 
   for part in [curves, switches, ramps] { plan.remove_part(part) }
   owned = each(0, 1)
   _ = plan.add_part(Part { shape: each(square_crossing, slip), owned })
-  ending = if owned > 0 { "gap by passing through each piece once. More" } else { "gap. More" }
+  ending = if owned > 0 { "found that passes through each piece once. More" } else { "found. More" }
   expect panel_text(after_typing(plan, "g\r"))
-    .starts_with("No run of up to 12 pieces from the box closes this {ending}")
+    .starts_with("No run of up to 12 pieces from the box was {ending}")
 }
 
 // Two straights of 168 have ends at (500, 500), facing 0.8°, and at (1172, 500). Four are spare.
@@ -125,10 +125,19 @@ fn oval_with_a_large_box() -> Plan {
 }
 
 test "a search that gave up says that longer runs weren't tried, and doesn't advise more pieces" {
-  set_time_limit(120s)
   expect panel_text(after_typing(oval_with_a_large_box(), "g\r")).trim()
     == "No run of up to 8 pieces from the box was found."
       + " Longer runs weren't tried. You can lay a few pieces and search again."
+}
+
+test "more pieces are only advised once all runs of up to 12 that the box allows were tried" {
+  (spare, tried_length) = (each(0..=14), each(0..=12))
+  var plan = plan_with_box(1 + spare / 2, spare - spare / 2)
+  _ = lay_run(edit plan, pose(1000, 200), "S")
+  message = nothing_found(plan, tried_length)
+  is_finished = tried_length == 12 or spare <= tried_length
+  expect message.contains("More pieces") == is_finished
+  expect message.contains("Longer runs weren't tried") == not is_finished
 }
 
 test "a gap needs two open ends" {
