@@ -1,10 +1,12 @@
+import ./page
+import ./printout
 import ./plan { Part, Plan }
 import ./samples {
   crossing, curved_switch, curves, lay_only, lay_run, plan_of, plan_with_box, plan_with_open_end,
   pose, slip,
 }
 import ./typing { Desk, after_typing, down, left, right, up }
-import ./units { millimeter }
+import ./units { degree, millimeter }
 
 test "an oval is laid from the keyboard" {
   half = "{up} {down}    "
@@ -144,4 +146,33 @@ test "the track on all four ends of a crossing is one run, with nothing marked" 
   desk = after_typing(plan, "]".repeat(each(0..5)) + "m")
   expect desk.screen.contains("Moving 5 pieces") and desk.screen.contains("5 pieces, 4 open ends")
   expect wording.warnings(desk.app.editor.survey.value).is_empty()
+}
+
+// Lays three left curves of 30° on an empty table, chooses the straight, and presses the keys.
+fn after_quarter_turn(radius: Int, straight_length: Int, keys: Str) -> Desk {
+  var plan = Plan.new()
+  _ = plan.add_part(Part { shape: :curve(radius * millimeter, 30 * degree), owned: 3 })
+  _ = plan.add_part(Part { shape: :straight(straight_length), owned: 3 })
+  after_typing(plan, "   {down}{keys}")
+}
+
+// Returns the screen, the page and the text that's printed.
+fn all_views(desk: Desk) -> List<Text> {
+  (plan, survey) = (desk.plan(), desk.app.editor.survey.value)
+  [desk.screen, page.html("Module", plan, survey).into_text(), printout.text(plan, survey)]
+}
+
+test "track that ends square on the table's edge isn't marked" {
+  (radius, length, keys, x) =
+    each((360, 230, "   ", 1560), (600, 150, "   ", 1800), (1050, 150, "", 2250))
+  desk = after_quarter_turn(radius, length * millimeter, keys)
+  expect desk.screen.contains("Open end at ({x}, 1200), height 0, facing 90°")
+  expect not desk.screen.contains("!")
+  for shown in all_views(desk) { expect not shown.contains("off the table") }
+}
+
+test "track that ends just past the table's edge is marked" {
+  desk = after_quarter_turn(360, 230_100_000, "   ")
+  expect desk.screen.contains("Open end at (1560, 1200.3)")
+  for shown in all_views(desk) { expect shown.contains("! 1 piece off the table") }
 }
