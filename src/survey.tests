@@ -1,8 +1,8 @@
-import ./geometry { Heading, Point, no_step }
+import ./geometry { Heading, Point, heading_of, no_step }
 import ./plan { Part, Piece }
 import ./samples { lay_only, lay_run, plan_of, plan_with_box, pose, square_crossing }
 import ./shapes { Course, CurvedSwitch, Route, Shape, Slip, max_length }
-import ./units { degree, millimeter }
+import ./units { degree, micrometer, millimeter, nearest, radians }
 
 fn marked(survey: Survey) -> Int { survey.count_pieces(piece => survey.lacks_headroom(piece)) }
 
@@ -181,17 +181,17 @@ const wide_legs = CurvedSwitch {
 const long_slip = Shape.double_slip(Slip { length: 2400 * millimeter, angle: 45 * degree })
 
 // The place that's this far along the true route, and this far to its left. It uses no chords.
-fn beside(route: Route, ends: [Pose], percent: Int, offset: Int) -> Pose {
+fn beside(route: Route, ends: [Pose], permille: Int, offset: Int) -> Pose {
   start = ends[route.from].reversed()
   aside = Pose { point: Point { x: 0, y: offset } }
-  if percent == 0 { return start.then(aside) }
+  if permille == 0 { return start.then(aside) }
 
   course: Course = match route.course {
-    :line(length) => :line(length * percent / 100)
-    :arc(radius, angle, hand) => :arc(radius, angle * percent / 100, hand)
+    :line(length) => :line(length * permille / 1000)
+    :arc(radius, angle, hand) => :arc(radius, angle * permille / 1000, hand)
   }
 
-  Route { lead: route.lead, course, rise: route.rise * percent / 100 }.end(start).then(aside)
+  Route { lead: route.lead, course, rise: route.rise * permille / 1000 }.end(start).then(aside)
 }
 
 test "every route of every kind of piece needs headroom out to the chosen width, and no further" (
@@ -199,10 +199,10 @@ test "every route of every kind of piece needs headroom out to the chosen width,
   heading: Heading,
 ) {
   (kind, origin) = (each(every_kind), Pose { ..no_step, heading })
-  (shape, percent) = if kind is :double_slip(_) { (long_slip, 60) } else { (kind, 90) }
+  (shape, permille) = if kind is :double_slip(_) { (long_slip, 600) } else { (kind, 900) }
   (side, margin) = (each(-1, 1), each(-1, 1))
   for route in shape.routes() {
-    place = beside(route, shape.ends(origin), percent, side * (width + margin) * millimeter)
+    place = beside(route, shape.ends(origin), permille, side * (width + margin) * millimeter)
     pieces = [(shape, origin), (Shape.straight(5 * millimeter), place)]
     expect survey_with_width(width, pieces).lacks_headroom(1) == (margin < 0)
     expect survey_with_width(width, pieces.reversed()).lacks_headroom(1) == (margin < 0)
@@ -216,14 +216,14 @@ test "a curved switch's lead has the chosen width too" (width: Width) {
   expect survey_with_width(width, [(shape, no_step), beside_lead]).lacks_headroom(1) == (margin < 0)
 }
 
-// Returns a rectangle around both edges of each of the piece's routes.
+// Returns a rectangle around both edges of each of the piece's routes, to within 2 micrometers.
 fn true_bounds(shape: Shape, origin: Pose, width: Int) -> Bounds {
   ends = shape.ends(origin)
   var bounds = Bounds.around(origin.point)
   for route in shape.routes() {
-    for percent in 0..=100 {
+    for permille in 0..=1000 by 4 {
       for side in [-1, 1] {
-        edge = beside(route, ends, percent, side * width * millimeter / 2)
+        edge = beside(route, ends, permille, side * width * millimeter / 2)
         bounds = bounds.union(Bounds.around(edge.point))
       }
     }
@@ -236,20 +236,59 @@ test "every kind of piece is off the table just when the chosen width hangs over
   width: Width,
   heading: Heading,
 ) {
-  (shape, margin) = (each(every_kind), each(-1, 1) * millimeter)
-  reach = true_bounds(shape, Pose { ..no_step, heading }, width).grown(margin)
+  shape = each(every_kind)
+  reach = true_bounds(shape, Pose { ..no_step, heading }, width)
+  for overhang in [-millimeter, 0, 10 * micrometer, millimeter] {
+    for point in against_each_edge(reach.grown(-overhang)) {
+      survey = survey_with_width(width, [(shape, Pose { point, heading })])
+      expect survey.is_off_table(0) == (overhang > 0)
+    }
+  }
+}
+
+// Returns how far to slide the rectangle for it to touch each of the table's edges from inside.
+fn against_each_edge(reach: Bounds) -> [Point; 4] {
   top = Settings {}.tabletop()
-  at_each_edge = [
+  [
     Point { ..top.center(), x: top.left - reach.left },
     Point { ..top.center(), x: top.right - reach.right },
     Point { ..top.center(), y: top.near - reach.near },
     Point { ..top.center(), y: top.far - reach.far },
   ]
+}
 
-  for point in at_each_edge {
-    survey = survey_with_width(width, [(shape, Pose { point, heading })])
-    expect survey.is_off_table(0) == (margin < 0)
+type Radius = Int where 20 * millimeter <= it <= 40 * millimeter
+type Bend = Int where 5 * degree <= it <= 45 * degree
+type Pairs = Int where 1 <= it <= 1000
+
+// Each piece that's snapped on rounds a little. Where the run truly ends takes just one product.
+test "a long run that ends on any edge is on the table, and a hundredth further it's off" (
+  radius: Radius,
+  angle: Bend,
+  pairs: Pairs,
+) {
+  (top, heading) = (Settings {}.tabletop(), each(0..4) * 90 * degree)
+  edge = [
+    Point { ..top.center(), x: top.right },
+    Point { ..top.center(), y: top.far },
+    Point { ..top.center(), x: top.left },
+    Point { ..top.center(), y: top.near },
+  ][heading / (90 * degree)]
+
+  (span, turn) = (F64(2 * pairs * radius), radians(F64(angle)))
+  way = Point { x: nearest(span * turn.sin()), y: nearest(span * (1.0 - turn.cos())) }
+  overhang = each(0, 10 * micrometer)
+  goal = Pose { point: edge, heading }.locate(Point { x: overhang, y: 0 })
+
+  // The curves turn left and right in turn.
+  shape = Shape.curve(radius, angle)
+  var end = Pose { point: goal.minus(way.rotated(heading)), heading }, origin = end
+  for at in 0..2 * pairs {
+    origin = shape.origin_against(at % 2, end)
+    end = shape.ends(origin)[1 - at % 2]
   }
+
+  expect survey_with_width(5, [(shape, origin)]).is_off_table(0) == (overhang > 0)
 }
 
 type Move = left | right | ahead | up | down
