@@ -37,7 +37,7 @@
 - Two pieces that are joined to each other may overlap within the slack of that joint, on the routes that lead to it. Ends that agree but aren't joined may not.
 - A ramp is judged in stretches of up to 20 mm, each from its lowest point to its highest. So a ramp that clears by less than it rises in those stretches may be marked, as a helix that climbs exactly the headroom is.
 - Of two pieces that lack headroom, the one that was laid later is counted.
-- Track that hangs over the table's edge or sinks below its top is laid, and marked.
+- Track that hangs over the table's edge or sinks below its top is laid, and marked. The edge goes by the true curve and the track's width, and up to 0.005 mm over counts as on it.
 - A ramp's length is measured as seen from above. A curved ramp's hand is the way that it turns going up.
 - A short run is at most 12 pieces. A search gives up on each end after about a second, which with a large box means fewer, and it says what length it finished. On a table that's crowded enough to slow it down, it stops after 3 seconds on each end with what it has.
 - A search that finds nothing says so, with the length that it finished from both ends, and never that no run exists. If that's under 12 and more pieces than that are spare, it says that longer runs weren't tried, and to lay a few and search again. Otherwise it advises more pieces or more slack.

@@ -1,6 +1,8 @@
 // The shapes that a piece of track can have, and where their ends and center lines are.
-import ./geometry { Point, Pose, angle_between, heading_of, no_step }
-import ./units { angle_text, degree, half_turn, length_text, meter, millimeter, nearest, radians }
+import ./geometry { Bounds, Point, Pose, angle_between, heading_of, no_step }
+import ./units {
+  angle_text, degree, full_turn, half_turn, length_text, meter, millimeter, nearest, radians,
+}
 
 // Garden railways have the largest pieces, and theirs are well under this.
 pub const max_length = 10 * meter
@@ -322,4 +324,31 @@ pub fn Route.points(self, ends: [Pose]) -> List<Point> {
   for at in 1..chords { points.push(start.locate(@point_at(F64(at) / F64(chords)))) }
   points.push(ends[@to].point)
   points
+}
+
+// Returns the smallest rectangle around the route's track, on a piece that has these ends. It goes
+// by the true curve, since chords cut its bends and aren't square to its ends.
+pub fn Route.footprint(self, ends: [Pose], width: Length) -> Bounds {
+  start = ends[@from].reversed()
+  var footprint = across(start, width).union(across(ends[@to], width))
+  :arc(radius, angle, hand) = @course else return footprint
+  if @lead > 0 {
+    footprint = footprint.union(across(start.then(Pose { point: Point { x: @lead, y: 0 } }), width))
+  }
+
+  // Between its ends, an arc reaches farthest where it runs along one of the table's sides.
+  for heading in 0..full_turn by right_angle {
+    if heading_of(hand.sign * (heading - start.heading)) > angle { continue }
+    center = Pose { point: start.locate(Point { x: @lead, y: hand.sign * radius }), heading }
+    on_arc = center.then(Pose { point: Point { x: 0, y: -hand.sign * radius } })
+    footprint = footprint.union(across(on_arc, width))
+  }
+
+  footprint
+}
+
+// Returns a rectangle around both of the track's edges at this place.
+fn across(place: Pose, width: Length) -> Bounds {
+  side = Point { x: 0, y: width / 2 }.rotated(place.heading)
+  Bounds.around(place.point.plus(side)).union(Bounds.around(place.point.minus(side)))
 }

@@ -5,6 +5,11 @@ import ./joints { End, EndId, Joints, joints_only_grow, within_slack }
 import ./plan { Piece, Plan, Settings }
 import ./shapes { Shape }
 import ./slabs { Slab, cross_too_low }
+import ./units { micrometer }
+
+// Each piece that's snapped on rounds its place by a nanometer or so. This is half of the hundredth
+// of a millimeter that the screen shows, so it takes thousands of pieces to be wrong either way.
+const edge_allowance = 5 * micrometer
 
 pub type Survey {
   pub readonly settings: Settings,
@@ -328,7 +333,8 @@ pub fn Survey.extent(self) -> Bounds {
 // Returns whether any of the piece hangs over the table's edge, or sinks below its top.
 pub fn Survey.is_off_table(self, piece: Size) -> Bool {
   bed = @bed(piece)
-  not @settings.tabletop().contains(bed.bounds) or bed.ends.any(end => end.point.z < 0)
+  not @settings.tabletop().grown(edge_allowance).contains(bed.footprint)
+    or bed.ends.any(end => end.point.z < 0)
 }
 
 pub fn Survey.is_troubled(self, piece: Size) -> Bool {
