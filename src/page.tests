@@ -1,9 +1,9 @@
-import ./geometry { Bounds }
-import ./plan { Part, Piece }
+import ./geometry { Bounds, Heading }
+import ./plan { Part, Piece, Settings }
 import ./samples {
   crossing, curved_switch, lay_only, plan_of, plan_with_crossings, pose, slip, straight, straights,
 }
-import ./shapes { Shape }
+import ./shapes { Angle, Hand, Shape }
 import ./units { degree, millimeter, parse_length }
 
 fn page_of(plan: Plan) -> Text { html("Attic", plan, Survey.of(plan)).into_text() }
@@ -149,4 +149,104 @@ test "a helix that was laid going down shows the top turn's numbers" {
   _ = lay_ramps(edit plan, curved_ramp(8), 12, end, 1)
   (page, survey) = (page_of(plan), Survey.of(plan))
   for piece in 0..12 { expect number_at(page, survey.bed(piece).middle()) == "1" }
+}
+
+type Radius = Int where 250 <= it <= 600
+type Turns = Int where 1 <= it <= 3
+
+// With some of these, a turn's joints are between those of the next, or only nearly above them.
+table Bend | angle: Angle {
+  short    | 15 * degree
+  odd      | 24_300
+  usual    | 30 * degree
+  nearly   | 29_900
+  long     | 45 * degree
+}
+
+table Room | width: Int {
+  module   | 1300 * millimeter
+  attic    | 2400 * millimeter
+  garden   | 8000 * millimeter
+}
+
+// Each level is some turns of another part. They climb 84 mm or so each, or descend to the table.
+data Helix {
+  radius: Radius,
+  levels: [(Bend, Turns); 2],
+  hand: Hand,
+  is_descending: Bool,
+  heading: Heading,
+  room: Room,
+}
+
+fn Helix.plan(self) -> Plan {
+  var plan = Plan.new()
+  plan.settings.table_width = @room.width
+  var end = Pose { ..pose(650, 600, if @is_descending { 600 } else { 0 }), heading: @heading }
+  for (bend, turns) in @levels {
+    count = 360 * degree / bend.angle
+    shape = Shape.curved_ramp(@radius * millimeter, bend.angle, 84 / count * millimeter, @hand)
+    end = lay_ramps(edit plan, shape, turns * count, end, if @is_descending { 1 } else { 0 })
+  }
+
+  plan
+}
+
+// The height is right beside the place, or has a line that leads there, or is listed by it.
+fn has_height_for(page: Str, place: Point) -> Bool {
+  (letter, text) = (letter_of(page), "+{measured_text(place.z)}")
+  width = Settings {}.track_width
+  page.lines().filter(line => line.contains(text)).any(line => {
+    if line.starts_with("<li>") {
+      (x, y) = (length_in(between(line, "(", ",")), length_in(between(line, ", ", ")")))
+      return place.distance_to(Point { x, y }) <= width
+        and between(line, ": ", "<").split_text(", ").has(text)
+    }
+
+    writing = writings_in(line, letter).first_where(it => it.text == text) else return false
+    if not line.contains("class='leader'") {
+      return writing.center.distance_to(place) <= width + 2 * letter
+    }
+
+    (x, y) = between(line, "d='M", " ").cut(',')
+    place.distance_to(Point { x: length_in(x), y: -length_in(y else "") }) <= width
+  })
+}
+
+test "every height of any helix can be read, and is tied to its place" (helix: Helix) {
+  plan = helix.plan()
+  page = page_of(plan)
+  expect_readable_heights(page)
+  for end in Survey.of(plan).joints.ends {
+    expect end.pose.point.z == 0 or has_height_for(page, end.pose.point)
+  }
+}
+
+// Returns the highest piece whose center line passes within 11 mm, as its chords' middles show.
+fn top_piece_at(survey: Survey, place: Point) -> Size? {
+  List
+    .filled_by(survey.piece_count(), at => at)
+    .filter(
+      at => survey.bed(at).slabs.any(slab => slab.middle().distance_to(place) <= 11 * millimeter)
+    )
+    .max_by(at => survey.bed(at).middle().z)
+}
+
+test "on any helix, each number is the top piece's, and the top turn has its numbers" (
+  helix: Helix,
+) {
+  plan = helix.plan()
+  (page, survey) = (page_of(plan), Survey.of(plan))
+  numbers = writings_of(page).filter(writing => not writing.is_height)
+  for number in numbers {
+    top = top_piece_at(survey, number.center) else panic("it's on the track")
+    expect number.text == "{plan.pieces[top].part}"
+  }
+
+  for at in 0..plan.pieces.size {
+    bed = survey.bed(at)
+    if bed.ends.all(end => top_piece_at(survey, end.point) is some(top) and (top - at).abs() <= 1) {
+      expect numbers.any(number => number.center.distance_to(bed.middle()) < millimeter)
+    }
+  }
 }
