@@ -58,3 +58,4 @@
 - If the plan was only looked at, leaving writes nothing and says nothing, whatever has become of the file. Applying a form or putting a run down counts as a change, even if it leaves the plan as it was.
 - A file that isn't a valid plan is refused and left alone.
 - Printing means the page, which is printed from a browser, and the text on standard output. A page replaces an earlier one of the same name.
+- On the page, a piece's number is at its middle, or else at the nearest place that no higher track covers. A piece with no such place, such as one in a helix's lower turn, has no number.

@@ -18,8 +18,8 @@ pub type Bed {
   pub readonly bounds: Bounds,
   pub readonly footprint: Bounds,
   stretches: List<Bounds>,
-  lowest: Int,
-  highest: Int,
+  pub readonly lowest: Int,
+  pub readonly highest: Int,
 }
   claim @ends == @shape.ends(@origin) and @ends.size == @shape.end_count()
   // Slabs lead without a break wherever a train can go, so a switch has both its routes.
@@ -143,6 +143,14 @@ pub fn Bed.middle(self) -> Point {
   far_end = @ends[@shape.far_end(0)].point
   last = @slabs.find_where(slab => slab.to == far_end) else panic("a route leads there")
   if last % 2 == 0 { @slabs[last / 2].middle() } else { @slabs[last / 2].to }
+}
+
+// Returns the slabs that one of these beds lies over, higher by more than the margin.
+pub fn Bed.slabs_under(self, others: [Frozen<Bed>], margin: Int) -> List<Slab> {
+  above = others.filter(other => other.highest - @lowest > margin and other.bounds.touches(@bounds))
+  @slabs.filter(slab => {
+    above.any(other => other.any_slab_in(slab.bounds(), upper => slab.is_under(upper, margin)))
+  })
 }
 
 pub fn Bed.is_raised(self) -> Bool { @ends.any(end => end.point.z > 0) }

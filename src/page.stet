@@ -1,7 +1,7 @@
 // The plan as a web page to print: a scale drawing, and the parts list that its numbers refer to.
 import markup
 import ./clearance { Bed }
-import ./geometry { Point, Pose }
+import ./geometry { Bounds, Point, Pose }
 import ./parts_list { Line }
 import ./plan { Plan }
 import ./slabs { Slab }
@@ -55,9 +55,10 @@ fn drawing(plan: Plan, survey: Survey, lines: [Line]) -> Html {
     layers.push(end_mark(end.pose, partner is none, width, letter))
   }
 
-  for at, piece in plan.pieces {
-    number = lines.find_where(line => line.part == piece.part) else panic("every piece is listed")
-    layers.push(badge(survey.bed(at).middle(), number + 1, letter))
+  for (at, center) in number_places(survey, letter) {
+    part = plan.pieces[at].part
+    number = lines.find_where(line => line.part == part) else panic("every piece is listed")
+    layers.push(badge(center, number + 1, letter))
   }
 
   // These come last, so that nothing can hide one.
@@ -104,12 +105,39 @@ fn end_mark(end: Pose, is_open: Bool, width: Int, letter: Int) -> Html {
   "{mark}{lettering(beside, height, "#06c")}"
 }
 
+// Returns each piece that has room for its number, and where. A number on track that's covered
+// would be taken for the upper piece's. The highest come last, so that a lower one can't hide them.
+fn number_places(survey: Survey, letter: Int) -> List<(Size, Point)> {
+  beds = survey.clearance.beds
+  floor = beds.min_by(bed => bed.lowest)?.lowest else return []
+  raised = beds.filter(bed => bed.highest > floor)
+
+  var places = List<(Size, Point)>()
+  for at, bed in beds {
+    covered = bed.slabs_under(raised, survey.settings.slack.height).map(slab => slab.bounds())
+    middle = bed.middle()
+    spots =
+      [middle] + bed.slabs.map(slab => slab.middle()).sorted_by(spot => spot.distance_to(middle))
+    if spots.first_where(spot => not covered.any(area => area.touches(patch_at(spot, letter))))
+        is some(spot) {
+      places.push((at, spot))
+    }
+  }
+
+  places.sorted_by(((_, spot)) => spot.z)
+}
+
+fn patch_at(center: Point, letter: Int) -> Bounds { Bounds.around(center).grown(letter * 3 / 5) }
+
 // A white patch keeps the rails from running through the number.
 fn badge(center: Point, number: Int, letter: Int) -> Html {
-  corner = center.plus(Point { x: -letter * 3 / 5, y: letter * 3 / 5 })
-  side = measured_text(letter * 6 / 5)
-  patch: Html = "<rect x='{x(corner)}' y='{y(corner)}' width='{side}' height='{side}' fill='#fff' stroke='#888'/>"
-  "{patch}{lettering(center, "{number}", "#000")}"
+  "{rectangle(patch_at(center, letter), "#fff", "#888")}{lettering(center, "{number}", "#000")}"
+}
+
+fn rectangle(area: Bounds, fill: Str, stroke: Str) -> Html {
+  corner = Point { x: area.left, y: area.far }
+  (width, height) = (measured_text(area.right - area.left), measured_text(area.far - area.near))
+  "<rect x='{x(corner)}' y='{y(corner)}' width='{width}' height='{height}' fill='{fill}' stroke='{stroke}'/>"
 }
 
 fn lettering(center: Point, text: Str, color: Str) -> Html {

@@ -151,6 +151,14 @@ test "a helix that was laid going down shows the top turn's numbers" {
   for piece in 0..12 { expect number_at(page, survey.bed(piece).middle()) == "1" }
 }
 
+test "the number of a piece that's under a bridge moves out from under it" {
+  var plan = plan_of("S")
+  lay_only(edit plan, straight, pose(1100, 50, 60, 90))
+  numbers = writings_of(page_of(plan)).filter(writing => not writing.is_height)
+  expect numbers.map(it => (it.text, it.center))
+    == [("1", pose(1050, 200).point), ("2", pose(1100, 150).point)]
+}
+
 type Radius = Int where 250 <= it <= 600
 type Turns = Int where 1 <= it <= 3
 

@@ -93,6 +93,13 @@ pub fn Slab.collides(self, other: Slab, headroom: Int) -> Bool {
     and not are_apart(self, other, other_ahead.y, -other_ahead.x)
 }
 
+// Returns whether the other slab overlaps this one as seen from above, and is higher by more than
+// the margin.
+pub fn Slab.is_under(self, other: Slab, margin: Int) -> Bool {
+  min(other.from.z, other.to.z) - max(@from.z, @to.z) > margin
+    and @collides(other, headroom: Int.max_value())
+}
+
 // Returns whether there's a gap between the slabs in the direction (x, y). It measures from a's
 // start, so that nothing overflows for slabs that are near each other.
 fn are_apart(a: Slab, b: Slab, x: Int, y: Int) -> Bool {
