@@ -59,3 +59,5 @@
 - A file that isn't a valid plan is refused and left alone.
 - Printing means the page, which is printed from a browser, and the text on standard output. A page replaces an earlier one of the same name.
 - On the page, a piece's number is at its middle, or else at the nearest place that no higher track covers. A piece with no such place, such as one in a helix's lower turn, has no number.
+- The page gives the height of each joint and open end that isn't on the tabletop. Those that lie above one another, to within about half the track's width, share a box, with the highest first and a line to their place.
+- No height is printed over another, a number or an X. One that would be, or whose place is too close to another to tell apart, gets a box and a line too. If there's no room for that nearby, it's listed below the drawing by its position.

@@ -2,6 +2,7 @@
 import markup
 import ./clearance { Bed }
 import ./geometry { Bounds, Point, Pose }
+import ./heights { Label, Place, height_text }
 import ./parts_list { Line }
 import ./plan { Plan }
 import ./slabs { Slab }
@@ -49,29 +50,36 @@ fn drawing(plan: Plan, survey: Survey, lines: [Line]) -> Html {
   // Higher track is drawn later, so that a bridge covers what's under it.
   order = List.filled_by(plan.pieces.size, at => at).sorted_by(at => survey.bed(at).middle().z)
   var layers = order.map(at => track(survey.bed(at), survey.is_off_table(at)))
-  for end in survey.joints.ends {
-    partner = survey.partner(end.id)
-    if partner is some(other) and other.piece < end.id.piece { continue }
-    layers.push(end_mark(end.pose, partner is none, width, letter))
+  for end in survey.ends_and_joints() {
+    layers.push(end_mark(end.pose, survey.is_open(end.id), width))
   }
 
-  for (at, center) in number_places(survey, letter) {
+  (numbers, low) = (number_places(survey, letter), survey.marked_slabs())
+  patches = numbers.map(((_, center)) => patch_at(center, letter))
+  crosses = low.map(slab => Bounds.around(slab.middle()).grown(letter))
+  layout = heights.lay_out(survey, patches + crosses, letter)
+  var frame = extent.grown(3 * letter)
+  for label in layout.labels {
+    layers.push(height_label(label, letter))
+    frame = frame.union(label.area.grown(letter / 4))
+  }
+
+  for (at, center) in numbers {
     part = plan.pieces[at].part
     number = lines.find_where(line => line.part == part) else panic("every piece is listed")
     layers.push(badge(center, number + 1, letter))
   }
 
   // These come last, so that nothing can hide one.
-  for slab in survey.marked_slabs() { layers.push(low_crossing(slab, letter)) }
+  for slab in low { layers.push(low_crossing(slab, letter)) }
 
-  frame = extent.grown(3 * letter)
   corner = Point { x: frame.left, y: frame.far }
   size = "{measured_text(frame.right - frame.left)} {measured_text(frame.far - frame.near)}"
   """
     <svg viewBox="{x(corner)} {y(corner)} {size}" fill="none" stroke-width="{measured_text(letter / 12)}"
     font-size="{measured_text(letter)}" text-anchor="middle">
     <rect x="0" y="{measured_text(-top.far)}" width="{measured_text(top.right)}" height="{measured_text(top.far)}" stroke="#888"/>
-    {layers}</svg>
+    {layers}</svg>{height_list(layout.left_over)}
     """
 }
 
@@ -91,18 +99,40 @@ fn track(bed: Bed, is_off_table: Bool) -> Html {
     """
 }
 
-fn end_mark(end: Pose, is_open: Bool, width: Int, letter: Int) -> Html {
+fn end_mark(end: Pose, is_open: Bool, width: Int) -> Html {
   (left, right) = (end.locate(Point { x: 0, y: width }), end.locate(Point { x: 0, y: -width }))
-  mark: Html = if is_open {
+  if is_open {
     "<circle cx='{x(end.point)}' cy='{y(end.point)}' r='{measured_text(width)}' stroke='#000'/>\n"
   } else {
     "<path d='M{x(left)},{y(left)} {x(right)},{y(right)}' stroke='#000'/>\n"
   }
+}
 
-  if end.point.z == 0 { return mark }
-  beside = end.locate(Point { x: 0, y: width + 3 * letter / 2 })
-  height = "{if end.point.z > 0 { "+" } else { "" }}{measured_text(end.point.z)}"
-  "{mark}{lettering(beside, height, "#06c")}"
+fn height_label(label: Label, letter: Int) -> Html {
+  var parts = List<Html>()
+  if label.leader_end is some(end) {
+    start = label.place.pose.point
+    parts.push("<path class='leader' d='M{x(start)},{y(start)} {x(end)},{y(end)}' stroke='#06c'/>")
+    parts.push(
+      "<ellipse cx='{x(start)}' cy='{y(start)}' rx='{measured_text(letter / 6)}' ry='{measured_text(letter / 6)}' fill='#06c'/>"
+    )
+    parts.push(rectangle(label.area, "none", "#06c"))
+  }
+
+  for (text, center) in label.writings(letter) { parts.push(lettering(center, text, "#06c")) }
+  "{parts}\n"
+}
+
+fn height_list(places: [Place]) -> Html {
+  if places.is_empty() { return "" }
+
+  var items = List<Html>()
+  for place in places {
+    (point, texts) = (place.pose.point, place.heights.map(height => height_text(height)))
+    items.push("<li>At ({x(point)}, {measured_text(point.y)}): {texts.join(", ")}</li>\n")
+  }
+
+  "\n<p>The drawing has no room for these heights. Places are in mm from the table's near left corner.</p>\n<ul>\n{items}</ul>"
 }
 
 // Returns each piece that has room for its number, and where. A number on track that's covered
@@ -131,7 +161,7 @@ fn patch_at(center: Point, letter: Int) -> Bounds { Bounds.around(center).grown(
 
 // A white patch keeps the rails from running through the number.
 fn badge(center: Point, number: Int, letter: Int) -> Html {
-  "{rectangle(patch_at(center, letter), "#fff", "#888")}{lettering(center, "{number}", "#000")}"
+  "{rectangle(patch_at(center, letter), "#fff", "#888")}{lettering(center, "{number}", "#000")}\n"
 }
 
 fn rectangle(area: Bounds, fill: Str, stroke: Str) -> Html {
@@ -141,7 +171,7 @@ fn rectangle(area: Bounds, fill: Str, stroke: Str) -> Html {
 }
 
 fn lettering(center: Point, text: Str, color: Str) -> Html {
-  "<text x='{x(center)}' y='{y(center)}' dy='0.35em' fill='{color}'>{text}</text>\n"
+  "<text x='{x(center)}' y='{y(center)}' dy='0.35em' fill='{color}'>{text}</text>"
 }
 
 // Draws an X, which still shows on a printer without color.

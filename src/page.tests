@@ -159,6 +159,35 @@ test "the number of a piece that's under a bridge moves out from under it" {
     == [("1", pose(1050, 200).point), ("2", pose(1100, 150).point)]
 }
 
+test "a height with room is beside its end, and a stack is in a box with a line, highest first" {
+  expect page_of(plan_of("U"))
+    .lines()
+    .has("<text x='1200' y='-261.5' dy='0.35em' fill='#06c'>+30</text>")
+
+  var plan = Plan.new()
+  _ = lay_ramps(edit plan, curved_ramp(7), 25, pose(1200, 150), 0)
+  page = page_of(plan)
+  stack = page.lines().first_where(line => line.contains(">+7<")) else panic("it's there")
+  expect stack.starts_with("<path class='leader' d='M1380,-198.23 ")
+  writings = writings_in(stack, letter_of(page)).sorted_by(writing => -writing.center.y)
+  expect writings.map(writing => writing.text) == ["+175", "+91", "+7"]
+}
+
+test "heights that the drawing has no room for are listed below it" {
+  var plan = Plan.new()
+  _ = lay_ramps(
+    edit plan,
+    :curved_ramp(360 * millimeter, 29 * degree, 7 * millimeter, :left),
+    250,
+    pose(1200, 150),
+    0,
+  )
+  page = page_of(plan)
+  expect page.cut_text("</svg>").1?.contains("<li>At (") == true
+  expect_readable_heights(page)
+  expect Survey.of(plan).clearance.beds.all(bed => has_height_for(page, bed.ends[1].point))
+}
+
 type Radius = Int where 250 <= it <= 600
 type Turns = Int where 1 <= it <= 3
 
@@ -225,6 +254,10 @@ test "every height of any helix can be read, and is tied to its place" (helix: H
   plan = helix.plan()
   page = page_of(plan)
   expect_readable_heights(page)
+  if helix.room != :garden and helix.levels.all(((bend, _)) => bend == :usual) {
+    expect not page.contains("<li>")
+  }
+
   for end in Survey.of(plan).joints.ends {
     expect end.pose.point.z == 0 or has_height_for(page, end.pose.point)
   }

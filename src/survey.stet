@@ -184,6 +184,11 @@ pub fn Survey.partner(self, end: EndId) -> EndId? {
 
 pub fn Survey.is_open(self, end: EndId) -> Bool { @partner(end) is none }
 
+// Returns each open end, and the earlier of the two ends at each joint.
+pub fn Survey.ends_and_joints(self) -> List<End> {
+  @joints.ends.filter(end => not (@partner(end.id) is some(other) and other.piece < end.id.piece))
+}
+
 pub fn Survey.ends_of(self, piece: Size) -> List<EndId> {
   claim piece < @clearance.beds.size and result.size == @clearance.beds[piece].ends.size
   claim every number, end in result { end == EndId { piece, number } }

@@ -2,8 +2,10 @@
 """Runs the built program, $PROGRAM, on a plan and on boxes that are far larger than real ones."""
 import fcntl
 import json
+import math
 import os
 import pty
+import re
 import struct
 import subprocess
 import termios
@@ -79,6 +81,17 @@ for level, each in enumerate(tower):
     each["part"] = 1 + level % 3
 write_plan("junctions.json", largest_junctions, tower)
 assert len(run("junctions.json", b"xp")) == 99
+
+# A helix of 9,900 ramps, whose turns don't line up. The page has each of its heights.
+helix = [piece(1, 0, 0) for _ in range(9900)]
+for at, each in enumerate(helix):
+    turn = math.radians(29.9 * at)
+    x, y = round((600 + 360 * math.sin(turn)) * MM), round((600 - 360 * math.cos(turn)) * MM)
+    each["origin"] = {"point": {"x": x, "y": y, "z": 7 * at * MM}, "heading": 29_900 * at % 360_000}
+write_plan("helix.json", [{"curved_ramp": [360 * MM, 29_900, 7 * MM, "left"]}], helix)
+assert len(run("helix.json", b"p")) == 9900
+heights = set(re.findall(r"\+(\d+)[<,]", open("helix.json.html").read()))
+assert heights == {str(7 * at) for at in range(1, 9901)}
 
 # A grid of 9,900 crossings, each joined to its four neighbors. All of it is moved and printed.
 grid = [piece(1, 100 + 180 * at, 100 + 180 * row) for row in range(100) for at in range(99)]
