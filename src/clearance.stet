@@ -7,8 +7,7 @@ import ./slabs { Slab, are_abreast, are_close, are_level, cross_too_low, crossin
 // A piece may have thousands of slabs, so they're looked through a stretch at a time.
 const slabs_per_stretch = 24
 
-// The room that one piece takes up. `bounds` is around its slabs, `stretches` around each stretch
-// of them, and `footprint` around the true track.
+// The room that one piece takes up. `stretches` has a rectangle around each stretch of its slabs.
 pub type Bed {
   pub readonly shape: Shape,
   pub readonly origin: Pose,
@@ -16,7 +15,6 @@ pub type Bed {
   pub readonly ends: List<Pose>,
   pub readonly slabs: List<Slab>,
   pub readonly bounds: Bounds,
-  pub readonly footprint: Bounds,
   stretches: List<Bounds>,
   pub readonly lowest: Int,
   pub readonly highest: Int,
@@ -97,8 +95,8 @@ fn stretches_of(slabs: [Slab]) -> List<Bounds> {
 pub fn Bed.new(shape: Shape, origin: Pose, width: Length) -> Bed {
   claim result.shape == shape and result.origin == origin and result.width == width
 
-  (ends, routes) = (shape.ends(origin), shape.routes())
-  slabs = slabs_of(routes, ends, width)
+  ends = shape.ends(origin)
+  slabs = slabs_of(shape.routes(), ends, width)
   var bounds = Bounds.around(origin.point), lowest = origin.point.z, highest = origin.point.z
   for slab in slabs {
     bounds = bounds.union(slab.bounds())
@@ -106,11 +104,8 @@ pub fn Bed.new(shape: Shape, origin: Pose, width: Length) -> Bed {
     highest = max(highest, max(slab.from.z, slab.to.z))
   }
 
-  var footprint = Bounds.around(origin.point)
-  for route in routes { footprint = footprint.union(route.footprint(ends, width)) }
-
   stretches = stretches_of(slabs)
-  Bed { shape, origin, width, ends, slabs, bounds, footprint, stretches, lowest, highest }
+  Bed { shape, origin, width, ends, slabs, bounds, stretches, lowest, highest }
 }
 
 // Most pairs of beds are ruled out here, including the turns of a helix, and a long curve that
@@ -136,6 +131,13 @@ fn Bed.any_slab_in(self, area: Bounds, test: fn(Slab) -> Bool) -> Bool {
   }
 
   false
+}
+
+// Returns a rectangle around the true track, which `bounds` only comes close to.
+pub fn Bed.footprint(self) -> Bounds {
+  var footprint = Bounds.around(@origin.point)
+  for route in @shape.routes() { footprint = footprint.union(route.footprint(@ends, @width)) }
+  footprint
 }
 
 // Returns a point halfway along the piece's first route.

@@ -17,13 +17,15 @@ pub type Survey {
   pub readonly clearance: Clearance,
   // For each piece, where its end 0 is among the joints' ends.
   first_ends: List<Size> = [],
+  // For each piece, whether it hangs over the table's edge.
+  overhangs: List<Bool> = [],
 }
   // Joints and crossings are judged by the slack and the headroom that the modeler chose.
   claim @joints.slack == @settings.slack
   claim @clearance.limits == Limits { headroom: @settings.headroom, slack: @settings.slack }
   // Every kind of piece has the track width that the modeler chose.
   claim every bed in @clearance.beds { bed.width == @settings.track_width }
-  claim @first_ends.size == @clearance.beds.size
+  claim @first_ends.size == @overhangs.size == @clearance.beds.size
   claim every piece, first in @first_ends { first == count_ends(@clearance.beds, piece) }
   claim @joints.ends.size == count_ends(@clearance.beds, @clearance.beds.size)
   // Every end of every piece is among the joints' ends, where `partner` looks for it.
@@ -162,6 +164,7 @@ pub fn Survey.add(edit self, shape: Shape, origin: Pose) {
 
   piece = @first_ends.size
   bed = Bed.new(shape, origin, @settings.track_width)
+  @overhangs.push(not @settings.tabletop().grown(edge_allowance).contains(bed.footprint()))
   @first_ends.push(@joints.ends.size)
   @joints.add_piece(piece, bed.ends)
   @clearance.add(bed, @joints.since(@first_ends[piece]))
@@ -337,9 +340,7 @@ pub fn Survey.extent(self) -> Bounds {
 
 // Returns whether any of the piece hangs over the table's edge, or sinks below its top.
 pub fn Survey.is_off_table(self, piece: Size) -> Bool {
-  bed = @bed(piece)
-  not @settings.tabletop().grown(edge_allowance).contains(bed.footprint)
-    or bed.ends.any(end => end.point.z < 0)
+  @overhangs[piece] or @bed(piece).ends.any(end => end.point.z < 0)
 }
 
 pub fn Survey.is_troubled(self, piece: Size) -> Bool {
