@@ -180,3 +180,16 @@ test "outside of moving, v does nothing" {
   desk.press("v")
   expect desk.screen == screen and desk.app.editor.revision == 0
 }
+
+test "a Tab that's refused leaves the run held by its joint" {
+  var desk = after_typing(bend(), "[m")
+  expect desk.screen.contains("Held at (979.77, 680)")
+  if each(false, true) {
+    desk.press("\t")
+    expect desk.screen.contains("No other track has an open end.")
+  }
+
+  desk.press("v\r")
+  expect open_ends(desk)
+    == ["(1063.77, 174.51), height 0, facing 300°", "(1111.54, 811.77), height 0, facing 30°"]
+}
