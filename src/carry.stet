@@ -53,6 +53,10 @@ pub type Carry {
   claim every method {
     identical(@run, old @run) and identical(@before, old @before)
   }
+  // A step that's refused changes nothing.
+  claim every method {
+    if fails { identical(self, old self) }
+  }
 
 // Picks up the run that the cursor is on.
 pub fn Carry.of_run(editor: Editor) -> Carry {

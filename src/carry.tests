@@ -91,6 +91,19 @@ test "a run can't be carried out of reach" {
   expect carry.now.plan.value == plan_of("S")
 }
 
+test "a docked run is still held by the same end if the next would take it out of reach" {
+  var plan = plan_with_box(1, 1)
+  _ = lay_run(edit plan, pose(999_700, 0), "S")
+  _ = lay_run(edit plan, pose(1000, 200), "L")
+  var editor = Editor.new(plan)
+  editor.go_to_open_end(:backward)
+  var carry = Carry.of_run(editor)
+  for _ in 0..2 { carry.dock(:forward) }
+  held = carry.held_pose()
+  expect carry.change_handle() fails :too_far
+  expect carry.held_pose() == held
+}
+
 test "a loop stays closed however it's moved, even with no slack" (
   moves: List<(i32, i32, i32, Heading)>,
 ) {

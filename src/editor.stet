@@ -22,6 +22,10 @@ pub type Editor {
   claim every method {
     @revision > old @revision or (@revision == old @revision and identical(@plan, old @plan))
   }
+  // A step that's refused changes nothing.
+  claim every method {
+    if fails { identical(self, old self) }
+  }
 
 // Every version that undo and redo can reach, from the oldest. The one that's on the table is at
 // `past.size`.

@@ -1,3 +1,5 @@
+import ./joints { EndId }
+import ./plan { Plan }
 import ./samples { lay_run, plan_of, plan_with_box, pose }
 import ./typing { Desk, after_typing, down, escape }
 
@@ -62,4 +64,33 @@ test "no keys leave the screen out of step with the plan, and all can be undone"
   desk.press(escape)
   desk.press("u".repeat(min(choices.size, 60)))
   expect desk.plan() == plan
+}
+
+// Each leads to other refusals: there's no track, no other track, no open end, or no room to move.
+fn awkward_plans() -> List<Plan> {
+  var far = plan_of("SSS")
+  _ = lay_run(edit far, pose(999_800, 0), "S")
+  _ = lay_run(edit far, pose(0, 900), "SW")
+  [Plan.new(), plan_of("WSL"), plan_of("LLLLLLLL"), far]
+}
+
+const notices_of_success = ["Click! The far end joined too.", "The gap is closed."]
+
+// All that a key might change, apart from the message.
+fn state_of(take desk: Desk) -> (Text, Plan, Int, EndId?) {
+  desk.app.notice.clear()
+  desk.render()
+  (desk.screen, desk.plan(), desk.app.editor.revision, desk.app.editor.cursor)
+}
+
+test "a key that's refused changes nothing but the message" (choices: List<u8>) {
+  var desk = after_typing(each(awkward_plans()), each("", "m", "[m"))
+  keys = "\t\t\tffv[]mn \rxuUd!<r".char_list()
+  for choice in choices.first_items(20) {
+    before = state_of(desk)
+    desk.press("{keys[choice % keys.size]}")
+    if not (desk.app.notice.is_empty() or notices_of_success.has(desk.app.notice)) {
+      expect state_of(desk) == before
+    }
+  }
 }
