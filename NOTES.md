@@ -20,6 +20,7 @@
 14. Pressing v twice in a row gives me back the run that I had.
 15. A search ends within a few seconds, and never costs me my plan.
 16. A search that finds nothing tells me only what's true.
+17. A key that's refused changes nothing but the message.
 
 ## Other rules
 - Joints aren't stored. Changing the slack can open or close them, and a piece's ends join the open ends that agree among those laid before it, the nearest pair first. Distances are compared to the nearest micrometer, and the earliest end wins a tie.

@@ -172,23 +172,30 @@ fn Carry.free_ends(self, is_own: Bool) -> List<EndId> {
   ends.filter(end => @run.has(end.piece) == is_own and @lasting_partner(end) is none)
 }
 
-// Moves the run so that its handle meets the next open end of the other track.
+// Moves the run so that its handle meets the next open end of the other track. A run that's held by
+// a joint is held by an open end from then on.
 pub fn Carry.dock(edit self, direction: Direction) {
-  if not @free_ends(is_own: true).has(@handle) { @change_handle() }
-  @dock_at(direction.next_in(@free_ends(is_own: false), @docked_at) else fail Mistake.no_other_end)
+  handle = if @free_ends(is_own: true).has(@handle) { @handle } else { @next_handle() }
+  target = direction.next_in(@free_ends(is_own: false), @docked_at) else fail Mistake.no_other_end
+  @dock_at(handle, target)
 }
 
-fn Carry.dock_at(edit self, target: EndId) {
-  handle = pose_after(@image, @handle, @home, @home)
-  @move_to(@home.moved(handle, @before.survey.pose(target).reversed()))
-  @docked_at = target
+fn Carry.dock_at(edit self, handle: EndId, target: EndId) {
+  proved require @run.has(handle.piece) and handle.piece < @before.plan.pieces.size
+
+  held = pose_after(@image, handle, @home, @home)
+  @move_to(@home.moved(held, @before.survey.pose(target).reversed()))
+  (@handle, @docked_at) = (handle, target)
+}
+
+fn Carry.next_handle(self) -> EndId {
+  Direction.forward.next_in(@free_ends(is_own: true), @handle) else fail Mistake.no_open_end
 }
 
 // Holds the run by its next open end. If it's docked, that end takes the place of the last.
 pub fn Carry.change_handle(edit self) {
-  @handle =
-    Direction.forward.next_in(@free_ends(is_own: true), @handle) else fail Mistake.no_open_end
-  if @docked_at is some(target) { @dock_at(target) }
+  handle = @next_handle()
+  if @docked_at is some(target) { @dock_at(handle, target) } else { @handle = handle }
 }
 
 // Each joint is still there, between the same two ends or their mirror images.
