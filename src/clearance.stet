@@ -117,17 +117,21 @@ fn Bed.is_near(self, other: Bed, headroom: Int) -> Bool {
     and other.stretches.any(around => around.touches(@bounds))
 }
 
-// Returns whether the test passes for one of the slabs whose rectangles touch this one.
-fn Bed.any_slab_in(self, area: Bounds, test: fn(Slab) -> Bool) -> Bool {
-  claim result == any slab in @slabs { slab.bounds().touches(area) and test(slab) }
+fn Bed.stretch(self, at: Size) -> [Slab] {
+  claim every position, slab in @slabs {
+    if position / slabs_per_stretch == at { result.has(slab) }
+  }
 
+  claim every slab in result { @slabs.has(slab) }
+
+  @slabs[at * slabs_per_stretch..].first_items(slabs_per_stretch)
+}
+
+// Returns whether the test passes for a slab in one of the stretches that touch this rectangle.
+inline fn Bed.any_slab_near(self, area: Bounds, test: fn(Slab) -> Bool) -> Bool {
   if not @bounds.touches(area) { return false }
-  for stretch, around in @stretches {
-    if not around.touches(area) { continue }
-    first = stretch * slabs_per_stretch
-    for at in first..min(first + slabs_per_stretch, @slabs.size) {
-      if @slabs[at].bounds().touches(area) and test(@slabs[at]) { return true }
-    }
+  for at, around in @stretches {
+    if around.touches(area) and @stretch(at).any(slab => test(slab)) { return true }
   }
 
   false
@@ -151,7 +155,7 @@ pub fn Bed.middle(self) -> Point {
 pub fn Bed.slabs_under(self, others: [Frozen<Bed>], margin: Int) -> List<Slab> {
   above = others.filter(other => other.highest - @lowest > margin and other.bounds.touches(@bounds))
   @slabs.filter(slab => {
-    above.any(other => other.any_slab_in(slab.bounds(), upper => slab.is_under(upper, margin)))
+    above.any(other => other.any_slab_near(slab.bounds(), upper => slab.is_under(upper, margin)))
   })
 }
 
@@ -241,7 +245,7 @@ fn runs_into(
     crossing_slabs_overlap(slab, crossed, limits.headroom)
   }
 
-  other.any_slab_in(
+  other.any_slab_near(
     slab.bounds(),
     crossed => slab.collides(crossed, limits.headroom)
       and not joints.any(
