@@ -1,7 +1,7 @@
 # Notes
 
 ## Open questions
-- The ticket on mirroring doesn't mention pieces that have a hand. A left switch's mirror image is a right one, so v swaps it for one from the box, which changes the parts list, and is refused if there are too few (rule 2). Is that what you want? And if two parts have the same measurements, such as a manual switch and an electric one, should it ask which? It takes the first that's spare.
+- When Enter is refused in a form, the cursor also goes to the field that's wrong, which is how a form is filled in order. Is that all right by rule 17? Nothing that was typed changes, so it's been kept.
 
 ## Rules that must always hold
 1. Two ends join only when their position, heading and height agree within the slack that I chose. Two open ends that agree do join.
@@ -49,11 +49,12 @@
 - A search tries every route of a spare piece, in both directions, and passes through each piece once. So it doesn't find a loop that comes back over its own crossing or slip, and if one of those is spare, it says so on finding nothing.
 - A part that's on the table can't change shape or be deleted, and its count can't go below the number laid.
 - A run that's carried joins nothing until it's put down, and quitting before then leaves it where it was. It can't be put down where it would break a joint.
+- A run that's held by a joint is held by one of its open ends once Tab snaps it on.
 - While a run is carried, v mirrors it in the line through the held end, along the way that this end faces. That end stays where it is and is still held, a run that's snapped on stays snapped on, and no height changes. The run then turns around the mirror image of its middle, and putting it down leaves the cursor on the mirror image of the end that it would have gone to.
 - A straight, a curve, a straight ramp, a slip, and a crossing that's square or has equal lengths are their own mirror images, and keep their parts. Any other piece is swapped for a part with the same measurements and the other hand, or for a crossing, one with the same hand and its lengths the other way round.
 - For those swaps, the run's own pieces count as spare, so a left and a right switch can change places. Each piece takes the first part in the box that fits and has one left. If there's none, nothing is mirrored, and the screen names the piece that's short.
 - Lengths, radii, rises, the track's width and the headroom are 1 mm to 10 m. A curve is at most 180°, a table's side 10 mm to 100 m, a count at most 9,999, and the slack at most 50 mm and 45°. Track stays within a kilometer of the table.
-- A change is saved within a quarter of a second, and on leaving. Undo doesn't last from one run of the program to the next.
+- A change is saved within a quarter of a second, or after a search that starts in that time, and on leaving. Undo doesn't last from one run of the program to the next.
 - If a save fails, the screen says so and it's tried again. If the last one fails too, the plan is written to standard output and the exit code is 1.
 - If the plan has changed at all since it was opened, even by a change that was undone, leaving by q, Ctrl-C or a signal looks at the file. One that holds the bytes which this copy last saved is fine, and one that's gone is saved again. One that holds anything else or can't be read is left alone. Then, or if saving again fails, the plan is written to standard output, the program says why, and the exit code is 1. After a signal it still exits by that signal.
 - If the plan was only looked at, leaving writes nothing and says nothing, whatever has become of the file. Applying a form or putting a run down counts as a change, even if it leaves the plan as it was.
