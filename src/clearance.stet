@@ -117,6 +117,7 @@ fn Bed.is_near(self, other: Bed, headroom: Int) -> Bool {
     and other.stretches.any(around => around.touches(@bounds))
 }
 
+// Returns the slabs that one of `stretches` is around.
 fn Bed.stretch(self, at: Size) -> [Slab] {
   claim every position, slab in @slabs {
     if position / slabs_per_stretch == at { result.has(slab) }
