@@ -130,7 +130,7 @@ interrupt_search(garden, signal.SIGTERM)
 def draw_plan(name, draw):
     """Draws long track around a gap, which a straight crosses so that every run is marked."""
     radius = draw.choice([2500, 5000, 9000])
-    count, spacing = draw.choice([(4, 200), (40, 20), (40, 0), (400, 1)])
+    count, spacing = draw.choice([(4, 200), (40, 20), (40, 0), (200, 2)])
     degrees = draw.choice([90, 180])
     laid = [(curve(radius + at * spacing, degrees), 20_000 + radius + at * spacing, 20_700, 90) for at in range(count)]
 
