@@ -1,8 +1,5 @@
 # Notes
 
-## Open questions
-- When Enter is refused in a form, the cursor also goes to the field that's wrong, which is how a form is filled in order. Is that all right by rule 17? Nothing that was typed changes, so it's been kept.
-
 ## Rules that must always hold
 1. Two ends join only when their position, heading and height agree within the slack that I chose. Two open ends that agree do join.
 2. Neither a suggested run nor anything else that I do uses more pieces than remain in my box.
@@ -20,7 +17,7 @@
 14. Pressing v twice in a row gives me back the run that I had.
 15. A search ends within a few seconds, and never costs me my plan.
 16. A search that finds nothing tells me only what's true.
-17. A key that's refused changes nothing but the message.
+17. A key that's refused changes nothing but the message. The one exception is a refused Enter in a form, which also moves the cursor to the field that's wrong.
 
 ## Other rules
 - Joints aren't stored. Changing the slack can open or close them, and a piece's ends join the open ends that agree among those laid before it, the nearest pair first. Distances are compared to the nearest micrometer, and the earliest end wins a tie.
