@@ -1,12 +1,12 @@
 import json
-import ./geometry { Pose }
 import ./parts_list
 import ./plan { Part, Plan }
 import ./samples {
-  curved_switch, curves, lay_only, lay_run, plan_of, pose, ramps, slip, straights, switches,
+  curved_switch, h0_plan, lay_only, lay_run, plan_of, plan_with_three_straights, pose,
+  short_straight, slip, straights, switches,
 }
 import ./shapes { Shape }
-import ./typing { Desk, after_typing, down, escape, left, right, up }
+import ./typing { Desk, after_typing, down, escape, left, right, shift_tab, up }
 import ./units { degree, millimeter }
 
 test "a run is slid and raised, in large steps and small" {
@@ -34,6 +34,15 @@ test "a new run is snapped onto the old one, and undone in one step" {
   expect desk.plan() == plan_of("SS")
 }
 
+test "Shift-Tab snaps a run onto the open end before, and Space puts it down" {
+  var desk = after_typing(plan_with_three_straights(), "m\t")
+  expect desk.screen.contains("Held at (500, 500)")
+  desk.press(shift_tab)
+  expect desk.screen.contains("Held at (1172, 500), height 0, facing 180°. It joins here.")
+  desk.press(" ")
+  expect desk.app.mode is :laying and desk.screen.contains("3 pieces, 4 open ends")
+}
+
 test "a crossing is marked while it's carried, until it's high enough" {
   var desk = after_typing(plan_of("SSS"), "nrrrrrr{down.repeat(8)}>>>>>")
   expect desk.screen.contains("X 1 piece without headroom") and desk.screen.count("X") > 1
@@ -43,18 +52,6 @@ test "a crossing is marked while it's carried, until it's high enough" {
 
 test "there's nothing to move on an empty table" {
   expect after_typing(plan_of(""), "m").screen.contains("no track")
-}
-
-const short_straight = Shape.straight(168 * millimeter)
-
-// Lays a run of straights of 168, curves of 360 and 30°, and ramps of 168 that rise 20.
-fn h0_plan(letters: Str, start: Pose = pose(500, 500)) -> Plan {
-  var plan = plan_of("")
-  plan.change_part(straights, Part { shape: short_straight, owned: 9 })
-  plan.change_part(curves, Part { shape: :curve(360 * millimeter, 30 * degree), owned: 12 })
-  plan.change_part(ramps, Part { shape: :ramp(168 * millimeter, 20 * millimeter), owned: 1 })
-  _ = lay_run(edit plan, start, letters)
-  plan
 }
 
 // The cursor starts on its far end, and Tab takes it to (500, 500).

@@ -41,6 +41,14 @@ test "the table and the slack can be set" {
   expect desk.plan().settings.slack.position == millimeter / 2
 }
 
+test "a refused Enter moves the cursor to the field that's wrong, and keeps what was typed" {
+  var desk = after_typing(Plan.new(), "t{clear}5{down.repeat(3)}{clear}70\r")
+  expect desk.screen.contains("Table width: enter 10 to 100000 mm")
+  desk.press("000\r")
+  expect desk.screen.contains("Table 5000 × 1200 mm") and desk.app.mode is :laying
+  expect desk.plan().settings.headroom == 70 * millimeter
+}
+
 // Clicks on the first place where the screen shows the text.
 fn click(edit desk: Desk, text: Str) {
   lines = desk.screen.lines()

@@ -3,11 +3,11 @@ import tasks
 import ./geometry { Heading, Pose }
 import ./plan { Part }
 import ./samples {
-  curves, lay_only, lay_run, plan_of, plan_with_box, pose, ramps, slip, square_crossing, straight,
-  straights, switches,
+  curves, lay_only, lay_run, plan_of, plan_with_box, plan_with_three_straights, pose, ramps,
+  short_straight, slip, square_crossing, straight, straights, switches,
 }
 import ./shapes { Shape }
-import ./typing { Desk, after_typing, down, escape }
+import ./typing { Desk, after_typing, down, escape, shift_tab }
 import ./units { degree, millimeter }
 
 test "a gap is measured, searched and closed, and that's one step to undo" {
@@ -44,6 +44,32 @@ test "Tab picks among the other open ends" {
   expect desk.screen.contains("B is at (1400, 200)")
   desk.press("\t")
   expect desk.screen.contains("B is at (1000, 200)")
+}
+
+test "B starts on the nearest end of another piece, and Shift-Tab takes it backward" {
+  var desk = Desk.new(plan_with_three_straights())
+  expect desk.screen.contains("Open end at (668, 800)")
+  desk.press("g")
+  expect desk.screen.contains("B is at (668, 500)")
+  for place in ["(500, 500)", "(500, 800)", "(1172, 500)"] {
+    desk.press(shift_tab)
+    expect desk.screen.contains("B is at {place}")
+  }
+}
+
+test "a gap that climbs is measured, a second g searches, and Space lays the ramps" {
+  var plan = Plan.new()
+  for origin in [pose(836, 500, 40), pose(332, 500)] { lay_only(edit plan, short_straight, origin) }
+  _ = plan.add_part(Part { shape: :ramp(168 * millimeter, 20 * millimeter), owned: 2 })
+  var desk = after_typing(plan, "g")
+  for line in ["Distance  336 mm", "Turn      0°", "Climb     40 mm"] {
+    expect desk.screen.contains(line)
+  }
+
+  desk.press("g")
+  expect desk.screen.contains("2 pieces, 0 mm off") and desk.screen.contains("2 × Ramp 168 +20")
+  desk.press(" ")
+  expect desk.screen.contains("4 pieces, 2 open ends") and desk.plan().pieces.size == 4
 }
 
 test "it says so if the box can't close the gap" {

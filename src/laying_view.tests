@@ -2,10 +2,10 @@ import ./page
 import ./printout
 import ./plan { Part, Plan }
 import ./samples {
-  crossing, curved_switch, curves, lay_only, lay_run, plan_of, plan_with_box, plan_with_open_end,
-  pose, slip,
+  crossing, curved_switch, curves, h0_plan, lay_only, lay_run, plan_of, plan_with_box,
+  plan_with_open_end, pose, slip,
 }
-import ./typing { Desk, after_typing, down, left, right, up }
+import ./typing { Desk, after_typing, backspace, delete, down, left, right, shift_tab, up }
 import ./units { degree, millimeter }
 
 test "an oval is laid from the keyboard" {
@@ -35,7 +35,7 @@ test "a piece that has run out is refused, until the next key" {
 
 test "Tab and Shift-Tab choose the end to build on" {
   expect after_typing(plan_of("W"), "\t ").screen.contains("Open end at (800, 200)")
-  expect after_typing(plan_of("W"), "\x1b[Z ").screen.contains("Open end at (1400, 200)")
+  expect after_typing(plan_of("W"), "{shift_tab} ").screen.contains("Open end at (1400, 200)")
 }
 
 test "any piece can be taken up, and that can be undone and redone" {
@@ -45,6 +45,17 @@ test "any piece can be taken up, and that can be undone and redone" {
   expect desk.plan() == plan_of("SLS")
   desk.press("U")
   expect desk.plan().laid(curves) == 0
+}
+
+test "Backspace and Delete take up a piece, Enter lays one, and = zooms in" {
+  var desk = Desk.new(h0_plan("SSS"))
+  for (key, pieces, x) in [(backspace, 2, 836), (delete, 1, 668), ("\r", 2, 836)] {
+    desk.press(key)
+    expect desk.plan().pieces.size == pieces and desk.screen.contains("Open end at ({x}, 500)")
+  }
+
+  desk.press("=")
+  expect desk.screen.contains("zoom ×2")
 }
 
 test "undo and redo go one piece at a time" {

@@ -8,7 +8,7 @@ import sockets { FakeSignals }
 import system { FakeDisk, FakeEnv, FakeLog, FakeStdin, FakeStdout }
 import unix { FakeTerminal }
 import ./plan { Plan }
-import ./samples { plan_of }
+import ./samples { h0_plan, plan_of }
 
 test "the terminal is put back after q, Ctrl-C or SIGTERM"
     with Env = FakeEnv { vars: Map(), arguments: ["plan.json"] },
@@ -100,6 +100,25 @@ test "a mirrored run is the same after quitting and opening the file again" with
     expect shows(second, "Open end at (1600, -200), height 0, facing 270°")
     second.type_text("q")
     expect second.wait_for_exit(1s) == 0
+  })
+}
+
+test "q only closes the list of keys, and quitting while a run is held leaves the file as it was"
+    with scenarios {
+  scenarios.run(main, autostart: false, () => {
+    contents = json.encode(h0_plan("S"))
+    write_file("plan.json", contents)
+    program = start_planner()
+    program.type_text("?")
+    expect shows(program, "close a gap from here")
+    program.type_text("q")
+    expect program.wait_for_exit(1s) is none and not shows(program, "close a gap from here")
+
+    // The third s brings back the largest steps.
+    program.type_text("msss\x1b[C")
+    expect shows(program, "slide 50 mm") and shows(program, "Held at (718, 500)")
+    program.type_text("q")
+    expect program.wait_for_exit(1s) == 0 and read_file("plan.json") == contents
   })
 }
 

@@ -1,7 +1,8 @@
 import ./geometry { Bounds, Heading }
 import ./plan { Part, Piece, Settings }
 import ./samples {
-  crossing, curved_switch, lay_only, plan_of, plan_with_crossings, pose, slip, straight, straights,
+  crossing, curved_switch, h0_plan, lay_only, plan_of, plan_with_crossings, pose, slip, straight,
+  straights,
 }
 import ./shapes { Angle, Hand, Shape }
 import ./units { degree, millimeter, parse_length }
@@ -41,6 +42,19 @@ test "every route of a crossing, a slip or a curved switch is drawn, and it's li
 
 test "heights are written beside raised ends" {
   expect page_of(plan_of("SUS")).count(">+30</text>") == 2
+}
+
+test "track below the tabletop has its heights and a warning, and is drawn in pink" {
+  page = page_of(h0_plan("SDS"))
+  expect page.count(">-20</text>") == 2 and page.contains("! 2 pieces off the table")
+
+  // Each path gives its start, and the ramp starts at its foot.
+  pink = page.lines().filter(line => line.contains(`stroke="#f9c"`))
+  expect pink.map(line => copy between(line, `d="M`, " ")) == ["836,-500", "836,-500"]
+  expect page.lines()
+      .filter(line => line.contains(`stroke="#ddd"`))
+      .map(line => copy between(line, `d="M`, " "))
+    == ["500,-500"]
 }
 
 test "a low crossing is marked, and a bridge isn't" {

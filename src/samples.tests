@@ -84,6 +84,25 @@ pub fn plan_of(letters: Str) -> Plan {
   plan
 }
 
+pub const short_straight = Shape.straight(168 * millimeter)
+
+// Lays a run of straights of 168, curves of 360 and 30°, and ramps of 168 that rise 20.
+pub fn h0_plan(letters: Str, start: Pose = pose(500, 500)) -> Plan {
+  var plan = plan_of("")
+  plan.change_part(straights, Part { shape: short_straight, owned: 9 })
+  plan.change_part(curves, Part { shape: :curve(360 * millimeter, 30 * degree), owned: 12 })
+  plan.change_part(ramps, Part { shape: :ramp(168 * millimeter, 20 * millimeter), owned: 1 })
+  _ = lay_run(edit plan, start, letters)
+  plan
+}
+
+// Three separate straights of 168. The first two are in line, with a gap of 336 between them.
+pub fn plan_with_three_straights() -> Plan {
+  var plan = h0_plan("S")
+  for start in [pose(1004, 500), pose(500, 800)] { _ = lay_run(edit plan, start, "S") }
+  plan
+}
+
 // A straight track along y = 200, with another across it on the level at each of these x.
 pub fn plan_with_crossings(places: [Int]) -> Plan {
   var plan = plan_of("SSSSS")
