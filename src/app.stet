@@ -49,7 +49,7 @@ pub fn App.shown_survey(self) -> Frozen<Survey> {
   match @mode {
     :carrying(carry) => carry.now.survey
     :choosing(gap) => gap.preview
-    else => @editor.survey
+    else => @editor.layout.survey
   }
 }
 
@@ -65,7 +65,7 @@ pub fn App.attempt(edit self, action: fn(edit App) fails Refusal | Mistake | Sho
 }
 
 pub fn App.chosen_part(self) -> PartId {
-  parts = @editor.plan.parts
+  parts = @editor.layout.plan.parts
   if @row >= parts.size { fail Mistake.empty_box }
   parts.key_at(@row)
 }
@@ -77,14 +77,14 @@ pub fn App.choose_row(edit self, row: Size) {
 // Returns the chosen part, and the end that it's laid by. Undo may have changed the box since they
 // were chosen.
 pub fn App.next_piece(self) -> (PartId, Size)? {
-  parts = @editor.plan.parts
+  parts = @editor.layout.plan.parts
   if @row >= parts.size { return none }
   (parts.key_at(@row), @entry % parts.value_at(@row).shape.entry_count())
 }
 
 // Turns the next piece around, so that it's laid by another of its ends.
 pub fn App.flip(edit self, direction: Direction) {
-  count = @editor.plan.part(@chosen_part()).shape.entry_count()
+  count = @editor.layout.plan.part(@chosen_part()).shape.entry_count()
   @entry = (@entry + direction.step).floor_mod(count)
 }
 
@@ -115,7 +115,7 @@ pub fn App.put_down(edit self) {
 // Picks the end at the cursor, and the open end that's nearest to it. The ends of one piece are the
 // least likely pair.
 pub fn App.pick_ends(edit self) {
-  survey = @editor.survey
+  survey = @editor.layout.survey
   from = @editor.cursor else fail Mistake.no_track
   if not survey.is_open(from) { fail Mistake.end_is_joined }
 
@@ -128,7 +128,7 @@ pub fn App.pick_ends(edit self) {
 
 pub fn App.pick_other_end(edit self, direction: Direction) {
   :picking(from, to) = @mode else panic("ends are being picked")
-  others = @editor.survey.open_ends().filter(end => end != from)
+  others = @editor.layout.survey.open_ends().filter(end => end != from)
   @mode = :picking(from, direction.next_in(others, to) else panic("`to` is one of them"))
 }
 
@@ -147,7 +147,7 @@ pub fn App.choose_run(edit self, row: Size) {
 
 pub fn App.lay_run(edit self) {
   claim old @mode is :choosing(gap)
-    and connects_either_way(@editor.survey.value, gap.plan.pieces.size, gap.from, gap.to)
+    and connects_either_way(@editor.layout.survey.value, gap.plan.pieces.size, gap.from, gap.to)
 
   :choosing(gap) = @mode else panic("a run is being chosen")
   gap.close(edit @editor)
@@ -157,7 +157,7 @@ pub fn App.lay_run(edit self) {
 
 pub fn App.edit_part(edit self) {
   id = @chosen_part()
-  @mode = :editing_part(PartForm.of(id, @editor.plan.part(id)))
+  @mode = :editing_part(PartForm.of(id, @editor.layout.plan.part(id)))
 }
 
 pub fn App.remove_part(edit self) {
@@ -175,7 +175,7 @@ pub fn App.submit_form(edit self) fails Invalid | Mismatch | Refusal {
         @editor.change((edit plan) => plan.change_part(id, part))
       } else {
         @editor.change((edit plan) => _ = plan.add_part(part))
-        @row = @editor.plan.parts.size - 1
+        @row = @editor.layout.plan.parts.size - 1
       }
 
       @entry = 0

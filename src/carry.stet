@@ -3,29 +3,10 @@
 import ./editor { Direction, Editor, Mistake }
 import ./geometry { Point, Pose, heading_of }
 import ./joints { EndId }
+import ./layout { Layout }
 import ./mirror { Image, is_image_of }
 import ./plan { PartId, Piece, Plan, is_moved }
-import ./survey { Survey, is_run_of, is_survey_of, joints_are_found_again, partner_of }
-
-// A plan, and its survey.
-pub type Layout { pub readonly plan: Frozen<Plan>, pub readonly survey: Frozen<Survey> }
-  claim is_survey_of(@survey.value, @plan.value)
-
-fn Layout.of(take plan: Plan) -> Layout {
-  survey = Survey.of(plan)
-  Layout { plan: Frozen.of(plan), survey: Frozen.of(survey) }
-}
-
-fn Layout.moved(take plan: Plan, run: Set<Size>, from: Pose, to: Pose) -> Layout {
-  claim if succeeds {
-    is_moved(old plan.pieces, result.plan.pieces, run, from, to)
-      and identical(result.plan.parts, old plan.parts)
-      and result.plan.settings == old plan.settings
-  }
-
-  plan.move(run, from, to)
-  Layout.of(plan)
-}
+import ./survey { Survey, is_run_of, joints_are_found_again, partner_of }
 
 // Each position is worked out from `image`, so that rounding doesn't build up from key to key.
 pub type Carry {
@@ -62,30 +43,29 @@ pub type Carry {
 pub fn Carry.of_run(editor: Editor) -> Carry {
   claim succeeds == (editor.cursor is not none)
   claim if succeeds and editor.cursor is some(end) {
-    identical(result.before.plan, editor.plan)
-      and is_run_of(editor.survey.value, end.piece, result.run)
+    identical(result.before, editor.layout)
+      and is_run_of(editor.layout.survey.value, end.piece, result.run)
   }
 
   handle = editor.cursor else fail Mistake.no_track
-  before = Layout { plan: editor.plan, survey: editor.survey }
-  Carry.new(before, editor.survey.run_of(handle.piece), handle)
+  Carry.new(editor.layout, editor.layout.survey.run_of(handle.piece), handle)
 }
 
 // Takes a piece out of the box, and holds it over the middle of the table.
 pub fn Carry.of_new_piece(editor: Editor, part: PartId, entry: Size) -> Carry {
   // The new piece is all that's carried.
   claim if succeeds {
-    (laid, pieces) = (editor.plan.pieces, result.before.plan.pieces)
+    (laid, pieces) = (editor.layout.plan.pieces, result.before.plan.pieces)
     laid.is_prefix_of(pieces)
       and pieces.size == laid.size + 1
       and every piece: Size { result.run.has(piece) == (piece == laid.size) }
   }
 
-  var plan = copy editor.plan.value
+  var plan = copy editor.layout.plan.value
   middle = Pose { point: plan.settings.tabletop().center() }
   plan.lay([Piece.at(part, plan.part(part).shape.origin_against(entry, middle))])
 
-  piece = editor.plan.pieces.size
+  piece = editor.layout.plan.pieces.size
   Carry.new(Layout.of(plan), Set.of([piece]), EndId { piece, number: entry })
 }
 
@@ -222,18 +202,22 @@ fn Carry.has_joints_of(self, earlier: Survey) -> Bool {
 pub fn Carry.put_down(self, edit editor: Editor) {
   // No joint is ever pulled apart, in the run or outside it, and no other move is refused.
   claim if succeeds {
-    keeps_joints((old editor).survey.value, editor.survey.value, @image)
+    keeps_joints((old editor).layout.survey.value, editor.layout.survey.value, @image)
   }
 
-  claim succeeds == keeps_joints((old editor).survey.value, @now.survey.value, @image)
-  claim if succeeds { identical(editor.plan, @now.plan) } else { identical(editor, old editor) }
+  claim succeeds == keeps_joints((old editor).layout.survey.value, @now.survey.value, @image)
+  claim if succeeds {
+    identical(editor.layout.plan, @now.plan)
+  } else {
+    identical(editor, old editor)
+  }
 
-  if not @has_joints_of(editor.survey.value) { fail Mistake.splits_joint }
+  if not @has_joints_of(editor.layout.survey.value) { fail Mistake.splits_joint }
 
   // The cursor goes where the modeler can carry on building.
   ends = @before.survey.joints.ends.map(end => end.id)
   open_ends = ends.filter(end => @run.has(end.piece) and @now.survey.is_open(@image.end_for(end)))
   cursor = open_ends.first_where(end => end == editor.cursor) else open_ends.last() else @handle
   editor.commit(@now.plan.value, @image.end_for(cursor))
-  proof joints_are_found_again(@now.survey.value, editor.survey.value)
+  proof joints_are_found_again(@now.survey.value, editor.layout.survey.value)
 }

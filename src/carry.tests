@@ -22,7 +22,7 @@ test "the whole run moves, and nothing else" {
   expect editor.revision == 0
 
   carry.put_down(edit editor)
-  expect editor.plan.pieces.map(piece => piece.origin)
+  expect editor.layout.plan.pieces.map(piece => piece.origin)
     == [pose(1000, 200), pose(210, 580, 30), pose(410, 580, 30)]
 }
 
@@ -47,9 +47,9 @@ test "a run docks by either end, at each open end of the other track" {
   carry.dock(:forward)
   carry.change_handle()
   carry.put_down(edit editor)
-  expect editor.plan.pieces[1].origin.point.distance_to(pose(1200, 200).point) <= 2
-  expect editor.plan.pieces[1].origin.point.z == 30 * millimeter
-  expect editor.survey.run_of(0).size == 3 and editor.cursor == EndId { piece: 2, number: 1 }
+  expect editor.layout.plan.pieces[1].origin.point.distance_to(pose(1200, 200).point) <= 2
+  expect editor.layout.plan.pieces[1].origin.point.z == 30 * millimeter
+  expect editor.layout.survey.run_of(0).size == 3 and editor.cursor == EndId { piece: 2, number: 1 }
 }
 
 test "docking takes an open end on each side" {
@@ -81,7 +81,8 @@ test "a new piece starts a run of its own, even if it appears on an open end" {
   var editor = Editor.new(plan), carry = Carry.of_new_piece(editor, straights, 0)
   carry.shift(pose(0, 100).point)
   carry.put_down(edit editor)
-  expect editor.survey.open_ends().size == 4 and editor.cursor == EndId { piece: 1, number: 1 }
+  expect editor.layout.survey.open_ends().size == 4
+    and editor.cursor == EndId { piece: 1, number: 1 }
   expect Carry.of_new_piece(editor, straights, 0) fails :none_left
 }
 
@@ -110,7 +111,7 @@ test "a loop stays closed however it's moved, even with no slack" (
   var plan = plan_of("WULLLLDSLLLL")
   plan.settings.slack = Slack { position: 0, heading: 0, height: 0 }
   var editor = Editor.new(plan)
-  partners = copy editor.survey.joints.partners
+  partners = copy editor.layout.survey.joints.partners
   for (x, y, z, angle) in moves.first_items(20) {
     var carry = Carry.of_run(editor)
     carry.shift(Point { x, y, z })
@@ -118,7 +119,8 @@ test "a loop stays closed however it's moved, even with no slack" (
     carry.put_down(edit editor)
   }
 
-  expect editor.survey.joints.partners == partners and editor.survey.open_ends().size == 1
+  expect editor.layout.survey.joints.partners == partners
+    and editor.layout.survey.open_ends().size == 1
 }
 
 test "a run whose joint takes all of the slack can still be turned any way" (angle: Heading) {
@@ -127,7 +129,7 @@ test "a run whose joint takes all of the slack can still be turned any way" (ang
   var editor = Editor.new(plan), carry = Carry.of_run(editor)
   carry.turn(angle)
   carry.put_down(edit editor)
-  expect editor.survey.run_of(0).size == 2
+  expect editor.layout.survey.run_of(0).size == 2
 }
 
 // The circle comes back to the switch's straight exit, so two ends are where the last piece starts.
@@ -150,8 +152,8 @@ test "a piece with several routes moves with the track on all of its ends" (angl
   var editor = Editor.new(plan), carry = Carry.of_run(editor)
   carry.turn(angle)
   carry.put_down(edit editor)
-  expect carry.run.size == plan.pieces.size and editor.survey.run_of(0) == carry.run
-  expect editor.survey.marked_slabs().is_empty()
+  expect carry.run.size == plan.pieces.size and editor.layout.survey.run_of(0) == carry.run
+  expect editor.layout.survey.marked_slabs().is_empty()
 }
 
 test "a piece with several routes can be docked by each of its ends" {
@@ -267,13 +269,13 @@ test "a mirrored piece keeps the track on all of its ends, with no slack" (angle
     for end in shape.ends(origin) { lay_only(edit plan, curve, end) }
 
     var editor = Editor.new(plan), carry = Carry.of_run(editor)
-    (was, held) = (editor.survey, carry.held_pose())
+    (was, held) = (editor.layout.survey, carry.held_pose())
     carry.mirror()
     carry.put_down(edit editor)
-    expect editor.survey.run_of(0).size == plan.pieces.size
-    expect editor.survey.pose(editor.cursor else panic("there's track")) == held
+    expect editor.layout.survey.run_of(0).size == plan.pieces.size
+    expect editor.layout.survey.pose(editor.cursor else panic("there's track")) == held
     for piece in carry.run {
-      expect_reflection(was.value, editor.survey.value, piece, held)
+      expect_reflection(was.value, editor.layout.survey.value, piece, held)
     }
   }
 }

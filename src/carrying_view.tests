@@ -29,7 +29,7 @@ test "a new run is snapped onto the old one, and undone in one step" {
   var desk = after_typing(plan_of("SS"), "n\t")
   expect desk.screen.contains("It joins here") and desk.screen.contains("3 pieces, 2 open ends")
   desk.press("\r")
-  expect desk.app.editor.survey.run_of(0).size == 3
+  expect desk.app.editor.layout.survey.run_of(0).size == 3
   desk.press("u")
   expect desk.plan() == plan_of("SS")
 }

@@ -1,26 +1,26 @@
-// A plan that's being worked on, with a cursor and a history. The plan changes only through
-// `commit`, so the survey is never out of date.
+// A layout that's being worked on, with a cursor and a history.
 import ./geometry { Point, Pose }
 import ./joints { EndId }
+import ./layout { Layout }
 import ./plan { PartId, Piece, Plan }
-import ./survey { Survey, is_survey_of }
+import ./survey { Survey }
 
+// A version keeps no survey, since that's much larger than its plan.
 data Version { plan: Frozen<Plan>, cursor: EndId? }
 
 // The cursor is on an end of a piece, or is none if the table is empty.
 pub type Editor {
-  pub readonly plan: Frozen<Plan>,
-  pub readonly survey: Frozen<Survey>,
+  pub readonly layout: Layout,
   pub readonly cursor: EndId?,
   // This goes up whenever the plan changes.
   pub readonly revision: Int = 0,
   past: List<Version> = [],
   future: List<Version> = [],
 }
-  claim is_survey_of(@survey.value, @plan.value)
   // Saving goes by the revision, so a change that didn't raise it would be lost.
   claim every method {
-    @revision > old @revision or (@revision == old @revision and identical(@plan, old @plan))
+    @revision > old @revision
+      or (@revision == old @revision and identical(@layout.plan, old @layout.plan))
   }
   // A step that's refused changes nothing.
   claim every method {
@@ -47,14 +47,14 @@ pub table Mistake | message: Str {
 }
 
 pub fn Editor.new(take plan: Plan) -> Editor {
-  survey = Survey.of(plan)
-  cursor = survey.open_ends().last() else survey.joints.ends.last()?.id
-  Editor { plan: Frozen.of(plan), survey: Frozen.of(survey), cursor }
+  layout = Layout.of(plan)
+  cursor = layout.survey.open_ends().last() else layout.survey.joints.ends.last()?.id
+  Editor { layout, cursor }
 }
 
 // Makes a change that can be undone.
 pub fn Editor.commit(edit self, take plan: Plan, cursor: EndId?) {
-  claim identical(@plan.value, old plan) and @cursor == cursor
+  claim identical(@layout.plan.value, old plan) and @cursor == cursor
 
   // It comes after the version that was on the table, in place of any that were undone.
   claim identical(@past, history(old self)[..=old @past.size]) and @future.is_empty()
@@ -66,7 +66,7 @@ pub fn Editor.commit(edit self, take plan: Plan, cursor: EndId?) {
 
 // Commits a change that keeps the cursor where it is. If `apply` fails, nothing changes.
 pub fn Editor.change<E>(edit self, apply: fn(edit Plan) fails E) {
-  var plan = copy @plan.value
+  var plan = copy @layout.plan.value
   apply(edit plan)
   @commit(plan, @cursor)
 }
@@ -91,11 +91,10 @@ pub fn Editor.redo(edit self) {
   @restore(version)
 }
 
-fn Editor.version(self) -> Version { Version { plan: @plan, cursor: @cursor } }
+fn Editor.version(self) -> Version { Version { plan: @layout.plan, cursor: @cursor } }
 
 fn Editor.restore(edit self, version: Version) {
-  @survey = Frozen.of(Survey.of(version.plan.value))
-  @plan = version.plan
+  @layout = Layout.of_frozen(version.plan)
   @cursor = version.cursor
   @revision += 1
 }
@@ -104,40 +103,42 @@ fn Editor.restore(edit self, version: Version) {
 // front, with room for curves to the left.
 pub fn Editor.building_end(self) -> Pose? {
   end = @cursor else {
-    settings = @plan.settings
+    settings = @layout.plan.settings
     return Pose { point: Point { x: settings.table_width / 2, y: settings.table_depth / 8 } }
   }
 
-  if @survey.is_open(end) { @survey.pose(end) } else { none }
+  if @layout.survey.is_open(end) { @layout.survey.pose(end) } else { none }
 }
 
 // Snaps a piece on at the cursor by its end `entry`, and moves the cursor on to its far end.
 pub fn Editor.snap(edit self, part: PartId, entry: Size) {
   open_end = @building_end() else fail Mistake.end_is_joined
-  var plan = copy @plan.value
-  shape = @plan.part(part).shape
+  var plan = copy @layout.plan.value
+  shape = @layout.plan.part(part).shape
   plan.lay([Piece.at(part, shape.origin_against(entry, open_end))])
-  @commit(plan, EndId { piece: @plan.pieces.size, number: shape.far_end(entry) })
+  @commit(plan, EndId { piece: @layout.plan.pieces.size, number: shape.far_end(entry) })
 }
 
 // Puts the piece at the cursor back in the box. The cursor goes back to an end that it was on.
 pub fn Editor.take_up(edit self) {
+  spec before = old @layout.plan
   claim succeeds == (old @cursor is not none)
   claim if old @cursor is some(end) {
-    end.piece < (old @plan).pieces.size and @plan.pieces == (old @plan).pieces.without(end.piece)
+    end.piece < before.pieces.size and @layout.plan.pieces == before.pieces.without(end.piece)
   } else {
-    @plan.pieces == (old @plan).pieces
+    @layout.plan.pieces == before.pieces
   }
 
-  claim identical(@plan.parts, (old @plan).parts) and @plan.settings == (old @plan).settings
+  claim identical(@layout.plan.parts, before.parts) and @layout.plan.settings == before.settings
 
   end = @cursor else fail Mistake.no_track
-  neighbors = @survey.ends_of(end.piece).filter_map(own => @survey.partner(own))
-  next = neighbors.first_where(other => other != @survey.partner(end))
+  survey = @layout.survey
+  neighbors = survey.ends_of(end.piece).filter_map(own => survey.partner(own))
+  next = neighbors.first_where(other => other != survey.partner(end))
     else neighbors.first()
-    else @survey.joints.ends.last_where(other => other.id.piece != end.piece)?.id
+    else survey.joints.ends.last_where(other => other.id.piece != end.piece)?.id
 
-  var plan = copy @plan.value
+  var plan = copy @layout.plan.value
   plan.take_up(end.piece)
   @commit(plan, next.map(id => if id.piece > end.piece {
     EndId { ..id, piece: id.piece - 1 }
@@ -161,11 +162,11 @@ pub fn Direction.next_in(self, ends: [EndId], current: EndId?) -> EndId? {
 // Moves the cursor to the next end that passes the test, and goes around after the last. Returns
 // false if there's none.
 fn Editor.seek(edit self, direction: Direction, test: fn(Survey, EndId) -> Bool) -> Bool {
-  ends = @survey.joints.ends
+  ends = @layout.survey.joints.ends
   start = ends.find_where(end => end.id == @cursor) else return false
   for distance in 1..=ends.size {
     end = ends[(start + direction.step * distance).floor_mod(ends.size)].id
-    if test(@survey.value, end) {
+    if test(@layout.survey.value, end) {
       @cursor = end
       return true
     }
@@ -187,7 +188,7 @@ pub fn Editor.go_to_trouble(edit self) {
 // Goes by the order that the pieces were laid in.
 pub fn Editor.go_to_piece(edit self, direction: Direction) {
   end = @cursor else fail Mistake.no_track
-  piece = (end.piece + direction.step).floor_mod(@plan.pieces.size)
-  open_end = @survey.ends_of(piece).last_where(own => @survey.is_open(own))
+  piece = (end.piece + direction.step).floor_mod(@layout.plan.pieces.size)
+  open_end = @layout.survey.ends_of(piece).last_where(own => @layout.survey.is_open(own))
   @cursor = open_end else EndId { piece, number: 1 }
 }

@@ -23,16 +23,16 @@ pub type Gap {
 
 // Searches between two open ends, and chooses the best run.
 pub fn Gap.search(editor: Editor, from: EndId, to: EndId) -> Gap {
-  claim identical(result.plan, editor.plan) and result.from == from and result.to == to
+  claim identical(result.plan, editor.layout.plan) and result.from == from and result.to == to
 
-  outcome = search.close_gap(editor.plan.value, editor.survey.value, from, to)
+  outcome = search.close_gap(editor.layout.plan.value, editor.layout.survey.value, from, to)
   var gap = Gap {
-    plan: editor.plan,
-    survey: editor.survey,
+    plan: editor.layout.plan,
+    survey: editor.layout.survey,
     from,
     to,
     outcome,
-    preview: editor.survey,
+    preview: editor.layout.survey,
   }
 
   gap.choose(0)
@@ -56,8 +56,8 @@ pub fn Gap.choose(edit self, row: Size) {
 
 // Commits the plan that was searched, with the chosen run in it.
 pub fn Gap.close(self, edit editor: Editor) {
-  claim succeeds and connects_either_way(editor.survey.value, @plan.pieces.size, @from, @to)
-  claim @chosen() is some(run) and editor.plan.pieces == @plan.pieces + run.pieces
+  claim succeeds and connects_either_way(editor.layout.survey.value, @plan.pieces.size, @from, @to)
+  claim @chosen() is some(run) and editor.layout.plan.pieces == @plan.pieces + run.pieces
 
   run = @chosen() else panic("a run was found")
   var plan = copy @plan.value

@@ -46,7 +46,7 @@ pub fn choosing_panel(edit app: App, gap: Gap) {
     if row != gap.row { app.choose_run(row) }
 
     ui.separator()
-    ui.text(parts_needed(app.editor.plan.value, chosen))
+    ui.text(parts_needed(app.editor.layout.plan.value, chosen))
   })
 }
 
@@ -82,7 +82,7 @@ fn parts_needed(plan: Plan, run: Suggestion) -> Text {
 
 pub fn choosing_overlay(app: App, gap: Gap) -> Overlay {
   var overlay = Overlay { pins: pins(gap.preview.value, gap.from, gap.to) }
-  for piece in app.editor.survey.piece_count()..gap.preview.piece_count() {
+  for piece in app.editor.layout.survey.piece_count()..gap.preview.piece_count() {
     overlay.selected.add(piece)
   }
 

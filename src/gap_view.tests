@@ -34,7 +34,7 @@ test "after a signal, keys that were typed ahead do nothing" {
 
 test "another of the runs can be chosen" {
   desk = after_typing(plan_of("SLLLLSSLLLL"), "g\r{down}\r")
-  expect desk.plan().laid(switches) == 1 and desk.app.editor.survey.open_ends().size == 1
+  expect desk.plan().laid(switches) == 1 and desk.app.editor.layout.survey.open_ends().size == 1
 }
 
 test "Tab picks among the other open ends" {

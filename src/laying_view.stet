@@ -8,7 +8,7 @@ import ./map { Overlay, Pin }
 import ./wording
 
 pub fn panel(edit app: App) {
-  plan = app.editor.plan
+  plan = app.editor.layout.plan
   ui.panel("Box: spare/owned", height: :fill, () => {
     if plan.parts.is_empty() {
       return ui.text("The box is empty. Press a to enter the pieces that you own.")
@@ -38,17 +38,18 @@ pub fn panel(edit app: App) {
 // Shows the cursor, and the next piece where it would go.
 pub fn overlay(app: App) -> Overlay {
   editor = app.editor
+  (plan, survey) = (editor.layout.plan, editor.layout.survey)
   var shown = Overlay {}
   if editor.cursor is some(end) {
     shown.selected.add(end.piece)
-    shown.pins.push(Pin.arrow(editor.survey.pose(end)))
+    shown.pins.push(Pin.arrow(survey.pose(end)))
   }
 
   if editor.building_end() is some(open_end)
       and app.next_piece() is some((id, entry))
-      and editor.plan.spare(id) > 0 {
-    shape = editor.plan.part(id).shape
-    width = editor.plan.settings.track_width
+      and plan.spare(id) > 0 {
+    shape = plan.part(id).shape
+    width = plan.settings.track_width
     shown.previews.push(Bed.new(shape, shape.origin_against(entry, open_end), width))
   }
 
@@ -56,7 +57,7 @@ pub fn overlay(app: App) -> Overlay {
 }
 
 pub fn status(app: App) -> Text {
-  (plan, survey) = (app.editor.plan, app.editor.survey)
+  (plan, survey) = (app.editor.layout.plan, app.editor.layout.survey)
   end = app.editor.cursor else return ""
   state = if survey.is_open(end) { "Open" } else { "Joined" }
   "{state} end at {wording.place(survey.pose(end))}, of {plan.part(plan.pieces[end.piece].part).title()}"
@@ -105,6 +106,6 @@ fn box_keys(edit app: App) {
   if ui.is_pressed(:char('e')) { app.attempt((edit it) => it.edit_part()) }
   if ui.is_pressed(:char('d')) { app.attempt((edit it) => it.remove_part()) }
   if ui.is_pressed(:char('t')) {
-    app.mode = :editing_settings(Entries.of_settings(app.editor.plan.settings))
+    app.mode = :editing_settings(Entries.of_settings(app.editor.layout.plan.settings))
   }
 }

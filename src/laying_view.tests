@@ -156,7 +156,7 @@ test "the track on all four ends of a crossing is one run, with nothing marked" 
   for end in crossing.ends(pose(500, 500)) { lay_only(edit plan, :straight(168 * millimeter), end) }
   desk = after_typing(plan, "]".repeat(each(0..5)) + "m")
   expect desk.screen.contains("Moving 5 pieces") and desk.screen.contains("5 pieces, 4 open ends")
-  expect wording.warnings(desk.app.editor.survey.value).is_empty()
+  expect wording.warnings(desk.app.editor.layout.survey.value).is_empty()
 }
 
 // Lays three left curves of 30° on an empty table, chooses the straight, and presses the keys.
@@ -169,7 +169,7 @@ fn after_quarter_turn(radius: Int, straight_length: Int, keys: Str) -> Desk {
 
 // Returns the screen, the page and the text that's printed.
 fn all_views(desk: Desk) -> List<Text> {
-  (plan, survey) = (desk.plan(), desk.app.editor.survey.value)
+  (plan, survey) = (desk.plan(), desk.app.editor.layout.survey.value)
   [desk.screen, page.html("Module", plan, survey).into_text(), printout.text(plan, survey)]
 }
 

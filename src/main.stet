@@ -65,7 +65,7 @@ fn autosave(edit state: State, path: Path) {
 
 // The page goes in the working folder, and is named after the plan's file.
 fn write_page(edit app: App, file_name: Str) {
-  html = page.html(file_name, app.editor.plan.value, app.editor.survey.value)
+  html = page.html(file_name, app.editor.layout.plan.value, app.editor.layout.survey.value)
   app.notice = "Wrote {file_name}.html. Open it in a browser to print it."
   io.save("./{file_name}.html", html.text()) catch e { app.notice = "Not printed: {e}" }
 }
@@ -102,12 +102,12 @@ fn save_or_print(edit state: State, path: Path) {
   // A plan that has changed is printed, unless it has just been written or found in its file.
   claim if succeeds and state.app.editor.revision != 0 {
     io.update returned _ or any io.read(from, _) returned contents {
-      from == path and contents == (json.encode(state.app.editor.plan.value) + "\n").bytes
+      from == path and contents == (json.encode(state.app.editor.layout.plan.value) + "\n").bytes
     }
   }
 
   state.file.save_on_leaving(path, state.app.editor) catch e {
-    Console.print(json.encode(state.app.editor.plan.value))
+    Console.print(json.encode(state.app.editor.layout.plan.value))
     reason: LogLine = match e {
       ChangedElsewhere(_) => "something else changed the file"
       io.Error(problem) => "{problem}"
@@ -134,7 +134,7 @@ fn print_plan(path: Path) -> u8 {
   if not state.file.exists() { fail Failure { message: "there's no plan in {path}" } }
 
   editor = state.app.editor
-  io.write_stdout(printout.text(editor.plan.value, editor.survey.value)) catch e {
+  io.write_stdout(printout.text(editor.layout.plan.value, editor.layout.survey.value)) catch e {
     fail Failure { message: "can't print the plan: {e}" }
   }
 

@@ -39,7 +39,7 @@ pub fn PlanFile.save(edit self, path: Path, editor: Editor, is_forced: Bool = fa
   claim @revision == if succeeds { editor.revision } else { old @revision }
   claim if succeeds { io.update returned _ }
 
-  bytes = contents_for(editor.plan.value)
+  bytes = contents_for(editor.layout.plan.value)
   digest = sha256.sha256(bytes)
   io.update(path, wait: max_wait, found => {
     is_foreign = found is some(contents) and not @own_contents.has(sha256.sha256(contents))
@@ -62,5 +62,5 @@ pub fn PlanFile.save_on_leaving(edit self, path: Path, editor: Editor) {
   if io.stat(path)?.kind != :file { return @save(path, editor) }
 
   // This only reads, so that a full disk is no failure if the plan is already there.
-  if io.read(path) != contents_for(editor.plan.value) { fail ChangedElsewhere {} }
+  if io.read(path) != contents_for(editor.layout.plan.value) { fail ChangedElsewhere {} }
 }

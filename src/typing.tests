@@ -32,7 +32,7 @@ pub fn Desk.press(edit self, keys: Str) {
   @render()
 }
 
-pub fn Desk.plan(self) -> Plan { @app.editor.plan.value }
+pub fn Desk.plan(self) -> Plan { @app.editor.layout.plan.value }
 
 pub fn after_typing(plan: Plan, keys: Str) -> Desk {
   var desk = Desk.new(plan)

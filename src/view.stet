@@ -49,7 +49,7 @@ pub fn show(edit app: App) {
 fn side_panel(edit app: App) {
   match app.mode {
     :carrying(carry) => carrying_view.panel(app, carry)
-    :picking(from, to) => gap_view.picking_panel(app.editor.survey.value, from, to)
+    :picking(from, to) => gap_view.picking_panel(app.editor.layout.survey.value, from, to)
     :choosing(gap) => gap_view.choosing_panel(edit app, gap)
     else => laying_view.panel(edit app)
   }
@@ -58,7 +58,7 @@ fn side_panel(edit app: App) {
 fn overlay(app: App) -> Overlay {
   match app.mode {
     :carrying(carry) => carrying_view.overlay(carry)
-    :picking(from, to) => Overlay { pins: gap_view.pins(app.editor.survey.value, from, to) }
+    :picking(from, to) => Overlay { pins: gap_view.pins(app.editor.layout.survey.value, from, to) }
     :choosing(gap) => gap_view.choosing_overlay(app, gap)
     else => laying_view.overlay(app)
   }
@@ -67,7 +67,7 @@ fn overlay(app: App) -> Overlay {
 fn status(app: App) -> Text {
   match app.mode {
     :carrying(carry) => carrying_view.status(carry)
-    :picking(_, to) => "B is at {wording.place(app.editor.survey.pose(to))}"
+    :picking(_, to) => "B is at {wording.place(app.editor.layout.survey.pose(to))}"
     :choosing(gap) => gap_view.choosing_status(gap)
     else => laying_view.status(app)
   }

@@ -54,8 +54,8 @@ test "no keys leave the screen out of step with the plan, and all can be undone"
     }
 
     editor = desk.app.editor
-    expect editor.survey.joints == Survey.of(editor.plan.value).joints
-    expect (editor.cursor is none) == editor.plan.pieces.is_empty()
+    expect editor.layout.survey.joints == Survey.of(editor.layout.plan.value).joints
+    expect (editor.cursor is none) == editor.layout.plan.pieces.is_empty()
     expect not (was_trying and is_trying(desk)) or editor.revision == revision
     is_marked = not desk.app.shown_survey().marked_slabs().is_empty()
     expect not is_marked or desk.screen.contains("without headroom")
