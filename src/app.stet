@@ -138,7 +138,7 @@ pub fn App.search(edit self) {
     and (gap.from, gap.to) == (from, to)
 
   :picking(from, to) = @mode else panic("ends are being picked")
-  @mode = :choosing(Gap.search(@editor, from, to))
+  @mode = :choosing(Gap.search(@editor.layout, from, to))
 }
 
 pub fn App.choose_run(edit self, row: Size) {
@@ -147,7 +147,9 @@ pub fn App.choose_run(edit self, row: Size) {
 
 pub fn App.lay_run(edit self) {
   claim old @mode is :choosing(gap)
-    and connects_either_way(@editor.layout.survey.value, gap.plan.pieces.size, gap.from, gap.to)
+    and connects_either_way(
+      @editor.layout.survey.value, gap.layout.plan.pieces.size, gap.from, gap.to,
+    )
 
   :choosing(gap) = @mode else panic("a run is being chosen")
   gap.close(edit @editor)

@@ -38,15 +38,14 @@ pub fn picking_keys(edit app: App) {
 }
 
 pub fn choosing_panel(edit app: App, gap: Gap) {
-  runs = gap.outcome.suggestions
+  (plan, runs) = (gap.layout.plan.value, gap.outcome.suggestions)
   ui.panel("Runs from A to B", height: :fill, () => {
-    chosen =
-      gap.chosen() else return ui.text(nothing_found(gap.plan.value, gap.outcome.tried_length))
+    chosen = gap.chosen() else return ui.text(nothing_found(plan, gap.outcome.tried_length))
     row = ui.list("runs", runs.size, gap.row, height: :fixed(runs.size), at => run_label(runs[at]))
     if row != gap.row { app.choose_run(row) }
 
     ui.separator()
-    ui.text(parts_needed(app.editor.layout.plan.value, chosen))
+    ui.text(parts_needed(plan, chosen))
   })
 }
 
@@ -80,9 +79,9 @@ fn parts_needed(plan: Plan, run: Suggestion) -> Text {
   counts.map((part, count) => "{count} × {plan.part(part).title()}").join("\n")
 }
 
-pub fn choosing_overlay(app: App, gap: Gap) -> Overlay {
+pub fn choosing_overlay(gap: Gap) -> Overlay {
   var overlay = Overlay { pins: pins(gap.preview.value, gap.from, gap.to) }
-  for piece in app.editor.layout.survey.piece_count()..gap.preview.piece_count() {
+  for piece in gap.layout.survey.piece_count()..gap.preview.piece_count() {
     overlay.selected.add(piece)
   }
 

@@ -12,10 +12,9 @@ import ./closing {
 }
 import ./geometry { Pose, angle_between }
 import ./joints { EndId, Slack }
-import ./plan { Origin, PartId, Piece, Plan, has_spares }
-import ./survey {
-  Survey, is_survey_of, joints_are_found_again, keeps_joints, partner_of, starts_alike, surveys,
-}
+import ./layout { Layout }
+import ./plan { Origin, PartId, Piece, has_spares }
+import ./survey { Survey, joints_are_found_again, keeps_joints, partner_of, starts_alike, surveys }
 import ./units { full_turn }
 
 pub const max_run_length = 12
@@ -79,7 +78,9 @@ spec fn is_in_reach(end: Pose, goal: Pose, slack: Slack) -> Bool {
 }
 
 // The run is made of spare pieces, and would close the gap.
-spec fn is_answer(plan: Plan, survey: Survey, from: EndId, to: EndId, run: [Link]) -> Bool {
+spec fn is_answer(layout: Layout, from: EndId, to: EndId, run: [Link]) -> Bool {
+  (plan, survey) = (layout.plan.value, layout.survey.value)
+
   (every link in run { is_link_of(plan, link) })
     and is_affordable(run)
     and fits(survey, run, from, to)
@@ -89,8 +90,7 @@ spec fn is_answer(plan: Plan, survey: Survey, from: EndId, to: EndId, run: [Link
 // A search for runs that are snapped onto `from`. `best` has the best run so far for each choice of
 // parts, so that the suggestions really differ.
 type Search {
-  plan: read Plan,
-  survey: read Survey,
+  layout: Layout,
   from: EndId,
   to: EndId,
   work_left: Int,
@@ -98,50 +98,40 @@ type Search {
   is_catching_up: Bool = false,
   best: Map<List<PartId>, Suggestion> = Map(),
 }
-  claim is_survey_of(@survey, @plan)
   claim every _, run in @best {
-    has_spares(@plan, run.pieces) and closes(@plan, run.pieces, @from, @to)
+    has_spares(@layout.plan.value, run.pieces)
+      and closes(@layout.plan.value, run.pieces, @from, @to)
   }
-  claim every method {
-    identical((@plan, @survey, @from, @to), old (@plan, @survey, @from, @to))
-  }
+  claim every method { identical((@layout, @from, @to), old (@layout, @from, @to)) }
   claim every method { @best.size >= old @best.size }
 
 type OutOfTime {}
 
 // `from` and `to` are two of the plan's open ends. The runs are snapped onto the first, or if none
 // fits there, onto the second. It gives up at once if its task is canceled.
-pub fn close_gap(
-  plan: Plan,
-  survey: Survey,
-  from: EndId,
-  to: EndId,
-  effort: Effort = Effort {},
-) -> Outcome {
-  proved require is_survey_of(survey, plan)
-
+pub fn close_gap(layout: Layout, from: EndId, to: EndId, effort: Effort = Effort {}) -> Outcome {
   // A suggested run never uses more pieces than remain in the box.
-  claim every suggestion in result.suggestions { has_spares(plan, suggestion.pieces) }
+  claim every suggestion in result.suggestions { has_spares(layout.plan.value, suggestion.pieces) }
 
   // A suggested run really closes the gap between the two ends that were picked.
   claim every suggestion in result.suggestions {
-    closes_either_way(plan, suggestion.pieces, from, to)
+    closes_either_way(layout.plan.value, suggestion.pieces, from, to)
   }
 
   // If it suggests nothing, no run of the lengths that it tried fits when it's snapped onto either
   // end. This takes `adds_up` for granted.
   claim every run: List<Link> {
     if 1 <= run.size <= result.tried_length
-        and (is_answer(plan, survey, from, to, run) or is_answer(plan, survey, to, from, run)) {
+        and (is_answer(layout, from, to, run) or is_answer(layout, to, from, run)) {
       not result.suggestions.is_empty()
     }
   }
 
-  var chains = Chains.new(plan)
-  first = search_from(plan, survey, from, to, edit chains, effort)
+  var chains = Chains.new(layout.plan.value)
+  first = search_from(layout, from, to, edit chains, effort)
   if not first.suggestions.is_empty() { return first }
 
-  second = search_from(plan, survey, to, from, edit chains, effort, first.tried_length)
+  second = search_from(layout, to, from, edit chains, effort, first.tried_length)
   if not second.suggestions.is_empty() { return second }
 
   Outcome { suggestions: [], tried_length: min(first.tried_length, second.tried_length) }
@@ -149,28 +139,30 @@ pub fn close_gap(
 
 // `other_length` is how far the search from the other end got, if there was one.
 fn search_from(
-  plan: Plan,
-  survey: Survey,
+  layout: Layout,
   from: EndId,
   to: EndId,
   edit chains: Chains,
   effort: Effort,
   other_length: Int = 0,
 ) -> Outcome {
-  proved require is_survey_of(survey, plan)
-  proved require every link: Link { chains.links.has(link) == is_link_of(plan, link) }
+  proved require every link: Link {
+    chains.links.has(link) == is_link_of(layout.plan.value, link)
+  }
+
   claim identical(chains.links, old chains.links)
   claim every suggestion in result.suggestions {
-    has_spares(plan, suggestion.pieces) and closes(plan, suggestion.pieces, from, to)
+    has_spares(layout.plan.value, suggestion.pieces)
+      and closes(layout.plan.value, suggestion.pieces, from, to)
   }
 
   claim every run: List<Link> {
-    if 1 <= run.size <= result.tried_length and is_answer(plan, survey, from, to, run) {
+    if 1 <= run.size <= result.tried_length and is_answer(layout, from, to, run) {
       not result.suggestions.is_empty()
     }
   }
 
-  var search = Search { plan, survey, from, to, work_left: effort.max_work }
+  var search = Search { layout, from, to, work_left: effort.max_work }
   tried_length = tasks.limit_waits(effort.max_time, () => {
     search.try_lengths(edit chains, effort.max_chains, other_length)
   })
@@ -182,19 +174,20 @@ fn search_from(
 
 // Tries longer and longer runs, and returns the last length that it finished.
 fn Search.try_lengths(edit self, edit chains: Chains, max_chains: Int, other_length: Int) -> Int {
-  proved require every link: Link { chains.links.has(link) == is_link_of(@plan, link) }
+  proved require every link: Link {
+    chains.links.has(link) == is_link_of(@layout.plan.value, link)
+  }
+
   claim identical(chains.links, old chains.links)
   claim every run: List<Link> {
-    if 1 <= run.size <= result and is_answer(@plan, @survey, @from, @to, run) { @best.size > 0 }
+    if 1 <= run.size <= result and is_answer(@layout, @from, @to, run) { @best.size > 0 }
   }
 
   var tried_length = 0
   for length in 1..=max_run_length {
     invariant identical(chains.links, old chains.links)
     invariant every run: List<Link> {
-      if 1 <= run.size <= tried_length and is_answer(@plan, @survey, @from, @to, run) {
-        @best.size > 0
-      }
+      if 1 <= run.size <= tried_length and is_answer(@layout, @from, @to, run) { @best.size > 0 }
     }
 
     if @has_enough(length) { break }
@@ -224,18 +217,19 @@ fn pause() {
 
 fn Search.try_length(edit self, chains: Chains, length: Size) {
   require length <= 2 * chains.longest()
-  proved require every link: Link { chains.links.has(link) == is_link_of(@plan, link) }
+  proved require every link: Link {
+    chains.links.has(link) == is_link_of(@layout.plan.value, link)
+  }
+
   claim every run: List<Link> {
-    if succeeds and run.size == length and is_answer(@plan, @survey, @from, @to, run) {
-      @best.size > 0
-    }
+    if succeeds and run.size == length and is_answer(@layout, @from, @to, run) { @best.size > 0 }
   }
 
   tail_length = length / 2
   head_length = length - tail_length
-  slack = @survey.settings.slack
+  slack = @layout.survey.settings.slack
   tails = chains.index_ends(tail_length, slack.position + lookup_margin)
-  goal = @survey.pose(@from).step_to(@survey.pose(@to).reversed())
+  goal = @layout.survey.pose(@from).step_to(@layout.survey.pose(@to).reversed())
 
   spec heads = chains.by_length[head_length]
   spec all_tails = chains.by_length[tail_length]
@@ -264,7 +258,7 @@ fn Search.try_length(edit self, chains: Chains, length: Size) {
 
   // Every run of this length is one of the heads, followed by one of the tails.
   prove every run: List<Link> {
-    if run.size == length and is_answer(@plan, @survey, @from, @to, run) { @best.size > 0 }
+    if run.size == length and is_answer(@layout, @from, @to, run) { @best.size > 0 }
   } by {
     halves_can_be_built(chains.links, run, head_length)
     prove run == run[..head_length] + run[head_length..]
@@ -276,9 +270,9 @@ fn Search.try_length(edit self, chains: Chains, length: Size) {
 // Either this head and tail don't close the gap, or the search has found some run that does.
 spec fn is_settled(search: Search, head: Chain, tail: Chain, goal: Pose) -> Bool {
   search.best.size > 0
-    or not is_in_reach(tail.end, head.end.step_to(goal), search.plan.settings.slack)
+    or not is_in_reach(tail.end, head.end.step_to(goal), search.layout.plan.settings.slack)
     or not is_affordable(head.run + tail.run)
-    or not fits(search.survey, head.run + tail.run, search.from, search.to)
+    or not fits(search.layout.survey.value, head.run + tail.run, search.from, search.to)
 }
 
 // A quick test that passes every tail that would join. `try_on_table` has the last word.
@@ -293,8 +287,10 @@ fn may_reach(end: Pose, goal: Pose, slack: Slack) -> Bool {
 }
 
 fn Search.consider(edit self, links: [Link]) {
-  proved require every link in links { is_link_of(@plan, link) }
-  claim if succeeds and is_affordable(links) and fits(@survey, links, @from, @to) { @best.size > 0 }
+  proved require every link in links { is_link_of(@layout.plan.value, link) }
+  claim if succeeds and is_affordable(links) and fits(@layout.survey.value, links, @from, @to) {
+    @best.size > 0
+  }
 
   @spend(10 * links.size)
   if links.any(link => links.count(other => other.part == link.part) > link.spare) { return }
@@ -318,24 +314,24 @@ fn Search.consider(edit self, links: [Link]) {
 
 // Lays the run on a copy of the survey. Returns none unless every one of its joints is made there.
 fn Search.try_on_table(edit self, links: [Link]) -> Suggestion? {
-  proved require every link in links { is_link_of(@plan, link) }
+  proved require every link in links { is_link_of(@layout.plan.value, link) }
   claim identical(@best, old @best)
-  claim if succeeds and fits(@survey, links, @from, @to) { result is not none }
+  claim if succeeds and fits(@layout.survey.value, links, @from, @to) { result is not none }
   claim if succeeds and result is some(run) {
-    closes(@plan, run.pieces, @from, @to)
+    closes(@layout.plan.value, run.pieces, @from, @to)
       and run.pieces.map(piece => piece.part) == links.map(link => link.part)
   }
 
-  var trial = copy @survey, end = @from
+  var trial = copy @layout.survey.value, end = @from
   var pieces = List<Piece>(), troubled = 0, slabs = 0
   spec var exits: List<EndId> = [@from]
   for at, link in links {
     invariant pieces.map(piece => piece.part) == links[..at].map(each => each.part)
-    invariant surveys(trial, @plan, @plan.pieces + pieces)
+    invariant surveys(trial, @layout.plan.value, @layout.plan.pieces + pieces)
     invariant exits.size == at + 1 and exits[0] == @from and exits[at] == end
-    invariant is_journey(trial, @plan.pieces.size, exits)
+    invariant is_journey(trial, @layout.plan.pieces.size, exits)
     invariant every fit: Fit {
-      if is_fit(fit, @survey, links, @from, @to) {
+      if is_fit(fit, @layout.survey.value, links, @from, @to) {
         starts_alike(trial, fit.laid) and fit.exits[at] == end
       }
     }
@@ -356,18 +352,18 @@ fn Search.try_on_table(edit self, links: [Link]) -> Suggestion? {
   }
 
   prove every fit: Fit {
-    if is_fit(fit, @survey, links, @from, @to) { partner_of(trial, end) == @to }
+    if is_fit(fit, @layout.survey.value, links, @from, @to) { partner_of(trial, end) == @to }
   } by {
     joints_are_found_again(trial, fit.laid)
   }
 
   if trial.partner(end) != @to { return none }
-  proof trial_holds(trial, @plan, pieces, @from, @to)
+  proof trial_holds(trial, @layout.plan.value, pieces, @from, @to)
   Suggestion {
     pieces,
     miss: trial.pose(end).point.distance_to(trial.pose(@to).point),
     troubled,
-    loose_ends: count_loose_ends(trial, @survey.piece_count()),
+    loose_ends: count_loose_ends(trial, @layout.survey.piece_count()),
     switches: links.count(link => link.shape.end_count() > 2),
   }
 }

@@ -1,5 +1,5 @@
 import ./geometry { Heading, Point, heading_of, no_step }
-import ./plan { Part }
+import ./plan { Part, Plan }
 import ./samples {
   curves, figure_eight_plan, lay_only, lay_run, plan_with_box, plan_with_open_end,
   plan_with_slim_switch, pose, ramps, slip, straight, straights, switches,
@@ -27,7 +27,7 @@ const start = EndId { piece: 0, number: 0 }
 // Searches from the last open end to the first piece's start.
 fn close_loop(plan: Plan, effort: Effort = Effort {}) -> Outcome {
   survey = Survey.of(plan)
-  close_gap(plan, survey, survey.open_ends().last() else panic("it's open"), start, effort)
+  close_gap(Layout.of(plan), survey.open_ends().last() else panic("it's open"), start, effort)
 }
 
 fn parts_of(run: Suggestion) -> List<PartId> { run.pieces.map(piece => piece.part) }
@@ -130,10 +130,10 @@ test "a search that's cut short says how far it got" {
 // Each run fails at its first joint from one end, and only at its last from the other.
 test "the search from the second end gets as far as the first did, though it takes more work" {
   plan = plan_with_rival(pose(200, 100, 0, 180))
-  (survey, from) = (Survey.of(plan), EndId { piece: 2, number: 1 })
+  from = EndId { piece: 2, number: 1 }
   effort = Effort { max_work: each(0..40) * 25 }
   var chains = Chains.new(plan)
-  expect close_loop(plan, effort) == search_from(plan, survey, from, start, edit chains, effort)
+  expect close_loop(plan, effort) == search_from(Layout.of(plan), from, start, edit chains, effort)
 }
 
 test "a search stops when its time is up, or its task is canceled" {
@@ -153,7 +153,7 @@ test "a figure eight's crossing is found between ends that face each other, and 
 
   from = ends[each(0..4)]
   for to in ends.filter(end => end != from) {
-    runs = close_gap(plan, survey, from, to).suggestions
+    runs = close_gap(Layout.of(plan), from, to).suggestions
     if survey.pose(from).heading != survey.pose(to).reversed().heading {
       expect runs.is_empty()
       continue
@@ -174,7 +174,7 @@ test "a crossing or a slip is suggested the way round that joins the tracks on i
 
   piece = each(0..4)
   (from, to) = (EndId { piece, number: 0 }, EndId { piece: (piece + 2) % 4, number: 0 })
-  [run] = close_gap(plan, Survey.of(plan), from, to).suggestions else panic("one part is spare")
+  [run] = close_gap(Layout.of(plan), from, to).suggestions else panic("one part is spare")
   plan.lay(run.pieces)
   expect Survey.of(plan).run_of(0).size == 5
 }
@@ -187,8 +187,7 @@ fn runs_to(x: Int, y: Int, heading: Heading, spares: [Shape]) -> List<List<PartI
     straight,
     Pose { point: Point { x: 1000 * x, y: 1000 * y }, heading }.reversed(),
   )
-  outcome =
-    close_gap(plan, Survey.of(plan), EndId { piece: 0, number: 1 }, EndId { piece: 1, number: 0 })
+  outcome = close_gap(Layout.of(plan), EndId { piece: 0, number: 1 }, EndId { piece: 1, number: 0 })
   outcome.suggestions.map(run => parts_of(run))
 }
 
@@ -287,9 +286,8 @@ test "the search agrees with trying every run" (
   left: [Int; 4] = [spares[0], spares[1], spares[2], spares[3]]
   leave_spare(edit plan, left)
 
-  outcome = close_gap(plan, Survey.of(plan), EndId { piece: 1, number: 0 }, start, Effort {
-    max_chains: 100,
-  })
+  outcome =
+    close_gap(Layout.of(plan), EndId { piece: 1, number: 0 }, start, Effort { max_chains: 100 })
 
   expect outcome.tried_length >= 4 or outcome.suggestions.any(run => run.pieces.size < 4)
   _ = expect_shortest(outcome.suggestions, plan, left)
@@ -367,7 +365,7 @@ fn plan_with_gap(missing: [Way], error: Pose, hand: Hand = :left, heading: Headi
 }
 
 fn runs_for(plan: Plan) -> List<Suggestion> {
-  close_gap(plan, Survey.of(plan), gap_start, start).suggestions
+  close_gap(Layout.of(plan), gap_start, start).suggestions
 }
 
 test "any two pieces are found, whichever way they're passed through" {
@@ -423,7 +421,7 @@ test "the search agrees with trying every run, for every kind of piece and at th
   leave_spare(edit plan, spares)
 
   // The search tries 21 ways through a piece, so this is enough for heads and tails of two.
-  outcome = close_gap(plan, Survey.of(plan), gap_start, start, Effort { max_chains: 21 * 21 })
+  outcome = close_gap(Layout.of(plan), gap_start, start, Effort { max_chains: 21 * 21 })
   shortest = expect_shortest(outcome.suggestions, plan, spares)
   expect shortest is not none or [miss.0, miss.1, miss.2].any(each => each.percent.abs() > 100)
 }
@@ -439,7 +437,7 @@ test "a gap with a kink at one end is closed whichever end is picked first" (
   var plan = plan_with_gap(missing, error, hand, heading)
   plan.settings.slack.heading = kink.1 * degree
   (from, to) = each((gap_start, start), (start, gap_start))
-  runs = close_gap(plan, Survey.of(plan), from, to, Effort { max_chains: 21 * 21 }).suggestions
+  runs = close_gap(Layout.of(plan), from, to, Effort { max_chains: 21 * 21 }).suggestions
   expect not runs.is_empty()
 
   for run in runs {

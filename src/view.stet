@@ -59,7 +59,7 @@ fn overlay(app: App) -> Overlay {
   match app.mode {
     :carrying(carry) => carrying_view.overlay(carry)
     :picking(from, to) => Overlay { pins: gap_view.pins(app.editor.layout.survey.value, from, to) }
-    :choosing(gap) => gap_view.choosing_overlay(app, gap)
+    :choosing(gap) => gap_view.choosing_overlay(gap)
     else => laying_view.overlay(app)
   }
 }
