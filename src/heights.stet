@@ -14,7 +14,7 @@ pub data Place { pose: Pose, outward: Heading, heights: List<Int> }
 pub data Label { place: Place, area: Bounds, leader_end: Point? }
 
 // `left_over` has the places that there's no room near.
-pub data Layout { labels: List<Label> = [], left_over: List<Place> = [] }
+pub data Placement { labels: List<Label> = [], left_over: List<Place> = [] }
 
 // Where a label is tried: so many strides away, and so many degrees around from outward. Lines that
 // are square to the track come first, even if they're longer, since they don't cross each other.
@@ -100,13 +100,13 @@ type Sheet {
   marks: Areas,
   track: Areas,
   labels: Areas,
-  layout: Layout = Layout {},
+  placement: Placement = Placement {},
 }
 
 // `marks` has all else that a height mustn't be on top of, such as the pieces' numbers.
-pub fn lay_out(survey: Survey, marks: [Bounds], letter: Int) -> Layout {
+pub fn lay_out(survey: Survey, marks: [Bounds], letter: Int) -> Placement {
   places = places_of(survey, letter)
-  if places.is_empty() { return Layout {} }
+  if places.is_empty() { return Placement {} }
 
   var sheet = Sheet.new(survey, places, marks, letter)
 
@@ -122,7 +122,7 @@ pub fn lay_out(survey: Survey, marks: [Bounds], letter: Int) -> Layout {
   }
 
   for at in crowded_out { sheet.lead_away(at) }
-  sheet.layout
+  sheet.placement
 }
 
 fn Sheet.new(survey: Survey, places: [Place], marks: [Bounds], letter: Int) -> Sheet {
@@ -164,7 +164,7 @@ fn Sheet.put_beside(edit self, at: Size) -> Bool {
   if has_neighbor or not @has_room(area) { return false }
 
   @labels.add(area)
-  @layout.labels.push(Label { place, area, leader_end: none })
+  @placement.labels.push(Label { place, area, leader_end: none })
   true
 }
 
@@ -189,10 +189,10 @@ fn Sheet.lead_away(edit self, at: Size) {
 
     for dash in line { @marks.add(dash) }
     @labels.add(area.grown(@letter / 8))
-    return @layout.labels.push(Label { place, area, leader_end })
+    return @placement.labels.push(Label { place, area, leader_end })
   }
 
-  @layout.left_over.push(place)
+  @placement.left_over.push(place)
 }
 
 // Returns small rectangles that cover the line.

@@ -169,8 +169,8 @@ fn after_quarter_turn(radius: Int, straight_length: Int, keys: Str) -> Desk {
 
 // Returns the screen, the page and the text that's printed.
 fn all_views(desk: Desk) -> List<Text> {
-  (plan, survey) = (desk.plan(), desk.app.editor.layout.survey.value)
-  [desk.screen, page.html("Module", plan, survey).into_text(), printout.text(plan, survey)]
+  layout = desk.app.editor.layout
+  [desk.screen, page.html("Module", layout).into_text(), printout.text(layout)]
 }
 
 test "track that ends square on the table's edge isn't marked" {

@@ -65,7 +65,7 @@ fn autosave(edit state: State, path: Path) {
 
 // The page goes in the working folder, and is named after the plan's file.
 fn write_page(edit app: App, file_name: Str) {
-  html = page.html(file_name, app.editor.layout.plan.value, app.editor.layout.survey.value)
+  html = page.html(file_name, app.editor.layout)
   app.notice = "Wrote {file_name}.html. Open it in a browser to print it."
   io.save("./{file_name}.html", html.text()) catch e { app.notice = "Not printed: {e}" }
 }
@@ -133,8 +133,7 @@ fn print_plan(path: Path) -> u8 {
   state = open(path)
   if not state.file.exists() { fail Failure { message: "there's no plan in {path}" } }
 
-  editor = state.app.editor
-  io.write_stdout(printout.text(editor.layout.plan.value, editor.layout.survey.value)) catch e {
+  io.write_stdout(printout.text(state.app.editor.layout)) catch e {
     fail Failure { message: "can't print the plan: {e}" }
   }
 

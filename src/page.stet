@@ -3,8 +3,8 @@ import markup
 import ./clearance { Bed }
 import ./geometry { Bounds, Point, Pose }
 import ./heights { Label, Place, height_text }
+import ./layout { Layout }
 import ./parts_list { Line }
-import ./plan { Plan }
 import ./slabs { Slab }
 import ./survey { Survey }
 import ./units { measured_text }
@@ -15,7 +15,8 @@ const style: Html = embed "page_style.html"
 // The drawing's longer side is this many times the height of its lettering.
 const letters_across = 80
 
-pub fn html(title: Str, plan: Plan, survey: Survey) -> Html {
+pub fn html(title: Str, layout: Layout) -> Html {
+  (plan, survey) = (layout.plan.value, layout.survey.value)
   lines = parts_list.of(plan)
   var warnings = List<Html>(), rows = List<Html>()
   for warning in wording.warnings(survey) { warnings.push("<p class='warning'>{warning}</p>\n") }
@@ -27,7 +28,7 @@ pub fn html(title: Str, plan: Plan, survey: Survey) -> Html {
   """
     <!doctype html><meta charset="utf-8"><title>{title}</title>{style}
     <h1>{title}</h1>
-    {drawing(plan, survey, lines)}
+    {drawing(layout, lines)}
     {warnings}
     <p>{wording.table_size(plan.settings)}. {wording.totals(survey)}. {wording.rules(plan.settings)}
     A ring is an open end, and +30 is a height in mm.</p>
@@ -42,7 +43,8 @@ pub fn html(title: Str, plan: Plan, survey: Survey) -> Html {
 fn x(point: Point) -> Text { measured_text(point.x) }
 fn y(point: Point) -> Text { measured_text(-point.y) }
 
-fn drawing(plan: Plan, survey: Survey, lines: [Line]) -> Html {
+fn drawing(layout: Layout, lines: [Line]) -> Html {
+  (plan, survey) = (layout.plan.value, layout.survey.value)
   extent = survey.extent()
   letter = max(extent.right - extent.left, extent.far - extent.near) / letters_across
   (top, width) = (plan.settings.tabletop(), plan.settings.track_width)
@@ -57,9 +59,9 @@ fn drawing(plan: Plan, survey: Survey, lines: [Line]) -> Html {
   (numbers, low) = (number_places(survey, letter), survey.marked_slabs())
   patches = numbers.map(((_, center)) => patch_at(center, letter))
   crosses = low.map(slab => Bounds.around(slab.middle()).grown(letter))
-  layout = heights.lay_out(survey, patches + crosses, letter)
+  placement = heights.lay_out(survey, patches + crosses, letter)
   var frame = extent.grown(3 * letter)
-  for label in layout.labels {
+  for label in placement.labels {
     layers.push(height_label(label, letter))
     frame = frame.union(label.area.grown(letter / 4))
   }
@@ -79,7 +81,7 @@ fn drawing(plan: Plan, survey: Survey, lines: [Line]) -> Html {
     <svg viewBox="{x(corner)} {y(corner)} {size}" fill="none" stroke-width="{measured_text(letter / 12)}"
     font-size="{measured_text(letter)}" text-anchor="middle">
     <rect x="0" y="{measured_text(-top.far)}" width="{measured_text(top.right)}" height="{measured_text(top.far)}" stroke="#888"/>
-    {layers}</svg>{height_list(layout.left_over)}
+    {layers}</svg>{height_list(placement.left_over)}
     """
 }
 

@@ -1,5 +1,5 @@
 import ./geometry { Bounds, Heading }
-import ./plan { Part, Piece, Settings }
+import ./plan { Part, Piece, Plan, Settings }
 import ./samples {
   crossing, curved_switch, h0_plan, lay_only, plan_of, plan_with_crossings, pose, slip, straight,
   straights,
@@ -7,7 +7,7 @@ import ./samples {
 import ./shapes { Angle, Hand, Shape }
 import ./units { degree, millimeter, parse_length }
 
-fn page_of(plan: Plan) -> Text { html("Attic", plan, Survey.of(plan)).into_text() }
+fn page_of(plan: Plan) -> Text { html("Attic", Layout.of(plan)).into_text() }
 
 test "each piece has the number of its line in the parts list" {
   page = page_of(plan_of("SUS"))

@@ -1,16 +1,17 @@
 // The plan and its parts list as plain text.
 import unicode
 import extra/tui { Frame }
+import ./layout { Layout }
 import ./map { Overlay }
 import ./parts_list
-import ./plan { Plan }
 import ./survey { Survey }
 import ./wording
 
 const columns = 78
 const max_rows = 40
 
-pub fn text(plan: Plan, survey: Survey) -> Text {
+pub fn text(layout: Layout) -> Text {
+  (plan, survey) = (layout.plan.value, layout.survey.value)
   var rows: List<List<Text>> = [["Count", "Part", "Spare"]]
   for line in parts_list.of(plan) {
     rows.push(["{line.count}", plan.part(line.part).title(), "{plan.spare(line.part)}"])

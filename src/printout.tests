@@ -1,6 +1,7 @@
+import ./plan { Plan }
 import ./samples { figure_eight_plan, plan_of }
 
-fn printed(plan: Plan) -> Text { text(plan, Survey.of(plan)) }
+fn printed(plan: Plan) -> Text { text(Layout.of(plan)) }
 
 test "the parts list has what's laid, and what's left" {
   expect printed(plan_of("SULLLLDSLLLL")).ends_with("""
