@@ -1,14 +1,22 @@
 // Looks for short runs of spare pieces between two open ends.
 //
-// A run is split into a head and a tail. Each head is laid on the first end, and the tails that
-// would lead from there to the second are looked up by where they end. So a run of 12 pieces costs
-// about as much as listing the chains of 6.
+// It tries the runs that are snapped onto the first end, shortest first. If none fits, it does the
+// same from the second end, since a kink at one end can throw a run out of the slack at the other.
+// From each end it goes on until it has enough runs, reaches `max_run_length`, or gives up as
+// effort.stet says.
+//
+// A run is split into a head and a tail. Each head is laid on the end that's searched from, and the
+// tails that would lead from there to the other end are looked up by where they end. So a run of 12
+// pieces costs about as much as listing the chains of 6.
 import tasks
 import ./chains {
   Chain, Chains, Link, can_build, end_of, halves_can_be_built, is_affordable, is_link_of, is_within,
 }
 import ./closing {
   Fit, closes, closes_either_way, fits, is_fit, is_journey, is_snapped, trial_holds,
+}
+import ./effort {
+  Effort, GaveUp, lookups_per_pause, pause, work_per_tail, work_to_check, work_to_survey,
 }
 import ./geometry { Pose, angle_between }
 import ./joints { EndId, Slack }
@@ -25,19 +33,6 @@ const extra_length = 2
 
 // Looking a tail up rounds differently from laying it, by far less than this many nanometers.
 const lookup_margin = 2000
-
-// The first two keep a search from one end to about a second, with the same answer on any machine.
-// A unit of work is about one comparison of two ends. The time limit is for a table that's so
-// crowded that the units take much longer.
-pub data Effort {
-  max_chains: Int = 1_000_000,
-  max_work: Int = 100_000_000,
-  max_time: Duration = 3s,
-}
-
-// A search looks for a signal, and at the time, before each piece that it tries and after this many
-// heads or tails.
-const lookups_per_pause = 1024
 
 // `miss` is the distance that's left at the last joint. `troubled` counts the pieces that would
 // lack headroom or be off the table, and `loose_ends` the ends of crossings and slips that would be
@@ -87,25 +82,35 @@ spec fn is_answer(layout: Layout, from: EndId, to: EndId, run: [Link]) -> Bool {
     and adds_up(run, survey.pose(from).step_to(survey.pose(to).reversed()), plan.settings.slack)
 }
 
+// The chains are made of just the plan's spare pieces, passed through in every way.
+spec fn has_links_of(chains: Chains, layout: Layout) -> Bool {
+  every link: Link {
+    chains.links.has(link) == is_link_of(layout.plan.value, link)
+  }
+}
+
 // A search for runs that are snapped onto `from`. `best` has the best run so far for each choice of
 // parts, so that the suggestions really differ.
 type Search {
   layout: Layout,
   from: EndId,
   to: EndId,
-  work_left: Int,
-  // This length was finished from the other end. So until a run is found, work doesn't run out.
-  is_catching_up: Bool = false,
+  effort: Effort,
+  work_done: Int = 0,
+  // The last length that was finished.
+  tried_length: Int = 0,
   best: Map<List<PartId>, Suggestion> = Map(),
 }
   claim every _, run in @best {
     has_spares(@layout.plan.value, run.pieces)
       and closes(@layout.plan.value, run.pieces, @from, @to)
   }
+  // If a run of a length that was finished would close the gap, then some run has been found.
+  claim every run: List<Link> {
+    if 1 <= run.size <= @tried_length and is_answer(@layout, @from, @to, run) { @best.size > 0 }
+  }
   claim every method { identical((@layout, @from, @to), old (@layout, @from, @to)) }
   claim every method { @best.size >= old @best.size }
-
-type OutOfTime {}
 
 // `from` and `to` are two of the plan's open ends. The runs are snapped onto the first, or if none
 // fits there, onto the second. It gives up at once if its task is canceled.
@@ -131,25 +136,23 @@ pub fn close_gap(layout: Layout, from: EndId, to: EndId, effort: Effort = Effort
   first = search_from(layout, from, to, edit chains, effort)
   if not first.suggestions.is_empty() { return first }
 
-  second = search_from(layout, to, from, edit chains, effort, first.tried_length)
+  // Finding nothing only covers the lengths that both ends finished, so the second has to keep up.
+  second_effort = Effort { ..effort, min_length: first.tried_length }
+  second = search_from(layout, to, from, edit chains, second_effort)
   if not second.suggestions.is_empty() { return second }
 
   Outcome { suggestions: [], tried_length: min(first.tried_length, second.tried_length) }
 }
 
-// `other_length` is how far the search from the other end got, if there was one.
+// Suggests the runs that fit when they're snapped onto `from`.
 fn search_from(
   layout: Layout,
   from: EndId,
   to: EndId,
   edit chains: Chains,
   effort: Effort,
-  other_length: Int = 0,
 ) -> Outcome {
-  proved require every link: Link {
-    chains.links.has(link) == is_link_of(layout.plan.value, link)
-  }
-
+  proved require has_links_of(chains, layout)
   claim identical(chains.links, old chains.links)
   claim every suggestion in result.suggestions {
     has_spares(layout.plan.value, suggestion.pieces)
@@ -162,42 +165,31 @@ fn search_from(
     }
   }
 
-  var search = Search { layout, from, to, work_left: effort.max_work }
-  tried_length = tasks.limit_waits(effort.max_time, () => {
-    search.try_lengths(edit chains, effort.max_chains, other_length)
-  })
+  var search = Search { layout, from, to, effort }
+  tasks.limit_waits(effort.max_time, () => search.try_lengths(edit chains))
 
   ranked = search.best.values()
     .sorted_by(run => (run.troubled > 0, run.pieces.size, run.switches, run.miss))
-  Outcome { suggestions: copy ranked.first_items(max_suggestions), tried_length }
+  Outcome {
+    suggestions: copy ranked.first_items(max_suggestions),
+    tried_length: search.tried_length,
+  }
 }
 
-// Tries longer and longer runs, and returns the last length that it finished.
-fn Search.try_lengths(edit self, edit chains: Chains, max_chains: Int, other_length: Int) -> Int {
-  proved require every link: Link {
-    chains.links.has(link) == is_link_of(@layout.plan.value, link)
-  }
-
+// Tries longer and longer runs.
+fn Search.try_lengths(edit self, edit chains: Chains) {
+  proved require has_links_of(chains, @layout)
   claim identical(chains.links, old chains.links)
-  claim every run: List<Link> {
-    if 1 <= run.size <= result and is_answer(@layout, @from, @to, run) { @best.size > 0 }
-  }
 
-  var tried_length = 0
-  for length in 1..=max_run_length {
+  while @tried_length < max_run_length {
     invariant identical(chains.links, old chains.links)
-    invariant every run: List<Link> {
-      if 1 <= run.size <= tried_length and is_answer(@layout, @from, @to, run) { @best.size > 0 }
-    }
 
-    if @has_enough(length) { break }
-    if 2 * chains.longest() < length and not chains.grow(max_chains) { break }
-    @is_catching_up = length <= other_length
-    @try_length(chains, length) catch OutOfTime(_) { break }
-    tried_length = length
+    length = @tried_length + 1
+    if @has_enough(length) { return }
+    if 2 * chains.longest() < length and not chains.grow(@effort.max_chains) { return }
+    @try_length(chains, length) catch GaveUp(_) { return }
+    @tried_length = length
   }
-
-  tried_length
 }
 
 fn Search.has_enough(self, next_length: Int) -> Bool {
@@ -206,21 +198,13 @@ fn Search.has_enough(self, next_length: Int) -> Bool {
 }
 
 fn Search.spend(edit self, work: Int) {
-  @work_left -= work
-  if @work_left < 0 and not (@is_catching_up and @best.is_empty()) { fail OutOfTime {} }
-}
-
-// The program only learns of a signal at a wait, and is killed if it doesn't stop soon after one.
-fn pause() {
-  if not tasks.yield_now() { fail OutOfTime {} }
+  @work_done += work
+  if @effort.is_used_up(@work_done, @tried_length, has_run: not @best.is_empty()) { fail GaveUp {} }
 }
 
 fn Search.try_length(edit self, chains: Chains, length: Size) {
   require length <= 2 * chains.longest()
-  proved require every link: Link {
-    chains.links.has(link) == is_link_of(@layout.plan.value, link)
-  }
-
+  proved require has_links_of(chains, @layout)
   claim every run: List<Link> {
     if succeeds and run.size == length and is_answer(@layout, @from, @to, run) { @best.size > 0 }
   }
@@ -249,7 +233,7 @@ fn Search.try_length(edit self, chains: Chains, length: Size) {
       }
 
       if (at + 1) % lookups_per_pause == 0 { pause() }
-      @spend(1)
+      @spend(work_per_tail)
       if may_reach(chains.end(tail_length, tail), rest, slack) {
         @consider(chains.links_of(head_length, head) + chains.links_of(tail_length, tail))
       }
@@ -292,7 +276,7 @@ fn Search.consider(edit self, links: [Link]) {
     @best.size > 0
   }
 
-  @spend(10 * links.size)
+  @spend(work_to_check(links.size))
   if links.any(link => links.count(other => other.part == link.part) > link.spare) { return }
 
   parts = links.map(link => link.part).sorted()
@@ -323,7 +307,7 @@ fn Search.try_on_table(edit self, links: [Link]) -> Suggestion? {
   }
 
   var trial = copy @layout.survey.value, end = @from
-  var pieces = List<Piece>(), troubled = 0, slabs = 0
+  var pieces = List<Piece>(), troubled = 0, run_slabs = 0
   spec var exits: List<EndId> = [@from]
   for at, link in links {
     invariant pieces.map(piece => piece.part) == links[..at].map(each => each.part)
@@ -340,9 +324,9 @@ fn Search.try_on_table(edit self, links: [Link]) -> Suggestion? {
     piece = trial.piece_count()
     origin = try snap(edit trial, link, end)
 
-    // Surveying a piece compares it with every other, and its slabs with those of its neighbors.
-    slabs += trial.bed(piece).slabs.size
-    @spend(2 * piece + trial.bed(piece).slabs.size * (30 + slabs / 10))
+    own_slabs = trial.bed(piece).slabs.size
+    run_slabs += own_slabs
+    @spend(work_to_survey(piece, own_slabs, run_slabs))
 
     if trial.partner(end) != EndId { piece, number: link.entry } { return none }
     if trial.is_troubled(piece) { troubled += 1 }
