@@ -7,8 +7,8 @@ import ./survey { Survey }
 import ./units { degree, measured_text, nearest }
 
 // The joints and open ends that lie above one another at `pose`, with the highest first. `outward`
-// faces the outside of the curve, where there's more room.
-pub data Place { pose: Pose, outward: Heading, heights: List<Int> }
+// faces the outside of the curve, where there's more room. A line from here starts with a `dot`.
+pub data Place { pose: Pose, dot: Bounds, outward: Heading, heights: List<Int> }
 
 // A label that isn't a single height right beside its place has a line from there to `leader_end`.
 pub data Label { place: Place, area: Bounds, leader_end: Point? }
@@ -42,7 +42,8 @@ fn places_of(survey: Survey, letter: Int) -> List<Place> {
       spots.add(Bounds.around(point).grown(same_place))
       bends_left = end.pose.step_to(Pose { point: survey.bed(end.id.piece).middle() }).point.y > 0
       outward = heading_of(end.pose.heading + if bends_left { -right_angle } else { right_angle })
-      places.push(Place { pose: end.pose, outward, heights: [point.z] })
+      dot = Bounds.around(point).grown(letter / 6)
+      places.push(Place { pose: end.pose, dot, outward, heights: [point.z] })
     }
   }
 
@@ -90,25 +91,25 @@ pub fn Label.writings(self, letter: Int) -> List<(Text, Point)> {
   })
 }
 
-// What's in the drawing so far. `dots` has one for each of the places. A line may cross `marks` and
-// `track`, but if it crossed a label or another dot, it would seem to belong to that.
+// What's in the drawing so far. `dots` has one for each of the places. A line may cross `obstacles`
+// and `track`, but if it crossed a label or another dot, it would seem to belong to that.
 type Sheet {
   places: List<Place>,
   letter: Int,
   track_width: Int,
   dots: Areas,
-  marks: Areas,
+  obstacles: Areas,
   track: Areas,
   labels: Areas,
   placement: Placement = Placement {},
 }
 
-// `marks` has all else that a height mustn't be on top of, such as the pieces' numbers.
-pub fn lay_out(survey: Survey, marks: [Bounds], letter: Int) -> Placement {
+// `obstacles` has all else that a height mustn't be on top of, such as the pieces' numbers.
+pub fn find_room(survey: Survey, obstacles: [Bounds], letter: Int) -> Placement {
   places = places_of(survey, letter)
   if places.is_empty() { return Placement {} }
 
-  var sheet = Sheet.new(survey, places, marks, letter)
+  var sheet = Sheet.new(survey, places, obstacles, letter)
 
   // Stacks need the most room. Then a single height gets its usual spot, before any that lost
   // theirs can take it.
@@ -125,23 +126,20 @@ pub fn lay_out(survey: Survey, marks: [Bounds], letter: Int) -> Placement {
   sheet.placement
 }
 
-fn Sheet.new(survey: Survey, places: [Place], marks: [Bounds], letter: Int) -> Sheet {
+fn Sheet.new(survey: Survey, places: [Place], obstacles: [Bounds], letter: Int) -> Sheet {
   (blank, track_width) = (Areas.new(2 * letter), survey.settings.track_width)
   var sheet = Sheet {
     places,
     letter,
     track_width,
     dots: blank,
-    marks: blank,
+    obstacles: blank,
     track: blank,
     labels: blank,
   }
 
-  for place in places {
-    sheet.dots.add(Bounds.around(place.pose.point).grown(letter / 6))
-  }
-
-  for mark in marks { sheet.marks.add(mark) }
+  for place in places { sheet.dots.add(place.dot) }
+  for obstacle in obstacles { sheet.obstacles.add(obstacle) }
   for bed in survey.clearance.beds {
     for slab in bed.slabs {
       sheet.track.add(Bounds.around(slab.from).union(Bounds.around(slab.to)))
@@ -152,7 +150,7 @@ fn Sheet.new(survey: Survey, places: [Place], marks: [Bounds], letter: Int) -> S
 }
 
 fn Sheet.has_room(self, area: Bounds) -> Bool {
-  not (@labels.touches(area) or @marks.touches(area))
+  not (@labels.touches(area) or @obstacles.touches(area))
 }
 
 // Returns false if the spot is taken, or another place is so near that it could be meant.
@@ -187,7 +185,7 @@ fn Sheet.lead_away(edit self, at: Size) {
       continue
     }
 
-    for dash in line { @marks.add(dash) }
+    for dash in line { @obstacles.add(dash) }
     @labels.add(area.grown(@letter / 8))
     return @placement.labels.push(Label { place, area, leader_end })
   }
