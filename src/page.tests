@@ -1,13 +1,17 @@
-import ./geometry { Bounds, Heading }
+import ./geometry { Bounds, Heading, Point, Pose }
 import ./plan { Part, Piece, Plan, Settings }
 import ./samples {
   crossing, curved_switch, h0_plan, lay_only, plan_of, plan_with_crossings, pose, slip, straight,
   straights,
 }
 import ./shapes { Angle, Hand, Shape }
+import ./survey { Survey }
 import ./units { degree, millimeter, parse_length }
 
 fn page_of(plan: Plan) -> Text { html("Attic", Layout.of(plan)).into_text() }
+
+// Returns the point as it's written in a path, where y runs down the page.
+fn coordinates(point: Point) -> Text { "{measured_text(point.x)},{measured_text(-point.y)}" }
 
 test "each piece has the number of its line in the parts list" {
   page = page_of(plan_of("SUS"))
@@ -31,7 +35,7 @@ test "every route of a crossing, a slip or a curved switch is drawn, and it's li
   expect page.contains("<tr><td>1</td><td>{shape.label()}</td><td>1</td><td>0</td></tr>")
   expect page.count(">1</text>") == 1 and page.count("<circle") == shape.end_count()
 
-  ends = shape.ends(pose(500, 500)).map(end => "{x(end.point)},{y(end.point)}")
+  ends = shape.ends(pose(500, 500)).map(end => coordinates(end.point))
   path = page.cut_text(`<path d="M`).1?.cut('"').0 else panic("it's drawn")
   strokes = path.split('M').list()
   expect strokes.size == routes.size
@@ -142,7 +146,7 @@ test "each of a helix's heights can be read, beside its joint" {
   heights = writings_of(page).filter(writing => writing.is_height)
   expect heights.size == count
   joints = Survey.of(plan).clearance.beds.map(bed => bed.ends[1].point)
-  expect (x(joints[0]), y(joints[0])) == ("1380", "-198.23")
+  expect coordinates(joints[0]) == "1380,-198.23"
   for at, joint in joints {
     height = heights.first_where(it => it.text == "+{7 * (at + 1)}") else panic("it's there")
     distance = height.center.distance_to(joint)
