@@ -4,7 +4,8 @@ import ./mirror { Shortage }
 import ./plan { Part }
 import ./samples {
   crossing, curved_switch, curved_switch_with, lay_only, square_crossing, switch, curve, ramp,
-  lay_run, plan_of, plan_with_box, plan_with_open_end, pose, slip, straight, straights,
+  lay_run, plan_of, plan_with_box, plan_with_open_end, plan_with_parts, pose, slip, straight,
+  straights,
 }
 import ./shapes { Hand, Shape }
 import ./units { degree, millimeter }
@@ -187,9 +188,9 @@ fn every_shape() -> List<Shape> {
 // A straight lies far away. The cursor is on a run of up to six pieces, each of which is chosen by
 // its part, the end that it's laid by and the open end that it's laid on. There's no slack.
 fn editor_with_run(picks: [(u8, u8, u8)]) -> Editor {
-  var plan = Plan.new()
+  var plan = plan_with_parts(every_shape().map(shape => (shape, 9)))
   plan.settings.slack = Slack { position: 0, heading: 0, height: 0 }
-  parts = every_shape().map(shape => plan.add_part(Part { shape, owned: 9 }))
+  parts = plan.parts.keys()
   plan.lay([Piece.at(1, pose(-9000, 70, 5, 10)), Piece.at(2, pose(1000, 600, 0, 17))])
   for (part, entry, at) in picks.first_items(5) {
     survey = Survey.of(plan)
@@ -261,9 +262,8 @@ test "after any steps, mirroring gives the true image, and again gives the run b
 
 test "a mirrored piece keeps the track on all of its ends, with no slack" (angle: Heading) {
   for shape in every_shape() {
-    var plan = Plan.new()
+    var plan = plan_with_parts(every_shape().map(spare => (spare, 1)))
     plan.settings.slack = Slack { position: 0, heading: 0, height: 0 }
-    for spare in every_shape() { _ = plan.add_part(Part { shape: spare, owned: 1 }) }
     origin = Pose { ..pose(1000, 600), heading: angle }
     lay_only(edit plan, shape, origin)
     for end in shape.ends(origin) { lay_only(edit plan, curve, end) }

@@ -1,8 +1,7 @@
 import ./geometry { Heading, no_step }
-import ./plan { Plan, Settings }
-import ./samples { curve, pose, ramp, straight, switch }
+import ./plan { Settings }
+import ./samples { curve, pose, ramp, straight, survey_of, switch }
 import ./shapes { Hand }
-import ./survey { Survey }
 import ./units { degree, millimeter }
 
 const width = 16 * millimeter
@@ -10,10 +9,7 @@ const headroom = 60 * millimeter
 
 // Returns the middles of the slabs that are marked.
 fn marks_of(pieces: [(Shape, Pose)], slack: Slack = Slack {}) -> List<Point> {
-  var plan = Plan.new()
-  plan.settings = Settings { track_width: width, headroom, slack }
-  var survey = Survey.of(plan)
-  for (shape, origin) in pieces { survey.add(shape, origin) }
+  survey = survey_of(pieces, Settings { track_width: width, headroom, slack })
   survey.marked_slabs().map(slab => slab.middle())
 }
 

@@ -3,10 +3,9 @@ import tasks
 import ./geometry { Heading, Pose }
 import ./plan { Part }
 import ./samples {
-  curves, lay_only, lay_run, plan_of, plan_with_box, plan_with_three_straights, pose, ramps,
-  short_straight, slip, square_crossing, straight, straights, switches,
+  curves, lay_only, lay_run, plan_of, plan_with_box, plan_with_parts, plan_with_three_straights,
+  pose, ramps, short_straight, slip, square_crossing, straight, straights, switches,
 }
-import ./shapes { Shape }
 import ./typing { Desk, after_typing, down, escape, shift_tab }
 import ./units { degree, millimeter }
 
@@ -58,9 +57,8 @@ test "B starts on the nearest end of another piece, and Shift-Tab takes it backw
 }
 
 test "a gap that climbs is measured, a second g searches, and Space lays the ramps" {
-  var plan = Plan.new()
+  var plan = plan_with_parts([(:ramp(168 * millimeter, 20 * millimeter), 2)])
   for origin in [pose(836, 500, 40), pose(332, 500)] { lay_only(edit plan, short_straight, origin) }
-  _ = plan.add_part(Part { shape: :ramp(168 * millimeter, 20 * millimeter), owned: 2 })
   var desk = after_typing(plan, "g")
   for line in ["Distance  336 mm", "Turn      0°", "Climb     40 mm"] {
     expect desk.screen.contains(line)
@@ -99,8 +97,7 @@ test "if a crossing or a slip is spare, finding nothing says that each piece is 
 
 // Two straights of 168 have ends at (500, 500), facing 0.8°, and at (1172, 500). Four are spare.
 fn plan_with_kink(second_heading: Heading) -> Plan {
-  var plan = Plan.new()
-  _ = plan.add_part(Part { shape: :straight(168 * millimeter), owned: 6 })
+  var plan = plan_with_parts([(short_straight, 6)])
   _ = lay_run(edit plan, Pose { ..pose(500, 500), heading: 800 }.reversed(), "S")
   _ = lay_run(edit plan, Pose { ..pose(1172, 500), heading: second_heading }.reversed(), "S")
   plan
@@ -129,8 +126,7 @@ test "it says that no run was found, and not that there's none, since one may fi
 
 // Ten of the spare pieces would close it.
 fn oval_with_a_large_box() -> Plan {
-  var plan = Plan.new()
-  parts: List<(Shape, Int)> = [
+  var plan = plan_with_parts([
     (:straight(188_300_000), 20),
     (:curve(360_000_000, 30_000), 14),
     (:straight(171_700_000), 12),
@@ -143,9 +139,8 @@ fn oval_with_a_large_box() -> Plan {
     (:curve(437_500_000, 5700), 2),
     (:switch(188_300_000, 437_500_000, 24_300, :left), 2),
     (:switch(188_300_000, 437_500_000, 24_300, :right), 2),
-  ]
+  ])
 
-  for (shape, owned) in parts { _ = plan.add_part(Part { shape, owned }) }
   _ = lay_run(edit plan, pose(700, 300), "SSSSLLLLLL")
   plan
 }

@@ -3,7 +3,7 @@ import ./printout
 import ./plan { Part, Plan }
 import ./samples {
   crossing, curved_switch, curves, h0_plan, lay_only, lay_run, plan_of, plan_with_box,
-  plan_with_open_end, pose, slip,
+  plan_with_open_end, plan_with_parts, pose, short_straight, slip,
 }
 import ./typing { Desk, after_typing, backspace, delete, down, left, right, shift_tab, up }
 import ./units { degree, millimeter }
@@ -59,8 +59,7 @@ test "Backspace and Delete take up a piece, Enter lays one, and = zooms in" {
 }
 
 test "undo and redo go one piece at a time" {
-  var plan = Plan.new()
-  _ = plan.add_part(Part { shape: :straight(168 * millimeter), owned: 6 })
+  var plan = plan_with_parts([(short_straight, 6)])
   _ = lay_run(edit plan, pose(1000, 200), "S")
   var desk = after_typing(plan, "   ")
   expect desk.plan().pieces.size == 4
@@ -161,9 +160,10 @@ test "the track on all four ends of a crossing is one run, with nothing marked" 
 
 // Lays three left curves of 30° on an empty table, chooses the straight, and presses the keys.
 fn after_quarter_turn(radius: Int, straight_length: Int, keys: Str) -> Desk {
-  var plan = Plan.new()
-  _ = plan.add_part(Part { shape: :curve(radius * millimeter, 30 * degree), owned: 3 })
-  _ = plan.add_part(Part { shape: :straight(straight_length), owned: 3 })
+  plan = plan_with_parts([
+    (:curve(radius * millimeter, 30 * degree), 3),
+    (:straight(straight_length), 3),
+  ])
   after_typing(plan, "   {down}{keys}")
 }
 

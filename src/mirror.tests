@@ -1,8 +1,8 @@
 import ./geometry { Heading, Point }
 import ./plan { Part }
 import ./samples {
-  crossing, curve, curved_switch, curved_switch_with, pose, ramp, slip, square_crossing, straight,
-  switch,
+  crossing, curve, curved_switch, curved_switch_with, plan_with_parts, pose, ramp, slip,
+  square_crossing, straight, switch,
 }
 import ./units { degree, millimeter }
 
@@ -85,10 +85,9 @@ test "every end and route of a twin is the mirror image of the piece's" (
   }
 }
 
-// The parts get the ids from 1 on. There's a piece on the table for each of `laid`.
-fn plan_with(parts: [(Shape, Int)], laid: [PartId]) -> Plan {
-  var plan = Plan.new()
-  for (shape, owned) in parts { _ = plan.add_part(Part { shape, owned }) }
+// There's a piece on the table for each of `laid`, each by itself.
+fn plan_with_loose_pieces(parts: [(Shape, Int)], laid: [PartId]) -> Plan {
+  var plan = plan_with_parts(parts)
   for at, part in laid { plan.lay([Piece.at(part, pose(500, 300 * at))]) }
   plan
 }
@@ -100,7 +99,7 @@ fn parts_after(plan: Plan, run: [Size]) -> List<PartId> {
 const left_switch = with_other_hand(switch)
 
 test "a run is mirrored in the x axis, and other track stays" {
-  plan = plan_with([(curve, 2)], [1, 1])
+  plan = plan_with_loose_pieces([(curve, 2)], [1, 1])
   image = Image.mirrored(plan, Set.of([1]))
   expect image.plan.pieces[0] == plan.pieces[0]
   expect image.end_for(EndId { piece: 0, number: 0 }) == EndId { piece: 0, number: 0 }
@@ -112,20 +111,25 @@ test "a run is mirrored in the x axis, and other track stays" {
 
 test "a piece that's its own mirror image keeps its part" {
   shape = each(straight, curve, slip, square_crossing, crossing_of(168, 168, 30, :left))
-  expect parts_after(plan_with([(with_other_hand(shape), 5), (shape, 1)], [2]), [0]) == [2]
+  expect parts_after(plan_with_loose_pieces([(with_other_hand(shape), 5), (shape, 1)], [2]), [0])
+    == [2]
 }
 
 test "a left and a right switch change places, with none to spare" {
-  expect parts_after(plan_with([(switch, 1), (left_switch, 1)], [1, 2]), [0, 1]) == [2, 1]
+  expect parts_after(plan_with_loose_pieces([(switch, 1), (left_switch, 1)], [1, 2]), [0, 1])
+    == [2, 1]
 }
 
 test "twins come from the first part that has any left" {
-  plan = plan_with([(switch, 3), (left_switch, 0), (left_switch, 2), (left_switch, 9)], [1, 3, 1])
+  plan = plan_with_loose_pieces(
+    [(switch, 3), (left_switch, 0), (left_switch, 2), (left_switch, 9)],
+    [1, 3, 1],
+  )
   expect parts_after(plan, [0, 2]) == [3, 3, 4]
 }
 
 test "other track keeps its pieces, so a twin may be short" {
-  plan = plan_with([(switch, 1), (left_switch, 1)], [1, 2])
+  plan = plan_with_loose_pieces([(switch, 1), (left_switch, 1)], [1, 2])
   expect parts_after(plan, [0]) fails Shortage { shape: :switch(_, _, _, :left) }
 }
 

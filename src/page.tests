@@ -1,8 +1,8 @@
 import ./geometry { Bounds, Heading, Point, Pose }
 import ./plan { Part, Piece, Plan, Settings }
 import ./samples {
-  crossing, curved_switch, h0_plan, lay_only, plan_of, plan_with_crossings, pose, slip, straight,
-  straights,
+  crossing, curved_switch, h0_plan, lay_only, lay_pieces, plan_of, plan_with_crossings, pose, slip,
+  straight, straights,
 }
 import ./shapes { Angle, Hand, Shape }
 import ./survey { Survey }
@@ -123,17 +123,10 @@ fn curved_ramp(rise: Int) -> Shape {
   :curved_ramp(360 * millimeter, 30 * degree, rise * millimeter, :left)
 }
 
-// Snaps on this many pieces by their end `entry`, and returns the far end.
+// Adds a part to the box, and lays all of its pieces by their end `entry`.
 fn lay_ramps(edit plan: Plan, shape: Shape, count: Int, start: Pose, entry: Size) -> Pose {
   part = plan.add_part(Part { shape, owned: count })
-  var end = start
-  for _ in 0..count {
-    origin = shape.origin_against(entry, end)
-    plan.lay([Piece.at(part, origin)])
-    end = shape.ends(origin)[1 - entry]
-  }
-
-  end
+  lay_pieces(edit plan, start, List.filled(count, (part, entry)))
 }
 
 test "each of a helix's heights can be read, beside its joint" {

@@ -1,8 +1,9 @@
 // Pieces and places for other modules' tests.
 import ./geometry { Point, Pose, heading_of }
 import ./joints { Slack }
-import ./plan { Part, PartId, Piece, Plan }
+import ./plan { Part, PartId, Piece, Plan, Settings }
 import ./shapes { CurvedSwitch, Hand, Lead, Shape, Slip }
+import ./survey { Survey }
 import ./units { degree, millimeter }
 
 pub const straight = Shape.straight(200 * millimeter)
@@ -33,6 +34,13 @@ pub fn pose(x: Int, y: Int, z: Int = 0, degrees: Int = 0) -> Pose {
   Pose { point, heading: heading_of(degrees * degree) }
 }
 
+// Takes each part's shape, and how many are owned. The parts get the ids from 1 on.
+pub fn plan_with_parts(parts: [(Shape, Int)]) -> Plan {
+  var plan = Plan.new()
+  for (shape, owned) in parts { _ = plan.add_part(Part { shape, owned }) }
+  plan
+}
+
 // The ids that `plan_with_box` gives its parts.
 pub const straights = 1
 pub const curves = 2
@@ -45,20 +53,18 @@ pub fn plan_with_box(
   switches_owned: Int = 0,
   ramps_owned: Int = 0,
 ) -> Plan {
-  var plan = Plan.new()
-  _ = plan.add_part(Part { shape: straight, owned: straights_owned })
-  _ = plan.add_part(Part { shape: curve, owned: curves_owned })
-  _ = plan.add_part(Part { shape: switch, owned: switches_owned })
-  _ = plan.add_part(Part { shape: ramp, owned: ramps_owned })
-  plan
+  plan_with_parts([
+    (straight, straights_owned),
+    (curve, curves_owned),
+    (switch, switches_owned),
+    (ramp, ramps_owned),
+  ])
 }
 
-// Lays a piece for each letter, and returns the far end. S is a straight, L and R are curves, W is
-// a switch, and U and D are ramps up and down.
-pub fn lay_run(edit plan: Plan, start: Pose, letters: Str) -> Pose {
+// Snaps on a piece of each part in turn, by the end that's given, and returns the far end.
+pub fn lay_pieces(edit plan: Plan, start: Pose, pieces: [(PartId, Size)]) -> Pose {
   var end = start
-  for letter in letters.chars {
-    (part, entry) = part_and_entry(letter)
+  for (part, entry) in pieces {
     shape = plan.part(part).shape
     origin = shape.origin_against(entry, end)
     plan.lay([Piece.at(part, origin)])
@@ -66,6 +72,12 @@ pub fn lay_run(edit plan: Plan, start: Pose, letters: Str) -> Pose {
   }
 
   end
+}
+
+// Lays a piece for each letter, and returns the far end. S is a straight, L and R are curves, W is
+// a switch, and U and D are ramps up and down.
+pub fn lay_run(edit plan: Plan, start: Pose, letters: Str) -> Pose {
+  lay_pieces(edit plan, start, letters.char_list().map(letter => part_and_entry(letter)))
 }
 
 table part_and_entry(letter: Char) -> (PartId, Size) {
@@ -126,20 +138,26 @@ pub fn lay_only(edit plan: Plan, shape: Shape, origin: Pose) {
   plan.lay([Piece.at(part, origin)])
 }
 
+// Surveys a table that has just these pieces.
+pub fn survey_of(pieces: [(Shape, Pose)], settings: Settings = Settings {}) -> Survey {
+  var plan = Plan.new()
+  plan.settings = settings
+  for (shape, origin) in pieces { lay_only(edit plan, shape, origin) }
+  Survey.of(plan)
+}
+
 // One of each of these is spare, and they're the first parts in the box. The only piece on the
 // table has its end 1 at (500, 500), facing 0°.
 pub fn plan_with_open_end(spares: [Shape]) -> Plan {
-  var plan = Plan.new()
-  for shape in spares { _ = plan.add_part(Part { shape, owned: 1 }) }
+  var plan = plan_with_parts(spares.map(shape => (shape, 1)))
   lay_only(edit plan, straight, pose(300, 500))
   plan
 }
 
 // A level figure eight, whose first piece is its crossing. The box has nothing to spare.
 pub fn figure_eight_plan() -> Plan {
-  var plan = Plan.new()
-  _ = plan.add_part(Part { shape: :straight(270 * millimeter), owned: 4 })
-  _ = plan.add_part(Part { shape: :curve(360 * millimeter, 30 * degree), owned: 18 })
+  var plan =
+    plan_with_parts([(:straight(270 * millimeter), 4), (:curve(360 * millimeter, 30 * degree), 18)])
   origin = pose(1200, 600, 0, 45).then(pose(-90, 0))
   lay_only(edit plan, square_crossing, origin)
   for end in square_crossing.ends(origin) {

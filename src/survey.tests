@@ -1,12 +1,16 @@
 import ./geometry { Heading, Point, heading_of, no_step }
 import ./plan { Part, Piece }
-import ./samples { lay_only, lay_run, plan_of, plan_with_box, pose, square_crossing }
+import ./samples {
+  lay_only, lay_run, plan_of, plan_with_box, plan_with_parts, pose, square_crossing, survey_of,
+}
 import ./shapes { Course, CurvedSwitch, Route, Shape, Slip, max_length }
 import ./units { degree, micrometer, millimeter, nearest, radians }
 
 fn marked(survey: Survey) -> Int { survey.count_pieces(piece => survey.lacks_headroom(piece)) }
 
 fn off_table(survey: Survey) -> Int { survey.count_pieces(piece => survey.is_off_table(piece)) }
+
+fn with_width(width: Int) -> Settings { Settings { track_width: width * millimeter } }
 
 test "an oval closes by itself, even with no slack" {
   var plan = plan_of("SLLLLSLLLL")
@@ -93,20 +97,13 @@ test "a piece is off the table if it's over the edge or under the top" {
   expect off_table(Survey.of(plan_of("SDS"))) == 2
 }
 
-fn survey_with_width(width: Int, pieces: [(Shape, Pose)]) -> Survey {
-  var plan = Plan.new()
-  plan.settings.track_width = width * millimeter
-  for (shape, origin) in pieces { lay_only(edit plan, shape, origin) }
-  Survey.of(plan)
-}
-
 test "the track's width decides whether curves side by side are marked" {
   pieces = [
     (Shape.curve(360 * millimeter, 30 * degree), pose(1000, 230)),
     (Shape.curve(390 * millimeter, 30 * degree), pose(1000, 200)),
   ]
 
-  (narrow, wide) = (survey_with_width(29, pieces), survey_with_width(31, pieces))
+  (narrow, wide) = (survey_of(pieces, with_width(29)), survey_of(pieces, with_width(31)))
   expect marked(narrow) == 0 and off_table(narrow) == 0
   expect marked(wide) == 1 and off_table(wide) == 0
 }
@@ -115,15 +112,9 @@ test "the track's width decides whether a switch is off the table" {
   pieces = [
     (Shape.switch(168 * millimeter, 438 * millimeter, 45 * degree / 2, :left), pose(1000, 20)),
   ]
-  (narrow, wide) = (survey_with_width(38, pieces), survey_with_width(42, pieces))
+  (narrow, wide) = (survey_of(pieces, with_width(38)), survey_of(pieces, with_width(42)))
   expect marked(narrow) == 0 and off_table(narrow) == 0
   expect marked(wide) == 0 and off_table(wide) == 1
-}
-
-fn survey_of(pieces: [(Shape, Pose)]) -> Survey {
-  var plan = Plan.new()
-  for (shape, origin) in pieces { lay_only(edit plan, shape, origin) }
-  Survey.of(plan)
 }
 
 test "track over a crossing's second route needs headroom" {
@@ -204,8 +195,8 @@ test "every route of every kind of piece needs headroom out to the chosen width,
   for route in shape.routes() {
     place = beside(route, shape.ends(origin), permille, side * (width + margin) * millimeter)
     pieces = [(shape, origin), (Shape.straight(5 * millimeter), place)]
-    expect survey_with_width(width, pieces).lacks_headroom(1) == (margin < 0)
-    expect survey_with_width(width, pieces.reversed()).lacks_headroom(1) == (margin < 0)
+    expect survey_of(pieces, with_width(width)).lacks_headroom(1) == (margin < 0)
+    expect survey_of(pieces.reversed(), with_width(width)).lacks_headroom(1) == (margin < 0)
   }
 }
 
@@ -213,7 +204,8 @@ test "a curved switch's lead has the chosen width too" (width: Width) {
   shape = Shape.curved_switch(CurvedSwitch { ..wide_legs, lead: 800 * millimeter })
   margin = each(-1, 1)
   beside_lead = (Shape.straight(5 * millimeter), pose(600, each(-1, 1) * (width + margin)))
-  expect survey_with_width(width, [(shape, no_step), beside_lead]).lacks_headroom(1) == (margin < 0)
+  expect survey_of([(shape, no_step), beside_lead], with_width(width)).lacks_headroom(1)
+    == (margin < 0)
 }
 
 // Returns a rectangle around both edges of each of the piece's routes, to within 2 micrometers.
@@ -240,7 +232,7 @@ test "every kind of piece is off the table just when the chosen width hangs over
   reach = true_bounds(shape, Pose { ..no_step, heading }, width)
   for overhang in [-millimeter, 0, 10 * micrometer, millimeter] {
     for point in against_each_edge(reach.grown(-overhang)) {
-      survey = survey_with_width(width, [(shape, Pose { point, heading })])
+      survey = survey_of([(shape, Pose { point, heading })], with_width(width))
       expect survey.is_off_table(0) == (overhang > 0)
     }
   }
@@ -288,7 +280,7 @@ test "a long run that ends on any edge is on the table, and a hundredth further 
     end = shape.ends(origin)[1 - at % 2]
   }
 
-  expect survey_with_width(5, [(shape, origin)]).is_off_table(0) == (overhang > 0)
+  expect survey_of([(shape, origin)], with_width(5)).is_off_table(0) == (overhang > 0)
 }
 
 type Move = left | right | ahead | up | down
@@ -347,12 +339,11 @@ test "any piece that's laid twice in one place is marked, whatever the settings"
   settings: Settings,
   corner: (Bool, Bool),
 ) {
-  var plan = Plan.new()
+  var plan = plan_with_parts([(shape, 2)])
   plan.settings = settings
-  part = plan.add_part(Part { shape, owned: 2 })
   origin =
     pose(if corner.0 { 1_000_000 } else { -1_000_000 }, if corner.1 { 1_000_000 } else { 0 }, 0, 37)
-  plan.lay([Piece.at(part, origin), Piece.at(part, origin)])
+  plan.lay([Piece.at(1, origin), Piece.at(1, origin)])
 
   // A piece that's no longer than the slack may count as joined to its twin.
   survey = Survey.of(plan)
