@@ -179,7 +179,7 @@ pub fn Carry.change_handle(edit self) {
 }
 
 // Each joint is still there, between the same two ends or their mirror images.
-spec fn keeps_joints(before: Survey, after: Survey, image: Image) -> Bool {
+spec fn carries_joints(before: Survey, after: Survey, image: Image) -> Bool {
   every end: EndId {
     if partner_of(before, end) is some(partner) {
       partner_of(after, image.end_for(end)) == image.end_for(partner)
@@ -188,7 +188,7 @@ spec fn keeps_joints(before: Survey, after: Survey, image: Image) -> Bool {
 }
 
 fn Carry.has_joints_of(self, earlier: Survey) -> Bool {
-  claim result == keeps_joints(earlier, @now.survey.value, @image)
+  claim result == carries_joints(earlier, @now.survey.value, @image)
 
   for end in earlier.joints.ends {
     partner = earlier.partner(end.id) else continue
@@ -202,10 +202,10 @@ fn Carry.has_joints_of(self, earlier: Survey) -> Bool {
 pub fn Carry.put_down(self, edit editor: Editor) {
   // No joint is ever pulled apart, in the run or outside it, and no other move is refused.
   claim if succeeds {
-    keeps_joints((old editor).layout.survey.value, editor.layout.survey.value, @image)
+    carries_joints((old editor).layout.survey.value, editor.layout.survey.value, @image)
   }
 
-  claim succeeds == keeps_joints((old editor).layout.survey.value, @now.survey.value, @image)
+  claim succeeds == carries_joints((old editor).layout.survey.value, @now.survey.value, @image)
   claim if succeeds {
     identical(editor.layout.plan, @now.plan)
   } else {

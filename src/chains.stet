@@ -65,7 +65,7 @@ pub spec fn can_build(links: [Link], run: [Link]) -> Bool {
   is_affordable(run) and every link in run { links.has(link) }
 }
 
-// Any stretch of a run that can be built can be built by itself.
+// If a run can be built, then so can each of its halves.
 pub proof fn halves_can_be_built(links: [Link], run: [Link], cut: Int) {
   require can_build(links, run), 0 <= cut <= run.size
   claim can_build(links, run[..cut]) and can_build(links, run[cut..])

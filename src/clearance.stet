@@ -4,7 +4,7 @@ import ./joints { Joint, Slack }
 import ./shapes { Length, Route, Shape, can_drive }
 import ./slabs { Slab, are_abreast, are_close, are_level, cross_too_low, crossing_slabs_overlap }
 
-// A piece may have thousands of slabs, so they're looked through a stretch at a time.
+// A piece may have thousands of slabs, so they're looked through in stretches of this many.
 const slabs_per_stretch = 24
 
 // The room that one piece takes up. `stretches` has a rectangle around each stretch of its slabs.
@@ -110,7 +110,7 @@ pub fn Bed.new(shape: Shape, origin: Pose, width: Length) -> Bed {
 
 // Most pairs of beds are ruled out here, including the turns of a helix, and a long curve that
 // goes around this bed.
-fn Bed.is_near(self, other: Bed, headroom: Int) -> Bool {
+fn Bed.may_collide(self, other: Bed, headroom: Int) -> Bool {
   @bounds.touches(other.bounds)
     and @lowest - other.highest < headroom
     and other.lowest - @highest < headroom
@@ -170,7 +170,7 @@ pub spec fn lies_at(bed: Bed, slab: Slab, number: Int, slack: Slack) -> Bool {
   opaque
 
   bed.ends.get(number) is some(end)
-    and (is_near(slab.from, end, slack) or is_near(slab.to, end, slack))
+    and (is_around_end(slab.from, end, slack) or is_around_end(slab.to, end, slack))
     and ((every route in bed.shape.routes() { route.has_end(number) })
       or any route in bed.shape.routes() {
         route.has_end(number)
@@ -179,7 +179,7 @@ pub spec fn lies_at(bed: Bed, slab: Slab, number: Int, slack: Slack) -> Bool {
       })
 }
 
-spec fn is_near(point: Point, end: Pose, slack: Slack) -> Bool {
+spec fn is_around_end(point: Point, end: Pose, slack: Slack) -> Bool {
   (point.x - end.point.x).abs() <= slack.position
     and (point.y - end.point.y).abs() <= slack.position
 }
@@ -316,12 +316,12 @@ fn marks_for(bed: Bed, joints: [Joint], others: [Frozen<Bed>], limits: Limits) -
   var nearby = List<Size>()
   for at, other in others {
     invariant every earlier in 0..at {
-      if bed.is_near(others[earlier].value, limits.headroom) {
+      if bed.may_collide(others[earlier].value, limits.headroom) {
         any near in nearby { near == earlier }
       }
     }
 
-    if bed.is_near(other.value, limits.headroom) { nearby.push(at) }
+    if bed.may_collide(other.value, limits.headroom) { nearby.push(at) }
   }
 
   bed.slabs.filter(

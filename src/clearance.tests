@@ -114,7 +114,7 @@ test "both places are marked where two pieces cross twice" {
 type Percent = Int where 0 <= it <= 100
 type Size400 = Int where 50 <= it <= 400
 type Degrees = Int where 5 <= it <= 180
-type Gap = Int where -59 <= it <= 59
+type Climb = Int where -59 <= it <= 59
 
 // The place on a true circle, worked out without the program's chords. It's just inside the arc's
 // ends, since two arcs that meet tip to tip don't cross.
@@ -131,11 +131,11 @@ test "true arcs that cross too low are marked near the crossing" (
   a: (Size400, Degrees, Percent),
   b: (Size400, Degrees, Percent),
   heading: Heading,
-  gap: Gap,
+  climb: Climb,
 ) {
   crossing = on_arc(a.0, a.1, a.2)
   start = crossing.minus(on_arc(b.0, b.1, b.2).rotated(heading))
-  origin = Pose { point: Point { ..start, z: gap * millimeter }, heading }
+  origin = Pose { point: Point { ..start, z: climb * millimeter }, heading }
   first = Shape.curve(a.0 * millimeter, a.1 * degree)
   second = Shape.curve(b.0 * millimeter, b.1 * degree)
 

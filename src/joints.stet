@@ -15,8 +15,8 @@ pub data Slack {
   height: SlackDistance = millimeter,
 }
 
-// Positions come from rounded sines. Without this half of a micrometer, a gap of exactly the slack
-// would join at some headings and not at others.
+// Positions come from rounded sines. Without this half of a micrometer, ends that are just the
+// slack apart would join at some headings and not at others.
 pub const rounding_allowance = 500
 
 // The rule for a joint, as the spec gives it.
@@ -60,7 +60,7 @@ spec fn may_join(a: End, b: End, slack: Slack) -> Bool {
 
 // The distance between two ends to the nearest micrometer, so that ends which are equally near
 // are still tied after a turn has rounded them differently.
-spec fn gap(a: End, b: End) -> Int {
+spec fn separation(a: End, b: End) -> Int {
   opaque
 
   claim result >= 0
@@ -69,8 +69,8 @@ spec fn gap(a: End, b: End) -> Int {
   (min(dx * dx + dy * dy, Int.max_value()).isqrt() + micrometer / 2) / micrometer
 }
 
-fn End.gap_to(self, other: End) -> Int {
-  claim result == gap(self, other)
+fn End.separation_from(self, other: End) -> Int {
+  claim result == separation(self, other)
 
   offset = @pose.point.minus(other.pose.point)
   ((offset.x * offset.x + offset.y * offset.y).isqrt() + micrometer / 2) / micrometer
@@ -82,7 +82,7 @@ spec fn rank(ends: [End], a: Int, b: Int) -> (Int, Int, Int, Int) {
   require 0 <= a < ends.size, 0 <= b < ends.size
 
   (later, earlier) = (max(a, b), min(a, b))
-  (ends[later].id.piece, gap(ends[later], ends[earlier]), later, earlier)
+  (ends[later].id.piece, separation(ends[later], ends[earlier]), later, earlier)
 }
 
 // End `a` is joined to `b`, or else by a joint of a lower rank.
@@ -163,7 +163,7 @@ pub fn Joints.add_piece(edit self, piece: Size, poses: [Pose]) {
         other < first
           and may_join(@ends[at], @ends[other], @slack)
           and every rest in done..matches.size {
-            (gap(@ends[at], @ends[other]), at, other) <= matches[rest]
+            (separation(@ends[at], @ends[other]), at, other) <= matches[rest]
           }
       }
     }
@@ -180,8 +180,8 @@ pub fn Joints.add_piece(edit self, piece: Size, poses: [Pose]) {
   }
 }
 
-// Returns each way to join an end from `first` on to an open one before it, as their gap and their
-// two positions.
+// Returns each way to join an end from `first` on to an open one before it, as their separation and
+// their two positions.
 fn matches_of(
   ends: [End],
   partners: [Size?],
@@ -193,7 +193,7 @@ fn matches_of(
     earlier < first <= later < ends.size
       and partners[earlier] is none
       and within_slack(ends[later].pose, ends[earlier].pose, slack)
-      and distance == gap(ends[later], ends[earlier])
+      and distance == separation(ends[later], ends[earlier])
   }
 
   claim every later in first..ends.size, earlier in 0..first {
@@ -207,7 +207,7 @@ fn matches_of(
     if partners[earlier] is not none { continue }
     for later in first..ends.size {
       if not slack.allows(ends[later].pose, ends[earlier].pose) { continue }
-      matches.push((ends[later].gap_to(ends[earlier]), later, earlier))
+      matches.push((ends[later].separation_from(ends[earlier]), later, earlier))
     }
   }
 

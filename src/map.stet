@@ -12,7 +12,7 @@ pub const max_zoom = 6
 pub type Zoom = Int where 0 <= it <= max_zoom
 
 // Track that's at least this many dots wide is drawn as two rails.
-const min_rail_gap = 2.5
+const min_rail_spacing = 2.5
 
 const low_crossing = Style { color: :red, bold: true }
 const arrows = ["→", "↗", "↑", "↖", "←", "↙", "↓", "↘"]
@@ -78,7 +78,7 @@ pub fn draw(edit frame: Frame, survey: Survey, overlay: Overlay) {
   if frame.columns == 0 or frame.rows == 0 { return }
 
   viewport = Viewport.new(survey, overlay, frame)
-  has_rails = F64(survey.settings.track_width) >= min_rail_gap * viewport.dot_size
+  has_rails = F64(survey.settings.track_width) >= min_rail_spacing * viewport.dot_size
   var dots = Dots.new(frame.columns, frame.rows)
   draw_table(edit dots, viewport, survey.settings.tabletop())
   for bed in overlay.previews { draw_bed(edit dots, viewport, bed, has_rails, :preview) }

@@ -5,7 +5,7 @@ import ./joints { Slack }
 import ./shapes { Length, Shape }
 import ./units { meter, millimeter }
 
-// These are far beyond any real layout, and keep the arithmetic in range.
+// These are far beyond any real railway, and keep the arithmetic in range.
 pub const max_table_side = 100 * meter
 pub const max_count = 9999
 const max_distance = 1000 * meter

@@ -1,4 +1,4 @@
-// A slab is a short, straight stretch of track with a width. Two tracks are too close wherever two
+// A slab is a short, straight strip of track with a width. Two tracks are too close wherever two
 // of their slabs collide.
 import ./geometry { Bounds, Point }
 import ./units { nearest }
@@ -83,7 +83,7 @@ pub fn Slab.collides(self, other: Slab, headroom: Int) -> Bool {
   // overflow.
   (ahead, other_ahead) = (@to.minus(@from), other.to.minus(other.from))
 
-  // Two rectangles overlap unless there's a gap between them along or across one of them.
+  // Two rectangles overlap unless there's space between them along or across one of them.
   @bounds().touches(other.bounds())
     and min(@from.z, @to.z) - max(other.from.z, other.to.z) < headroom
     and min(other.from.z, other.to.z) - max(@from.z, @to.z) < headroom
@@ -100,7 +100,7 @@ pub fn Slab.is_under(self, other: Slab, margin: Int) -> Bool {
     and @collides(other, headroom: Int.max_value())
 }
 
-// Returns whether there's a gap between the slabs in the direction (x, y). It measures from a's
+// Returns whether there's space between the slabs in the direction (x, y). It measures from a's
 // start, so that nothing overflows for slabs that are near each other.
 fn are_apart(a: Slab, b: Slab, x: Int, y: Int) -> Bool {
   claim if shadows_overlap(a, b, x, y) { not result }
@@ -126,7 +126,7 @@ spec fn shadows_overlap(a: Slab, b: Slab, x: Int, y: Int) -> Bool {
   min(b_from, b_to) <= max(0, a_to) and min(0, a_to) <= max(b_from, b_to)
 }
 
-// Center lines that share a point have no gap between them in any direction.
+// Center lines that share a point have no space between them in any direction.
 pub proof fn crossing_slabs_overlap(a: Slab, b: Slab, headroom: Int) {
   claim if cross_too_low(a, b, headroom) { are_abreast(a, b) and are_level(a, b, headroom) }
   claim every x: Int, y: Int {

@@ -315,7 +315,7 @@ pub fn Survey.lacks_headroom(self, piece: Size) -> Bool {
   not @clearance.marks[piece].is_empty()
 }
 
-// Returns every stretch of track that has to be marked for too little headroom.
+// Returns every slab that has to be marked for too little headroom.
 pub fn Survey.marked_slabs(self) -> List<Slab> {
   claim every slab: Slab {
     result.has(slab) == any marks in @clearance.marks { marks.has(slab) }

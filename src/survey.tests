@@ -287,7 +287,7 @@ type Move = left | right | ahead | up | down
 
 // Where the middle lines of two chords cross, by the textbook formula. Returns the height between
 // them.
-fn gap_at_crossing(a: Slab, b: Slab) -> F64? {
+fn height_at_crossing(a: Slab, b: Slab) -> F64? {
   (r, s, d) = (a.to.minus(a.from), b.to.minus(b.from), b.from.minus(a.from))
   divisor = F64(r.x) * F64(s.y) - F64(r.y) * F64(s.x)
   along_a = (F64(d.x) * F64(s.y) - F64(d.y) * F64(s.x)) / divisor
@@ -314,8 +314,8 @@ test "every low crossing of a winding run is marked" (moves: [Move; 8]) {
       if not survey.bed(later).bounds.touches(survey.bed(earlier).bounds) { continue }
       for slab in survey.bed(later).slabs {
         is_low = survey.bed(earlier).slabs.any(
-          other => gap_at_crossing(slab, other) is some(gap)
-            and gap < F64(plan.settings.headroom - 1)
+          other => height_at_crossing(slab, other) is some(height)
+            and height < F64(plan.settings.headroom - 1)
         )
         expect not is_low or survey.clearance.marks[later].has(slab)
       }
