@@ -2,6 +2,7 @@ import json
 import tasks
 import ./geometry { Heading, Pose }
 import ./plan { Part }
+import ./printout
 import ./samples {
   curves, lay_only, lay_run, plan_of, plan_with_box, plan_with_parts, plan_with_three_straights,
   pose, ramps, short_straight, slip, square_crossing, straight, straights, switches,
@@ -169,6 +170,21 @@ test "a gap needs two open ends" {
 const figure_eight: [u8] = embed "../examples/figure-eight.json"
 
 test "the README's example closes into a figure eight with a bridge" {
-  desk = after_typing(json.decode_saved<Plan>(figure_eight), "g\r\r")
+  var desk = Desk.new(json.decode_saved<Plan>(figure_eight))
+  expect desk.screen.contains("20 pieces, 2 open ends")
+  desk.press("g")
+  expect desk.screen.contains("Distance  720 mm")
+  desk.press("\r")
+  expect panel_text(desk).starts_with("6 pieces, 0 mm off")
+  expect panel_text(desk).contains("3 × Curve R360 30° 3 × Ramp L R360 30° +10")
+  desk.press("\r")
   expect desk.screen.contains("26 pieces, 0 open ends") and not desk.screen.contains("X")
+  expect desk.screen.contains("The gap is closed.")
+  expect printout.text(desk.app.editor.layout).ends_with("""
+    Count  Part                 Spare
+        8  Straight 180             0
+        6  Curve R360 30°          14
+       12  Ramp L R360 30° +10      0
+
+    """)
 }
