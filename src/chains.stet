@@ -92,10 +92,6 @@ fn links_through(part: PartId, shape: Shape, spare: Int) -> List<Link> {
 
   var links = List<Link>()
   for entry in 0..shape.entry_count() {
-    invariant every link: Link {
-      links.has(link) == (link.entry < entry and is_way_through(link, part, shape, spare))
-    }
-
     for exit, step in shape.ends(shape.origin_against(entry, no_step)) {
       invariant every link: Link {
         links.has(link)

@@ -182,8 +182,6 @@ fn Search.try_lengths(edit self, edit chains: Chains) {
   claim identical(chains.links, old chains.links)
 
   while @tried_length < max_run_length {
-    invariant identical(chains.links, old chains.links)
-
     length = @tried_length + 1
     if @has_enough(length) { return }
     if 2 * chains.longest() < length and not chains.grow(@effort.max_chains) { return }
