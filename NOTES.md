@@ -59,4 +59,4 @@ These add to SPEC.md and README.md.
 ### The page
 - A page replaces an earlier one of the same name.
 - A piece's number is at its middle, or else at the nearest place that no higher track covers. A piece with no such place, such as one in a helix's lower turn, has no number.
-- Each joint and open end that isn't on the tabletop has its height. Heights share a box if they're above one another to within about half the track's width, and the highest is first. A single height gets a box and a line too if it would be printed over another, a number or an X, or if its place is too close to another to tell apart. One that's listed below the drawing is given by its position.
+- Each joint and open end that isn't on the tabletop has its height. Heights share a box if they're above one another to within about half the track's width, and the highest is first. No height is printed over another, a number or an X. A single one that would be, or whose place is too close to another to tell apart, gets a box and a line too. One that's listed below the drawing is given by its position.
